@@ -1,0 +1,15 @@
+// What tells a domain name from other text. This follows the URL Standard's host parser.
+
+const forbidden = ascii_set_where(c => c <= ' ' or c == 0x7f or `#%/:<>?@[\]^|`.has(c))
+
+// Catches an IPv6 address, a port, a path and a user's name.
+pub fn has_forbidden_byte(text: [u8]) -> Bool { text.find_in(forbidden) is not none }
+
+// A host whose last part is a number is an IPv4 address.
+pub fn is_number(part: [u8]) -> Bool {
+  if part.starts_with_no_case_ascii("0x") {
+    return part[2..].all(byte => byte.to_digit(16) is not none)
+  }
+
+  not part.is_empty() and part.all(byte => byte.is_digit())
+}
