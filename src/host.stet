@@ -13,3 +13,18 @@ pub fn is_number(part: [u8]) -> Bool {
 
   not part.is_empty() and part.all(byte => byte.is_digit())
 }
+
+// Returns the host without its final dot, or none if it isn't a domain name.
+pub fn domain_name(host: [u8]) -> [u8]? {
+  name = host.strip_suffix(".") else host
+  if name.is_empty() or name.starts_with(".") or name.ends_with(".") { return none }
+  if name.contains("..") or has_forbidden_byte(name) { return none }
+  if is_number(name[part_start(name, name.size)..]) { return none }
+  name
+}
+
+// Returns where the part that ends at `end` begins.
+pub fn part_start(name: [u8], end: Int) -> Int {
+  dot = name[..end].find_last('.') else return 0
+  dot + 1
+}

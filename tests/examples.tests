@@ -1,0 +1,113 @@
+import boundary { BadEntry, Endings, Split }
+
+const list = """
+  // A few entries of each kind.
+  com
+  uk.com
+  blogspot.com  // A comment may follow an entry.
+
+  jp
+  kyoto.jp
+  ide.kyoto.jp
+  *.kobe.jp
+  !city.kobe.jp
+  *.ck
+  !www.ck
+  k12.ak.us
+  """
+
+fn site_of(host: Str) -> Text? { try Endings.parse(list).site(host) }
+
+test "a host is split into its subdomain, site and ending" {
+  endings = Endings.parse(list)
+  expect endings.split("a.b.shop.uk.com")
+    == Split { subdomain: "a.b", site: "shop.uk.com", ending: "uk.com" }
+  expect endings.split("shop.com") == Split { subdomain: none, site: "shop.com", ending: "com" }
+  expect endings.split("uk.com") == Split { subdomain: none, site: none, ending: "uk.com" }
+}
+
+test "the ending with the most parts wins" {
+  expect site_of("www.test.jp") == "test.jp"
+  expect site_of("www.test.kyoto.jp") == "test.kyoto.jp"
+  expect site_of("a.b.ide.kyoto.jp") == "b.ide.kyoto.jp"
+  expect site_of("ide.kyoto.jp") is none
+}
+
+test "the end of an entry isn't an entry" {
+  expect site_of("www.test.ak.us") == "ak.us"
+  expect site_of("www.test.k12.ak.us") == "test.k12.ak.us"
+}
+
+test "a wildcard stands for exactly one part" {
+  expect site_of("kobe.jp") == "kobe.jp"
+  expect site_of("c.kobe.jp") is none
+  expect site_of("a.b.c.kobe.jp") == "b.c.kobe.jp"
+  expect site_of("a.b.test.ck") == "b.test.ck"
+}
+
+test "an exception beats every other match, even a longer one" {
+  expect site_of("city.kobe.jp") == "city.kobe.jp"
+  expect site_of("www.www.ck") == "www.ck"
+  expect Endings(["a.b.c", "x.a.b.c", "*.b.c", "!b.c"]).site("w.x.a.b.c") == "b.c"
+}
+
+test "the longer of two exceptions wins" {
+  expect Endings(["!b.c", "!a.b.c"]).site("x.a.b.c") == "a.b.c"
+}
+
+test "with no match, the last part is the ending" {
+  expect site_of("a.b.example") == "b.example"
+  expect site_of("localhost") is none
+  expect Endings([]).site("a.b.c") == "b.c"
+}
+
+test "matches fall only on whole parts" {
+  expect site_of("a.notuk.com") == "notuk.com"
+  expect site_of("a.k.com") == "k.com"
+  expect site_of("a.uk.company") == "uk.company"
+  expect site_of("a.wwww.ck") == "a.wwww.ck"
+}
+
+test "case makes no difference, and the answer keeps the host's own" {
+  expect site_of("WwW.Shop.UK.com") == "Shop.UK.com"
+  expect Endings(["*.CK", "!WWW.Ck"]).site("a.www.ck") == "www.ck"
+}
+
+test "a final dot stays on the answer" {
+  expect Endings.parse(list).split("www.shop.uk.com.")
+    == Split { subdomain: "www", site: "shop.uk.com.", ending: "uk.com." }
+}
+
+test "what isn't a domain name isn't split" {
+  host = each(
+    "",
+    ".",
+    ".com",
+    "a..com",
+    "a..b.c.com",
+    "a.com..",
+    "10.0.0.1",
+    "10.0.0.1.",
+    "1.0x7f",
+    "[::1]",
+    "::ffff:1.2.3.4",
+    "a.uk.com:80",
+    "a.com/b.com",
+    "me@a.com",
+    "a.com\n",
+    "a b.com",
+  )
+  expect Endings.parse(list).split(host) is none
+}
+
+test "a list may have a byte order mark and CR LF" {
+  expect Endings.parse("\u{feff}co.uk\r\n\r\n  *.ck\r\n").site("a.b.co.uk") == "b.co.uk"
+}
+
+test "a bad entry is reported with its line" {
+  bad = BadEntry { line: 3, text: "co..uk", problem: :empty_part }
+  expect Endings.parse("// First\n\nco..uk") fails BadEntry { line: 3, text: "co..uk", .. }
+  expect Endings(["uk", ""]) fails BadEntry { line: 2, problem: :empty_part, .. }
+  expect Endings.parse("com net") fails BadEntry { problem: :bad_character, .. }
+  expect "{bad}" == `line 3: "co..uk" has an empty part`
+}
