@@ -1,0 +1,33 @@
+// A slow and obvious version, written from the words of SPEC.md and NOTES.md. It tries every entry
+// against the host, and calls nothing of the package's.
+
+pub fn ending_of(entries: [Text], host: Str) -> Text {
+  parts = host.split('.').list()
+  var longest = 1, longest_exception = 0
+  for entry in entries {
+    pattern = entry.trim_prefix("!").split('.').list()
+    if not matches(pattern, parts) { continue }
+    if entry.starts_with("!") {
+      longest_exception = max(longest_exception, pattern.size)
+    } else {
+      longest = max(longest, pattern.size)
+    }
+  }
+
+  parts.last_items(if longest_exception > 0 { longest_exception - 1 } else { longest }).join(".")
+}
+
+pub fn site_of(entries: [Text], host: Str) -> Text? {
+  parts = host.split('.').list()
+  size = ending_of(entries, host).split('.').count() + 1
+  if size > parts.size { none } else { parts.last_items(size).join(".") }
+}
+
+fn matches(pattern: [Str], parts: [Str]) -> Bool {
+  if pattern.size > parts.size { return false }
+  for i, part in parts.last_items(pattern.size) {
+    if pattern[i] != "*" and pattern[i].lower_ascii() != part.lower_ascii() { return false }
+  }
+
+  true
+}
