@@ -71,6 +71,30 @@ pub fn Endings.site(self, host: Str) -> Str? {
   (try @split(host)).site
 }
 
+// Returns the entries that were kept, sorted and in lower case.
+pub fn Endings.entries(self) -> List<Text> {
+  // Children are numbered in the order of their parents, so each name lands at its node's number.
+  var names: List<Text> = [""], entries = List<Text>()
+  for node in 0..@nodes.count() {
+    children = @shape.children(node)
+    for child in children.first..children.end {
+      label = @nodes.label(child)
+      names.push(if node == 0 { label } else { "{label}.{names[node]}" })
+    }
+
+    marks = @nodes.marks(node)
+    if marks.is_ending { entries.push(names[node]) }
+    if marks.has_wildcard { entries.push("*.{names[node]}") }
+    if marks.is_exception { entries.push("!{names[node]}") }
+  }
+
+  entries.sort()
+  entries
+}
+
+// The size of the tree's arrays.
+pub fn Endings.size_in_bytes(self) -> Int { @shape.size_in_bytes() + @nodes.size_in_bytes() }
+
 fn read_entry(text: Str, line: Int) -> Entry fails BadEntry {
   Entry.parse(text) catch problem { fail BadEntry { line, text, problem } }
 }

@@ -2,7 +2,7 @@
 
 import ./entry { Entry }
 import ./nodes { Node, Nodes, key_of }
-import ./rules { Marks }
+import ./rules { Marks, Walk }
 import ./shape { Shape }
 
 // The root is first, and each node comes after its parent.
@@ -26,8 +26,11 @@ pub fn Draft.add(edit self, entry: Entry) {
   }
 }
 
-// Lays the nodes out level by level.
-pub fn Draft.pack(self) -> (Shape, Nodes) {
+// Drops the redundant entries, and lays out the rest level by level.
+pub fn Draft.pack(take self) -> (Shape, Nodes) {
+  @drop_redundant_marks()
+  @drop_bare_branches()
+
   var order: List<Size> = [0], done = 0
   while done < order.size {
     order.append(@nodes[order[done]].children.sorted_by(child => key_of(@nodes[child].label)))
@@ -50,4 +53,29 @@ fn Draft.child(edit self, parent: Size, label: Str) -> Size {
   }
 
   child
+}
+
+// Walks down to each node as a query would, and keeps the marks that matter there.
+fn Draft.drop_redundant_marks(edit self) {
+  // The only entry at the root is `*`, which every list has anyway.
+  @nodes[0].marks = Marks {}
+
+  var walks = List.filled(@nodes.size, Walk.new(0))
+  for parent in 0..@nodes.size {
+    for child in copy @nodes[parent].children {
+      marks = @nodes[child].marks
+      walks[child] = walks[parent].step(child, marks)
+      @nodes[child].marks = walks[parent].needed(marks)
+    }
+  }
+}
+
+// Unlinks the nodes that lead to no mark.
+fn Draft.drop_bare_branches(edit self) {
+  var leads_to_mark = List.filled(@nodes.size, false)
+  for index in reverse 0..@nodes.size {
+    edit node = @nodes[index]
+    node.children.retain(child => leads_to_mark[child])
+    leads_to_mark[index] = node.marks != Marks {} or not node.children.is_empty()
+  }
 }

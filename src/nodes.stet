@@ -63,6 +63,8 @@ pub fn Nodes.label(self, node: Size) -> Text {
   concat([head.filter(byte => byte != 0), @tail(node)]).into_text() else panic("a label is text")
 }
 
+pub fn Nodes.count(self) -> Int { @keys.size }
+
 pub fn Nodes.size_in_bytes(self) -> Int {
   2 * (@keys.size + @records.size) + 8 * @block_starts.size + @tails.size
 }

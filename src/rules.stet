@@ -8,7 +8,7 @@ pub data Marks {
 }
 
 // What's known after reading some of a name's parts, from right to left. A position stands for a
-// part: a query uses the offset at which the part begins.
+// part: a query uses the offset at which the part begins, and the builder uses its node's number.
 pub type Walk {
   position: Int,
   pub readonly ending: Int,  // The position of the first part of the best ending so far.
@@ -34,6 +34,17 @@ pub fn Walk.step(self, position: Int, marks: Marks) -> Walk {
 
   is_under_wildcard = marks.has_wildcard and not is_under_exception
   Walk { position, ending, is_under_wildcard, is_under_exception }
+}
+
+// Returns the marks that can change an answer, of those that the next step would read.
+pub fn Walk.needed(self, marks: Marks) -> Marks {
+  // An exception says that its parent is the ending, which may be so already.
+  if marks.is_exception {
+    return Marks { is_exception: @is_under_wildcard or @ending != @position }
+  }
+
+  if @is_under_exception { return Marks {} }
+  Marks { ..marks, is_ending: marks.is_ending and not @is_under_wildcard }
 }
 
 // Counts the parts in a host's ending. `path[i]` has the marks of its last i + 1 parts. This takes
@@ -79,6 +90,24 @@ pub fn ending_parts(path: [Marks]) -> Int {
   }
 
   walk.ending
+}
+
+// Walks a host's path twice: with all of its marks, and with only those that the builder keeps.
+pub fn dropping_keeps_the_ending(path: [Marks]) -> Bool {
+  claim result
+
+  var walk = Walk.new(0), after_dropping = Walk.new(0)
+  for at, marks in path {
+    invariant after_dropping.position == walk.position and after_dropping.ending == walk.ending
+    invariant after_dropping.is_under_wildcard == walk.is_under_wildcard
+    invariant walk.is_under_exception or not after_dropping.is_under_exception
+    invariant not (walk.is_under_exception and walk.is_under_wildcard)
+
+    after_dropping = after_dropping.step(at + 1, walk.needed(marks))
+    walk = walk.step(at + 1, marks)
+  }
+
+  after_dropping.ending == walk.ending
 }
 
 spec fn has_no_exception(path: [Marks], start: Int, end: Int) -> Bool {
