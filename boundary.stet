@@ -71,6 +71,15 @@ pub fn Endings.site(self, host: Str) -> Str? {
   (try @split(host)).site
 }
 
+// Whether two hosts have the same owner. A host with no site, such as a bare ending or an IP
+// address, is the same site only as itself.
+pub fn Endings.is_same_site(self, a: Str, b: Str) -> Bool {
+  claim never allocates
+
+  site = @site(a) else return a.bytes.equals_no_case_ascii(b)
+  @site(b) is some(other) and site.bytes.equals_no_case_ascii(other)
+}
+
 // Returns the entries that were kept, sorted and in lower case.
 pub fn Endings.entries(self) -> List<Text> {
   // Children are numbered in the order of their parents, so each name lands at its node's number.

@@ -45,3 +45,16 @@ test "a wide tree agrees with the model" {
   entries = entries_for(known).filter(_ => rng.below(5) == 0)
   expect_agreement(entries, known + known.map(name => "w.x.{name.upper_ascii()}"))
 }
+
+test "hosts are the same site exactly when the model gives them one owner" (seed: u32) {
+  entries = small_list(seed)
+  endings = endings_of(entries)
+  owners = small_hosts.map(host => model.site_of(entries, host) else "nobody at {host}")
+  var rng = random.new(seed)
+  for _ in 0..5 {
+    i = rng.below(small_hosts.size)
+    for j, other in small_hosts {
+      expect endings.is_same_site(small_hosts[i], other.upper_ascii()) == (owners[i] == owners[j])
+    }
+  }
+}

@@ -100,6 +100,25 @@ test "what isn't a domain name isn't split" {
   expect Endings.parse(list).split(host) is none
 }
 
+fn is_same_site(a: Str, b: Str) -> Bool { Endings.parse(list).is_same_site(a, b) }
+
+test is_same_site {
+  "www.shop.com", "MAIL.Shop.com"        => true
+  "shop.com", "a.b.shop.com"             => true
+  "a.city.kobe.jp", "b.city.kobe.jp"     => true
+  "ann.blogspot.com", "bob.blogspot.com" => false
+  "ann.blogspot.com", "blogspot.com"     => false
+  "shop.com", "myshop.com"               => false
+  "shop.com", "shop.com."                => false
+  "kobe.jp", "a.b.kobe.jp"               => false
+  "kobe.jp", "b.kobe.jp"                 => false
+  "localhost", "LOCALHOST"               => true
+  "10.0.0.1", "10.0.0.1"                 => true
+  "10.0.0.1", "192.168.0.1"              => false
+  "[::1]", "[::1]"                       => true
+  "ann.uk.com:80", "bob.uk.com:80"       => false
+}
+
 test "a list may have a byte order mark and CR LF" {
   expect Endings.parse("\u{feff}co.uk\r\n\r\n  *.ck\r\n").site("a.b.co.uk") == "b.co.uk"
 }
