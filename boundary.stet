@@ -6,6 +6,7 @@ pub module
 import ./src/draft { Draft }
 import ./src/entry { Entry }
 import ./src/host as hosts
+import ./src/label { Label, TooLong, is_same_name }
 import ./src/nodes { Nodes }
 import ./src/rules { Marks, Walk }
 import ./src/shape { Shape }
@@ -76,11 +77,11 @@ pub fn Endings.site(self, host: Str) -> Str? {
 pub fn Endings.is_same_site(self, a: Str, b: Str) -> Bool {
   claim never allocates
 
-  site = @site(a) else return a.bytes.equals_no_case_ascii(b)
-  @site(b) is some(other) and site.bytes.equals_no_case_ascii(other)
+  site = @site(a) else return is_same_name(a, b)
+  @site(b) is some(other) and is_same_name(site, other)
 }
 
-// Returns the entries that were kept, sorted and in lower case.
+// Returns the entries that were kept, sorted, in lower case and in their `xn--` forms.
 pub fn Endings.entries(self) -> List<Text> {
   // Children are numbered in the order of their parents, so each name lands at its node's number.
   var names: List<Text> = [""], entries = List<Text>()
@@ -113,17 +114,25 @@ fn Endings.of_draft(take draft: Draft) -> Endings {
   Endings { shape, nodes }
 }
 
-fn Endings.ending_start(self, name: [u8]) -> Int {
+fn Endings.ending_start(self, name: Str) -> Int {
   var walk = Walk.new(name.size), node: Size = 0, end = name.size
   while end > 0 {
     start = hosts.part_start(name, end)
 
     // A wildcard matches a part that isn't in the tree, but nothing further left can match.
-    node = @nodes.find(@shape.children(node), name[start..end])
-      else return walk.step(start, Marks {}).ending
+    node = @child(node, name[start..end]) else return walk.step(start, Marks {}).ending
     walk = walk.step(start, @nodes.marks(node))
     end = start - 1
   }
 
   walk.ending
+}
+
+fn Endings.child(self, parent: Size, part: Str) -> Size? {
+  siblings = @shape.children(parent)
+  if part.bytes.is_ascii() { return @nodes.find(siblings, part) }
+
+  // No entry has a part that's too long.
+  spelled = Label(part) catch TooLong {} { return none }
+  @nodes.find(siblings, spelled.bytes())
 }

@@ -1,7 +1,7 @@
 // One entry of a list: `co.uk`, `*.ck` or `!www.ck`.
 
 import ./host
-import ./nodes { max_label_size }
+import ./label { Label, TooLong }
 
 pub type Kind = ending | wildcard | exception
 
@@ -39,6 +39,6 @@ fn label_of(part: Str) -> Text fails Problem {
   if part.is_empty() { fail :empty_part }
   if part.has('*') { fail :misplaced_wildcard }
   if part.has('!') or host.has_forbidden_byte(part) { fail :bad_character }
-  if part.size > max_label_size { fail :long_part }
-  part.lower_ascii()
+  label = Label(part) catch TooLong {} { fail :long_part }
+  label.bytes().utf8() else panic("a label is ASCII")
 }

@@ -15,7 +15,7 @@ pub fn is_number(part: [u8]) -> Bool {
 }
 
 // Returns the host without its final dot, or none if it isn't a domain name.
-pub fn domain_name(host: [u8]) -> [u8]? {
+pub fn domain_name(host: Str) -> Str? {
   name = host.strip_suffix(".") else host
   if name.is_empty() or name.starts_with(".") or name.ends_with(".") { return none }
   if name.contains("..") or has_forbidden_byte(name) { return none }

@@ -1,15 +1,12 @@
 // Each node's label and marks, packed into four bytes and the label's tail.
 //
-// A label is one part of a name, in lower case. Its head is its first two bytes, and its tail is
-// the rest. Its key is its head XORed with a hash of its tail. That spreads siblings out, so a
+// A label is one part of a name, in lower-case ASCII. Its head is its first two bytes, and its tail
+// is the rest. Its key is its head XORed with a hash of its tail. That spreads siblings out, so a
 // search seldom looks at more than one tail. And since a key and a tail give the head back, the
 // head isn't stored.
 
 import ./rules { Marks }
 import ./shape { Siblings }
-
-// DNS allows no longer label (RFC 1035, section 2.3.4).
-pub const max_label_size = 63
 
 const head_size = 2
 

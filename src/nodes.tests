@@ -1,3 +1,5 @@
+import ./label { max_label_size }
+
 fn siblings_named(labels: [Text]) -> Nodes {
   Nodes.new(labels.sorted_by(label => key_of(label)).map(label => Node { label, marks: Marks {} }))
 }

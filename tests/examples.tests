@@ -73,6 +73,32 @@ test "case makes no difference, and the answer keeps the host's own" {
   expect Endings(["*.CK", "!WWW.Ck"]).site("a.www.ck") == "www.ck"
 }
 
+test "case makes no difference outside ASCII either" {
+  endings = Endings(["МСК.рф", "co.uk"])
+  expect endings.site("www.Пример.мск.РФ") == "Пример.мск.РФ"
+  expect endings.is_same_site("a.пример.мск.рф", "b.ПРИМЕР.МСК.РФ")
+  expect not endings.is_same_site("пример.мск.рф", "другой.МСК.РФ")
+
+  // The Kelvin sign is a capital k.
+  expect endings.site("a.b.co.u\u{212a}") == "b.co.u\u{212a}"
+}
+
+test "a part matches in Unicode and in its xn-- form" {
+  spellings = ["公司.香港", "xn--55qx5d.XN--J6W193G", "公司.xn--j6w193g"]
+  endings = Endings([each(spellings)])
+  ending = each(spellings)
+  expect endings.entries() == ["xn--55qx5d.xn--j6w193g"]
+  expect endings.site("www.食狮.{ending}") == "食狮.{ending}"
+  expect endings.is_same_site("食狮.{ending}", "www.xn--85x722f.公司.香港")
+  expect not endings.is_same_site("ann.{ending}", "bob.{ending}")
+}
+
+test "a host's parts may be of any length" {
+  long = each("a", "é").repeat(300)
+  expect site_of("www.{long}.com") == "{long}.com"
+  expect site_of("www.a.{long}.ck") == "a.{long}.ck"
+}
+
 test "a final dot stays on the answer" {
   expect Endings.parse(list).split("www.shop.uk.com.")
     == Split { subdomain: "www", site: "shop.uk.com.", ending: "uk.com." }

@@ -1,0 +1,124 @@
+// The one spelling of a part that the tree stores: its case is folded, and if it isn't ASCII, it's
+// then put in its `xn--` form (RFC 3492). Lists are usually in Unicode and a browser's hosts in
+// ASCII, so without this, `a.xn--55qx5d.cn` would miss the ending `公司.cn`.
+
+import unicode
+
+// DNS allows no longer label (RFC 1035, section 2.3.4).
+pub const max_label_size = 63
+
+// Punycode's parameters (RFC 3492, section 5).
+const digits = "abcdefghijklmnopqrstuvwxyz0123456789"
+const base = 36
+const min_threshold = 1
+const max_threshold = 26
+const skew = 38
+const damp = 700
+const first_bias = 72
+const first_non_ascii = 128
+
+// It's stored in place, so that a query can make one without allocating.
+pub type Label { buffer: [u8; max_label_size] = [0; max_label_size], size: Size = 0 }
+  where size <= max_label_size
+
+pub data TooLong {}
+
+pub fn Label.new(part: Str) -> Label fails TooLong {
+  var codes = [0; max_label_size], count = 0
+  for char in part.chars {
+    // Each character takes at least a byte.
+    if count == max_label_size { fail TooLong {} }
+    codes[count] = Int(unicode.fold_char(char))
+    count += 1
+  }
+
+  var label = Label {}
+  label.encode(codes[..count])
+  label
+}
+
+pub fn Label.bytes(self) -> [u8] { @buffer[..@size] }
+
+// Whether two names have the same parts, however each part is spelled.
+pub fn is_same_name(a: Str, b: Str) -> Bool {
+  if a.bytes.equals_no_case_ascii(b) { return true }
+  if a.bytes.is_ascii() and b.bytes.is_ascii() { return false }
+
+  var other_parts = b.split('.')
+  for part in a.split('.') {
+    other = other_parts.next() else return false
+    if not is_same_part(part, other) { return false }
+  }
+
+  other_parts.next() is none
+}
+
+fn is_same_part(a: Str, b: Str) -> Bool {
+  // A part that's too long has no `xn--` form, so only its case can vary.
+  (Label(a).bytes() == Label(b).bytes()) catch TooLong {} { unicode.equals_no_case(a, b) }
+}
+
+// The ASCII characters come first. Then each of the others, from the lowest code up, is written as
+// the number of steps through (code, position) pairs since the one before.
+fn Label.encode(edit self, codes: [Int]) fails TooLong {
+  ascii_count = codes.count(code => code < first_non_ascii)
+  if ascii_count < codes.size {
+    for byte in "xn--".bytes { @push(byte) }
+  }
+
+  for code in codes {
+    if code < first_non_ascii { @push(u8(code)) }
+  }
+
+  if 0 < ascii_count < codes.size { @push('-') }
+
+  var done = ascii_count, lowest_left = first_non_ascii, steps = 0, bias = first_bias
+  while done < codes.size {
+    var next = Int.max_value()
+    for code in codes {
+      if code >= lowest_left { next = min(next, code) }
+    }
+
+    steps += (next - lowest_left) * (done + 1)
+    for code in codes {
+      if code < next { steps += 1 }
+      if code == next {
+        @push_number(steps, bias)
+        bias = next_bias(steps / if done == ascii_count { damp } else { 2 }, done + 1)
+        steps = 0
+        done += 1
+      }
+    }
+
+    steps += 1
+    lowest_left = next + 1
+  }
+}
+
+// A digit that's below its threshold ends the number.
+fn Label.push_number(edit self, number: Int, bias: Int) fails TooLong {
+  var rest = number, place = base
+  loop {
+    threshold = (place - bias).clamp(min_threshold, max_threshold)
+    if rest < threshold { return @push(digits[rest]) }
+    @push(digits[threshold + (rest - threshold) % (base - threshold)])
+    rest = (rest - threshold) / (base - threshold)
+    place += base
+  }
+}
+
+fn next_bias(damped_steps: Int, done: Int) -> Int {
+  var steps = damped_steps + damped_steps / done, bias = 0
+  while steps > (base - min_threshold) * max_threshold / 2 {
+    steps /= base - min_threshold
+    bias += base
+  }
+
+  bias + (base - min_threshold + 1) * steps / (steps + skew)
+}
+
+fn Label.push(edit self, byte: u8) fails TooLong {
+  if @size == max_label_size { fail TooLong {} }
+  @buffer[@size] = byte
+  @size += 1
+}
