@@ -50,7 +50,7 @@ pub fn Endings.parse(list: Str) -> Endings fails BadEntry {
 
 // Returns none if the host isn't a domain name, as with an IP address, an empty part or a port.
 // A final dot is allowed, and stays on the ending and the site.
-pub fn Endings.split(self, host: Str) -> Split? {
+pub simd fn Endings.split(self, host: Str) -> Split? {
   from host
   claim never allocates
 
@@ -114,7 +114,7 @@ fn Endings.of_draft(take draft: Draft) -> Endings {
   Endings { shape, nodes }
 }
 
-fn Endings.ending_start(self, name: Str) -> Int {
+inline fn Endings.ending_start(self, name: Str) -> Int {
   var walk = Walk.new(name.size), node: Size = 0, end = name.size
   while end > 0 {
     start = hosts.part_start(name, end)
@@ -128,7 +128,7 @@ fn Endings.ending_start(self, name: Str) -> Int {
   walk.ending
 }
 
-fn Endings.child(self, parent: Size, part: Str) -> Size? {
+inline fn Endings.child(self, parent: Size, part: Str) -> Size? {
   siblings = @shape.children(parent)
   if part.bytes.is_ascii() { return @nodes.find(siblings, part) }
 

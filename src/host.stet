@@ -3,28 +3,65 @@
 const forbidden = ascii_set_where(c => c <= ' ' or c == 0x7f or `#%/:<>?@[\]^|`.has(c))
 
 // Catches an IPv6 address, a port, a path and a user's name.
-pub fn has_forbidden_byte(text: [u8]) -> Bool { text.find_in(forbidden) is not none }
+pub inline fn has_forbidden_byte(text: [u8]) -> Bool { text.find_in(forbidden) is not none }
 
 // A host whose last part is a number is an IPv4 address.
-pub fn is_number(part: [u8]) -> Bool {
+pub inline fn is_number(part: [u8]) -> Bool {
+  if not (part.first() is some('0'..='9')) { return false }
   if part.starts_with_no_case_ascii("0x") {
     return part[2..].all(byte => byte.to_digit(16) is not none)
   }
 
-  not part.is_empty() and part.all(byte => byte.is_digit())
+  part.all(byte => byte.is_digit())
 }
 
 // Returns the host without its final dot, or none if it isn't a domain name.
-pub fn domain_name(host: Str) -> Str? {
+pub inline fn domain_name(host: Str) -> Str? {
   name = host.strip_suffix(".") else host
-  if name.is_empty() or name.starts_with(".") or name.ends_with(".") { return none }
-  if name.contains("..") or has_forbidden_byte(name) { return none }
+  if has_empty_part(name) or has_forbidden_byte(name) { return none }
   if is_number(name[part_start(name, name.size)..]) { return none }
   name
 }
 
 // Returns where the part that ends at `end` begins.
-pub fn part_start(name: [u8], end: Int) -> Int {
-  dot = name[..end].find_last('.') else return 0
-  dot + 1
+pub inline fn part_start(name: [u8], end: Int) -> Int {
+  require 0 <= end <= name.size
+  claim 0 <= result <= end and (result == 0 or name[result - 1] == '.')
+  claim every i in result..end { name[i] != '.' }
+
+  var at = end
+  while at >= 8 {
+    invariant 0 <= at <= end and every i in at..end { name[i] != '.' }
+
+    dots = dots_in(name.load_le64(at - 8))
+    if dots != 0 { return at - dots.leading_zeros() / 8 }
+    at -= 8
+  }
+
+  8 - dots_in(name[..at].load_le64_padded()).leading_zeros() / 8
+}
+
+inline fn has_empty_part(name: [u8]) -> Bool {
+  tested claim result == concat([".", name, "."]).contains("..")
+
+  if name.is_empty() or name[0] == '.' or name[name.size - 1] == '.' { return true }
+  if name.size < 8 { return has_two_dots(name.load_le64_padded()) }
+
+  // The words overlap, so that each pair of neighbors is inside one of them.
+  var found = has_two_dots(name.load_le64(name.size - 8))
+  for at in 0..name.size - 8 by 7 { found |= has_two_dots(name.load_le64(at)) }
+  found
+}
+
+inline fn has_two_dots(word: u64) -> Bool { (dots_in(word) & (dots_in(word) >> 8)) != 0 }
+
+// Sets the top bit of each byte that's a dot, and clears every other bit.
+inline fn dots_in(word: u64) -> u64 {
+  claim every k in 0..8 {
+    u8.wrap(result >> (8 * k)) == if u8.wrap(word >> (8 * k)) == '.' { 0x80 } else { 0 }
+  }
+
+  low_bits: u64 = 0x7f7f_7f7f_7f7f_7f7f
+  difference = word ^ 0x2e2e_2e2e_2e2e_2e2e
+  ~(((difference & low_bits) +% low_bits) | difference | low_bits)
 }

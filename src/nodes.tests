@@ -5,7 +5,7 @@ fn siblings_named(labels: [Text]) -> Nodes {
 }
 
 fn found_label(nodes: Nodes, part: Str) -> Text? {
-  nodes.label(try nodes.find(Siblings { first: 0, end: nodes.keys.size }, part))
+  nodes.label(try nodes.find(Siblings { first: 0, end: nodes.count() }, part))
 }
 
 test "a label is found only whole, in either case" {
@@ -41,4 +41,24 @@ test "blocks of the longest labels read back, with their marks" (marks: Marks) {
   for node, label in labels {
     expect nodes.label(node) == label and nodes.marks(node) == marks
   }
+}
+
+test "a search finds keys that are bunched far from where it starts" {
+  is_low = each(true, false)
+  all = List.filled_by(3000, i => "host{i}")
+  bunched = all.filter(label => if is_low { key_of(label) < 6000 } else { key_of(label) > 59_000 })
+  expect bunched.size > 4 * window
+
+  nodes = siblings_named(bunched)
+  for label in all {
+    expect (found_label(nodes, label) == label) == bunched.has(label)
+  }
+}
+
+test "a run of equal keys may be longer than a window" {
+  labels = List.filled_by(128, i => "aa{i.to_radix(2, 7).replace("0", "[").replace("1", "\{")}")
+  expect labels.all(label => key_of(label) == key_of(labels[0]))
+
+  nodes = siblings_named(labels)
+  for label in labels { expect found_label(nodes, label) == label }
 }

@@ -8,13 +8,15 @@
 const nodes_per_sample = 16
 
 // The first bit is the lowest one of the first word.
-pub type Shape { words: List<u64> = [], samples: List<Size> = [] }
+pub type Shape { words: List<u64> = [], samples: List<Size> = [], root_child_count: Size }
 
 // The nodes from `first` up to, but not including, `end`.
 pub data Siblings { first: Size, end: Size }
 
-// Takes each node's number of children, in level order.
+// Takes each node's number of children, in level order. A tree has at least its root.
 pub fn Shape.new(child_counts: [Size]) -> Shape {
+  require not child_counts.is_empty()
+
   bit_count = child_counts.sum() + child_counts.size
   var words = List.filled(bit_count.ceil_div(64), u64(0)), samples = List<Size>(), at = 0
   for node, count in child_counts {
@@ -23,10 +25,13 @@ pub fn Shape.new(child_counts: [Size]) -> Shape {
     at += count + 1
   }
 
-  Shape { words, samples }
+  Shape { words, samples, root_child_count: child_counts[0] }
 }
 
-pub fn Shape.children(self, node: Size) -> Siblings {
+pub inline fn Shape.children(self, node: Size) -> Siblings {
+  // Every query starts at the root, whose run is usually the longest.
+  if node == 0 { return Siblings { first: 1, end: 1 + @root_child_count } }
+
   start = @run_start(node)
   first = start - node + 1
   Siblings { first, end: first + (@nth_zero(start, 0) - start) }
@@ -34,7 +39,7 @@ pub fn Shape.children(self, node: Size) -> Siblings {
 
 pub fn Shape.size_in_bytes(self) -> Int { 8 * (@words.size + @samples.size) }
 
-fn Shape.run_start(self, node: Size) -> Size {
+inline fn Shape.run_start(self, node: Size) -> Size {
   sample = @samples[node / nodes_per_sample]
   runs_between = node % nodes_per_sample
   if runs_between == 0 { sample } else { @nth_zero(sample, runs_between - 1) + 1 }

@@ -14,8 +14,8 @@ test "child counts are written in unary" {
 
 test "a lone root has no children" { expect_children_in_level_order([0]) }
 
-test "each node finds its children" (counts: List<u8>) {
-  expect_children_in_level_order(counts.map(count => Size(count)))
+test "each node finds its children" (root: u8, counts: List<u8>) {
+  expect_children_in_level_order([Size(root)] + counts.map(count => Size(count)))
 }
 
 test "runs are found across words and samples" {
