@@ -53,6 +53,7 @@ pub fn Endings.parse(list: Str) -> Endings fails BadEntry {
 pub simd fn Endings.split(self, host: Str) -> Split? {
   from host
   claim never allocates
+  claim terminates
 
   name = try hosts.domain_name(host)
   start = @ending_start(name)
@@ -68,6 +69,7 @@ pub simd fn Endings.split(self, host: Str) -> Split? {
 pub fn Endings.site(self, host: Str) -> Str? {
   from host
   claim never allocates
+  claim terminates
 
   (try @split(host)).site
 }
@@ -76,6 +78,7 @@ pub fn Endings.site(self, host: Str) -> Str? {
 // address, is the same site only as itself.
 pub fn Endings.is_same_site(self, a: Str, b: Str) -> Bool {
   claim never allocates
+  claim terminates
 
   site = @site(a) else return is_same_name(a, b)
   @site(b) is some(other) and is_same_name(site, other)

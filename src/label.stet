@@ -24,11 +24,11 @@ pub type Label { buffer: [u8; max_label_size] = [0; max_label_size], size: Size 
 pub data TooLong {}
 
 pub fn Label.new(part: Str) -> Label fails TooLong {
-  var codes = [0; max_label_size], count = 0
+  var codes = [u32(0); max_label_size], count = 0
   for char in part.chars {
     // Each character takes at least a byte.
     if count == max_label_size { fail TooLong {} }
-    codes[count] = Int(unicode.fold_char(char))
+    codes[count] = u32(Int(unicode.fold_char(char)))
     count += 1
   }
 
@@ -60,7 +60,7 @@ fn is_same_part(a: Str, b: Str) -> Bool {
 
 // The ASCII characters come first. Then each of the others, from the lowest code up, is written as
 // the number of steps through (code, position) pairs since the one before.
-fn Label.encode(edit self, codes: [Int]) fails TooLong {
+fn Label.encode(edit self, codes: [u32]) fails TooLong {
   ascii_count = codes.count(code => code < first_non_ascii)
   if ascii_count < codes.size {
     for byte in "xn--".bytes { @push(byte) }
@@ -73,12 +73,10 @@ fn Label.encode(edit self, codes: [Int]) fails TooLong {
   if 0 < ascii_count < codes.size { @push('-') }
 
   var done = ascii_count, lowest_left = first_non_ascii, steps = 0, bias = first_bias
-  while done < codes.size {
-    var next = Int.max_value()
-    for code in codes {
-      if code >= lowest_left { next = min(next, code) }
-    }
+  loop {
+    decreases (1 << 32) - lowest_left
 
+    next = lowest_from(codes, lowest_left) else return
     steps += (next - lowest_left) * (done + 1)
     for code in codes {
       if code < next { steps += 1 }
@@ -95,10 +93,25 @@ fn Label.encode(edit self, codes: [Int]) fails TooLong {
   }
 }
 
+fn lowest_from(codes: [u32], floor: Int) -> Int? {
+  claim if result is some(code) { floor <= code < 1 << 32 }
+
+  var lowest = 1 << 32
+  for code in codes {
+    invariant floor <= lowest or lowest == 1 << 32
+
+    if floor <= code < lowest { lowest = code }
+  }
+
+  if lowest < 1 << 32 { lowest } else { none }
+}
+
 // A digit that's below its threshold ends the number.
 fn Label.push_number(edit self, number: Int, bias: Int) fails TooLong {
   var rest = number, place = base
   loop {
+    decreases max_label_size - @size
+
     threshold = (place - bias).clamp(min_threshold, max_threshold)
     if rest < threshold { return @push(digits[rest]) }
     @push(digits[threshold + (rest - threshold) % (base - threshold)])
