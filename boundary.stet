@@ -86,19 +86,16 @@ pub fn Endings.is_same_site(self, a: Str, b: Str) -> Bool {
 
 // Returns the entries that were kept, sorted, in lower case and in their `xn--` forms.
 pub fn Endings.entries(self) -> List<Text> {
-  // Children are numbered in the order of their parents, so each name lands at its node's number.
-  var names: List<Text> = [""], entries = List<Text>()
+  // Children are numbered in the order of their parents, so each node's parent lands at its number.
+  var parents: List<Size> = [0], entries = List<Text>()
   for node in 0..@nodes.count() {
     children = @shape.children(node)
-    for child in children.first..children.end {
-      label = @nodes.label(child)
-      names.push(if node == 0 { label } else { "{label}.{names[node]}" })
-    }
+    parents.grow_by(children.end - children.first, node)
 
     marks = @nodes.marks(node)
-    if marks.is_ending { entries.push(names[node]) }
-    if marks.has_wildcard { entries.push("*.{names[node]}") }
-    if marks.is_exception { entries.push("!{names[node]}") }
+    if marks.is_ending { entries.push(@name(node, parents)) }
+    if marks.has_wildcard { entries.push("*.{@name(node, parents)}") }
+    if marks.is_exception { entries.push("!{@name(node, parents)}") }
   }
 
   entries.sort()
@@ -138,4 +135,14 @@ inline fn Endings.child(self, parent: Size, part: Str) -> Size? {
   // No entry has a part that's too long.
   spelled = Label(part) catch TooLong {} { return none }
   @nodes.find(siblings, spelled.bytes())
+}
+
+fn Endings.name(self, node: Size, parents: [Size]) -> Text {
+  var labels = List<Text>(), at = node
+  while at != 0 {
+    labels.push(@nodes.label(at))
+    at = parents[at]
+  }
+
+  labels.join(".")
 }
