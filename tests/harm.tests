@@ -1,0 +1,55 @@
+// What would hurt a browser's users, stated without the rule for which match wins.
+
+import boundary { Endings }
+import ./worlds { endings_of, small_list }
+
+test "two owners under a listed ending or wildcard are never the same site" (seed: u32) {
+  // An exception is how a list says that a name has one owner after all.
+  entries = small_list(seed).filter(entry => not entry.starts_with("!"))
+  endings = endings_of(entries)
+  for entry in entries {
+    ending = entry.replace("*", "any")
+    expect not endings.is_same_site("www.ann.{ending}", "www.bob.{ending}")
+    expect not endings.is_same_site("ann.{ending}", ending)
+  }
+}
+
+type Piece = dot | uk | co | upper | digit | colon | star | accent | kelvin | other(Char)
+
+fn text_of(pieces: [Piece]) -> Text {
+  pieces
+    .map(piece => match piece {
+      :dot => Text(".")
+      :uk => ".uk"
+      :co => ".co"
+      :upper => "CO"
+      :digit => "0"
+      :colon => ":"
+      :star => "*"
+      :accent => "é"
+      :kelvin => "\u{212a}"
+      :other(char) => "{char}"
+    })
+    .join("")
+}
+
+test "any text is refused or cut at dots, and compares consistently" (
+  a: List<Piece>,
+  b: List<Piece>,
+) {
+  endings = Endings(["co.uk", "*.é.uk", "!co.é.uk"])
+  (host, other) = (text_of(a), text_of(b))
+  expect endings.is_same_site(host, host)
+  expect endings.is_same_site(host, other) == endings.is_same_site(other, host)
+
+  split = endings.split(host) else return
+  expect ".{host}".ends_with(".{split.ending}")
+  site = split.site else return
+  expect ".{host}".ends_with(".{site}") and site.cut('.').1 == split.ending
+  expect endings.is_same_site(host, site)
+}
+
+test "any text is refused as a list, or its kept entries read back" (pieces: List<Piece>) {
+  kept = (Endings.parse(text_of(pieces)) catch _ { return }).entries()
+  expect endings_of(kept).entries() == kept
+}
