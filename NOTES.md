@@ -5,8 +5,10 @@ SPEC.md is silent on these. Each has the answer that the package gives today.
 
 - **Which of two matching exceptions wins?** The one with the most parts, which keeps more owners apart.
 - **What if no entry matches?** The last part is the ending, as in the Public Suffix List. So an entry of one part, such as `com`, is redundant, and a caller can't ask whether an ending was listed.
-- **Does `*.kobe.jp` make `kobe.jp` an ending?** No. A wildcard stands for exactly one part.
+- **Does `*.kobe.jp` make `kobe.jp` an ending?** No. A wildcard stands for exactly one part. libpsl says yes, so list `kobe.jp` too if you want that.
 - **May a wildcard stand in the middle of an entry?** No. As in the Public Suffix List, it's only the whole first part, and any other use is refused.
+- **Is `example.com.` the same site as `example.com`?** No, as in the URL Standard. The final dot doesn't affect matching, and stays on the site and the ending.
+- **How long may a part be?** In an entry, 63 bytes in its ASCII form, which is DNS's limit. A host's parts may be of any length.
 
 ## Rules that must always hold
 1. An exception beats every other match, and otherwise the ending with the most parts wins.
@@ -15,3 +17,10 @@ SPEC.md is silent on these. Each has the answer that the package gives today.
 4. Letter case makes no difference.
 5. Two owners under a shared ending are never called the same site.
 6. A query never allocates, and no host makes it crash or hang.
+
+## Other rules
+- A host isn't a domain name if it's empty, has an empty part, ends in a decimal or `0x` number, or has a space, an ASCII control character or one of `#%/:<>?@[\]^|`.
+- One bad entry refuses the whole list. An entry is bad if it isn't a domain name, has a final dot, a stray `*` or `!` or a part that's too long, or is an exception of one part.
+- In a list's text, a byte order mark and spaces around an entry are ignored, and a comment may follow an entry. A second word on the line is refused.
+- Case is Unicode's simple folding, so `ς` matches `σ`, and `ß` doesn't match `ss`. Nothing else is normalized: `。` isn't a dot, and an accent that's typed separately makes a different part.
+- `entries()` is sorted, in lower case and in `xn--` forms.

@@ -1,3 +1,64 @@
 # boundary
 
-Finds where a site's own name begins in a host name, given a list of shared endings.
+Finds where a site's own name begins in a host name: `shop.co.uk` has one owner, while `co.uk` is an ending that anyone can register under. You provide the endings, such as the Public Suffix List. The builder drops the redundant ones, and packs the rest from right to left into a LOUDS tree. Queries don't allocate.
+
+Add the package with `stet add DIR local/boundary`, where DIR is this folder. Then:
+
+```stet
+import local/boundary { Endings }
+
+fn main() {
+  endings = Endings.parse("co.uk\n*.kobe.jp\n!city.kobe.jp")
+  Console.print(endings.site("www.shop.co.uk") else "no site")  // shop.co.uk
+  Console.print(endings.site("www.city.kobe.jp") else "no site")  // city.kobe.jp
+  Console.print(endings.site("port.kobe.jp") else "no site")  // no site
+  Console.print("{endings.is_same_site("ann.co.uk", "bob.co.uk")}")  // false
+}
+```
+
+| Call | What it does |
+|-|-|
+| `Endings.parse(list)` | Builds the tree from text with an entry on each line, and `//` comments. It fails with a `BadEntry` that gives the line and the reason. |
+| `Endings.new(entries)` | The same, from a list of entries. |
+| `split(host)` | Returns the host's `subdomain`, `site` and `ending`, as slices of it, or none if it isn't a domain name. |
+| `site(host)` | Returns just the site. A host that's only an ending has none. |
+| `is_same_site(a, b)` | Says whether two hosts have the same site. A host with none is the same site only as itself. |
+| `entries()` | Lists the entries that were kept. |
+| `size_in_bytes()` | The size of the tree. |
+
+| Entry | What it means |
+|-|-|
+| `co.uk` | This is an ending. |
+| `*.kobe.jp` | Any one part before `kobe.jp` makes an ending. |
+| `!city.kobe.jp` | This is a site, so its ending is `kobe.jp`. |
+
+An exception beats every other match, and otherwise the ending with the most parts wins. With no match, the last part is the ending. Case makes no difference, in any script, and a part in Unicode matches its `xn--` form. Slices keep the host's own spelling, so compare hosts by `is_same_site`, and not by `==` on their sites. Pass the host that a URL parser gives you, with no port. NOTES.md has the edge cases.
+
+## Demo
+    stet build demo/main.stet -o tmp/demo
+    tmp/demo demo/endings.txt www.shop.co.uk MAIL.Shop.co.uk port.kobe.jp 10.0.0.1
+
+It prints:
+
+    www.shop.co.uk: site shop.co.uk, ending co.uk
+    MAIL.Shop.co.uk: site Shop.co.uk, ending co.uk (same site)
+    port.kobe.jp: a shared ending
+    10.0.0.1: not a domain name
+
+## Size and speed
+The Public Suffix List of February 2023 has 9,506 entries. The builder keeps 8,026 of them, in 78 KB, and takes about 10 ms. On one Xeon server, `split` takes about 130 ns under common endings, and 250 ns under entries picked at random. To time your own list:
+
+    stet build bench/main.stet -o tmp/bench
+    tmp/bench demo/endings.txt
+
+## What's proved
+- `split`, `site` and `is_same_site` never allocate, and never loop forever.
+- Given the entries that match a host, the rule picks the longest exception, and otherwise the ending with the most parts.
+- Given the same, leaving out the entries that the builder's rule calls redundant doesn't change the ending.
+- The search for the start of a part stops just after the nearest dot, or at the start of the name.
+
+## What's only tested
+- Finding the entries that match, on whole parts, which covers building, packing and searching the tree and feeding those two rules. Answers are compared with a plain model that tries every entry.
+- That the builder leaves no redundant entry.
+- Letter case, `xn--` forms, comparing sites, and refusing bad entries and hosts.
+- That no list or host causes a panic. Indexes and sums that aren't proved safe are checked at run time. test/large.stet tries 300,000 entries, an entry of 200,000 parts, and hosts of megabytes.
