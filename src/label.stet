@@ -98,8 +98,6 @@ fn lowest_from(codes: [u32], floor: Int) -> Int? {
 
   var lowest = 1 << 32
   for code in codes {
-    invariant floor <= lowest or lowest == 1 << 32
-
     if floor <= code < lowest { lowest = code }
   }
 

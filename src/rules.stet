@@ -68,23 +68,9 @@ pub fn ending_parts(path: [Marks]) -> Int {
 
   var walk = Walk.new(0)
   for at, marks in path {
-    invariant walk.position == at
     invariant walk.is_under_exception == not has_no_exception(path, 0, at)
     invariant walk.is_under_wildcard
       == (not walk.is_under_exception and (at == 0 or path[at - 1].has_wildcard))
-    invariant every i in 0..at {
-      if path[i].is_exception and has_no_exception(path, i + 1, at) { walk.ending == i }
-    }
-
-    invariant if at > 0 and not walk.is_under_exception {
-      1 <= walk.ending <= at and is_match(path, walk.ending - 1)
-    }
-
-    invariant if not walk.is_under_exception {
-      every i in 0..at {
-        if is_match(path, i) { i < walk.ending }
-      }
-    }
 
     walk = walk.step(at + 1, marks)
   }
@@ -98,8 +84,9 @@ pub fn dropping_keeps_the_ending(path: [Marks]) -> Bool {
 
   var walk = Walk.new(0), after_dropping = Walk.new(0)
   for at, marks in path {
+    // The walks differ only in that the second may have missed an exception, and everything but
+    // another exception is dropped below one.
     invariant after_dropping.position == walk.position and after_dropping.ending == walk.ending
-    invariant after_dropping.is_under_wildcard == walk.is_under_wildcard
     invariant walk.is_under_exception or not after_dropping.is_under_exception
     invariant not (walk.is_under_exception and walk.is_under_wildcard)
 
