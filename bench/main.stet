@@ -32,10 +32,27 @@ fn main() -> u8 {
 
   common = hosts_under(["com", "com", "com", "com", "org", "net", "de", "io", "co.uk", "com.br"])
   listed = hosts_under(entries.map(entry => entry.trim_prefix("!").replace("*", "any")) + ["com"])
+  tiny =
+    List.filled_by(host_count, i => "{Char(u8(Int('a') + i % 26))}.{["co", "io", "uk"][i % 3]}")
+  long = common.map(host => "{"subdomain.".repeat(20)}{host}")
+  foreign = hosts_under(["пример.рф", "公司.cn", "bücher.de"])
   indexes = timing.inputs(List.filled_by(host_count - 1, i => i))
   report = timing.run((edit bench) => {
     bench.time("split, common endings", indexes, i => endings.split(common[i])?.ending.size)
     bench.time("split, any entry", indexes, i => endings.split(listed[i])?.ending.size)
+    bench.time("split, tiny", indexes, i => endings.split(tiny[i])?.ending.size)
+    bench.time("split, 200 bytes", indexes, i => endings.split(long[i])?.ending.size)
+    bench.time("split, Unicode", indexes, i => endings.split(foreign[i])?.ending.size)
+    bench.time(
+      "is_same_site, Unicode",
+      indexes,
+      i => endings.is_same_site(foreign[i], foreign[i + 1]),
+    )
+    bench.time(
+      "build, three entries",
+      indexes,
+      _ => Endings.parse("co.uk\n*.ck\n!www.ck").size_in_bytes(),
+    )
     bench.time("is_same_site", indexes, i => endings.is_same_site(common[i], common[i + 1]))
   })
 
