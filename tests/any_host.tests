@@ -1,0 +1,109 @@
+// Compares the package with the plain version, on hosts of every size and spelling.
+
+import random { Rng }
+import ./plain
+import ./worlds { endings_of }
+
+fn expect_plain_answers(entries: [Text], hosts: [Text]) {
+  endings = endings_of(entries)
+  spelled = entries.map(entry => {
+    "{if entry.starts_with("!") { "!" } else { "" }}{plain.spelled(entry.trim_prefix("!"))}"
+  })
+
+  owners = hosts.map(host => plain.owner(spelled, host))
+  for i, host in hosts {
+    for j in max(0, i - 8)..min(i + 8, hosts.size) {
+      expect (host, hosts[j], endings.is_same_site(host, hosts[j]))
+        == (host, hosts[j], owners[i] == owners[j])
+    }
+
+    count = plain.ending_parts(spelled, host)
+    expect (host, endings.split(host) is none) == (host, count is none)
+    split = endings.split(host) else continue
+    expect split.ending == plain.last_parts(host, count else 0)
+    expect split.site == plain.last_parts(host, (count else 0) + 1)
+    expect (split.subdomain.map(it => "{it}.") else "") + (split.site else split.ending) == host
+  }
+}
+
+fn words_of(text: Str) -> List<Text> { text.words().map(word => Text(word)) }
+
+// These are in the Public Suffix List.
+const real_entries: List<Text> = words_of("""
+  com uk co.uk blogspot.co.uk *.sch.uk blogspot.com s3.amazonaws.com *.compute.amazonaws.com
+  s3.dualstack.ap-northeast-1.amazonaws.com github.io *.ck !www.ck jp *.kobe.jp !city.kobe.jp
+  chiyoda.tokyo.jp 東京.jp 公司.香港 ålesund.no bø.telemark.no pvt.k12.ma.us
+  naturalhistorymuseum.museum a.prod.fastly.net ישראל צהל.ישראל 0e.vc
+  """)
+
+test "real entries give the plain answers" {
+  var hosts = List<Text>()
+  for entry in real_entries {
+    name = entry.trim_prefix("!").replace("*", "any")
+    for spelling in [name, plain.spelled(name), name.upper_ascii(), "{name}."] {
+      for prefix in ["", "x", "shop.", "www.shop."] { hosts.push("{prefix}{spelling}") }
+    }
+  }
+
+  expect_plain_answers(real_entries, hosts)
+}
+
+test "every ASCII byte gives the plain answers, wherever it falls" {
+  at = each(0, 3, 4, 7, 9, 12, 14, 16)
+  host = "www.shop_.co.`u`k"
+  hosts = List.filled_by(128, byte => "{host[..at]}{Char(u8(byte))}{host[at + 1..]}")
+  expect_plain_answers(["co.`u`k", "shop_.co.`u`k"], hosts.flat_map(odd => [odd, Text(host)]))
+}
+
+test "hosts of every size give the plain answers" {
+  ending = each("", ".a", ".co.uk", ".ck", ".ck.", "..uk", ".1", ":1.uk", ".é")
+  var hosts = List<Text>()
+  for size in 0..72 {
+    part = "a".repeat(size)
+    hosts.extend(["{part}{ending}", "b.{part}{ending}", "{part}.b{ending}"])
+  }
+
+  expect_plain_answers(["co.uk", "*.ck", "*.{"a".repeat(40)}.a"], hosts)
+}
+
+// Parts that are easily mistaken for each other, or that end near the edge of a word.
+const tricky_parts: List<Text> = words_of("""
+  a b co uk k s ſ é É xn--9ca xn--9ca- bücher xn--bcher-kva 公司 xn--55qx5d 1a 0xg a_b a~b abcdefg
+  abcdefgh abcdefghi bbcdefghi abcdefghj abcdefghijklmnop abcdefghijklmnopq abcdefghiXklmnopq
+  abcdefghijklmnopqrstuvwxyz
+  """)
+
+fn one_of(edit rng: Rng, texts: [Text]) -> Text { texts[rng.below(texts.size)] }
+
+fn respelled(edit rng: Rng, name: Str) -> Text {
+  match rng.below(16) {
+    0 => name.upper_ascii()
+    1 => plain.spelled(name)
+    2 => name.replace("k", "\u{212a}")
+    3 => "{name}{one_of(edit rng, [".", ".", "..", ".1", ".0x", ":80"])}"
+    4 => "{one_of(edit rng, [".", "a..", "a b.", "*.", "x"])}{name}"
+    else => name
+  }
+}
+
+test "generated lists and hosts give the plain answers" (seed: u32) {
+  var rng = random.new(seed)
+  parts = rng.sample(tricky_parts, 2 + rng.below(6))
+  var names = copy parts[..2], entries = List<Text>(), hosts = List<Text>()
+  for _ in 0..12 {
+    name = "{one_of(edit rng, parts)}.{one_of(edit rng, names)}"
+    entries.push("{one_of(edit rng, ["", "", "", "*.", "!"])}{name}")
+    names.push(name)
+  }
+
+  entries = rng.sample(entries + ["*.{names[0]}"], rng.below(13))
+  for name in names {
+    var host = name
+    for _ in 0..4 {
+      hosts.push(respelled(edit rng, host))
+      host = "{one_of(edit rng, if rng.chance(0.7) { parts } else { tricky_parts })}.{host}"
+    }
+  }
+
+  expect_plain_answers(entries, hosts)
+}

@@ -1,0 +1,85 @@
+// The plain version of the queries, for any text at all. It checks and spells a host a character at
+// a time, leaves the matching to the model, and calls nothing of the package's.
+
+import unicode
+import ./model
+
+// Takes entries that are already spelled. Returns how many parts the host's ending has.
+pub fn ending_parts(entries: [Text], host: Str) -> Int? {
+  name = host.trim_suffix(".")
+  parts = name.split('.').list()
+  if parts.any(part => part.is_empty()) or name.bytes.any(byte => is_forbidden(byte)) {
+    return none
+  }
+
+  if is_number(parts[parts.size - 1].lower_ascii()) { return none }
+  model.ending_of(entries, spelled(name)).split('.').count()
+}
+
+// Two hosts are the same site if they have the same owner.
+pub fn owner(entries: [Text], host: Str) -> Text {
+  nobody = "nobody at {spelled(host)}"
+  count = ending_parts(entries, host) else return nobody
+  spelled(last_parts(host, count + 1) else return nobody)
+}
+
+// A final dot stays on the answer, and doesn't begin a part.
+pub fn last_parts(host: Str, count: Int) -> Text? {
+  parts = host.split('.').list()
+  wanted = count + Int(host.ends_with("."))
+  if wanted > parts.size { none } else { parts.last_items(wanted).join(".") }
+}
+
+pub fn spelled(name: Str) -> Text { name.split('.').map(part => spelled_part(part)).join(".") }
+
+fn spelled_part(part: Str) -> Text {
+  folded = unicode.fold_simple(part)
+  if folded.bytes.is_ascii() { return folded }
+  encoded = "xn--{punycode(folded.char_list().map(char => Int(char)))}"
+  if encoded.size <= 63 { encoded } else { folded }
+}
+
+fn is_forbidden(byte: u8) -> Bool { byte <= ' ' or byte == 0x7f or `#%/:<>?@[\]^|`.has(byte) }
+
+fn is_number(part: Str) -> Bool {
+  part.trim_chars(ascii_set("0123456789")).is_empty()
+    or (part.starts_with("0x") and part[2..].trim_chars(ascii_set("0123456789abcdef")).is_empty())
+}
+
+// RFC 3492, section 6.3, with its names.
+fn punycode(input: [Int]) -> Text {
+  var output = input.filter(c => c < 128).map(c => u8(c))
+  b = output.size
+  if b > 0 { output.push('-') }
+
+  digits = "abcdefghijklmnopqrstuvwxyz0123456789"
+  var n = 128, delta = 0, bias = 72, h = b
+  while input.filter(c => c >= n).min() is some(m) {
+    delta += (m - n) * (h + 1)
+    for c in input {
+      if c < m { delta += 1 }
+      if c != m { continue }
+
+      var q = delta, k = 36
+      while q >= (k - bias).clamp(1, 26) {
+        t = (k - bias).clamp(1, 26)
+        output.push(digits[t + (q - t) % (36 - t)])
+        (q, k) = ((q - t) / (36 - t), k + 36)
+      }
+
+      output.push(digits[q])
+      (bias, delta, h) = (adapt(delta, h + 1, h == b), 0, h + 1)
+    }
+
+    (delta, n) = (delta + 1, m + 1)
+  }
+
+  output.utf8_lossy()
+}
+
+fn adapt(steps: Int, points: Int, is_first: Bool) -> Int {
+  var delta = steps / if is_first { 700 } else { 2 }, k = 0
+  delta += delta / points
+  while delta > 455 { (delta, k) = (delta / 35, k + 36) }
+  k + 36 * delta / (delta + 38)
+}
