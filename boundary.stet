@@ -3,16 +3,20 @@
 
 pub module
 
+import hint
 import ./src/draft { Draft }
 import ./src/entry { Entry }
+import ./src/filter { Filter }
 import ./src/host as hosts
 import ./src/label { Label, TooLong, is_same_name }
 import ./src/nodes { Nodes }
 import ./src/rules { Marks, Walk }
+import ./src/scan { Starts, is_same_piece, scan_ordinary }
 import ./src/shape { Shape }
+import ./src/words { first_bytes, first_word, word_at }
 
 // A list of endings, as a tree that's read from a name's last part to its first.
-pub type Endings { shape: Shape, nodes: Nodes }
+pub type Endings { shape: Shape, nodes: Nodes, filter: Filter }
 
 // The pieces of a host, in its own spelling. The comments show those of `www.example.co.uk`.
 pub data Split {
@@ -50,19 +54,66 @@ pub fn Endings.parse(list: Str) -> Endings fails BadEntry {
 
 // Returns none if the host isn't a domain name, as with an IP address, an empty part or a port.
 // A final dot is allowed, and stays on the ending and the site.
-pub simd fn Endings.split(self, host: Str) -> Split? {
+pub inline fn Endings.split(self, host: Str) -> Split? {
   from host
   claim never allocates
   claim terminates
 
-  name = try hosts.domain_name(host)
-  start = @ending_start(name)
-  ending = host[start..]
-  if start == 0 { return Split { subdomain: none, site: none, ending } }
+  cuts = @cuts(host)
+  if cuts.ending < 0 { return none }
+  ending = host[cuts.ending..]
+  if cuts.site < 0 { return Split { subdomain: none, site: none, ending } }
 
-  site_start = hosts.part_start(name, start - 1)
-  subdomain: Str? = if site_start == 0 { none } else { host[..site_start - 1] }
-  Split { subdomain, site: host[site_start..], ending }
+  before = host[..max(cuts.site - 1, 0)]
+  subdomain: Str? = if cuts.site == 0 { none } else { before }
+  Split { subdomain, site: host[cuts.site..], ending }
+}
+
+type Cuts { site: Int, ending: Int }
+
+simd fn Endings.cuts(self, host: Str) -> Cuts {
+  scan = scan_ordinary(host) else return @any_cuts(host)
+  if @filter.may_match(host, scan.second) { return @ordinary_cuts(host, scan.starts) }
+  Cuts { site: scan.second, ending: scan.last }
+}
+
+simd fn Endings.ordinary_cuts(self, host: [u8], starts: Starts) -> Cuts {
+  hint.no_inline()
+  var walk = Walk.new(host.size), node: Size = 0, end = host.size, left = starts
+  loop {
+    start = left.last()
+    part = host[start..end]
+    word = if host.size >= 8 {
+      first_bytes(word_at(host, start), part.size)
+    } else {
+      first_word(part)
+    }
+
+    child = if node == 0 or @filter.may_have(host, start) {
+      @nodes.find(@shape.children(node), part, word)
+    } else {
+      none
+    }
+
+    node = child else {
+      walk = walk.step(start, Marks {})
+      break
+    }
+
+    walk = walk.step(start, @nodes.marks(node))
+    if start == 0 { break }
+    end = start - 1
+    left = left.before(start)
+  }
+
+  Cuts { site: starts.before(walk.ending).last(), ending: walk.ending }
+}
+
+simd fn Endings.any_cuts(self, host: Str) -> Cuts {
+  hint.no_inline()
+  name = hosts.domain_name(host) else return Cuts { site: -1, ending: -1 }
+  ending = @ending_start(name)
+  Cuts { site: if ending == 0 { -1 } else { hosts.part_start(name, ending - 1) }, ending }
 }
 
 // Returns the part of the host that one owner registered, or none if there's no such part.
@@ -76,10 +127,35 @@ pub fn Endings.site(self, host: Str) -> Str? {
 
 // Whether two hosts have the same owner. A host with no site, such as a bare ending or an IP
 // address, is the same site only as itself.
-pub fn Endings.is_same_site(self, a: Str, b: Str) -> Bool {
+pub simd fn Endings.is_same_site(self, a: Str, b: Str) -> Bool {
   claim never allocates
   claim terminates
 
+  scan = scan_ordinary(a) else return @has_same_site(a, b)
+  other = scan_ordinary(b) else return @has_same_site(a, b)
+  is_same = is_same_piece(a.bytes[scan.second..], b.bytes[other.second..])
+  if is_same & @filter.may_match(a, scan.second) {
+    return @has_same_ordinary_site(a, b, scan.starts, other.starts)
+  }
+
+  is_same
+}
+
+simd fn Endings.has_same_ordinary_site(
+  self,
+  a: [u8],
+  b: [u8],
+  starts: Starts,
+  other: Starts,
+) -> Bool {
+  hint.no_inline()
+  site = @ordinary_cuts(a, starts).site
+  other_site = @ordinary_cuts(b, other).site
+  (site < 0) == (other_site < 0) and is_same_piece(a[max(site, 0)..], b[max(other_site, 0)..])
+}
+
+fn Endings.has_same_site(self, a: Str, b: Str) -> Bool {
+  hint.no_inline()
   site = @site(a) else return is_same_name(a, b)
   @site(b) is some(other) and is_same_name(site, other)
 }
@@ -103,15 +179,17 @@ pub fn Endings.entries(self) -> List<Text> {
 }
 
 // The size of the tree's arrays.
-pub fn Endings.size_in_bytes(self) -> Int { @shape.size_in_bytes() + @nodes.size_in_bytes() }
+pub fn Endings.size_in_bytes(self) -> Int {
+  @shape.size_in_bytes() + @nodes.size_in_bytes() + @filter.size_in_bytes()
+}
 
 fn read_entry(text: Str, line: Int) -> Entry fails BadEntry {
   Entry.parse(text) catch problem { fail BadEntry { line, text, problem } }
 }
 
 fn Endings.of_draft(take draft: Draft) -> Endings {
-  (shape, nodes) = draft.pack()
-  Endings { shape, nodes }
+  (shape, nodes, filter) = draft.pack()
+  Endings { shape, nodes, filter }
 }
 
 inline fn Endings.ending_start(self, name: Str) -> Int {
@@ -130,11 +208,11 @@ inline fn Endings.ending_start(self, name: Str) -> Int {
 
 inline fn Endings.child(self, parent: Size, part: Str) -> Size? {
   siblings = @shape.children(parent)
-  if part.bytes.is_ascii() { return @nodes.find(siblings, part) }
+  if part.bytes.is_ascii() { return @nodes.find(siblings, part, first_word(part)) }
 
   // No entry has a part that's too long.
   spelled = Label(part) catch TooLong {} { return none }
-  @nodes.find(siblings, spelled.bytes())
+  @nodes.find(siblings, spelled.bytes(), first_word(spelled.bytes()))
 }
 
 fn Endings.name(self, node: Size, parents: [Size]) -> Text {

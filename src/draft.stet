@@ -1,6 +1,7 @@
 // The tree while it's being built, before it's packed.
 
 import ./entry { Entry }
+import ./filter { Filter, min_sketched_size, sketch_of }
 import ./nodes { Node, Nodes, key_of }
 import ./rules { Marks, Walk }
 import ./shape { Shape }
@@ -8,15 +9,27 @@ import ./shape { Shape }
 // The root is first, and each node comes after its parent.
 pub type Draft { nodes: List<DraftNode>, by_parent_and_label: Map<(Size, Text), Size> }
 
-type DraftNode { label: Text, marks: Marks = Marks {}, children: List<Size> = [] }
+type DraftNode {
+  label: Text,
+  sketch: u64? = none,
+  marks: Marks = Marks {},
+  children: List<Size> = [],
+}
 
 pub fn Draft.new() -> Draft {
   Draft { nodes: [DraftNode { label: "" }], by_parent_and_label: Map() }
 }
 
 pub fn Draft.add(edit self, entry: Entry) {
-  var node: Size = 0
-  for label in entry.labels { node = @child(node, label) }
+  name = entry.labels.reversed().join(".")
+  var node: Size = 0, start = name.size + 1
+  for i, label in entry.labels {
+    node = @child(node, label)
+    start -= label.size + 1
+    if i > 0 and name.size - start >= min_sketched_size {
+      @nodes[node].sketch = sketch_of(name, start)
+    }
+  }
 
   edit marks = @nodes[node].marks
   match entry.kind {
@@ -27,7 +40,7 @@ pub fn Draft.add(edit self, entry: Entry) {
 }
 
 // Drops the redundant entries, and lays out the rest level by level.
-pub fn Draft.pack(take self) -> (Shape, Nodes) {
+pub fn Draft.pack(take self) -> (Shape, Nodes, Filter) {
   @drop_redundant_marks()
   @drop_bare_branches()
 
@@ -37,10 +50,20 @@ pub fn Draft.pack(take self) -> (Shape, Nodes) {
     done += 1
   }
 
+  var filter = Filter(order.size)
+  for node in order {
+    if @nodes[node].sketch is some(sketch) { filter.add(sketch) }
+  }
+
+  for top in @nodes[0].children {
+    if @nodes[top].marks.has_wildcard { filter.add_wildcard(@nodes[top].label) }
+  }
+
   shape = Shape.new(order.map(node => Size(@nodes[node].children.size)))
   (
     shape,
     Nodes.new(order.map(node => Node { label: @nodes[node].label, marks: @nodes[node].marks })),
+    filter,
   )
 }
 

@@ -2,6 +2,8 @@
 
 const forbidden = ascii_set_where(c => c <= ' ' or c == 0x7f or `#%/:<>?@[\]^|`.has(c))
 
+pub fn is_forbidden(byte: u8) -> Bool { forbidden.has(byte) }
+
 // Catches an IPv6 address, a port, a path and a user's name.
 pub inline fn has_forbidden_byte(text: [u8]) -> Bool { text.find_in(forbidden) is not none }
 

@@ -1,22 +1,24 @@
 // Each node's label and marks, packed into four bytes and the label's tail.
 //
-// A label is one part of a name, in lower-case ASCII. Its head is its first two bytes, and its tail
-// is the rest. Its key is its scrambled head, XORed with a hash of its tail. That spreads siblings
-// out, so a search seldom looks at more than one tail. And since a key and a tail give the head
-// back, the head isn't stored.
+// A label is one part of a name, in ASCII with its case folded. Its head is its first two bytes,
+// and its tail is the rest. Its key is its scrambled head, plus a hash of its tail. That spreads
+// siblings out, so a search seldom looks at more than one tail. And since a key and a tail give the
+// head back, the head isn't stored.
 
+import hint
 import masks
 import ./rules { Marks }
 import ./shape { Siblings }
+import ./words { case_bit, first_bytes, first_word, unfold, word_at }
 
 const head_size = 2
 
-// Multiplying by `scramble` spreads heads over all the keys, and `unscramble` undoes it.
-const scramble: u16 = 40503
+// A head is multiplied by the low 16 bits of `scramble`, which `unscramble` undoes.
+const scramble: u64 = 0x9e37_79b9_7f4a_9e37
 const unscramble: u16 = 30599
 
 // How many keys a search compares at once.
-const window = 32
+const window = 64
 
 // A record has the marks in its low bits, and above them the offset of the tail in its block.
 // There's room for that offset: 128 tails of 61 bytes take less than 2^13.
@@ -27,7 +29,8 @@ const nodes_per_block = 128
 pub data Node { label: Text, marks: Marks }
 
 // There's one more record than there are nodes, to say where the last tail ends. The keys are
-// padded, so that a window can begin at any node.
+// padded so that a window can begin at any node, and the tails so that a word can begin at any
+// byte.
 pub type Nodes { keys: List<u16>, records: List<u16>, block_starts: List<Size>, tails: List<u8> }
 
 // Siblings have to be next to each other, and in order of their keys.
@@ -36,40 +39,75 @@ pub fn Nodes.new(in_order: [Node]) -> Nodes {
   for node in in_order {
     nodes.push_record(node.marks)
     nodes.keys.push(key_of(node.label))
-    nodes.tails.extend(tail_of(node.label))
+    for byte in node.label.bytes[min(head_size, node.label.size)..] {
+      nodes.tails.push(byte | case_bit)
+    }
   }
 
   nodes.push_record(Marks {})
   nodes.keys.grow_by(window, 0)
+  nodes.tails.grow_by(8, 0)
   nodes
 }
 
-// Finds the sibling whose label is `part`, whatever the case of its ASCII letters.
-pub inline fn Nodes.find(self, siblings: Siblings, part: [u8]) -> Size? {
-  key = key_of(part)
+// Finds the sibling whose label is `part`, whatever the case of its ASCII letters. `word` is the
+// part's first word, which a caller who has the whole name can read faster.
+pub inline fn Nodes.find(self, siblings: Siblings, part: [u8], word: u64) -> Size? {
+  key = key_of_word(part, word)
   Siblings { first, end } = siblings
 
-  // The keys are spread evenly, so a key says about where it belongs. If the window around that
-  // place is too far right, step back until no match can come before it.
+  // The keys are spread evenly, so a key says about where it belongs.
   guess = first + (((end - first) * key) >> 16)
-  var start = max(first, guess - window / 2)
+  start = max(first, guess - window / 2)
+  matches = @matches_from(start, key)
+  node = start + matches.trailing_zeros()
+  if matches != 0 and node < end and @has_tail_of(node, part, word) { return node }
+  @search_from(start, siblings, part, word)
+}
+
+// Looks at every sibling that has the part's key, wherever it is.
+simd fn Nodes.search_from(self, guess: Size, siblings: Siblings, part: [u8], word: u64) -> Size? {
+  hint.no_inline()
+  key = key_of_word(part, word)
+  Siblings { first, end } = siblings
+
+  // Step back until no match can come before the window.
+  var start = guess
   while start > first and @keys[start] >= key { start = max(first, start - window) }
 
   while start < end {
-    keys = @keys[start..start + window]
-    var matches = masks.bitmask_x32(k => keys[k] == key)
+    var matches = @matches_from(start, key)
     while matches != 0 {
       node = start + matches.trailing_zeros()
       if node >= end { return none }
-      if @tail(node).equals_no_case_ascii(tail_of(part)) { return node }
+      if @has_tail_of(node, part, word) { return node }
       matches &= matches - 1
     }
 
-    if keys[window - 1] > key { break }
+    if @keys[start + window - 1] > key { break }
     start += window
   }
 
   none
+}
+
+inline fn Nodes.matches_from(self, start: Int, key: u16) -> u64 {
+  keys = @keys[start..start + window]
+  masks.bitmask_x64(k => keys[k] == key)
+}
+
+inline fn Nodes.has_tail_of(self, node: Size, part: [u8], word: u64) -> Bool {
+  start = @tail_start(node)
+  if @tail_start(node + 1) - start != max(part.size - head_size, 0) { return false }
+
+  stored = @tails.load_le64(start) <<% (8 * head_size)
+  if (first_bytes(stored ^ word, part.size) >> (8 * head_size)) != 0 { return false }
+  for at in 8..part.size by 8 {
+    next = first_bytes(@tails.load_le64(start + at - head_size), part.size - at)
+    if next != word_at(part, at) { return false }
+  }
+
+  true
 }
 
 pub fn Nodes.marks(self, node: Size) -> Marks {
@@ -82,8 +120,11 @@ pub fn Nodes.marks(self, node: Size) -> Marks {
 }
 
 pub fn Nodes.label(self, node: Size) -> Text {
-  head = ((@keys[node] ^ hash(@tail(node))) *% unscramble).le_bytes()
-  concat([head.filter(byte => byte != 0), @tail(node)]).into_text() else panic("a label is text")
+  var label = concat([[0, 0], @tails[@tail_start(node)..@tail_start(node + 1)]])
+  tail_hash = key_of_word(label, label.load_le64_padded())
+  label.store_le16(0, (@keys[node] -% tail_hash) *% unscramble)
+  label.filter(byte => byte != 0).map(byte => unfold(byte)).into_text()
+    else panic("a label is text")
 }
 
 pub fn Nodes.count(self) -> Int { @records.size - 1 }
@@ -93,22 +134,16 @@ pub fn Nodes.size_in_bytes(self) -> Int {
 }
 
 // Ignores the case of ASCII letters.
-pub inline fn key_of(label: [u8]) -> u16 {
-  head = u16((label.get(0) else 0).lower_ascii()) | (u16((label.get(1) else 0).lower_ascii()) << 8)
-  (head *% scramble) ^ hash(tail_of(label))
-}
+pub inline fn key_of(label: [u8]) -> u16 { key_of_word(label, first_word(label)) }
 
-fn tail_of(label: [u8]) -> [u8] { label[min(head_size, label.size)..] }
-
-inline fn hash(tail: [u8]) -> u16 {
-  case_bits: u64 = 0x2020_2020_2020_2020
-  var state: u64 = 0
-  for at in 0..tail.size by 8 {
-    word = tail[at..].load_le64_padded() | case_bits
-    state = (state.rotate_left(32) ^ word) *% 0x9e37_79b9_7f4a_7c15
+// The head goes at the top, where it only meets the low bits of `scramble`.
+inline fn key_of_word(label: [u8], word: u64) -> u16 {
+  var rest: u64 = 0
+  for at in 8..label.size by 8 {
+    rest = (rest.rotate_left(32) ^ word_at(label, at)) *% scramble
   }
 
-  u16(state >> 48)
+  u16(((word.rotate_right(8 * head_size) ^ (rest >> 16)) *% scramble) >> 48)
 }
 
 fn Nodes.push_record(edit self, marks: Marks) {
@@ -118,8 +153,6 @@ fn Nodes.push_record(edit self, marks: Marks) {
   flags = Int(marks.is_ending) + 2 * Int(marks.has_wildcard) + 4 * Int(marks.is_exception)
   @records.push(u16((offset << mark_bits) | flags))
 }
-
-fn Nodes.tail(self, node: Size) -> [u8] { @tails[@tail_start(node)..@tail_start(node + 1)] }
 
 fn Nodes.tail_start(self, node: Size) -> Int {
   @block_starts[node / nodes_per_block] + (@records[node] >> mark_bits)

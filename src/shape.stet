@@ -7,8 +7,10 @@
 // Where a node's run begins is kept for one node in this many. The rest are found by counting 0s.
 const nodes_per_sample = 16
 
-// The first bit is the lowest one of the first word.
-pub type Shape { words: List<u64> = [], samples: List<Size> = [], root_child_count: Size }
+// The first bit is the lowest one of the first word. Most queries only go through the top two
+// levels, whose runs are the longest, so `top` keeps where each of those nodes' children begin, and
+// then where the last one's end.
+pub type Shape { words: List<u64>, samples: List<Size>, top: List<Size> }
 
 // The nodes from `first` up to, but not including, `end`.
 pub data Siblings { first: Size, end: Size }
@@ -25,19 +27,20 @@ pub fn Shape.new(child_counts: [Size]) -> Shape {
     at += count + 1
   }
 
-  Shape { words, samples, root_child_count: child_counts[0] }
+  var top: List<Size> = [1]
+  for count in child_counts.first_items(1 + child_counts[0]) { top.push(top[top.size - 1] + count) }
+  Shape { words, samples, top }
 }
 
 pub inline fn Shape.children(self, node: Size) -> Siblings {
-  // Every query starts at the root, whose run is usually the longest.
-  if node == 0 { return Siblings { first: 1, end: 1 + @root_child_count } }
+  if node + 1 < @top.size { return Siblings { first: @top[node], end: @top[node + 1] } }
 
   start = @run_start(node)
   first = start - node + 1
   Siblings { first, end: first + (@nth_zero(start, 0) - start) }
 }
 
-pub fn Shape.size_in_bytes(self) -> Int { 8 * (@words.size + @samples.size) }
+pub fn Shape.size_in_bytes(self) -> Int { 8 * (@words.size + @samples.size + @top.size) }
 
 inline fn Shape.run_start(self, node: Size) -> Size {
   sample = @samples[node / nodes_per_sample]

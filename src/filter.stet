@@ -1,0 +1,79 @@
+// Says without a search that a name isn't in the tree, which settles most hosts. It's sometimes
+// wrong the other way, so only the tree can say that a name is there.
+
+import random
+
+// A shorter name has no sketch.
+pub const min_sketched_size = 4
+
+// These bits of a letter are the same in either case.
+const caseless_bits: u32 = 0x1f1f_1f1f
+
+// About one name in 70 is then wrongly let through.
+const bits_per_name = 16
+
+const end_hash_bits = 11
+
+// `words` is a Bloom filter of the names of two or more parts. `wild_ends` is set at the hash of
+// the last three bytes of any host whose last part has a wildcard.
+pub type Filter { words: List<u64>, wild_ends: [u8; 1 << end_hash_bits] } where words.size > 0
+
+pub fn Filter.new(name_count: Size) -> Filter {
+  words = List.filled(1 + name_count * bits_per_name / 64, u64(0))
+  Filter { words, wild_ends: [0; 1 << end_hash_bits] }
+}
+
+pub fn Filter.add(edit self, sketch: u64) {
+  (index, pattern) = place_of(sketch, @words.size)
+  @words[index] |= pattern
+}
+
+pub fn Filter.add_wildcard(edit self, last_part: [u8]) {
+  // A part of one byte may come after any other.
+  for byte in 0..if last_part.size == 1 { 32 } else { 1 } {
+    @wild_ends[wild_index(concat([[0, u8(byte), '.'], last_part]))] = 1
+  }
+}
+
+// Whether the tree may have the host's parts from `start` on.
+pub inline fn Filter.may_have(self, host: [u8], start: Int) -> Bool {
+  (index, pattern) = place_of(sketch_of(host, start), @words.size)
+  (pattern & ~@words[index]) == 0
+}
+
+// Whether anything but the unwritten `*` may match a host whose last two parts begin at `start`.
+pub inline fn Filter.may_match(self, host: [u8], start: Int) -> Bool {
+  @may_have(host, start) or @wild_ends[wild_index(host)] != 0
+}
+
+pub fn Filter.size_in_bytes(self) -> Int { 8 * @words.size + @wild_ends.size }
+
+// Stands for the name from `start` on, by its first four bytes, its last three and its size.
+pub inline fn sketch_of(name: [u8], start: Int) -> u64 {
+  require 0 <= start <= name.size - min_sketched_size
+
+  u64((name.load_le32(start) & caseless_bits) +% end_hash(name)) + u64(name.size - start)
+}
+
+// A name's word, and its bits there.
+inline fn place_of(sketch: u64, word_count: Size) -> (Int, u64) {
+  hash = sketch *% 0x9e37_79b9_7f4a_7c15
+  (Int(hash.mul_high(u64(word_count))), patterns[u32.wrap(hash) >> 23])
+}
+
+const patterns = random_patterns()
+
+fn random_patterns() -> [u64; 512] {
+  var rng = random.new(1), all = [u64(0); 512]
+  for edit pattern in all {
+    while pattern.count_ones() < 4 { pattern |= u64(1) << rng.below(64) }
+  }
+
+  all
+}
+
+inline fn wild_index(name: [u8]) -> Int { end_hash(name) >> (32 - end_hash_bits) }
+
+inline fn end_hash(name: [u8]) -> u32 {
+  (name.load_le32(name.size - 4) & (caseless_bits <<% 8)) *% 0x2c1b_3c6d
+}
