@@ -6,17 +6,12 @@ pub module
 import hint
 import ./src/draft { Draft }
 import ./src/entry { Entry }
-import ./src/filter { Filter }
-import ./src/host as hosts
-import ./src/label { Label, TooLong, is_same_name }
-import ./src/nodes { Nodes }
-import ./src/rules { Marks, Walk }
+import ./src/label { is_same_name }
 import ./src/scan { Starts, is_same_piece, scan_ordinary }
-import ./src/shape { Shape }
-import ./src/words { first_bytes, first_word, word_at }
+import ./src/tree { Tree }
 
 // A list of endings, as a tree that's read from a name's last part to its first.
-pub type Endings { shape: Shape, nodes: Nodes, filter: Filter }
+pub type Endings { tree: Tree }
 
 // The pieces of a host, in its own spelling. The comments show those of `www.example.co.uk`.
 pub data Split {
@@ -38,7 +33,7 @@ BadEntry is Shown {
 pub fn Endings.new(entries: [Str]) -> Endings fails BadEntry {
   var draft = Draft.new()
   for index, text in entries { draft.add(read_entry(text, index + 1)) }
-  Endings.of_draft(draft)
+  Endings { tree: draft.pack() }
 }
 
 // Reads the Public Suffix List's format: an entry on each line, blank lines and `//` comments.
@@ -49,7 +44,7 @@ pub fn Endings.parse(list: Str) -> Endings fails BadEntry {
     if not text.is_empty() { draft.add(read_entry(text, index + 1)) }
   }
 
-  Endings.of_draft(draft)
+  Endings { tree: draft.pack() }
 }
 
 // Returns none if the host isn't a domain name, as with an IP address, an empty part or a port.
@@ -59,7 +54,7 @@ pub inline fn Endings.split(self, host: Str) -> Split? {
   claim never allocates
   claim terminates
 
-  cuts = @cuts(host)
+  cuts = @tree.cuts(host)
   if cuts.ending < 0 { return none }
   ending = host[cuts.ending..]
   if cuts.site < 0 { return Split { subdomain: none, site: none, ending } }
@@ -67,53 +62,6 @@ pub inline fn Endings.split(self, host: Str) -> Split? {
   before = host[..max(cuts.site - 1, 0)]
   subdomain: Str? = if cuts.site == 0 { none } else { before }
   Split { subdomain, site: host[cuts.site..], ending }
-}
-
-type Cuts { site: Int, ending: Int }
-
-simd fn Endings.cuts(self, host: Str) -> Cuts {
-  scan = scan_ordinary(host) else return @any_cuts(host)
-  if @filter.may_match(host, scan.second) { return @ordinary_cuts(host, scan.starts) }
-  Cuts { site: scan.second, ending: scan.last }
-}
-
-simd fn Endings.ordinary_cuts(self, host: [u8], starts: Starts) -> Cuts {
-  hint.no_inline()
-  var walk = Walk.new(host.size), node: Size = 0, end = host.size, left = starts
-  loop {
-    start = left.last()
-    part = host[start..end]
-    word = if host.size >= 8 {
-      first_bytes(word_at(host, start), part.size)
-    } else {
-      first_word(part)
-    }
-
-    child = if node == 0 or @filter.may_have(host, start) {
-      @nodes.find(@shape.children(node), part, word)
-    } else {
-      none
-    }
-
-    node = child else {
-      walk = walk.step(start, Marks {})
-      break
-    }
-
-    walk = walk.step(start, @nodes.marks(node))
-    if start == 0 { break }
-    end = start - 1
-    left = left.before(start)
-  }
-
-  Cuts { site: starts.before(walk.ending).last(), ending: walk.ending }
-}
-
-simd fn Endings.any_cuts(self, host: Str) -> Cuts {
-  hint.no_inline()
-  name = hosts.domain_name(host) else return Cuts { site: -1, ending: -1 }
-  ending = @ending_start(name)
-  Cuts { site: if ending == 0 { -1 } else { hosts.part_start(name, ending - 1) }, ending }
 }
 
 // Returns the part of the host that one owner registered, or none if there's no such part.
@@ -134,7 +82,7 @@ pub simd fn Endings.is_same_site(self, a: Str, b: Str) -> Bool {
   scan = scan_ordinary(a) else return @has_same_site(a, b)
   other = scan_ordinary(b) else return @has_same_site(a, b)
   is_same = is_same_piece(a.bytes[scan.second..], b.bytes[other.second..])
-  if is_same & @filter.may_match(a, scan.second) {
+  if is_same & @tree.filter.may_match(a, scan.second) {
     return @has_same_ordinary_site(a, b, scan.starts, other.starts)
   }
 
@@ -149,8 +97,8 @@ simd fn Endings.has_same_ordinary_site(
   other: Starts,
 ) -> Bool {
   hint.no_inline()
-  site = @ordinary_cuts(a, starts).site
-  other_site = @ordinary_cuts(b, other).site
+  site = @tree.ordinary_cuts(a, starts).site
+  other_site = @tree.ordinary_cuts(b, other).site
   (site < 0) == (other_site < 0) and is_same_piece(a[max(site, 0)..], b[max(other_site, 0)..])
 }
 
@@ -164,11 +112,11 @@ fn Endings.has_same_site(self, a: Str, b: Str) -> Bool {
 pub fn Endings.entries(self) -> List<Text> {
   // Children are numbered in the order of their parents, so each node's parent lands at its number.
   var parents: List<Size> = [0], entries = List<Text>()
-  for node in 0..@nodes.count() {
-    children = @shape.children(node)
+  for node in 0..@tree.nodes.count() {
+    children = @tree.shape.children(node)
     parents.grow_by(children.end - children.first, node)
 
-    marks = @nodes.marks(node)
+    marks = @tree.nodes.marks(node)
     if marks.is_ending { entries.push(@name(node, parents)) }
     if marks.has_wildcard { entries.push("*.{@name(node, parents)}") }
     if marks.is_exception { entries.push("!{@name(node, parents)}") }
@@ -178,47 +126,17 @@ pub fn Endings.entries(self) -> List<Text> {
   entries
 }
 
-// The size of the tree's arrays.
-pub fn Endings.size_in_bytes(self) -> Int {
-  @shape.size_in_bytes() + @nodes.size_in_bytes() + @filter.size_in_bytes()
-}
+// The size of the tree's arrays, with its filter and shortcuts.
+pub fn Endings.size_in_bytes(self) -> Int { @tree.size_in_bytes() }
 
 fn read_entry(text: Str, line: Int) -> Entry fails BadEntry {
   Entry.parse(text) catch problem { fail BadEntry { line, text, problem } }
 }
 
-fn Endings.of_draft(take draft: Draft) -> Endings {
-  (shape, nodes, filter) = draft.pack()
-  Endings { shape, nodes, filter }
-}
-
-inline fn Endings.ending_start(self, name: Str) -> Int {
-  var walk = Walk.new(name.size), node: Size = 0, end = name.size
-  while end > 0 {
-    start = hosts.part_start(name, end)
-
-    // A wildcard matches a part that isn't in the tree, but nothing further left can match.
-    node = @child(node, name[start..end]) else return walk.step(start, Marks {}).ending
-    walk = walk.step(start, @nodes.marks(node))
-    end = start - 1
-  }
-
-  walk.ending
-}
-
-inline fn Endings.child(self, parent: Size, part: Str) -> Size? {
-  siblings = @shape.children(parent)
-  if part.bytes.is_ascii() { return @nodes.find(siblings, part, first_word(part)) }
-
-  // No entry has a part that's too long.
-  spelled = Label(part) catch TooLong {} { return none }
-  @nodes.find(siblings, spelled.bytes(), first_word(spelled.bytes()))
-}
-
 fn Endings.name(self, node: Size, parents: [Size]) -> Text {
   var labels = List<Text>(), at = node
   while at != 0 {
-    labels.push(@nodes.label(at))
+    labels.push(@tree.nodes.label(at))
     at = parents[at]
   }
 

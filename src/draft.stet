@@ -5,6 +5,9 @@ import ./filter { Filter, min_sketched_size, sketch_of }
 import ./nodes { Node, Nodes, key_of }
 import ./rules { Marks, Walk }
 import ./shape { Shape }
+import ./shortcuts { Shortcuts, max_shortcut_size }
+import ./tree { Tree }
+import ./words { first_word }
 
 // The root is first, and each node comes after its parent.
 pub type Draft { nodes: List<DraftNode>, by_parent_and_label: Map<(Size, Text), Size> }
@@ -12,6 +15,7 @@ pub type Draft { nodes: List<DraftNode>, by_parent_and_label: Map<(Size, Text), 
 type DraftNode {
   label: Text,
   sketch: u64? = none,
+  short_name: u64? = none,
   marks: Marks = Marks {},
   children: List<Size> = [],
 }
@@ -26,6 +30,10 @@ pub fn Draft.add(edit self, entry: Entry) {
   for i, label in entry.labels {
     node = @child(node, label)
     start -= label.size + 1
+    if i < 2 and name.size - start <= max_shortcut_size {
+      @nodes[node].short_name = first_word(name[start..])
+    }
+
     if i > 0 and name.size - start >= min_sketched_size {
       @nodes[node].sketch = sketch_of(name, start)
     }
@@ -40,7 +48,7 @@ pub fn Draft.add(edit self, entry: Entry) {
 }
 
 // Drops the redundant entries, and lays out the rest level by level.
-pub fn Draft.pack(take self) -> (Shape, Nodes, Filter) {
+pub fn Draft.pack(take self) -> Tree {
   @drop_redundant_marks()
   @drop_bare_branches()
 
@@ -59,12 +67,25 @@ pub fn Draft.pack(take self) -> (Shape, Nodes, Filter) {
     if @nodes[top].marks.has_wildcard { filter.add_wildcard(@nodes[top].label) }
   }
 
+  // A shortcut leads to an ending of one or two parts that has no wildcard.
+  var offers = List<(u64, Size)>()
+  for i, node in order {
+    marks = @nodes[node].marks
+    is_top = i <= @nodes[0].children.size
+    if @nodes[node].short_name is some(word)
+        and not marks.has_wildcard
+        and (is_top or marks.is_ending) {
+      offers.push((word, i))
+    }
+  }
+
+  var shortcuts = Shortcuts(offers.size)
+  for (word, node) in offers { shortcuts.offer(word, node) }
+
   shape = Shape.new(order.map(node => Size(@nodes[node].children.size)))
-  (
-    shape,
-    Nodes.new(order.map(node => Node { label: @nodes[node].label, marks: @nodes[node].marks })),
-    filter,
-  )
+  nodes =
+    Nodes.new(order.map(node => Node { label: @nodes[node].label, marks: @nodes[node].marks }))
+  Tree { shape, nodes, filter, shortcuts }
 }
 
 // Adds the child if it's new.
