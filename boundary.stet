@@ -3,11 +3,8 @@
 
 pub module
 
-import hint
 import ./src/draft { Draft }
 import ./src/entry { Entry }
-import ./src/label { is_same_name }
-import ./src/scan { Starts, is_same_piece, scan_ordinary }
 import ./src/tree { Tree }
 
 // A list of endings, as a tree that's read from a name's last part to its first.
@@ -59,13 +56,14 @@ pub inline fn Endings.split(self, host: Str) -> Split? {
   ending = host[cuts.ending..]
   if cuts.site < 0 { return Split { subdomain: none, site: none, ending } }
 
+  // Slicing first lets the choice be made without a branch, which would be hard to predict.
   before = host[..max(cuts.site - 1, 0)]
   subdomain: Str? = if cuts.site == 0 { none } else { before }
   Split { subdomain, site: host[cuts.site..], ending }
 }
 
 // Returns the part of the host that one owner registered, or none if there's no such part.
-pub fn Endings.site(self, host: Str) -> Str? {
+pub inline fn Endings.site(self, host: Str) -> Str? {
   from host
   claim never allocates
   claim terminates
@@ -75,37 +73,11 @@ pub fn Endings.site(self, host: Str) -> Str? {
 
 // Whether two hosts have the same owner. A host with no site, such as a bare ending or an IP
 // address, is the same site only as itself.
-pub simd fn Endings.is_same_site(self, a: Str, b: Str) -> Bool {
+pub inline fn Endings.is_same_site(self, a: Str, b: Str) -> Bool {
   claim never allocates
   claim terminates
 
-  scan = scan_ordinary(a) else return @has_same_site(a, b)
-  other = scan_ordinary(b) else return @has_same_site(a, b)
-  is_same = is_same_piece(a.bytes[scan.second..], b.bytes[other.second..])
-  if is_same & @tree.filter.may_match(a, scan.second) {
-    return @has_same_ordinary_site(a, b, scan.starts, other.starts)
-  }
-
-  is_same
-}
-
-simd fn Endings.has_same_ordinary_site(
-  self,
-  a: [u8],
-  b: [u8],
-  starts: Starts,
-  other: Starts,
-) -> Bool {
-  hint.no_inline()
-  site = @tree.ordinary_cuts(a, starts).site
-  other_site = @tree.ordinary_cuts(b, other).site
-  (site < 0) == (other_site < 0) and is_same_piece(a[max(site, 0)..], b[max(other_site, 0)..])
-}
-
-fn Endings.has_same_site(self, a: Str, b: Str) -> Bool {
-  hint.no_inline()
-  site = @site(a) else return is_same_name(a, b)
-  @site(b) is some(other) and is_same_name(site, other)
+  @tree.is_same_site(a, b)
 }
 
 // Returns the entries that were kept, sorted, in lower case and in their `xn--` forms.

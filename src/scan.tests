@@ -19,3 +19,12 @@ test "other hosts are left to the general path" {
     expect scan_ordinary(text) is none
   }
 }
+
+test plainly_differ {
+  "www.shop.com", "www.ship.com"        => true
+  "www.shop.com", "www.shop.org"        => true
+  "www.shop.com", "WWW.SHOP.COM"        => false
+  "ann.bb.com", "bob.bb.com"            => false
+  "www.bücher.de", "xn--bcher-kva.de"   => false
+  "ü-shopping.de", "xn---shopping-x.de" => false
+}

@@ -7,10 +7,10 @@
 import hint
 import ./filter { Filter }
 import ./host as hosts
-import ./label { Label, TooLong }
+import ./label { Label, TooLong, is_same_name }
 import ./nodes { Nodes }
 import ./rules { Marks, Walk }
-import ./scan { Starts, scan_ordinary }
+import ./scan { Starts, is_same_piece, plainly_differ, scan_ordinary }
 import ./shape { Shape }
 import ./shortcuts { Shortcuts }
 import ./words { first_bytes, first_word, word_at }
@@ -26,12 +26,53 @@ const root = 0
 
 pub simd fn Tree.cuts(self, host: Str) -> Cuts {
   scan = scan_ordinary(host) else return @general_cuts(host)
-  if @filter.may_match(host, scan.second) { return @ordinary_cuts(host, scan.starts) }
-  Cuts { site: scan.second, ending: scan.last }
+  if not @filter.may_match(host, scan.second) {
+    return Cuts { site: scan.second, ending: scan.last }
+  }
+
+  @ordinary_cuts(host, scan.starts)
+}
+
+pub simd fn Tree.is_same_site(self, a: Str, b: Str) -> Bool {
+  if plainly_differ(a, b) { return false }
+
+  scan = scan_ordinary(a) else return @has_same_general_site(a, b)
+  other = scan_ordinary(b) else return @has_same_general_site(a, b)
+  if not is_same_piece(a.bytes[scan.second..], b.bytes[other.second..]) { return false }
+  not @filter.may_match(a, scan.second) or @has_same_ordinary_site(a, b, scan.starts, other.starts)
+}
+
+pub fn Tree.size_in_bytes(self) -> Int {
+  @shape.size_in_bytes()
+    + @nodes.size_in_bytes()
+    + @filter.size_in_bytes()
+    + @shortcuts.size_in_bytes()
+}
+
+simd fn Tree.has_same_ordinary_site(
+  self,
+  a: [u8],
+  b: [u8],
+  a_starts: Starts,
+  b_starts: Starts,
+) -> Bool {
+  hint.no_inline()
+  a_site = @ordinary_cuts(a, a_starts).site
+  b_site = @ordinary_cuts(b, b_starts).site
+  if a_site < 0 or b_site < 0 { return is_same_piece(a, b) }
+  is_same_piece(a[a_site..], b[b_site..])
+}
+
+fn Tree.has_same_general_site(self, a: Str, b: Str) -> Bool {
+  hint.no_inline()
+  a_site = @cuts(a).site
+  if a_site < 0 { return is_same_name(a, b) }
+  b_site = @cuts(b).site
+  b_site >= 0 and is_same_name(a[a_site..], b[b_site..])
 }
 
 // Begins as far down the tree as a shortcut leads.
-pub simd fn Tree.ordinary_cuts(self, host: [u8], starts: Starts) -> Cuts {
+simd fn Tree.ordinary_cuts(self, host: [u8], starts: Starts) -> Cuts {
   hint.no_inline()
   if host.size < 8 { return @walk_from(root, host.size, host, starts) }
 
@@ -48,13 +89,6 @@ pub simd fn Tree.ordinary_cuts(self, host: [u8], starts: Starts) -> Cuts {
 
   top = @shortcuts.find(word_at(host, last)) else return @walk_from(root, host.size, host, starts)
   @walk_from(top, last, host, starts)
-}
-
-pub fn Tree.size_in_bytes(self) -> Int {
-  @shape.size_in_bytes()
-    + @nodes.size_in_bytes()
-    + @filter.size_in_bytes()
-    + @shortcuts.size_in_bytes()
 }
 
 // `first` is the root, or the node of an ending that has no wildcard and begins at `position`.

@@ -3,7 +3,7 @@
 // Setting this bit makes a capital small. It changes only one other byte that a name can have, `_`,
 // which becomes DEL. No name has a DEL, so names that differ by more than case still differ.
 pub const case_bit: u8 = 0x20
-const case_bits: u64 = 0x2020_2020_2020_2020
+pub const case_bits: u64 = 0x2020_2020_2020_2020
 
 pub fn unfold(byte: u8) -> u8 {
   if byte == 0x7f { '_' } else { byte }
