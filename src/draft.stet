@@ -2,6 +2,7 @@
 
 import ./entry { Entry }
 import ./filter { Filter, min_sketched_size, sketch_of }
+import ./label { has_prefix }
 import ./nodes { Node, Nodes, key_of }
 import ./rules { Marks, Walk }
 import ./shape { Shape }
@@ -83,8 +84,12 @@ pub fn Draft.pack(take self) -> Tree {
   for (word, node) in offers { shortcuts.offer(word, node) }
 
   shape = Shape.new(order.map(node => Size(@nodes[node].children.size)))
-  nodes =
-    Nodes.new(order.map(node => Node { label: @nodes[node].label, marks: @nodes[node].marks }))
+  nodes = Nodes.new(order.map(node => Node {
+    label: @nodes[node].label,
+    marks: @nodes[node].marks,
+    has_encoded_child: @nodes[node].children.any(child => has_prefix(@nodes[child].label)),
+  }))
+
   Tree { shape, nodes, filter, shortcuts }
 }
 

@@ -20,8 +20,8 @@ pub inline fn is_number(part: [u8]) -> Bool {
 // Returns the host without its final dot, or none if it isn't a domain name.
 pub inline fn domain_name(host: Str) -> Str? {
   name = host.strip_suffix(".") else host
-  if has_empty_part(name) or has_forbidden_byte(name) { return none }
   if is_number(name[part_start(name, name.size)..]) { return none }
+  if has_empty_part(name) or has_forbidden_byte(name) { return none }
   name
 }
 

@@ -7,6 +7,8 @@ import unicode
 // DNS allows no longer label (RFC 1035, section 2.3.4).
 pub const max_label_size = 63
 
+const prefix = "xn--"
+
 // Punycode's parameters (RFC 3492, section 5).
 const digits = "abcdefghijklmnopqrstuvwxyz0123456789"
 const base = 36
@@ -39,6 +41,20 @@ pub fn Label.new(part: Str) -> Label fails TooLong {
 
 pub fn Label.bytes(self) -> [u8] { @buffer[..@size] }
 
+// Whether a part is written as an `xn--` form.
+pub inline fn has_prefix(part: [u8]) -> Bool { part.starts_with_no_case_ascii(prefix) }
+
+// Whether a part is put in its `xn--` form. Not all Unicode is, since the Kelvin sign folds to `k`.
+pub fn needs_encoding(part: Str) -> Bool {
+  for char in part.chars {
+    if Int(char) >= first_non_ascii and Int(unicode.fold_char(char)) >= first_non_ascii {
+      return true
+    }
+  }
+
+  false
+}
+
 // Whether two names have the same parts, however each part is spelled.
 pub fn is_same_name(a: Str, b: Str) -> Bool {
   if a.bytes.equals_no_case_ascii(b) { return true }
@@ -54,8 +70,11 @@ pub fn is_same_name(a: Str, b: Str) -> Bool {
 }
 
 fn is_same_part(a: Str, b: Str) -> Bool {
-  // A part that's too long has no `xn--` form, so only its case can vary.
-  (Label(a).bytes() == Label(b).bytes()) catch TooLong {} { unicode.equals_no_case(a, b) }
+  if unicode.equals_no_case(a, b) { return true }
+
+  // Otherwise one has to be the `xn--` form of the other. A part that's too long has none.
+  if not has_prefix(a) and not has_prefix(b) { return false }
+  (Label(a).bytes() == Label(b).bytes()) catch TooLong {} { false }
 }
 
 // The ASCII characters come first. Then each of the others, from the lowest code up, is written as
@@ -63,7 +82,7 @@ fn is_same_part(a: Str, b: Str) -> Bool {
 fn Label.encode(edit self, codes: [u32]) fails TooLong {
   ascii_count = codes.count(code => code < first_non_ascii)
   if ascii_count < codes.size {
-    for byte in "xn--".bytes { @push(byte) }
+    for byte in prefix.bytes { @push(byte) }
   }
 
   for code in codes {

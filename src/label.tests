@@ -25,16 +25,29 @@ test "the limit is on the ASCII form" {
 }
 
 test is_same_name {
-  "Bücher.РФ", "xn--bcher-kva.рф" => true
-  "bücher.рф", "bucher.рф"        => false
-  "a.рф", "a.рф."                 => false
-  "a.рф.", "a.рф"                 => false
-  "é".repeat(99), "É".repeat(99)  => true
-  "é".repeat(99), "é".repeat(100) => false
+  "Bücher.РФ", "xn--bcher-kva.рф"  => true
+  "bücher", "xn--bcher-\u{212a}va" => true
+  "bücher.рф", "bucher.рф"         => false
+  "a.рф", "a.рф."                  => false
+  "a.рф.", "a.рф"                  => false
+  "é".repeat(99), "É".repeat(99)   => true
+  "é".repeat(99), "é".repeat(100)  => false
 }
 
 test "a part is the same as its label and its case folding" (part: Text) {
   expect is_same_name(part, unicode.fold_simple(part))
   label = spelled(part) catch TooLong {} { return }
   expect label.bytes.is_ascii() and is_same_part(part, label)
+}
+
+test "no other character folds to one of the prefix's" {
+  for code in u32(first_non_ascii)..0x11_0000 {
+    folded = Int(unicode.fold_char(Char.of(code) else continue))
+    if folded < first_non_ascii { expect not prefix.has(u8(folded)) }
+  }
+}
+
+test "a part needs encoding if its label isn't just its case folding" (part: Text) {
+  label = spelled(part) catch TooLong {} { return }
+  expect needs_encoding(part) == (label != unicode.fold_simple(part))
 }

@@ -20,13 +20,13 @@ const unscramble: u16 = 30599
 // How many keys a search compares at once.
 const window = 64
 
-// A record has the marks in its low bits, and above them the offset of the tail in its block.
-// There's room for that offset: 128 tails of 61 bytes take less than 2^13.
-const mark_bits = 3
-const nodes_per_block = 128
+// A record has the marks and `has_encoded_child` in its low bits, and above them the offset of the
+// tail in its block. There's room for that offset: 64 tails of 61 bytes take less than 2^12.
+const flag_bits = 4
+const nodes_per_block = 64
 
 // A label has no 0 byte, since that pads the head of a label of one byte.
-pub data Node { label: Text, marks: Marks }
+pub data Node { label: Text, marks: Marks, has_encoded_child: Bool = false }
 
 // There's one more record than there are nodes, to say where the last tail ends. The keys are
 // padded so that a window can begin at any node, and the tails so that a word can begin at any
@@ -37,14 +37,14 @@ pub type Nodes { keys: List<u16>, records: List<u16>, block_starts: List<Size>, 
 pub fn Nodes.new(in_order: [Node]) -> Nodes {
   var nodes = Nodes { keys: [], records: [], block_starts: [], tails: [] }
   for node in in_order {
-    nodes.push_record(node.marks)
+    nodes.push_record(node.marks, node.has_encoded_child)
     nodes.keys.push(key_of(node.label))
     for byte in node.label.bytes[min(head_size, node.label.size)..] {
       nodes.tails.push(byte | case_bit)
     }
   }
 
-  nodes.push_record(Marks {})
+  nodes.push_record(Marks {}, false)
   nodes.keys.grow_by(window, 0)
   nodes.tails.grow_by(8, 0)
   nodes
@@ -119,6 +119,9 @@ pub fn Nodes.marks(self, node: Size) -> Marks {
   }
 }
 
+// Whether any child's label is an `xn--` form.
+pub fn Nodes.has_encoded_child(self, node: Size) -> Bool { (@records[node] & 8) != 0 }
+
 pub fn Nodes.label(self, node: Size) -> Text {
   var label = concat([[0, 0], @tails[@tail_start(node)..@tail_start(node + 1)]])
   tail_hash = key_of_word(label, label.load_le64_padded())
@@ -146,14 +149,17 @@ inline fn key_of_word(label: [u8], word: u64) -> u16 {
   u16(((word.rotate_right(8 * head_size) ^ (rest >> 16)) *% scramble) >> 48)
 }
 
-fn Nodes.push_record(edit self, marks: Marks) {
+fn Nodes.push_record(edit self, marks: Marks, has_encoded_child: Bool) {
   node = @records.size
   if node % nodes_per_block == 0 { @block_starts.push(@tails.size) }
   offset = @tails.size - @block_starts[node / nodes_per_block]
-  flags = Int(marks.is_ending) + 2 * Int(marks.has_wildcard) + 4 * Int(marks.is_exception)
-  @records.push(u16((offset << mark_bits) | flags))
+  flags = Int(marks.is_ending)
+    + 2 * Int(marks.has_wildcard)
+    + 4 * Int(marks.is_exception)
+    + 8 * Int(has_encoded_child)
+  @records.push(u16((offset << flag_bits) | flags))
 }
 
 fn Nodes.tail_start(self, node: Size) -> Int {
-  @block_starts[node / nodes_per_block] + (@records[node] >> mark_bits)
+  @block_starts[node / nodes_per_block] + (@records[node] >> flag_bits)
 }

@@ -54,11 +54,15 @@ test "a search stays among the siblings" {
   expect nodes.find(Siblings { first: 3, end: 3 }, "c", first_word("c")) is none
 }
 
-test "blocks of the longest labels read back, with their marks" (marks: Marks) {
+test "blocks of the longest labels read back, with their marks" (
+  marks: Marks,
+  has_encoded_child: Bool,
+) {
   labels = List.filled_by(2 * nodes_per_block + 1, i => i.zero_pad(max_label_size))
-  nodes = Nodes.new(labels.map(label => Node { label, marks }))
+  nodes = Nodes.new(labels.map(label => Node { label, marks, has_encoded_child }))
   for node, label in labels {
     expect nodes.label(node) == label and nodes.marks(node) == marks
+    expect nodes.has_encoded_child(node) == has_encoded_child
   }
 }
 

@@ -7,10 +7,10 @@
 import hint
 import ./filter { Filter }
 import ./host as hosts
-import ./label { Label, TooLong, is_same_name }
+import ./label { Label, TooLong, is_same_name, needs_encoding }
 import ./nodes { Nodes }
 import ./rules { Marks, Walk }
-import ./scan { Starts, is_same_piece, plainly_differ, scan_ordinary }
+import ./scan { Scan, Starts, is_same_piece, plainly_differ, scan_ordinary }
 import ./shape { Shape }
 import ./shortcuts { Shortcuts }
 import ./words { first_bytes, first_word, word_at }
@@ -26,11 +26,7 @@ const root = 0
 
 pub simd fn Tree.cuts(self, host: Str) -> Cuts {
   scan = scan_ordinary(host) else return @general_cuts(host)
-  if not @filter.may_match(host, scan.second) {
-    return Cuts { site: scan.second, ending: scan.last }
-  }
-
-  @ordinary_cuts(host, scan.starts)
+  @scanned_cuts(host, scan)
 }
 
 pub simd fn Tree.is_same_site(self, a: Str, b: Str) -> Bool {
@@ -69,6 +65,11 @@ fn Tree.has_same_general_site(self, a: Str, b: Str) -> Bool {
   if a_site < 0 { return is_same_name(a, b) }
   b_site = @cuts(b).site
   b_site >= 0 and is_same_name(a[a_site..], b[b_site..])
+}
+
+inline fn Tree.scanned_cuts(self, host: [u8], scan: Scan) -> Cuts {
+  if @filter.may_match(host, scan.second) { return @ordinary_cuts(host, scan.starts) }
+  Cuts { site: scan.second, ending: scan.last }
 }
 
 // Begins as far down the tree as a shortcut leads.
@@ -129,6 +130,10 @@ inline fn Tree.ordinary_child(self, parent: Size, host: [u8], start: Int, end: I
 // Takes any text at all.
 simd fn Tree.general_cuts(self, host: Str) -> Cuts {
   hint.no_inline()
+  if host.bytes.strip_suffix(".") is some(bare) and scan_ordinary(bare) is some(scan) {
+    return @scanned_cuts(bare, scan)
+  }
+
   name = hosts.domain_name(host) else return Cuts { site: -1, ending: -1 }
   ending = @ending_start(name)
   Cuts { site: if ending == 0 { -1 } else { hosts.part_start(name, ending - 1) }, ending }
@@ -151,6 +156,9 @@ inline fn Tree.ending_start(self, name: Str) -> Int {
 inline fn Tree.child(self, parent: Size, part: Str) -> Size? {
   siblings = @shape.children(parent)
   if part.bytes.is_ascii() { return @nodes.find(siblings, part, first_word(part)) }
+
+  // Encoding is slow, and few nodes have a child that it could match.
+  if not @nodes.has_encoded_child(parent) and needs_encoding(part) { return none }
 
   // No entry has a part that's too long.
   spelled = Label(part) catch TooLong {} { return none }
