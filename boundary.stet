@@ -36,7 +36,7 @@ pub fn Endings.new(entries: [Str]) -> Endings fails BadEntry {
 // Reads the Public Suffix List's format: an entry on each line, blank lines and `//` comments.
 pub fn Endings.parse(list: Str) -> Endings fails BadEntry {
   var draft = Draft.new()
-  for index, line in list.trim_prefix("\u{feff}").lines() {
+  for index, line in list.trim_prefix("\u{feff}").split('\n') {
     text = line.cut_text("//").0.trim()
     if not text.is_empty() { draft.add(read_entry(text, index + 1)) }
   }

@@ -1,12 +1,13 @@
 // One entry of a list: `co.uk`, `*.ck` or `!www.ck`.
 
 import ./host
-import ./label { Label, TooLong }
+import ./label { Label, TooLong, max_label_size }
 
 pub type Kind = ending | wildcard | exception
 
-// The labels run from right to left, and leave out a wildcard's `*`.
-pub data Entry { kind: Kind, labels: List<Text> }
+// The name is spelled as the tree's labels are, and leaves out a wildcard's `*.` or an exception's
+// `!`.
+pub data Entry { kind: Kind, name: Text }
 
 // A bad entry is refused and not skipped, since a lost ending would join its owners into one site.
 pub table Problem    | reason: Str {
@@ -19,14 +20,19 @@ pub table Problem    | reason: Str {
 }
 
 pub fn Entry.parse(text: Str) -> Entry fails Problem {
-  if text == "*" { return Entry { kind: :wildcard, labels: [] } }
+  if text == "*" { return Entry { kind: :wildcard, name: "" } }
 
-  (kind, name) = cut_kind(text)
-  var labels = name.split('.').list().map(part => label_of(part))
-  labels.reverse()
-  if host.is_number(labels[0]) { fail :address }
-  if kind is :exception and labels.size == 1 { fail :short_exception }
-  Entry { kind, labels }
+  (kind, written) = cut_kind(text)
+  var name = ""
+  for part in written.split('.') {
+    if not name.is_empty() { name.push('.') }
+    add_label(edit name, part)
+  }
+
+  last_start = host.part_start(name, name.size)
+  if host.is_number(name[last_start..]) { fail :address }
+  if kind is :exception and last_start == 0 { fail :short_exception }
+  Entry { kind, name }
 }
 
 fn cut_kind(text: Str) -> (Kind, Str) {
@@ -35,10 +41,15 @@ fn cut_kind(text: Str) -> (Kind, Str) {
   (:ending, text)
 }
 
-fn label_of(part: Str) -> Text fails Problem {
+fn add_label(edit name: Text, part: Str) fails Problem {
   if part.is_empty() { fail :empty_part }
   if part.has('*') { fail :misplaced_wildcard }
   if part.has('!') or host.has_forbidden_byte(part) { fail :bad_character }
+  if part.bytes.ascii() is some(bytes) and bytes.size <= max_label_size {
+    for byte in bytes { name.push(byte.lower_ascii()) }
+    return
+  }
+
   label = Label(part) catch TooLong {} { fail :long_part }
-  label.bytes().utf8() else panic("a label is ASCII")
+  name.add(label.bytes().utf8() else panic("a label is ASCII"))
 }

@@ -1,9 +1,9 @@
-test "each kind of entry is read from right to left, in lower case" {
-  expect Entry.parse("Co.UK") == Entry { kind: :ending, labels: ["uk", "co"] }
-  expect Entry.parse("*.kobe.jp") == Entry { kind: :wildcard, labels: ["jp", "kobe"] }
-  expect Entry.parse("!www.ck") == Entry { kind: :exception, labels: ["ck", "www"] }
-  expect Entry.parse("*") == Entry { kind: :wildcard, labels: [] }
-  expect Entry.parse("1.0xg") == Entry { kind: :ending, labels: ["0xg", "1"] }
+test "each kind of entry is read, in lower case" {
+  expect Entry.parse("Co.UK") == Entry { kind: :ending, name: "co.uk" }
+  expect Entry.parse("*.kobe.jp") == Entry { kind: :wildcard, name: "kobe.jp" }
+  expect Entry.parse("!www.ck") == Entry { kind: :exception, name: "www.ck" }
+  expect Entry.parse("*") == Entry { kind: :wildcard, name: "" }
+  expect Entry.parse("1.0xg") == Entry { kind: :ending, name: "1.0xg" }
 }
 
 test "a malformed entry is refused" {

@@ -2,6 +2,7 @@
 // wrong the other way, so only the tree can say that a name is there.
 
 import random
+import ./words { scramble }
 
 // A shorter name has no sketch.
 pub const min_sketched_size = 4
@@ -23,7 +24,7 @@ pub fn Filter.new(name_count: Size) -> Filter {
   Filter { words, wild_ends: [0; 1 << end_hash_bits] }
 }
 
-pub fn Filter.add(edit self, sketch: u64) {
+pub fn Filter.add(edit self, sketch: u32) {
   (index, pattern) = place_of(sketch, @words.size)
   @words[index] |= pattern
 }
@@ -49,15 +50,15 @@ pub inline fn Filter.may_match(self, host: [u8], start: Int) -> Bool {
 pub fn Filter.size_in_bytes(self) -> Int { 8 * @words.size + @wild_ends.size }
 
 // Stands for the name from `start` on, by its first four bytes, its last three and its size.
-pub inline fn sketch_of(name: [u8], start: Int) -> u64 {
+pub inline fn sketch_of(name: [u8], start: Int) -> u32 {
   require 0 <= start <= name.size - min_sketched_size
 
-  u64((name.load_le32(start) & caseless_bits) +% end_hash(name)) + u64(name.size - start)
+  (name.load_le32(start) & caseless_bits) +% end_hash(name) +% u32.wrap(name.size - start)
 }
 
 // A name's word, and its bits there.
-inline fn place_of(sketch: u64, word_count: Size) -> (Int, u64) {
-  hash = sketch *% 0x9e37_79b9_7f4a_7c15
+inline fn place_of(sketch: u32, word_count: Size) -> (Int, u64) {
+  hash = u64(sketch) *% scramble
   (Int(hash.mul_high(u64(word_count))), patterns[u32.wrap(hash) >> 23])
 }
 

@@ -25,29 +25,30 @@ const window = 64
 const flag_bits = 4
 const nodes_per_block = 64
 
-// A label has no 0 byte, since that pads the head of a label of one byte.
-pub data Node { label: Text, marks: Marks, has_encoded_child: Bool = false }
-
 // There's one more record than there are nodes, to say where the last tail ends. The keys are
 // padded so that a window can begin at any node, and the tails so that a word can begin at any
 // byte.
 pub type Nodes { keys: List<u16>, records: List<u16>, block_starts: List<Size>, tails: List<u8> }
 
-// Siblings have to be next to each other, and in order of their keys.
-pub fn Nodes.new(in_order: [Node]) -> Nodes {
-  var nodes = Nodes { keys: [], records: [], block_starts: [], tails: [] }
-  for node in in_order {
-    nodes.push_record(node.marks, node.has_encoded_child)
-    nodes.keys.push(key_of(node.label))
-    for byte in node.label.bytes[min(head_size, node.label.size)..] {
-      nodes.tails.push(byte | case_bit)
-    }
-  }
+pub fn Nodes.new() -> Nodes { Nodes { keys: [], records: [], block_starts: [], tails: [] } }
 
-  nodes.push_record(Marks {}, false)
-  nodes.keys.grow_by(window, 0)
-  nodes.tails.grow_by(8, 0)
-  nodes
+// Siblings have to be next to each other, and in order of their keys.
+pub fn Nodes.push(edit self, label: [u8], marks: Marks, has_encoded_child: Bool) {
+  @push_record(marks, has_encoded_child)
+  @keys.push(key_of(label))
+  for byte in label[min(head_size, label.size)..] { @tails.push(byte | case_bit) }
+}
+
+// This has to follow the last push.
+pub fn Nodes.finish(edit self) {
+  @push_record(Marks {}, false)
+  @keys.grow_by(window, 0)
+  @tails.grow_by(8, 0)
+
+  @keys.shrink_to_fit()
+  @records.shrink_to_fit()
+  @block_starts.shrink_to_fit()
+  @tails.shrink_to_fit()
 }
 
 // Finds the sibling whose label is `part`, whatever the case of its ASCII letters. `word` is the

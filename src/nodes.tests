@@ -1,8 +1,13 @@
 import ./label { max_label_size }
 
-fn siblings_named(labels: [Text]) -> Nodes {
-  Nodes.new(labels.sorted_by(label => key_of(label)).map(label => Node { label, marks: Marks {} }))
+fn nodes_of(labels: [Text], marks: Marks = Marks {}, has_encoded_child: Bool = false) -> Nodes {
+  var nodes = Nodes.new()
+  for label in labels { nodes.push(label, marks, has_encoded_child) }
+  nodes.finish()
+  nodes
 }
+
+fn siblings_named(labels: [Text]) -> Nodes { nodes_of(labels.sorted_by(label => key_of(label))) }
 
 fn found_label(nodes: Nodes, part: Str) -> Text? {
   nodes.label(try nodes.find(Siblings { first: 0, end: nodes.count() }, part, first_word(part)))
@@ -46,7 +51,7 @@ test "labels with the same key are told apart" {
 }
 
 test "a search stays among the siblings" {
-  nodes = Nodes.new(["a", "b", "c"].map(label => Node { label, marks: Marks {} }))
+  nodes = nodes_of(["a", "b", "c"])
   middle = Siblings { first: 1, end: 2 }
   expect nodes.find(middle, "b", first_word("b")) == 1
   expect nodes.find(middle, "a", first_word("a")) is none
@@ -59,7 +64,7 @@ test "blocks of the longest labels read back, with their marks" (
   has_encoded_child: Bool,
 ) {
   labels = List.filled_by(2 * nodes_per_block + 1, i => i.zero_pad(max_label_size))
-  nodes = Nodes.new(labels.map(label => Node { label, marks, has_encoded_child }))
+  nodes = nodes_of(labels, marks, has_encoded_child)
   for node, label in labels {
     expect nodes.label(node) == label and nodes.marks(node) == marks
     expect nodes.has_encoded_child(node) == has_encoded_child

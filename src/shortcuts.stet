@@ -1,6 +1,8 @@
 // Finds the node of a short ending, such as `com` or `co.uk`, in one step. It may leave any ending
 // out, and a query then takes the long way through the tree.
 
+import ./words { scramble }
+
 // A slot has the ending's word in its high six bytes, and the node in the other two.
 pub const max_shortcut_size = 6
 const node_bits = 16
@@ -35,5 +37,5 @@ pub inline fn Shortcuts.find(self, word: u64) -> Size? {
 pub fn Shortcuts.size_in_bytes(self) -> Int { 8 * bucket_size * @buckets.size }
 
 inline fn Shortcuts.bucket_of(self, word: u64) -> Int {
-  Int((word *% 0x9e37_79b9_7f4a_7c15).mul_high(u64(@buckets.size)))
+  Int((word *% scramble).mul_high(u64(@buckets.size)))
 }

@@ -22,7 +22,7 @@ pub data Tree { shape: Shape, nodes: Nodes, filter: Filter, shortcuts: Shortcuts
 // the pair be returned in registers.
 pub data Cuts { site: Int, ending: Int }
 
-const root = 0
+pub const root = 0
 
 pub simd fn Tree.cuts(self, host: Str) -> Cuts {
   scan = scan_ordinary(host) else return @general_cuts(host)

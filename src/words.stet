@@ -5,6 +5,10 @@
 pub const case_bit: u8 = 0x20
 pub const case_bits: u64 = 0x2020_2020_2020_2020
 
+// Multiplying by this mixes every bit of a word into the high ones. It's 2^64 over the golden
+// ratio.
+pub const scramble: u64 = 0x9e37_79b9_7f4a_7c15
+
 pub fn unfold(byte: u8) -> u8 {
   if byte == 0x7f { '_' } else { byte }
 }
