@@ -62,6 +62,7 @@ inline fn place_of(sketch: u32, word_count: Size) -> (Int, u64) {
   (Int(hash.mul_high(u64(word_count))), patterns[u32.wrap(hash) >> 23])
 }
 
+// Each has four bits set. Looking one up takes fewer instructions than setting them.
 const patterns = random_patterns()
 
 fn random_patterns() -> [u64; 512] {

@@ -5,7 +5,6 @@
 // siblings out, so a search seldom looks at more than one tail. And since a key and a tail give the
 // head back, the head isn't stored.
 
-import hint
 import masks
 import ./rules { Marks }
 import ./shape { Siblings }
@@ -13,8 +12,8 @@ import ./words { case_bit, first_bytes, first_word, unfold, word_at }
 
 const head_size = 2
 
-// A head is multiplied by the low 16 bits of `scramble`, which `unscramble` undoes.
-const scramble: u64 = 0x9e37_79b9_7f4a_9e37
+// A head is multiplied by the low 16 bits of `key_scramble`, which `unscramble` undoes.
+const key_scramble: u64 = 0x9e37_79b9_7f4a_9e37
 const unscramble: u16 = 30599
 
 // How many keys a search compares at once.
@@ -68,7 +67,6 @@ pub inline fn Nodes.find(self, siblings: Siblings, part: [u8], word: u64) -> Siz
 
 // Looks at every sibling that has the part's key, wherever it is.
 simd fn Nodes.search_from(self, guess: Size, siblings: Siblings, part: [u8], word: u64) -> Size? {
-  hint.no_inline()
   key = key_of_word(part, word)
   Siblings { first, end } = siblings
 
@@ -140,14 +138,14 @@ pub fn Nodes.size_in_bytes(self) -> Int {
 // Ignores the case of ASCII letters.
 pub inline fn key_of(label: [u8]) -> u16 { key_of_word(label, first_word(label)) }
 
-// The head goes at the top, where it only meets the low bits of `scramble`.
+// The head goes at the top, where it only meets the low bits of `key_scramble`.
 inline fn key_of_word(label: [u8], word: u64) -> u16 {
   var rest: u64 = 0
   for at in 8..label.size by 8 {
-    rest = (rest.rotate_left(32) ^ word_at(label, at)) *% scramble
+    rest = (rest.rotate_left(32) ^ word_at(label, at)) *% key_scramble
   }
 
-  u16(((word.rotate_right(8 * head_size) ^ (rest >> 16)) *% scramble) >> 48)
+  u16(((word.rotate_right(8 * head_size) ^ (rest >> 16)) *% key_scramble) >> 48)
 }
 
 fn Nodes.push_record(edit self, marks: Marks, has_encoded_child: Bool) {

@@ -14,7 +14,8 @@ pub type Starts { bits: u64 }
 pub data Scan { starts: Starts, last: Int, second: Int }
 
 // An ordinary host is a domain name in ASCII that's shorter than a row. It has two or more parts
-// and no final dot, and it can't be an address, since its last part begins with a letter.
+// and no final dot, and it can't be an address, since its last part begins with a letter or
+// another byte from 0x40 up.
 pub inline fn scan_ordinary(host: [u8]) -> Scan? {
   if not (min_sketched_size <= host.size < row_size) { return none }
 

@@ -2,9 +2,8 @@
 //
 // Hosts are seldom in the cache, and the processor only fetches the next one early if few
 // instructions are waiting for this one. So the commonest answer takes the fewest, and each rarer
-// case is a function of its own that isn't inlined.
+// case is a function of its own.
 
-import hint
 import ./filter { Filter }
 import ./host as hosts
 import ./label { Label, TooLong, is_same_name, needs_encoding }
@@ -52,7 +51,6 @@ simd fn Tree.has_same_ordinary_site(
   a_starts: Starts,
   b_starts: Starts,
 ) -> Bool {
-  hint.no_inline()
   a_site = @ordinary_cuts(a, a_starts).site
   b_site = @ordinary_cuts(b, b_starts).site
   if a_site < 0 or b_site < 0 { return is_same_piece(a, b) }
@@ -60,7 +58,6 @@ simd fn Tree.has_same_ordinary_site(
 }
 
 fn Tree.has_same_general_site(self, a: Str, b: Str) -> Bool {
-  hint.no_inline()
   a_site = @cuts(a).site
   if a_site < 0 { return is_same_name(a, b) }
   b_site = @cuts(b).site
@@ -74,7 +71,6 @@ inline fn Tree.scanned_cuts(self, host: [u8], scan: Scan) -> Cuts {
 
 // Begins as far down the tree as a shortcut leads.
 simd fn Tree.ordinary_cuts(self, host: [u8], starts: Starts) -> Cuts {
-  hint.no_inline()
   if host.size < 8 { return @walk_from(root, host.size, host, starts) }
 
   last = starts.last()
@@ -94,7 +90,6 @@ simd fn Tree.ordinary_cuts(self, host: [u8], starts: Starts) -> Cuts {
 
 // `first` is the root, or the node of an ending that has no wildcard and begins at `position`.
 simd fn Tree.walk_from(self, first: Size, position: Int, host: [u8], starts: Starts) -> Cuts {
-  hint.no_inline()
   var walk = Walk.new(host.size), node = first, end = host.size
   if first != root {
     (walk, end) = (walk.step(position, Marks { is_ending: true }), position - 1)
@@ -129,7 +124,6 @@ inline fn Tree.ordinary_child(self, parent: Size, host: [u8], start: Int, end: I
 
 // Takes any text at all.
 simd fn Tree.general_cuts(self, host: Str) -> Cuts {
-  hint.no_inline()
   if host.bytes.strip_suffix(".") is some(bare) and scan_ordinary(bare) is some(scan) {
     return @scanned_cuts(bare, scan)
   }
