@@ -30,6 +30,8 @@ pub fn Filter.add(edit self, sketch: u32) {
 }
 
 pub fn Filter.add_wildcard(edit self, last_part: [u8]) {
+  require not last_part.is_empty()
+
   // A part of one byte may come after any other.
   for byte in 0..if last_part.size == 1 { 32 } else { 1 } {
     @wild_ends[wild_index(concat([[0, u8(byte), '.'], last_part]))] = 1
