@@ -24,7 +24,7 @@ fn main() {
 | `site(host)` | Returns just the site. A host that's only an ending has none. |
 | `is_same_site(a, b)` | Says whether two hosts have the same site. A host with none is the same site only as itself. |
 | `entries()` | Lists the entries that were kept. |
-| `size_in_bytes()` | The size of the tree. |
+| `size_in_bytes()` | The size of the tree, with its filter and shortcuts. |
 
 | Entry | What it means |
 |-|-|
@@ -46,19 +46,33 @@ It prints:
     10.0.0.1: not a domain name
 
 ## Size and speed
-The Public Suffix List of February 2023 has 9,506 entries. The builder keeps 8,026 of them, in 78 KB, and takes about 10 ms. On one Xeon server, `split` takes about 130 ns under common endings, and 250 ns under entries picked at random. To time your own list:
+The Public Suffix List of February 2023 has 9,506 entries. The builder keeps 8,026 of them, in 122 KB, and takes about 4 ms. About 42 KB of that is two tables that only save time: a Bloom filter, which settles most hosts without a search, and shortcuts to short endings such as `com` and `co.uk`.
+
+On one Xeon server with AVX-512, and with the hosts in the cache:
+
+| Call | Time |
+|-|-|
+| `split`, under common endings | 25 ns |
+| `split`, under entries picked at random | 105 ns |
+| `split`, of a host in Unicode or of 200 bytes | 180 ns |
+| `is_same_site`, for two different sites | 10 ns |
+
+A host in ASCII of under 64 bytes takes the quick way. bench/browser.stet asks 50 million queries about 100,000 hosts, which don't fit in the cache. That takes about 5 s there, or 8 s without AVX-512. To time your own list:
 
     stet build bench/main.stet -o tmp/bench
     tmp/bench demo/endings.txt
+    stet build bench/browser.stet -o tmp/browser
+    tmp/browser demo/endings.txt
 
 ## What's proved
 - `split`, `site` and `is_same_site` never allocate, and never loop forever.
-- Given the entries that match a host, the rule picks the longest exception, and otherwise the ending with the most parts.
+- Given the entries that match a host, the rule picks the longest exception, and otherwise the ending with the most parts. A host that the filter or a shortcut settles doesn't go through that rule, so its answer is only tested.
 - Given the same, leaving out the entries that the builder's rule calls redundant doesn't change the ending.
-- The search for the start of a part stops just after the nearest dot, or at the start of the name.
+- In an entry, and in a host that can't take the quick way, the search for the start of a part stops just after the nearest dot, or at the start of the name.
 
 ## What's only tested
 - Finding the entries that match, on whole parts, which covers building, packing and searching the tree and feeding those two rules. Answers are compared with a plain model that tries every entry.
+- The quick way: checking a whole host and finding its parts at once, the filter, the shortcuts, and telling sites apart by their last bytes. Answers are compared with a plain version, tests/plain.tests, on real entries and on generated hosts of every size and spelling.
 - That the builder leaves no redundant entry.
 - Letter case, `xn--` forms, comparing sites, and refusing bad entries and hosts.
 - That no list or host causes a panic. Indexes and sums that aren't proved safe are checked at run time. test/large.stet tries 300,000 entries, an entry of 200,000 parts, and hosts of megabytes.
