@@ -57,7 +57,7 @@ On one Xeon server with AVX-512, and with the hosts in the cache:
 | `split`, of a host in Unicode or of 200 bytes | 180 ns |
 | `is_same_site`, for two different sites | 10 ns |
 
-A host in ASCII of under 64 bytes takes the quick way. bench/browser.stet asks 50 million queries about 100,000 hosts, which don't fit in the cache. That takes about 5 s there, or 8 s without AVX-512. To time your own list:
+The quick way is for ASCII domain names of two or more parts and under 64 bytes. bench/browser.stet asks 50 million queries about 100,000 hosts, which don't fit in the cache. That takes about 5 s there, or 8 s without AVX-512. To time your own list:
 
     stet build bench/main.stet -o tmp/bench
     tmp/bench demo/endings.txt
