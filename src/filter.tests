@@ -15,3 +15,7 @@ test "every host under a last part with a wildcard is let through" {
     expect filter.may_match("a{Char(u8(byte))}.{last_part.upper_ascii()}", 0)
   }
 }
+
+test "the filter takes two bytes for each name, and 2 KB besides" {
+  expect Filter(10_000).size_in_bytes() <= 2 * 10_000 + 2100
+}

@@ -27,3 +27,10 @@ test "runs are found across words and samples" {
     0
   }))
 }
+
+test "a shape takes two bits for each node, and half a byte for its samples" {
+  node_count = 6400
+  shape = Shape(List.filled_by(node_count, node => Int(node < node_count - 1)))
+  expect 64 * shape.words.size == 2 * node_count
+  expect 8 * shape.size_in_bytes() <= 6 * node_count + 200
+}

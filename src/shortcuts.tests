@@ -19,3 +19,7 @@ test "what doesn't fit is left out" {
     expect shortcuts.find(first_word("n{node}")) == if node <= bucket_size { node } else { none }
   }
 }
+
+test "the shortcuts take at most 11 bytes for each ending" {
+  expect Shortcuts(10_000).size_in_bytes() <= 11 * 10_000
+}

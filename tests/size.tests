@@ -1,0 +1,41 @@
+// SPEC.md calls the tree tiny. Each limit here is at most a tenth above what the tree takes today.
+
+import boundary { Endings }
+import random { Rng }
+import sim
+import ./worlds { endings_of }
+
+fn any_part(edit rng: Rng, min_size: Int, max_size: Int) -> Text {
+  List.filled_by(rng.between(min_size, max_size), _ => u8(Int('a') + rng.below(26))).utf8_lossy()
+}
+
+// Like the Public Suffix List, it has 25 entries for each last part, and most have two parts.
+fn lifelike_list(count: Int) -> List<Text> {
+  var rng = random.new(1), entries = List<Text>()
+  last_parts = List.filled_by(count / 25, _ => any_part(edit rng, 2, 4))
+  for i in 0..count {
+    parents = if i % 3 == 2 { entries[..] } else { last_parts[..] }
+    entry = "{any_part(edit rng, 2, 12)}.{parents[rng.below(parents.size)]}"
+    entries.push(entry)
+  }
+
+  entries
+}
+
+test "a list like the Public Suffix List takes at most 15 bytes for each entry" {
+  expect endings_of(lifelike_list(8000)).size_in_bytes() <= 15 * 8000
+}
+
+test "a short list takes at most 2,400 bytes" {
+  expect Endings(["co.uk", "*.kobe.jp", "!city.kobe.jp"]).size_in_bytes() <= 2400
+}
+
+test "the size that's reported leaves out no array" {
+  endings = endings_of(lifelike_list(each(0, 2000)))
+  var copies = List<Box<Endings>>()
+  copies.reserve(1)
+  measured = sim.bytes_allocated(() => copies.push(Box.of(endings)))
+
+  // The rest is the lists' own pointers and sizes.
+  expect 0 <= measured - endings.size_in_bytes() <= 230
+}
