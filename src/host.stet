@@ -1,14 +1,31 @@
 // What tells a domain name from other text. This follows the URL Standard's host parser.
 
+import ./names {
+  has_allowed_bytes, has_no_empty_part, is_allowed, is_domain_name, is_nearest_start, is_numeral,
+  ends_in_a_number, without_final_dot,
+}
+
 const forbidden = ascii_set_where(c => c <= ' ' or c == 0x7f or `#%/:<>?@[\]^|`.has(c))
 
-pub fn is_forbidden(byte: u8) -> Bool { forbidden.has(byte) }
+pub fn is_forbidden(byte: u8) -> Bool {
+  claim result == not is_allowed(byte)
+
+  forbidden.has(byte)
+}
 
 // Catches an IPv6 address, a port, a path and a user's name.
-pub inline fn has_forbidden_byte(text: [u8]) -> Bool { text.find_in(forbidden) is not none }
+pub inline fn has_forbidden_byte(text: [u8]) -> Bool {
+  claim result == not has_allowed_bytes(text)
+
+  prove every byte: u8 { forbidden.has(byte) == not is_allowed(byte) }
+  text.find_in(forbidden) is not none
+}
 
 // A host whose last part is a number is an IPv4 address.
 pub inline fn is_number(part: [u8]) -> Bool {
+  claim result == is_numeral(part)
+  claim never panics
+
   if not (part.first() is some('0'..='9')) { return false }
   if part.starts_with_no_case_ascii("0x") {
     return part[2..].all(byte => byte.to_digit(16) is not none)
@@ -19,8 +36,20 @@ pub inline fn is_number(part: [u8]) -> Bool {
 
 // Returns the host without its final dot, or none if it isn't a domain name.
 pub inline fn domain_name(host: Str) -> Str? {
+  claim (result is not none) == is_domain_name(without_final_dot(host))
+  claim if result is some(name) { name == without_final_dot(host) }
+  claim never panics
+
   name = host.strip_suffix(".") else host
-  if is_number(name[part_start(name, name.size)..]) { return none }
+  prove name == without_final_dot(host)
+  last = part_start(name, name.size)
+  prove is_nearest_start(name, last, name.size)
+  prove every start in 0..name.size {
+    if is_nearest_start(name, start, name.size) { start == last }
+  }
+
+  prove ends_in_a_number(name) == is_numeral(name[last..])
+  if is_number(name[last..]) { return none }
   if has_empty_part(name) or has_forbidden_byte(name) { return none }
   name
 }
@@ -30,6 +59,7 @@ pub inline fn part_start(name: [u8], end: Int) -> Int {
   require 0 <= end <= name.size
   claim 0 <= result <= end and (result == 0 or name[result - 1] == '.')
   claim every i in result..end { name[i] != '.' }
+  claim never panics
 
   var at = end
   while at >= 8 {
@@ -44,15 +74,48 @@ pub inline fn part_start(name: [u8], end: Int) -> Int {
 }
 
 inline fn has_empty_part(name: [u8]) -> Bool {
-  tested claim result == concat([".", name, "."]).contains("..")
+  claim result == not has_no_empty_part(name)
+  claim never panics
 
   if name.is_empty() or name[0] == '.' or name[name.size - 1] == '.' { return true }
-  if name.size < 8 { return has_two_dots(name.load_le64_padded()) }
+  if name.size < 8 {
+    proof two_dots_in_a_word(name.load_le64_padded(), name, 0)
+    return has_two_dots(name.load_le64_padded())
+  }
 
   // The words overlap, so that each pair of neighbors is inside one of them.
+  proof two_dots_in_a_word(name.load_le64(name.size - 8), name, name.size - 8)
   var found = has_two_dots(name.load_le64(name.size - 8))
-  for at in 0..name.size - 8 by 7 { found |= has_two_dots(name.load_le64(at)) }
+  spec var done = 0
+  for at in 0..name.size - 8 by 7 {
+    invariant done == at
+    invariant if found {
+      not has_no_empty_part(name)
+    } else {
+      are_dots_apart(name, 0, done + 1) and are_dots_apart(name, name.size - 8, name.size)
+    }
+
+    proof two_dots_in_a_word(name.load_le64(at), name, at)
+    found |= has_two_dots(name.load_le64(at))
+    spec done += 7
+  }
+
   found
+}
+
+spec fn are_dots_apart(name: [u8], start: Int, end: Int) -> Bool {
+  every i in 1..name.size {
+    if start < i < end { name[i - 1] != '.' or name[i] != '.' }
+  }
+}
+
+proof fn two_dots_in_a_word(word: u64, name: [u8], at: Int) {
+  require at >= 0 and every k in 0..8 { byte_of(word, k) == (name.get(at + k) else 0) }
+  claim has_two_dots(word) == not are_dots_apart(name, at, at + 8)
+
+  prove has_two_dots(word)
+    == any k in 1..8 { byte_of(word, k - 1) == '.' and byte_of(word, k) == '.' } by bits
+  prove every i in at..min(at + 8, name.size) { name[i] == byte_of(word, i - at) }
 }
 
 inline fn has_two_dots(word: u64) -> Bool { (dots_in(word) & (dots_in(word) >> 8)) != 0 }

@@ -1,0 +1,100 @@
+// The words in which claims speak of names. None of this is built, and it calls none of the code
+// that it judges.
+
+// A name with its case folded. See `folding_ignores_only_case`.
+pub spec fn folded(name: [u8]) -> [u8] {
+  opaque
+
+  claim result.size == name.size and every i in 0..name.size { result[i] == name[i] | 0x20 }
+
+  name.map(byte => byte | 0x20)
+}
+
+pub spec fn is_ascii(name: [u8]) -> Bool {
+  every i in 0..name.size { name[i] < 128 }
+}
+
+// Whether a part begins at this offset.
+pub spec fn is_start(name: [u8], at: Int) -> Bool {
+  0 <= at <= name.size and (at == 0 or name[at - 1] == '.')
+}
+
+// Whether `start` is where the part that reaches `end` begins.
+pub spec fn is_nearest_start(name: [u8], start: Int, end: Int) -> Bool {
+  is_start(name, start) and start <= end <= name.size and every i in start..end { name[i] != '.' }
+}
+
+pub spec fn first_part_size(name: [u8]) -> Int {
+  opaque
+
+  claim 0 <= result <= name.size and (result == name.size or name[result] == '.')
+  claim every i in 0..result { name[i] != '.' }
+
+  name.find_where(byte => byte == '.') else name.size
+}
+
+pub spec fn first_part(name: [u8]) -> [u8] { name[..first_part_size(name)] }
+
+// A name without its first part. The parent of `uk` is the empty name.
+pub spec fn parent_of(name: [u8]) -> [u8] {
+  claim name.is_empty() or result.size < name.size
+
+  name[min(first_part_size(name) + 1, name.size)..]
+}
+
+pub spec fn without_final_dot(host: [u8]) -> [u8] {
+  if host.size > 0 and host[host.size - 1] == '.' { host[..host.size - 1] } else { host }
+}
+
+pub spec fn is_allowed(byte: u8) -> Bool {
+  byte > ' '
+    and not (byte is 0x7f | '#' | '%' | '/' | ':' | '<' | '>' | '?' | '@' | '[' | '\\' | ']' | '^'
+      | '|')
+}
+
+pub spec fn has_allowed_bytes(name: [u8]) -> Bool {
+  every i in 0..name.size { is_allowed(name[i]) }
+}
+
+pub spec fn has_no_empty_part(name: [u8]) -> Bool {
+  name.size > 0
+    and name[0] != '.'
+    and name[name.size - 1] != '.'
+    and every i in 1..name.size { name[i - 1] != '.' or name[i] != '.' }
+}
+
+pub spec fn is_numeral(part: [u8]) -> Bool {
+  if part.size >= 2 and part[0] == '0' and part[1] is 'x' | 'X' {
+    every i in 2..part.size { part[i] is '0'..='9' | 'a'..='f' | 'A'..='F' }
+  } else {
+    part.size > 0 and every i in 0..part.size { part[i] is '0'..='9' }
+  }
+}
+
+pub spec fn ends_in_a_number(name: [u8]) -> Bool {
+  any start in 0..name.size {
+    is_nearest_start(name, start, name.size) and is_numeral(name[start..])
+  }
+}
+
+// Takes a host without its final dot.
+pub spec fn is_domain_name(name: [u8]) -> Bool {
+  has_no_empty_part(name) and has_allowed_bytes(name) and not ends_in_a_number(name)
+}
+
+// Two names fold alike just if they differ only in the case of their letters.
+pub proof fn folding_ignores_only_case(a: [u8], b: [u8]) {
+  require is_ascii(a) and has_allowed_bytes(a) and is_ascii(b) and has_allowed_bytes(b)
+  claim (folded(a) == folded(b)) == a.equals_no_case_ascii(b)
+
+  prove every i in 0..min(a.size, b.size) {
+    (folded(a)[i] == folded(b)[i]) == (a[i].lower_ascii() == b[i].lower_ascii())
+  } by {
+    folding_a_byte(a[i], b[i])
+  }
+}
+
+proof fn folding_a_byte(a: u8, b: u8) {
+  require a < 128 and is_allowed(a) and b < 128 and is_allowed(b)
+  claim (a | 0x20 == b | 0x20) == (a.lower_ascii() == b.lower_ascii())
+}
