@@ -1,43 +1,87 @@
 // Checks a whole host and finds its parts at once, if it's an ordinary one.
 
-import masks
+import masks { Lane64 }
 import ./filter { min_sketched_size }
 import ./host { is_forbidden }
+import ./names {
+  folded, is_allowed, is_ascii, is_domain_name, is_nearest_start, is_start, has_no_empty_part,
+  has_allowed_bytes, is_numeral,
+}
 import ./words { case_bit, case_bits }
+
+part proofs/scan
 
 const row_size = 64
 
 // A bit for each position at which a part begins.
-pub type Starts { bits: u64 }
+pub type Starts { pub readonly bits: u64 }
 
 // `last` and `second` are where the last part and the one before it begin.
 pub data Scan { starts: Starts, last: Int, second: Int }
+
+pub spec fn Starts.are_of(self, host: [u8]) -> Bool {
+  every k in 0..row_size { has_bit(@bits, k) == is_start(host, k) }
+}
+
+// Whether the host is an ordinary one, and this is what a scan of it should find.
+pub spec fn Scan.is_of(self, host: [u8]) -> Bool {
+  host.size < row_size
+    and is_ascii(host)
+    and is_domain_name(host)
+    and @starts.are_of(host)
+    and is_nearest_start(host, @last, host.size)
+    and is_nearest_start(host, @second, @last - 1)
+    and @second <= host.size - min_sketched_size
+}
+
+// Whether two hosts differ this many bytes from their ends, with at most one dot after that.
+pub spec fn differ_near_the_end(a: [u8], b: [u8], count: Int) -> Bool {
+  1 <= count <= min(a.size, b.size)
+    and folded(a)[a.size - count] != folded(b)[b.size - count]
+    and every j in a.size - count + 1..a.size {
+      every i in a.size - count + 1..j { a[i] != '.' or a[j] != '.' }
+    }
+}
 
 // An ordinary host is a domain name in ASCII that's shorter than a row. It has two or more parts
 // and no final dot, and it can't be an address, since its last part begins with a letter or
 // another byte from 0x40 up.
 pub inline fn scan_ordinary(host: [u8]) -> Scan? {
+  claim if result is some(scan) { scan.is_of(host) }
+  claim never panics
+
   if not (min_sketched_size <= host.size < row_size) { return none }
 
   row = row_of(host, 'a')
   if has_odd_byte(row) { return none }
+  prove is_ascii(host) and has_allowed_bytes(host)
 
   // A dot that begins a part leaves it empty.
   dots = masks.bitmask_x64(k => row[k] == '.')
   starts = Starts { bits: (dots <<% 1) +% 1 }
   if (dots & starts.bits) != 0 { return none }
+  proof starts_follow_dots(host, dots, starts)
 
   last = starts.last()
   if not (0 <= last < host.size) or (host[last] & 0x40) == 0 { return none }
+  proof last_part_is_no_number(host, starts, last)
 
-  second = starts.before(last).last()
+  second = starts.last_before(last)
   if not (0 <= second <= host.size - min_sketched_size) { return none }
+  proof no_start_means_no_dot(host, starts, second, last - 1)
   Scan { starts, last, second }
 }
 
 // Tells most sites apart by their last eight bytes. In ASCII, two hosts of one site are spelled
 // alike as far back as their second dot from the end. False means nothing.
 pub inline fn plainly_differ(a: [u8], b: [u8]) -> Bool {
+  claim if result {
+    is_ascii(a) and is_ascii(b) and any count in 1..9 { differ_near_the_end(a, b, count) }
+  }
+
+  claim if result { a.size >= 8 and b.size >= 8 }
+  claim never panics
+
   if not (8 <= a.size <= row_size and 8 <= b.size <= row_size) { return false }
 
   end = a.load_be64(a.size - 8)
@@ -47,37 +91,73 @@ pub inline fn plainly_differ(a: [u8], b: [u8]) -> Bool {
   shared = difference ^ (difference -% 1)
   non_letters = (shared & ~end & 0x4040_4040_4040_4040).count_ones()
   if difference == 0 or non_letters >= 2 { return false }
+  proof last_words_differ(a, b)
 
   row = row_of(a, 0)
   other = row_of(b, 0)
-  masks.bitmask_x64(k => (row[k] | other[k]) >= 128) == 0
+  not is_any_lane(k => (row[k] | other[k]) >= 128)
 }
 
 // Whether two pieces of ordinary hosts are the same, apart from case.
 pub inline fn is_same_piece(a: [u8], b: [u8]) -> Bool {
+  proved require a.size < row_size and b.size < row_size
+  proved require has_allowed_bytes(a) and has_allowed_bytes(b)
+  claim result == (folded(a) == folded(b))
+  claim never panics
+
   row = row_of(a, 0)
   other = row_of(b, 0)
-  masks.bitmask_x64(k => ((row[k] ^ other[k]) & ~case_bit) != 0) == 0
+  proof comparing_rows(a, b, row, other)
+  not is_any_lane(k => ((row[k] ^ other[k]) & ~case_bit) != 0)
 }
 
 // Returns -1 if there's none.
-pub inline fn Starts.last(self) -> Int { 63 - @bits.leading_zeros() }
+pub inline fn Starts.last(self) -> Int {
+  claim result == -1 or has_bit(@bits, result)
+  claim every k in 0..row_size { k <= result or not has_bit(@bits, k) }
 
-pub inline fn Starts.before(self, position: Int) -> Starts {
-  Starts { bits: @bits & ((u64(1) << position) - 1) }
+  63 - @bits.leading_zeros()
+}
+
+pub inline fn Starts.last_before(self, position: Int) -> Int {
+  proved require 0 <= position < row_size
+  claim result == -1 or (result < position and has_bit(@bits, result))
+  claim every k in result + 1..position { not has_bit(@bits, k) }
+  claim never panics
+
+  earlier = Starts { bits: @bits & ((u64(1) << position) - 1) }
+  prove every k in 0..64 {
+    has_bit(earlier.bits, k) == (k < position and has_bit(@bits, k))
+  } by bits
+
+  earlier.last()
 }
 
 // With AVX-512 this is one masked load.
 inline fn row_of(bytes: [u8], padding: u8) -> [u8; row_size] {
   require bytes.size <= row_size
+  claim every k in 0..row_size {
+    result[k] == if k < bytes.size { bytes[k] } else { padding }
+  }
 
   var row = [padding; row_size]
   row[..bytes.size].copy_from(bytes)
   row
 }
 
+inline fn is_any_lane(holds: fn(Lane64) -> Bool) -> Bool {
+  claim result == any k in 0..row_size { holds(k) }
+
+  lanes = masks.bitmask_x64(holds)
+  prove lanes == 0 or has_bit(lanes, lanes.trailing_zeros())
+  lanes != 0
+}
+
 inline fn has_odd_byte(row: [u8; row_size]) -> Bool {
-  masks.bitmask_x64(k => i8.wrap(row[k]) <= limits[row[k] & 63]) != 0
+  claim result or every k in 0..row_size { row[k] < 128 and is_allowed(row[k]) }
+
+  proof limits_are_right()
+  is_any_lane(k => i8.wrap(row[k]) <= limits[row[k] & 63])
 }
 
 // A byte is allowed if it's above the limit for its low six bits. Two ASCII bytes share those, and

@@ -74,9 +74,9 @@ simd fn Tree.ordinary_cuts(self, host: [u8], starts: Starts) -> Cuts {
   if host.size < 8 { return @walk_from(root, host.size, host, starts) }
 
   last = starts.last()
-  second = starts.before(last).last()
+  second = starts.last_before(last)
   if @shortcuts.find(word_at(host, second)) is some(node) {
-    third = starts.before(second).last()
+    third = starts.last_before(second)
     if third >= 0 and @filter.may_have(host, third) {
       return @walk_from(node, second, host, starts)
     }
@@ -96,7 +96,7 @@ simd fn Tree.walk_from(self, first: Size, position: Int, host: [u8], starts: Sta
   }
 
   while end > 0 {
-    start = starts.before(end).last()
+    start = starts.last_before(end)
     node = @ordinary_child(node, host, start, end) else {
       walk = walk.step(start, Marks {})
       break
@@ -106,7 +106,7 @@ simd fn Tree.walk_from(self, first: Size, position: Int, host: [u8], starts: Sta
     end = start - 1
   }
 
-  Cuts { site: starts.before(walk.ending).last(), ending: walk.ending }
+  Cuts { site: starts.last_before(walk.ending), ending: walk.ending }
 }
 
 inline fn Tree.ordinary_child(self, parent: Size, host: [u8], start: Int, end: Int) -> Size? {
