@@ -32,10 +32,11 @@ test "a short list takes at most 2,400 bytes" {
 
 test "the size that's reported leaves out no array" {
   endings = endings_of(lifelike_list(each(0, 2000)))
-  var copies = List<Box<Endings>>()
-  copies.reserve(1)
-  measured = sim.bytes_allocated(() => copies.push(Box.of(endings)))
+  var copies = List<Endings>()
+  in_place = sim.bytes_allocated(() => copies.reserve(16)) / 16
+  in_lists = sim.bytes_allocated(() => copies.push(endings))
 
-  // The rest is the lists' own pointers and sizes.
-  expect 0 <= measured - endings.size_in_bytes() <= 230
+  // One table of 2 KB is stored in place, beside the lists' pointers and sizes.
+  expect endings.size_in_bytes() == in_lists + 2048
+  expect in_place <= 2048 + 256
 }
