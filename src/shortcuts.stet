@@ -14,17 +14,40 @@ const endings_per_bucket = 6
 
 pub type Shortcuts { buckets: List<[u64; bucket_size]> } where buckets.size > 0
 
+// Whether some slot leads from this word to this node.
+pub spec fn Shortcuts.leads(self, word: u64, node: Int) -> Bool {
+  word != 0 and any bucket in 0..@buckets.size {
+    any k in 0..bucket_size {
+      @buckets[bucket][k] >> node_bits == word and u16.wrap(@buckets[bucket][k]) == node
+    }
+  }
+}
+
 pub fn Shortcuts.new(count: Size) -> Shortcuts {
+  claim every word: u64 {
+    every node: Size { not result.leads(word, node) }
+  }
+
   Shortcuts { buckets: List.filled(1 + count / endings_per_bucket, [u64(0); bucket_size]) }
 }
 
 pub fn Shortcuts.offer(edit self, word: u64, node: Size) {
+  proved require word < 1 << (8 * max_shortcut_size)
+  claim every from: u64 {
+    every to: Size {
+      if @leads(from, to) { (old self).leads(from, to) or (from == word and to == node) }
+    }
+  }
+
   if node >= 1 << node_bits { return }
   edit slots = @buckets[@bucket_of(word)]
   if slots.find(0) is some(free) { slots[free] = (word << node_bits) | u64(node) }
 }
 
 pub inline fn Shortcuts.find(self, word: u64) -> Size? {
+  claim if word != 0 and result is some(node) { @leads(word, node) }
+  claim never panics
+
   slots = @buckets[@bucket_of(word)]
   var found: u8 = 0
   for k in 0..bucket_size {
@@ -37,5 +60,7 @@ pub inline fn Shortcuts.find(self, word: u64) -> Size? {
 pub fn Shortcuts.size_in_bytes(self) -> Int { 8 * bucket_size * @buckets.size }
 
 inline fn Shortcuts.bucket_of(self, word: u64) -> Int {
+  claim 0 <= result < @buckets.size
+
   Int((word *% scramble).mul_high(u64(@buckets.size)))
 }
