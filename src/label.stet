@@ -3,6 +3,7 @@
 // ASCII, so without this, `a.xn--55qx5d.cn` would miss the ending `公司.cn`.
 
 import unicode
+import ./names { is_ascii }
 
 // DNS allows no longer label (RFC 1035, section 2.3.4).
 pub const max_label_size = 63
@@ -19,15 +20,40 @@ const damp = 700
 const first_bias = 72
 const first_non_ascii = 128
 
+// There are no more (code, position) pairs than this.
+const max_steps = 1 << 40
+
 // It's stored in place, so that a query can make one without allocating.
 pub type Label { buffer: [u8; max_label_size] = [0; max_label_size], size: Size = 0 }
   where size <= max_label_size
+  // Bytes are only added.
+  claim every method {
+    @size >= old @size and every i in 0..old @size { @buffer[i] == (old @buffer)[i] }
+  }
 
 pub data TooLong {}
 
+pub spec fn is_encoded(label: [u8]) -> Bool {
+  label.size >= 4 and label[0] == 'x' and label[1] == 'n' and label[2] == '-' and label[3] == '-'
+}
+
+pub spec fn folds_outside_ascii(part: Str) -> Bool {
+  any char in part.chars { Int(unicode.fold_char(char)) >= first_non_ascii }
+}
+
 pub fn Label.new(part: Str) -> Label fails TooLong {
+  claim if succeeds and folds_outside_ascii(part) { is_encoded(result.bytes()) }
+  claim if succeeds and not part.is_empty() { result.size > 0 }
+  claim never panics
+  claim terminates
+
   var codes = [u32(0); max_label_size], count = 0
   for char in part.chars {
+    invariant 0 <= count <= max_label_size and (count > 0 or _rest == part)
+    invariant if folds_outside_ascii(part) {
+      folds_outside_ascii(_rest) or any i in 0..count { codes[i] >= first_non_ascii }
+    }
+
     // Each character takes at least a byte.
     if count == max_label_size { fail TooLong {} }
     codes[count] = u32(Int(unicode.fold_char(char)))
@@ -46,7 +72,12 @@ pub inline fn has_prefix(part: [u8]) -> Bool { part.starts_with_no_case_ascii(pr
 
 // Whether a part is put in its `xn--` form. Not all Unicode is, since the Kelvin sign folds to `k`.
 pub fn needs_encoding(part: Str) -> Bool {
+  claim if result { folds_outside_ascii(part) }
+  claim never panics
+
   for char in part.chars {
+    invariant if folds_outside_ascii(_rest) { folds_outside_ascii(part) }
+
     if Int(char) >= first_non_ascii and Int(unicode.fold_char(char)) >= first_non_ascii {
       return true
     }
@@ -57,6 +88,9 @@ pub fn needs_encoding(part: Str) -> Bool {
 
 // Whether two names have the same parts, however each part is spelled.
 pub fn is_same_name(a: Str, b: Str) -> Bool {
+  claim if is_ascii(a) and is_ascii(b) { result == a.bytes.equals_no_case_ascii(b) }
+  claim never panics
+
   if a.bytes.equals_no_case_ascii(b) { return true }
   if a.bytes.is_ascii() and b.bytes.is_ascii() { return false }
 
@@ -80,24 +114,52 @@ fn is_same_part(a: Str, b: Str) -> Bool {
 // The ASCII characters come first. Then each of the others, from the lowest code up, is written as
 // the number of steps through (code, position) pairs since the one before.
 fn Label.encode(edit self, codes: [u32]) fails TooLong {
-  ascii_count = codes.count(code => code < first_non_ascii)
-  if ascii_count < codes.size {
-    for byte in prefix.bytes { @push(byte) }
+  require @size == 0 and codes.size <= max_label_size
+  claim if succeeds and any code in codes { code >= first_non_ascii } {
+    @size >= 4 and is_encoded(@buffer)
   }
 
-  for code in codes {
+  claim if succeeds and codes.size > 0 { @size > 0 }
+  claim never panics
+
+  ascii_count = codes.count(code => code < first_non_ascii)
+  if ascii_count < codes.size {
+    for at, byte in prefix.bytes {
+      invariant @size == at and every i in 0..at { @buffer[i] == prefix[i] }
+
+      @push(byte)
+    }
+  }
+
+  for at, code in codes {
+    invariant if ascii_count < codes.size {
+      @size >= 4 and is_encoded(@buffer)
+    } else {
+      @size == at
+    }
+
     if code < first_non_ascii { @push(u8(code)) }
   }
 
   if 0 < ascii_count < codes.size { @push('-') }
+  @push_steps(codes, ascii_count)
+}
+
+fn Label.push_steps(edit self, codes: [u32], ascii_count: Size) fails TooLong {
+  require ascii_count <= codes.size <= max_label_size
+  claim never panics
 
   var done = ascii_count, lowest_left = first_non_ascii, steps = 0, bias = first_bias
   loop {
+    invariant 0 <= done <= ascii_count + @size and 0 <= lowest_left <= 1 << 32
+    invariant 0 <= steps <= 128 * lowest_left
     decreases (1 << 32) - lowest_left
 
     next = lowest_from(codes, lowest_left) else return
     steps += (next - lowest_left) * (done + 1)
-    for code in codes {
+    for at, code in codes {
+      invariant 0 <= done <= ascii_count + @size and 0 <= steps <= 128 * next + at
+
       if code < next { steps += 1 }
       if code == next {
         @push_number(steps, bias)
@@ -125,8 +187,13 @@ fn lowest_from(codes: [u32], floor: Int) -> Int? {
 
 // A digit that's below its threshold ends the number.
 fn Label.push_number(edit self, number: Int, bias: Int) fails TooLong {
+  require number >= 0 and 0 <= bias <= max_steps
+  claim if succeeds { @size > old @size }
+  claim never panics
+
   var rest = number, place = base
   loop {
+    invariant rest >= 0 and 0 <= place <= base * (@size + 1)
     decreases max_label_size - @size
 
     threshold = (place - bias).clamp(min_threshold, max_threshold)
@@ -138,8 +205,14 @@ fn Label.push_number(edit self, number: Int, bias: Int) fails TooLong {
 }
 
 fn next_bias(damped_steps: Int, done: Int) -> Int {
+  require 0 <= damped_steps <= max_steps and done > 0
+  claim 0 <= result <= max_steps
+  claim never panics
+
   var steps = damped_steps + damped_steps / done, bias = 0
   while steps > (base - min_threshold) * max_threshold / 2 {
+    invariant steps >= 0 and bias >= 0 and steps + 4 * bias <= 2 * max_steps
+
     steps /= base - min_threshold
     bias += base
   }
