@@ -1,13 +1,47 @@
 // One entry of a list: `co.uk`, `*.ck` or `!www.ck`.
 
+part proofs/entry
+
 import ./host
-import ./label { Label, TooLong, max_label_size }
+import ./label { Label, TooLong, max_label_size, part_spelling, spelling }
+import ./names {
+  first_part, first_part_size, folded, folding_keeps_dots, has_allowed_bytes, has_no_empty_part,
+  is_ascii, is_nearest_start, is_part, joined, parent_of,
+}
 
 pub type Kind = ending | wildcard | exception
 
 // The name is spelled as the tree's labels are, and leaves out a wildcard's `*.` or an exception's
 // `!`.
 pub data Entry { kind: Kind, name: Text }
+
+// An entry as claims see it, with its name in the spelling that's matched.
+pub spec data Listed { kind: Kind, name: List<u8> }
+
+pub spec fn Entry.listed(self) -> Listed { Listed { kind: @kind, name: folded(@name) } }
+
+// What an entry's text says.
+pub spec fn listed_by(text: [u8]) -> Listed {
+  if text == "*" { return Listed { kind: :wildcard, name: [] } }
+  if text.starts_with("*.") { return Listed { kind: :wildcard, name: spelling(text[2..]) } }
+  if text.starts_with("!") {
+    return Listed { kind: :exception, name: spelling(text[1..]) }
+  }
+
+  Listed { kind: :ending, name: spelling(text) }
+}
+
+pub spec fn is_made_of_labels(name: [u8]) -> Bool {
+  has_no_empty_part(name) and has_allowed_bytes(name) and every start in 0..name.size {
+    not is_nearest_start(name, start, start + max_label_size + 1)
+  }
+}
+
+// What the builder relies on.
+pub spec fn Entry.is_valid(self) -> Bool {
+  (@name.is_empty() or is_made_of_labels(@name))
+    and (@kind is not :exception or not parent_of(folded(@name)).is_empty())
+}
 
 // A bad entry is refused and not skipped, since a lost ending would join its owners into one site.
 pub table Problem    | reason: Str {
@@ -20,18 +54,16 @@ pub table Problem    | reason: Str {
 }
 
 pub fn Entry.parse(text: Str) -> Entry fails Problem {
+  claim if succeeds { result.is_valid() and result.listed() == listed_by(text) }
+
   if text == "*" { return Entry { kind: :wildcard, name: "" } }
 
   (kind, written) = cut_kind(text)
-  var name = ""
-  for part in written.split('.') {
-    if not name.is_empty() { name.push('.') }
-    add_label(edit name, part)
-  }
-
+  name = spell(written)
   last_start = host.part_start(name, name.size)
   if host.is_number(name[last_start..]) { fail :address }
   if kind is :exception and last_start == 0 { fail :short_exception }
+  prove last_start == 0 or folded(name)[last_start - 1] == '.'
   Entry { kind, name }
 }
 
@@ -41,15 +73,61 @@ fn cut_kind(text: Str) -> (Kind, Str) {
   (:ending, text)
 }
 
+fn spell(written: Str) -> Text fails Problem {
+  claim if succeeds {
+    is_made_of_labels(result) and folded(result) == spelling(written)
+  }
+
+  var name = "", rest = written
+  loop {
+    invariant awaits_a_label(name)
+    invariant rest.is_empty() or folded(name) + spelling(rest) == spelling(written)
+    decreases rest.size
+
+    (part, after) = rest.cut('.')
+    spec before = name.bytes
+    add_label(edit name, part)
+    proof adding_a_label(before, name)
+    proof spelling_goes_on(before, name, rest, part.size)
+    rest = after else return name
+    name.push('.')
+  }
+}
+
 fn add_label(edit name: Text, part: Str) fails Problem {
+  proved require not part.has('.')
+  claim if succeeds { not part.is_empty() and has_one_more_label(old name, name) }
+  claim if succeeds { folded(name.bytes[old name.size..]) == part_spelling(part) }
+
   if part.is_empty() { fail :empty_part }
   if part.has('*') { fail :misplaced_wildcard }
   if part.has('!') or host.has_forbidden_byte(part) { fail :bad_character }
-  if part.bytes.ascii() is some(bytes) and bytes.size <= max_label_size {
-    for byte in bytes { name.push(byte.lower_ascii()) }
+  if part.bytes.ascii() is some(bytes) {
+    if bytes.size > max_label_size { fail :long_part }
+    for at, byte in bytes {
+      invariant name.bytes == (old name).bytes + part.bytes[..at].map(it => it.lower_ascii())
+
+      name.push(byte.lower_ascii())
+    }
+
+    proof lowering_a_part(part, name.bytes[old name.size..])
     return
   }
 
   label = Label(part) catch TooLong {} { fail :long_part }
-  name.add(label.bytes().utf8() else panic("a label is ASCII"))
+  text = checked_text(label.bytes())
+  name.add(text)
+  prove name.bytes[old name.size..] == label.bytes()
+  proof folding_keeps_dots(label.bytes())
+}
+
+// That this passes rests on Unicode's case tables, which the prover can't read.
+fn checked_text(label: [u8]) -> Str {
+  claim result == label and has_allowed_bytes(label) and not label.has('.')
+
+  if label.utf8() is some(text) and not label.has('.') and not host.has_forbidden_byte(label) {
+    return text
+  }
+
+  panic("a label is one part of a domain name")
 }

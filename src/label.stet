@@ -2,8 +2,13 @@
 // then put in its `xn--` form (RFC 3492). Lists are usually in Unicode and a browser's hosts in
 // ASCII, so without this, `a.xn--55qx5d.cn` would miss the ending `公司.cn`.
 
+part proofs/label
+
 import unicode
-import ./names { is_ascii }
+import ./names {
+  first_part, first_part_size, folded, folding_a_part, has_allowed_bytes, has_no_empty_part,
+  has_part_at, is_ascii, is_part, is_start, joined, parent_of,
+}
 
 // DNS allows no longer label (RFC 1035, section 2.3.4).
 pub const max_label_size = 63
@@ -32,6 +37,35 @@ pub type Label { buffer: [u8; max_label_size] = [0; max_label_size], size: Size 
   }
 
 pub data TooLong {}
+
+// The spelling by which a name is matched. In ASCII it's just `folded`. For other parts it's
+// whatever `Label` gives, so no claim says that the case folding or the Punycode is right.
+pub spec fn spelling(name: [u8]) -> [u8] {
+  decreases name.size
+  claim result.is_empty() == name.is_empty()
+
+  size = first_part_size(name)
+  if size == name.size { return part_spelling(name) }
+  part_spelling(name[..size]) + ['.'] + spelling(name[size + 1..])
+}
+
+pub spec fn part_spelling(part: [u8]) -> [u8] {
+  opaque
+
+  claim if is_ascii(part) {
+    result == folded(part)
+  } else {
+    is_part(result) and result.size <= max_label_size + 1
+  }
+
+  if is_ascii(part) { return folded(part) }
+
+  // A part that has no label is too long to match an entry's.
+  too_long = repeated_byte('x', max_label_size + 1)
+  if part.size > 1 << 48 or not is_utf8(part) { return too_long }
+  label = Label(part) catch TooLong {} { return too_long }
+  if is_part(folded(label.bytes())) { folded(label.bytes()) } else { too_long }
+}
 
 pub spec fn is_encoded(label: [u8]) -> Bool {
   label.size >= 4 and label[0] == 'x' and label[1] == 'n' and label[2] == '-' and label[3] == '-'

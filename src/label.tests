@@ -47,6 +47,13 @@ test "no other character folds to one of the prefix's" {
   }
 }
 
+test "a character that folds into ASCII becomes a letter" {
+  for code in u32(0)..0x11_0000 {
+    folded = Int(unicode.fold_char(Char.of(code) else continue))
+    if folded < first_non_ascii and folded != code { expect u8(folded).is_letter() }
+  }
+}
+
 test "a part needs encoding if its label isn't just its case folding" (part: Text) {
   label = spelled(part) catch TooLong {} { return }
   expect needs_encoding(part) == (label != unicode.fold_simple(part))

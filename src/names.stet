@@ -42,6 +42,19 @@ pub spec fn parent_of(name: [u8]) -> [u8] {
   name[min(first_part_size(name) + 1, name.size)..]
 }
 
+pub spec fn is_part(part: [u8]) -> Bool {
+  part.size > 0 and every i in 0..part.size { part[i] != '.' }
+}
+
+// Puts a part in front of a name.
+pub spec fn joined(part: [u8], parent: [u8]) -> [u8] {
+  opaque
+
+  claim result.size == part.size + if parent.is_empty() { 0 } else { 1 + parent.size }
+
+  if parent.is_empty() { part } else { part + ['.'] + parent }
+}
+
 pub spec fn without_final_dot(host: [u8]) -> [u8] {
   if host.size > 0 and host[host.size - 1] == '.' { host[..host.size - 1] } else { host }
 }
@@ -97,4 +110,31 @@ pub proof fn folding_ignores_only_case(a: [u8], b: [u8]) {
 proof fn folding_a_byte(a: u8, b: u8) {
   require a < 128 and is_allowed(a) and b < 128 and is_allowed(b)
   claim (a | 0x20 == b | 0x20) == (a.lower_ascii() == b.lower_ascii())
+}
+
+pub proof fn joined_comes_apart(part: [u8], parent: [u8]) {
+  require is_part(part)
+  claim first_part(joined(part, parent)) == part and parent_of(joined(part, parent)) == parent
+
+  prove first_part_size(joined(part, parent)) == part.size
+}
+
+// Whether a name has a part from `start` up to `end`.
+pub spec fn has_part_at(name: [u8], start: Int, end: Int) -> Bool {
+  is_nearest_start(name, start, end) and (end == name.size or name[end] == '.')
+}
+
+pub proof fn folding_keeps_dots(name: [u8]) {
+  require has_allowed_bytes(name)
+  claim every i in 0..name.size { (folded(name)[i] == '.') == (name[i] == '.') }
+}
+
+pub proof fn folding_a_part(name: [u8], start: Int, end: Int) {
+  require has_no_empty_part(name) and has_allowed_bytes(name) and has_part_at(name, start, end)
+  claim start < end and is_part(folded(name[start..end]))
+  claim folded(name)[start..]
+    == joined(folded(name[start..end]), folded(name)[min(end + 1, name.size)..])
+
+  folding_keeps_dots(name)
+  prove folded(name[start..end]) == folded(name)[start..end]
 }

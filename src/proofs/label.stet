@@ -1,0 +1,32 @@
+// How a name's spelling is made up of its parts'.
+
+part of label
+
+pub proof fn spelling_a_part(name: [u8], start: Int, end: Int) {
+  require has_no_empty_part(name) and has_allowed_bytes(name) and has_part_at(name, start, end)
+
+  spec part = part_spelling(name[start..end])
+  claim start < end and is_part(part)
+  claim spelling(name[start..]) == joined(part, spelling(name[min(end + 1, name.size)..]))
+
+  folding_a_part(name, start, end)
+  prove first_part_size(name[start..]) == end - start
+  prove first_part(name[start..]) == name[start..end]
+  prove parent_of(name[start..]) == name[min(end + 1, name.size)..]
+}
+
+pub proof fn ascii_is_spelled_by_folding(name: [u8], start: Int) {
+  require has_no_empty_part(name) and has_allowed_bytes(name) and is_ascii(name)
+  require start == name.size or is_start(name, start)
+  decreases name.size - start
+  claim spelling(name[start..]) == folded(name)[start..]
+
+  if start < name.size {
+    end = start + first_part_size(name[start..])
+    prove has_part_at(name, start, end)
+    spelling_a_part(name, start, end)
+    folding_a_part(name, start, end)
+    prove is_ascii(name[start..end])
+    ascii_is_spelled_by_folding(name, min(end + 1, name.size))
+  }
+}
