@@ -42,6 +42,14 @@ pub spec fn parent_of(name: [u8]) -> [u8] {
   name[min(first_part_size(name) + 1, name.size)..]
 }
 
+// Whether a name is `ending`, or is `ending` with more parts in front.
+pub spec fn is_under(name: [u8], ending: [u8]) -> Bool {
+  decreases name.size
+  claim if result { name == ending or ending.size < name.size }
+
+  name == ending or (not name.is_empty() and is_under(parent_of(name), ending))
+}
+
 pub spec fn is_part(part: [u8]) -> Bool {
   part.size > 0 and every i in 0..part.size { part[i] != '.' }
 }

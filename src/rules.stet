@@ -1,5 +1,73 @@
 // Which match wins. This is the only module that knows what wildcards and exceptions mean.
 
+part proofs/rules
+
+import ./entry { Kind, Listed }
+import ./names { is_under, parent_of }
+
+pub spec fn lists(list: [Listed], kind: Kind, name: [u8]) -> Bool {
+  any entry in list { entry.kind == kind and entry.name == name }
+}
+
+// Whether a whole name matches an ending, a wildcard or the unwritten `*`.
+pub spec fn is_match(list: [Listed], name: [u8]) -> Bool {
+  lists(list, :ending, name)
+    or lists(list, :wildcard, parent_of(name))
+    or parent_of(name).is_empty()
+}
+
+// Whether a name is an exception's, or is under one.
+pub spec fn is_excepted(list: [Listed], name: [u8]) -> Bool {
+  decreases name.size
+
+  not name.is_empty() and (lists(list, :exception, name) or is_excepted(list, parent_of(name)))
+}
+
+// A name's ending, going by all of a list's entries. This is the answer that queries are proved to
+// give.
+pub spec fn ending_of(list: [Listed], name: [u8]) -> [u8] {
+  decreases name.size
+  claim result == name or result.size < name.size
+
+  if name.is_empty() { return name }
+  if lists(list, :exception, name) { return parent_of(name) }
+  if is_match(list, name) and not is_excepted(list, name) { return name }
+  ending_of(list, parent_of(name))
+}
+
+// An exception beats every other match, and its own first part isn't in the ending.
+pub proof fn the_longest_exception_wins(list: [Listed], name: [u8], exception: [u8]) {
+  require not exception.is_empty()
+    and lists(list, :exception, exception)
+    and is_under(name, exception)
+  require every other in list {
+    if other.kind is :exception and is_under(name, other.name) { other.name.size <= exception.size }
+  }
+
+  decreases name.size
+  claim ending_of(list, name) == parent_of(exception)
+
+  prove is_under(name, name)
+
+  if name != exception { the_longest_exception_wins(list, parent_of(name), exception) }
+}
+
+// Otherwise, the ending is a match, and no other match is longer.
+pub proof fn the_longest_match_wins(list: [Listed], name: [u8], other: [u8]) {
+  spec ending = ending_of(list, name)
+
+  require every entry in list {
+    entry.kind is not :exception or not is_under(name, entry.name)
+  }
+
+  decreases name.size
+
+  claim not is_excepted(list, name) and is_under(name, ending) and is_match(list, ending)
+  claim if is_under(name, other) and is_match(list, other) { other.size <= ending.size }
+
+  if not name.is_empty() { the_longest_match_wins(list, parent_of(name), other) }
+}
+
 // What the list says about one name, such as `kobe.jp`. It may say several things, or nothing.
 pub data Marks {
   is_ending: Bool = false,     // It lists `kobe.jp`.
@@ -10,7 +78,7 @@ pub data Marks {
 // What's known after reading some of a name's parts, from right to left. A position stands for a
 // part: a query uses the offset at which the part begins, and the builder uses its node's number.
 pub type Walk {
-  position: Int,
+  pub readonly position: Int,
   pub readonly ending: Int,  // The position of the first part of the best ending so far.
   is_under_wildcard: Bool,
   is_under_exception: Bool,
@@ -45,65 +113,4 @@ pub fn Walk.needed(self, marks: Marks) -> Marks {
 
   if @is_under_exception { return Marks {} }
   Marks { ..marks, is_ending: marks.is_ending and not @is_under_wildcard }
-}
-
-// Counts the parts in a host's ending. `path[i]` has the marks of its last i + 1 parts. This takes
-// the steps that a query takes, so that the rules can be stated about a whole host.
-pub fn ending_parts(path: [Marks]) -> Int {
-  // An exception beats every other match, and its own first part isn't in the ending.
-  claim every i in 0..path.size {
-    if path[i].is_exception and has_no_exception(path, i + 1, path.size) { result == i }
-  }
-
-  // Otherwise, the ending with the most parts wins.
-  claim if path.size > 0 and has_no_exception(path, 0, path.size) {
-    1 <= result <= path.size and is_match(path, result - 1)
-  }
-
-  claim if has_no_exception(path, 0, path.size) {
-    every i in 0..path.size {
-      if is_match(path, i) { i < result }
-    }
-  }
-
-  var walk = Walk.new(0)
-  for at, marks in path {
-    invariant walk.is_under_exception == not has_no_exception(path, 0, at)
-    invariant walk.is_under_wildcard
-      == (not walk.is_under_exception and (at == 0 or path[at - 1].has_wildcard))
-
-    walk = walk.step(at + 1, marks)
-  }
-
-  walk.ending
-}
-
-// Walks a host's path twice: with all of its marks, and with only those that the builder keeps.
-pub fn dropping_keeps_the_ending(path: [Marks]) -> Bool {
-  claim result
-
-  var walk = Walk.new(0), after_dropping = Walk.new(0)
-  for at, marks in path {
-    // The walks differ only in that the second may have missed an exception, and everything but
-    // another exception is dropped below one.
-    invariant after_dropping.position == walk.position and after_dropping.ending == walk.ending
-    invariant walk.is_under_exception or not after_dropping.is_under_exception
-    invariant not (walk.is_under_exception and walk.is_under_wildcard)
-
-    after_dropping = after_dropping.step(at + 1, walk.needed(marks))
-    walk = walk.step(at + 1, marks)
-  }
-
-  after_dropping.ending == walk.ending
-}
-
-spec fn has_no_exception(path: [Marks], start: Int, end: Int) -> Bool {
-  every i in 0..path.size {
-    if start <= i < end { not path[i].is_exception }
-  }
-}
-
-// Whether the last i + 1 parts match an ending, a wildcard or the unwritten `*`.
-spec fn is_match(path: [Marks], i: Int) -> Bool {
-  0 <= i < path.size and (i == 0 or path[i].is_ending or path[i - 1].has_wildcard)
 }

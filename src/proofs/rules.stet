@@ -1,0 +1,158 @@
+// Why a walk that reads only the marks that were kept finds the ending that the whole list gives.
+
+part of rules
+
+pub spec fn marks_of(list: [Listed], name: [u8]) -> Marks {
+  Marks {
+    is_ending: lists(list, :ending, name),
+    has_wildcard: lists(list, :wildcard, name),
+    is_exception: lists(list, :exception, name),
+  }
+}
+
+// Whether any part in front of the name makes an ending, unless that's an exception.
+pub spec fn is_wild(list: [Listed], name: [u8]) -> Bool {
+  (name.is_empty() or lists(list, :wildcard, name)) and not is_excepted(list, name)
+}
+
+// The marks that the tree stores.
+pub spec fn kept_marks(list: [Listed], name: [u8]) -> Marks {
+  opaque
+
+  claim if name.is_empty() { result == Marks {} }
+
+  parent = parent_of(name)
+  if name.is_empty() { return Marks {} }
+  if lists(list, :exception, name) {
+    return Marks { is_exception: is_wild(list, parent) or ending_of(list, parent) != parent }
+  }
+
+  if is_excepted(list, parent) { return Marks {} }
+  Marks {
+    is_ending: lists(list, :ending, name) and not is_wild(list, parent),
+    has_wildcard: lists(list, :wildcard, name),
+  }
+}
+
+// Whether the tree needs a node for the name.
+pub spec fn leads_to_a_mark(list: [Listed], name: [u8]) -> Bool {
+  opaque
+  any entry in list {
+    is_under(entry.name, name) and kept_marks(list, entry.name) != Marks {}
+  }
+}
+
+pub spec fn has_no_short_exception(list: [Listed]) -> Bool {
+  every entry in list {
+    entry.kind is not :exception or not parent_of(entry.name).is_empty()
+  }
+}
+
+// Whether a name is its own ending, and has no wildcard.
+pub spec fn is_plain_ending(list: [Listed], name: [u8]) -> Bool {
+  ending_of(list, name) == name and not is_wild(list, name)
+}
+
+// A query may miss an exception that was dropped. That does no harm, since everything but another
+// exception is dropped below one.
+pub spec fn Walk.has_read(self, list: [Listed], name: [u8]) -> Bool {
+  opaque
+  @is_under_wildcard == is_wild(list, name)
+    and (is_excepted(list, name) or not @is_under_exception)
+    and (@ending == @position) == (ending_of(list, name) == name)
+}
+
+// The builder misses none.
+pub spec fn Walk.has_read_all(self, list: [Listed], name: [u8]) -> Bool {
+  opaque
+  @has_read(list, name) and @is_under_exception == is_excepted(list, name) and @ending <= @position
+}
+
+pub proof fn walks_begin_at_the_root(list: [Listed], position: Size) {
+  claim Walk.new(position).has_read(list, []) and Walk.new(position).has_read_all(list, [])
+}
+
+pub proof fn walks_may_begin_at_a_plain_ending(
+  list: [Listed],
+  name: [u8],
+  end: Size,
+  position: Size,
+) {
+  require is_plain_ending(list, name)
+  claim Walk.new(end).step(position, Marks { is_ending: true }).has_read(list, name)
+}
+
+pub proof fn builders_step(list: [Listed], name: [u8], walk: Walk, position: Size) {
+  require not name.is_empty()
+    and walk.has_read_all(list, parent_of(name))
+    and position > walk.position
+  claim walk.step(position, marks_of(list, name)).has_read_all(list, name)
+  claim walk.needed(marks_of(list, name)) == kept_marks(list, name)
+}
+
+pub proof fn querys_step(list: [Listed], name: [u8], walk: Walk, position: Size) {
+  spec parent = parent_of(name)
+  spec next = walk.step(position, kept_marks(list, name))
+
+  require not name.is_empty()
+    and walk.has_read(list, parent)
+    and position < walk.position <= walk.ending
+
+  claim next.has_read(list, name)
+  claim (next.ending == position and ending_of(list, name) == name)
+    or (next.ending == walk.position and ending_of(list, name) == parent)
+    or (next.ending == walk.ending and ending_of(list, name) == ending_of(list, parent))
+}
+
+pub proof fn every_name_has_an_ending(list: [Listed], name: [u8]) {
+  require has_no_short_exception(list) and not name.is_empty()
+  decreases name.size
+  claim not ending_of(list, name).is_empty()
+
+  if not parent_of(name).is_empty() { every_name_has_an_ending(list, parent_of(name)) }
+}
+
+pub proof fn a_dead_end_has_no_marks(list: [Listed], name: [u8]) {
+  require not leads_to_a_mark(list, name)
+  claim kept_marks(list, name) == Marks {}
+
+  prove is_under(name, name)
+}
+
+proof fn under_the_parent_too(name: [u8], ending: [u8]) {
+  require is_under(name, ending)
+  decreases name.size
+  claim is_under(name, parent_of(ending))
+
+  if name != ending { under_the_parent_too(parent_of(name), ending) }
+}
+
+pub proof fn nothing_changes_past_a_dead_end(list: [Listed], name: [u8]) {
+  require not parent_of(name).is_empty() and not leads_to_a_mark(list, parent_of(name))
+  claim not leads_to_a_mark(list, name)
+    and ending_of(list, name) == ending_of(list, parent_of(name))
+
+  prove every entry in list {
+    if is_under(entry.name, name) { is_under(entry.name, parent_of(name)) }
+  } by {
+    under_the_parent_too(entry.name, name)
+  }
+
+  a_dead_end_has_no_marks(list, parent_of(name))
+  a_dead_end_has_no_marks(list, name)
+}
+
+pub proof fn a_plain_ending_stands(list: [Listed], name: [u8]) {
+  require is_plain_ending(list, parent_of(name)) and not leads_to_a_mark(list, name)
+  claim ending_of(list, name) == parent_of(name)
+
+  a_dead_end_has_no_marks(list, name)
+}
+
+pub proof fn marks_show_a_plain_ending(list: [Listed], name: [u8]) {
+  require has_no_short_exception(list)
+    and not name.is_empty()
+    and not kept_marks(list, name).has_wildcard
+  require parent_of(name).is_empty() or kept_marks(list, name).is_ending
+  claim is_plain_ending(list, name)
+}
