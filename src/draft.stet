@@ -1,7 +1,7 @@
 // The tree while it's being built, before it's packed. It's a few flat lists, with no allocation
 // for each node, since building takes far more memory than the packed tree does.
 
-import ./entry { Entry }
+import ./entry { Entry, Listed }
 import ./filter { Filter, min_sketched_size, sketch_of }
 import ./host { part_start }
 import ./label { has_prefix }
@@ -14,7 +14,17 @@ import ./words { first_word, scramble }
 
 // The root is first, and each node comes after its parent. `slots` is a hash table of the others,
 // by parent and label. The root is nobody's child, so it stands for none, there and in `Links`.
-pub type Draft { nodes: List<DraftNode>, labels: List<u8>, slots: List<Size> }
+pub type Draft {
+  nodes: List<DraftNode>,
+  labels: List<u8>,
+  slots: List<Size>,
+  pub readonly list: ProofOnly<List<Listed>> = proof_only([]),
+  names: ProofOnly<List<List<u8>>> = proof_only([[]]),
+}
+
+spec fn Draft.names_in(self, order: [Size]) -> List<List<u8>> {
+  order.map(node => @names.get(node) else [])
+}
 
 type DraftNode {
   parent: Size = root,
@@ -54,12 +64,15 @@ pub fn Draft.pack(take self) -> Tree {
   @slots = []
   @drop_redundant_marks()
   (order, child_counts) = @level_order()
-  Tree {
-    shape: Shape(child_counts),
-    nodes: @packed_nodes(order, child_counts),
-    filter: @filter(order),
-    shortcuts: @shortcuts(order),
-  }
+  names: ProofOnly<List<List<u8>>> = proof_only(@names_in(order))
+  Tree(
+    Shape(child_counts),
+    @packed_nodes(order, child_counts),
+    @filter(order),
+    @shortcuts(order),
+    @list,
+    names,
+  )
 }
 
 fn Draft.label(self, node: Size) -> [u8] {

@@ -4,18 +4,43 @@
 // instructions are waiting for this one. So the commonest answer takes the fewest, and each rarer
 // case is a function of its own.
 
-import ./filter { Filter }
-import ./host as hosts
-import ./label { Label, TooLong, is_same_name, needs_encoding }
-import ./nodes { Nodes }
-import ./rules { Marks, Walk }
-import ./scan { Scan, Starts, is_same_piece, plainly_differ, scan_ordinary }
-import ./shape { Shape }
-import ./shortcuts { Shortcuts }
-import ./words { first_bytes, first_word, word_at }
+part proofs/walks
 
-// `shape` and `nodes` are the tree. The other two only save time.
-pub data Tree { shape: Shape, nodes: Nodes, filter: Filter, shortcuts: Shortcuts }
+import ./entry { Listed }
+import ./filter { Filter, min_sketched_size, sketch_for }
+import ./host as hosts
+import ./label {
+  Label, TooLong, ascii_is_spelled_by_folding, is_encoded, is_same_name, max_label_size,
+  needs_encoding, part_spelling, spelling, spelling_a_part, spelling_in_unicode,
+}
+import ./names {
+  first_part_size, folded, has_allowed_bytes, has_no_empty_part, has_part_at, is_ascii,
+  is_domain_name, is_nearest_start, is_part, is_start, joined, joined_comes_apart, parent_of,
+  without_final_dot,
+}
+import ./nodes { Node, Nodes, are_in_key_order }
+import ./rules {
+  Marks, Walk, ending_of, has_no_short_exception, is_plain_ending, kept_marks, leads_to_a_mark,
+}
+import ./scan { Scan, Starts, is_same_piece, no_start_means_no_dot, plainly_differ, scan_ordinary }
+import ./shape { Shape, first_child }
+import ./shortcuts { Shortcuts, max_shortcut_size }
+import ./words { first_bytes, first_word, folded_byte, same_bytes, word_at, word_of }
+
+// `shape` and `nodes` are the tree, and the next two only save time. For the proofs, `list` has
+// every entry that it was built from, dropped or not, and `names` has each node's whole name.
+pub type Tree {
+  pub readonly shape: Shape,
+  pub readonly nodes: Nodes,
+  filter: Filter,
+  shortcuts: Shortcuts,
+  pub readonly list: ProofOnly<List<Listed>>,
+  names: ProofOnly<List<List<u8>>>,
+}
+  claim has_no_short_exception(@list)
+  claim @nodes.is_finished() and is_tree_of(@list, @names, @nodes.pushed, @shape.child_counts)
+  claim misses_no_name(@filter, @list)
+  claim lead_to_plain_endings(@shortcuts, @list, @names)
 
 // Where a host's site and ending begin. Each is -1 if there's none, which unlike an optional lets
 // the pair be returned in registers.
@@ -23,7 +48,43 @@ pub data Cuts { site: Int, ending: Int }
 
 pub const root = 0
 
+// Whether the ending that the list gives a domain name begins at this offset.
+pub spec fn is_ending_start(list: [Listed], name: [u8], at: Int) -> Bool {
+  is_start(name, at) and at < name.size and spelling(name[at..]) == ending_of(list, spelling(name))
+}
+
+// The site is the ending and one more part.
+pub spec fn Cuts.are_right(self, list: [Listed], name: [u8]) -> Bool {
+  is_ending_start(list, name, @ending)
+    and if @ending == 0 { @site == -1 } else { is_nearest_start(name, @site, @ending - 1) }
+}
+
+pub fn Tree.new(
+  take shape: Shape,
+  take nodes: Nodes,
+  take filter: Filter,
+  take shortcuts: Shortcuts,
+  list: ProofOnly<List<Listed>>,
+  names: ProofOnly<List<List<u8>>>,
+) -> Tree {
+  proved require has_no_short_exception(list)
+  proved require nodes.is_finished() and is_tree_of(list, names, nodes.pushed, shape.child_counts)
+  proved require misses_no_name(filter, list) and lead_to_plain_endings(shortcuts, list, names)
+  claim result.list == list
+
+  Tree { shape, nodes, filter, shortcuts, list, names }
+}
+
 pub simd fn Tree.cuts(self, host: Str) -> Cuts {
+  spec name = without_final_dot(host)
+  claim if is_domain_name(name) {
+    result.are_right(@list, name)
+  } else {
+    result == Cuts { site: -1, ending: -1 }
+  }
+
+  claim never panics
+
   scan = scan_ordinary(host) else return @general_cuts(host)
   @scanned_cuts(host, scan)
 }
@@ -65,38 +126,78 @@ fn Tree.has_same_general_site(self, a: Str, b: Str) -> Bool {
 }
 
 inline fn Tree.scanned_cuts(self, host: [u8], scan: Scan) -> Cuts {
+  proved require scan.is_of(host)
+  claim result.are_right(@list, host)
+  claim never panics
+
+  proof scanned_is_ordinary(host, scan)
   if @filter.may_match(host, scan.second) { return @ordinary_cuts(host, scan.starts) }
+
+  proof the_filter_settles_it(self, host, scan)
   Cuts { site: scan.second, ending: scan.last }
 }
 
 // Begins as far down the tree as a shortcut leads.
 simd fn Tree.ordinary_cuts(self, host: [u8], starts: Starts) -> Cuts {
+  proved require is_ordinary(host, starts)
+  claim result.are_right(@list, host)
+  claim never panics
+
   if host.size < 8 { return @walk_from(root, host.size, host, starts) }
 
   last = starts.last()
+  proof no_start_means_no_dot(host, starts, last, host.size)
+  proof the_part_before(host, starts, last)
   second = starts.last_before(last)
-  if @shortcuts.find(word_at(host, second)) is some(node) {
+  if @shortcut(host, second) is some(node) {
+    proof the_part_before(host, starts, second)
     third = starts.last_before(second)
     if third >= 0 and @filter.may_have(host, third) {
       return @walk_from(node, second, host, starts)
     }
 
+    proof a_shortcut_settles_it(self, host, third, second)
     return Cuts { site: third, ending: second }
   }
 
-  top = @shortcuts.find(word_at(host, last)) else return @walk_from(root, host.size, host, starts)
+  top = @shortcut(host, last) else return @walk_from(root, host.size, host, starts)
   @walk_from(top, last, host, starts)
+}
+
+inline fn Tree.shortcut(self, host: [u8], start: Int) -> Size? {
+  proved require is_name(host)
+    and is_ascii(host)
+    and is_start(host, start)
+    and start < host.size
+    and host.size >= 8
+  claim if result is some(node) { @is_plain_node_for(node, host, start) }
+  claim never panics
+
+  found = @shortcuts.find(word_at(host, start))
+  proof taking_a_shortcut(self, host, start, found)
+  found
 }
 
 // `first` is the root, or the node of an ending that has no wildcard and begins at `position`.
 simd fn Tree.walk_from(self, first: Size, position: Int, host: [u8], starts: Starts) -> Cuts {
+  proved require is_ordinary(host, starts)
+  proved require first == root or @is_plain_node_for(first, host, position)
+  claim result.are_right(@list, host)
+  claim never panics
+
   var walk = Walk.new(host.size), node = first, end = host.size
+  proof beginning(self, host, first, position)
   if first != root {
     (walk, end) = (walk.step(position, Marks { is_ending: true }), position - 1)
   }
 
   while end > 0 {
+    invariant @has_walked(walk, host, node, end)
+    decreases end
+
     start = starts.last_before(end)
+    proof the_part_ending_at(host, starts, end)
+    proof stepping(self, walk, host, node, start, end)
     node = @ordinary_child(node, host, start, end) else {
       walk = walk.step(start, Marks {})
       break
@@ -106,11 +207,23 @@ simd fn Tree.walk_from(self, first: Size, position: Int, host: [u8], starts: Sta
     end = start - 1
   }
 
+  prove is_ending_start(@list, host, walk.ending)
+  proof the_part_before(host, starts, walk.ending)
   Cuts { site: starts.last_before(walk.ending), ending: walk.ending }
 }
 
 inline fn Tree.ordinary_child(self, parent: Size, host: [u8], start: Int, end: Int) -> Size? {
-  if parent != root and not @filter.may_have(host, start) { return none }
+  proved require is_name(host) and is_ascii(host) and has_part_at(host, start, end)
+  proved require @names.get(parent) == spelling(host[min(end + 1, host.size)..])
+  proved require parent == root or (end < host.size and start <= host.size - min_sketched_size)
+  claim @is_result_for(result, spelling(host[start..]))
+  claim never panics
+
+  proof spelling_a_part(host, start, end)
+  if parent != root and not @filter.may_have(host, start) {
+    proof the_filter_rules_it_out(self, host, start, end)
+    return none
+  }
 
   part = host[start..end]
   word = if host.size >= 8 {
@@ -119,11 +232,21 @@ inline fn Tree.ordinary_child(self, parent: Size, host: [u8], start: Int, end: I
     first_word(part)
   }
 
-  @nodes.find(@shape.children(parent), part, word)
+  proof cutting_a_word(host, start, end)
+  prove part_spelling(part) == folded(part)
+  @find_child(parent, part, word)
 }
 
 // Takes any text at all.
 simd fn Tree.general_cuts(self, host: Str) -> Cuts {
+  claim if is_domain_name(without_final_dot(host)) {
+    result.are_right(@list, without_final_dot(host))
+  } else {
+    result == Cuts { site: -1, ending: -1 }
+  }
+
+  claim never panics
+
   if host.bytes.strip_suffix(".") is some(bare) and scan_ordinary(bare) is some(scan) {
     return @scanned_cuts(bare, scan)
   }
@@ -134,9 +257,18 @@ simd fn Tree.general_cuts(self, host: Str) -> Cuts {
 }
 
 inline fn Tree.ending_start(self, name: Str) -> Int {
+  proved require is_name(name)
+  claim is_ending_start(@list, name, result)
+  claim never panics
+
   var walk = Walk.new(name.size), node: Size = root, end = name.size
+  proof beginning(self, name, root, name.size)
   while end > 0 {
+    invariant @has_walked(walk, name, node, end)
+    decreases end
+
     start = hosts.part_start(name, end)
+    proof stepping(self, walk, name, node, start, end)
 
     // A wildcard matches a part that isn't in the tree, but nothing further left can match.
     node = @child(node, name[start..end]) else return walk.step(start, Marks {}).ending
@@ -148,13 +280,34 @@ inline fn Tree.ending_start(self, name: Str) -> Int {
 }
 
 inline fn Tree.child(self, parent: Size, part: Str) -> Size? {
-  siblings = @shape.children(parent)
-  if part.bytes.is_ascii() { return @nodes.find(siblings, part, first_word(part)) }
+  proved require parent < @names.size and is_part(part_spelling(part))
+  claim @is_result_for(result, joined(part_spelling(part), @names[parent]))
+  claim never panics
+
+  if part.bytes.is_ascii() { return @find_child(parent, part, first_word(part)) }
 
   // Encoding is slow, and few nodes have a child that it could match.
+  proof spelling_in_unicode(part)
+  proof ruling_out_a_part(self, parent, part_spelling(part))
   if not @nodes.has_encoded_child(parent) and needs_encoding(part) { return none }
 
   // No entry has a part that's too long.
   spelled = Label(part) catch TooLong {} { return none }
-  @nodes.find(siblings, spelled.bytes(), first_word(spelled.bytes()))
+  @find_child(parent, spelled.bytes(), first_word(spelled.bytes()))
+}
+
+inline fn Tree.find_child(self, parent: Size, part: [u8], word: u64) -> Size? {
+  proved require parent < @names.size and part.size > 0 and word == word_of(part, 0)
+  claim if is_part(folded(part)) {
+    @is_result_for(result, joined(folded(part), @names[parent]))
+  } else {
+    result is none
+  }
+
+  claim never panics
+
+  proof children_are_in_order(self, parent)
+  found = @nodes.find(@shape.children(parent), part, word)
+  proof searching_the_children(self, parent, part, found)
+  found
 }

@@ -30,3 +30,19 @@ pub proof fn ascii_is_spelled_by_folding(name: [u8], start: Int) {
     ascii_is_spelled_by_folding(name, min(end + 1, name.size))
   }
 }
+
+pub proof fn spelling_in_unicode(part: Str) {
+  spec spelled = part_spelling(part)
+
+  require not is_ascii(part) and is_utf8(part) and part.size <= 1 << 48
+
+  claim if Label(part) returns label and is_part(folded(label.bytes())) {
+    spelled == folded(label.bytes())
+  } else {
+    spelled.size > max_label_size
+  }
+
+  claim if folds_outside_ascii(part) { is_encoded(spelled) or spelled.size > max_label_size }
+
+  unfold part_spelling(part)
+}
