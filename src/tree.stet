@@ -4,7 +4,7 @@
 // instructions are waiting for this one. So the commonest answer takes the fewest, and each rarer
 // case is a function of its own.
 
-part proofs/walks
+part proofs/sites, proofs/walks
 
 import ./entry { Listed }
 import ./filter { Filter, min_sketched_size, sketch_for }
@@ -22,7 +22,10 @@ import ./nodes { Node, Nodes, are_in_key_order }
 import ./rules {
   Marks, Walk, ending_of, has_no_short_exception, is_plain_ending, kept_marks, leads_to_a_mark,
 }
-import ./scan { Scan, Starts, is_same_piece, no_start_means_no_dot, plainly_differ, scan_ordinary }
+import ./scan {
+  Scan, Starts, differ_near_the_end, is_same_piece, no_start_means_no_dot, plainly_differ,
+  scan_ordinary,
+}
 import ./shape { Shape, first_child }
 import ./shortcuts { Shortcuts, max_shortcut_size }
 import ./words { first_bytes, first_word, folded_byte, same_bytes, word_at, word_of }
@@ -59,6 +62,11 @@ pub spec fn Cuts.are_right(self, list: [Listed], name: [u8]) -> Bool {
     and if @ending == 0 { @site == -1 } else { is_nearest_start(name, @site, @ending - 1) }
 }
 
+pub spec fn Cuts.are_right_for_host(self, list: [Listed], host: [u8]) -> Bool {
+  name = without_final_dot(host)
+  if is_domain_name(name) { @are_right(list, name) } else { @site == -1 and @ending == -1 }
+}
+
 pub fn Tree.new(
   take shape: Shape,
   take nodes: Nodes,
@@ -76,13 +84,7 @@ pub fn Tree.new(
 }
 
 pub simd fn Tree.cuts(self, host: Str) -> Cuts {
-  spec name = without_final_dot(host)
-  claim if is_domain_name(name) {
-    result.are_right(@list, name)
-  } else {
-    result == Cuts { site: -1, ending: -1 }
-  }
-
+  claim result.are_right_for_host(@list, host)
   claim never panics
 
   scan = scan_ordinary(host) else return @general_cuts(host)
@@ -90,10 +92,17 @@ pub simd fn Tree.cuts(self, host: Str) -> Cuts {
 }
 
 pub simd fn Tree.is_same_site(self, a: Str, b: Str) -> Bool {
-  if plainly_differ(a, b) { return false }
+  claim result == @has_same_general_site(a, b)
+  claim never panics
+
+  if plainly_differ(a, b) {
+    proof plainly_different_sites(@list, a, @cuts(a), b, @cuts(b))
+    return false
+  }
 
   scan = scan_ordinary(a) else return @has_same_general_site(a, b)
   other = scan_ordinary(b) else return @has_same_general_site(a, b)
+  proof comparing_scans(self, a, scan, @cuts(a), b, other, @cuts(b))
   if not is_same_piece(a.bytes[scan.second..], b.bytes[other.second..]) { return false }
   not @filter.may_match(a, scan.second) or @has_same_ordinary_site(a, b, scan.starts, other.starts)
 }
@@ -107,18 +116,35 @@ pub fn Tree.size_in_bytes(self) -> Int {
 
 simd fn Tree.has_same_ordinary_site(
   self,
-  a: [u8],
-  b: [u8],
+  a: Str,
+  b: Str,
   a_starts: Starts,
   b_starts: Starts,
 ) -> Bool {
-  a_site = @ordinary_cuts(a, a_starts).site
-  b_site = @ordinary_cuts(b, b_starts).site
-  if a_site < 0 or b_site < 0 { return is_same_piece(a, b) }
-  is_same_piece(a[a_site..], b[b_site..])
+  proved require is_ordinary(a, a_starts) and is_domain_name(a)
+  proved require is_ordinary(b, b_starts) and is_domain_name(b)
+  claim result == have_one_site(a, @cuts(a).site, b, @cuts(b).site)
+  claim never panics
+
+  a_cuts = @ordinary_cuts(a, a_starts)
+  b_cuts = @ordinary_cuts(b, b_starts)
+  proof {
+    only_one_cut_is_right(@list, a, a_cuts, @cuts(a))
+    only_one_cut_is_right(@list, b, b_cuts, @cuts(b))
+    comparing_folded_sites(@list, a, a_cuts, b, b_cuts)
+  }
+
+  if a_cuts.site < 0 or b_cuts.site < 0 { return is_same_piece(a, b) }
+  is_same_piece(a.bytes[a_cuts.site..], b.bytes[b_cuts.site..])
 }
 
 fn Tree.has_same_general_site(self, a: Str, b: Str) -> Bool {
+  claim if is_ascii(a) and is_ascii(b) {
+    result == have_one_site(a, @cuts(a).site, b, @cuts(b).site)
+  }
+
+  claim never panics
+
   a_site = @cuts(a).site
   if a_site < 0 { return is_same_name(a, b) }
   b_site = @cuts(b).site
@@ -239,12 +265,7 @@ inline fn Tree.ordinary_child(self, parent: Size, host: [u8], start: Int, end: I
 
 // Takes any text at all.
 simd fn Tree.general_cuts(self, host: Str) -> Cuts {
-  claim if is_domain_name(without_final_dot(host)) {
-    result.are_right(@list, without_final_dot(host))
-  } else {
-    result == Cuts { site: -1, ending: -1 }
-  }
-
+  claim result.are_right_for_host(@list, host)
   claim never panics
 
   if host.bytes.strip_suffix(".") is some(bare) and scan_ordinary(bare) is some(scan) {

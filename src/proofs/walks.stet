@@ -342,7 +342,8 @@ proof fn a_shortcut_settles_it(tree: Tree, host: [u8], site: Int, ending: Int) {
 }
 
 proof fn the_filter_settles_it(tree: Tree, host: [u8], scan: Scan) {
-  require scan.is_of(host) and not tree.filter.may_match(host, scan.second)
+  require scan.is_of(host) and not tree.filter.passes(sketch_for(folded(host)[scan.second..]))
+  require not tree.filter.passes_all_under(folded(host)[scan.last..])
   claim Cuts { site: scan.second, ending: scan.last }.are_right(tree.list, host)
 
   last = spelling(host[scan.last..])
