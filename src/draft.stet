@@ -1,12 +1,18 @@
 // The tree while it's being built, before it's packed. It's a few flat lists, with no allocation
 // for each node, since building takes far more memory than the packed tree does.
 
-import ./entry { Entry, Listed }
-import ./filter { Filter, min_sketched_size, sketch_of }
+part proofs/adding
+
+import ./entry { Entry, Kind, Listed, is_label, is_made_of_labels }
+import ./filter { Filter, min_sketched_size, sketch_for, sketch_of }
 import ./host { part_start }
-import ./label { has_prefix }
+import ./label { has_prefix, max_label_size }
+import ./names {
+  folded, folding_a_part, folding_keeps_dots, has_part_at, is_nearest_start, is_part, is_start,
+  joined, joined_comes_apart, parent_of,
+}
 import ./nodes { Nodes, key_of }
-import ./rules { Marks, Walk }
+import ./rules { Marks, Walk, has_no_short_exception, marks_of }
 import ./shape { Shape }
 import ./shortcuts { Shortcuts, max_shortcut_size }
 import ./tree { Tree, root }
@@ -37,26 +43,36 @@ type DraftNode {
 type Links { first_child: Size = root, next_sibling: Size = root }
 
 pub fn Draft.new() -> Draft {
+  claim result.is_open() and result.list.is_empty()
+
   Draft { nodes: [DraftNode {}], labels: [], slots: List.filled(8, root) }
 }
 
 pub fn Draft.add(edit self, entry: Entry) {
+  proved require @is_open() and entry.is_valid()
+  claim @is_open() and @list == old @list + [entry.listed()]
+
   name = entry.name.bytes
   var node: Size = root, end = name.size
+  spec var at = name.size
   while end > 0 {
+    invariant if at == name.size { end == at } else { is_start(name, at) and end == at - 1 }
+    invariant @is_open()
+      and @list == old @list
+      and node < @names.size
+      and @names[node] == folded(name)[at..]
+    decreases end
+
     start = part_start(name, end)
+    proof reading_a_label(name, start, end)
     is_sketched = node != root and name.size - start >= min_sketched_size
-    node = @child(node, name[start..end])
-    if is_sketched { @nodes[node].sketch = sketch_of(name, start) }
+    node = @child(node, name[start..end], if is_sketched { sketch_of(name, start) } else { none })
     end = start - 1
+    spec at = start
   }
 
-  edit marks = @nodes[node].marks
-  match entry.kind {
-    :ending => marks.is_ending = true
-    :wildcard => marks.has_wildcard = true
-    :exception => marks.is_exception = true
-  }
+  prove @names[node] == folded(name)
+  @mark(node, entry.kind)
 }
 
 // Drops the redundant entries, and lays out the rest level by level.
@@ -76,39 +92,99 @@ pub fn Draft.pack(take self) -> Tree {
 }
 
 fn Draft.label(self, node: Size) -> [u8] {
+  proved require @has_names() and node < @nodes.size
+  claim result == @label_of(node)
+  claim never panics
+
+  prove node == root or @is_named(node)
   @labels[@nodes[node].label_start..][..@nodes[node].label_size]
 }
 
-// Adds the child if it's new.
-fn Draft.child(edit self, parent: Size, label: [u8]) -> Size {
-  if 3 * @nodes.size > 2 * @slots.size {
-    @slots = List.filled(2 * @slots.size, root)
-    for node in 1..@nodes.size { @slots[@slot_of(@nodes[node].parent, @label(node))] = node }
+fn Draft.mark(edit self, node: Size, kind: Kind) {
+  proved require @is_open() and node < @names.size
+  proved require kind is not :exception or not parent_of(@names[node]).is_empty()
+  claim @is_open() and @list == old @list + [Listed { kind, name: @names[node] }]
+
+  spec before = self
+  edit marks = @nodes[node].marks
+  match kind {
+    :ending => marks.is_ending = true
+    :wildcard => marks.has_wildcard = true
+    :exception => marks.is_exception = true
   }
 
+  @list = proof_only(@list + [Listed { kind, name: @names[node] }])
+  proof marking_a_node(before, self, node, kind)
+}
+
+// Adds the child if it's new.
+fn Draft.child(edit self, parent: Size, label: [u8], sketch: u32?) -> Size {
+  spec name = joined(folded(label), (old @names)[parent])
+  proved require @is_open() and parent < @names.size and is_label(label)
+  proved require is_sketch_for(sketch, parent, name)
+  claim @is_open() and @list == old @list and result < @names.size and @names[result] == name
+
+  if 3 * @nodes.size > 2 * @slots.size { @grow_slots() }
+
   slot = @slot_of(parent, label)
+  proof looking_up(self, parent, label, slot)
   if @slots[slot] == root {
+    spec before = self
     @slots[slot] = @nodes.size
-    @nodes.push(DraftNode { parent, label_start: @labels.size, label_size: u8(label.size) })
+    @nodes.push(DraftNode { parent, label_start: @labels.size, label_size: u8(label.size), sketch })
     @labels.extend(label)
+    @names = proof_only(@names + [joined(folded(label), @names[parent])])
+    proof adding_a_node(before, self, parent, label, slot)
   }
 
   @slots[slot]
 }
 
+fn Draft.grow_slots(edit self) {
+  proved require @is_open()
+  claim @is_open() and @list == old @list and @names == old @names
+
+  spec start = self
+  @slots = List.filled(2 * @slots.size, root)
+  for node in 1..@nodes.size {
+    invariant @has_slots(node)
+
+    proof same_places_keep_the_names(start, self)
+    spec before = self
+    slot = @slot_of(@nodes[node].parent, @label(node))
+    proof a_node_is_not_there_twice(self, node, slot)
+    @slots[slot] = node
+    proof filling_a_slot(before, self, node, slot)
+  }
+
+  proof same_places_keep_the_names(start, self)
+}
+
 // Returns the child's slot, or the empty one where it belongs.
 fn Draft.slot_of(self, parent: Size, label: [u8]) -> Int {
+  proved require @has_names() and @slots.size > 0 and every node in @slots { node < @nodes.size }
+  claim @is_slot_of(result, parent, label)
+
+  var slot = home_slot(parent, label, @slots.size)
+  loop {
+    invariant 0 <= slot < @slots.size and @is_not_before(slot, parent, label)
+
+    node = @slots[slot]
+    if node == root or (@nodes[node].parent == parent and @label(node) == label) { return slot }
+    slot = if slot + 1 == @slots.size { 0 } else { slot + 1 }
+  }
+}
+
+fn home_slot(parent: Size, label: [u8], slot_count: Size) -> Int {
+  claim 0 <= result < max(slot_count, 1)
+  claim never panics
+
   var hash = u64(parent) *% scramble
   for at in 0..label.size by 8 {
     hash = (hash.rotate_left(29) ^ label[at..].load_le64_padded()) *% scramble
   }
 
-  var slot = Int(hash.mul_high(u64(@slots.size)))
-  loop {
-    node = @slots[slot]
-    if node == root or (@nodes[node].parent == parent and @label(node) == label) { return slot }
-    slot = (slot + 1) % @slots.size
-  }
+  Int(hash.mul_high(u64(slot_count)))
 }
 
 // Walks down to each node as a query would, and keeps the marks that matter there.

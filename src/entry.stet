@@ -31,10 +31,17 @@ pub spec fn listed_by(text: [u8]) -> Listed {
   Listed { kind: :ending, name: spelling(text) }
 }
 
+pub spec fn is_lower_ascii(name: [u8]) -> Bool {
+  every i in 0..name.size { name[i] < 128 and name[i] is not 'A'..='Z' }
+}
+
 pub spec fn is_made_of_labels(name: [u8]) -> Bool {
-  has_no_empty_part(name) and has_allowed_bytes(name) and every start in 0..name.size {
-    not is_nearest_start(name, start, start + max_label_size + 1)
-  }
+  has_no_empty_part(name)
+    and is_lower_ascii(name)
+    and has_allowed_bytes(name)
+    and every start in 0..name.size {
+      not is_nearest_start(name, start, start + max_label_size + 1)
+    }
 }
 
 // What the builder relies on.
@@ -123,11 +130,12 @@ fn add_label(edit name: Text, part: Str) fails Problem {
 
 // That this passes rests on Unicode's case tables, which the prover can't read.
 fn checked_text(label: [u8]) -> Str {
-  claim result == label and has_allowed_bytes(label) and not label.has('.')
+  claim result == label
+    and has_allowed_bytes(label)
+    and is_lower_ascii(label)
+    and not label.has('.')
 
-  if label.utf8() is some(text) and not label.has('.') and not host.has_forbidden_byte(label) {
-    return text
-  }
-
-  panic("a label is one part of a domain name")
+  is_plain = label.all(byte => byte < 128 and byte is not '.' | 'A'..='Z')
+  if is_plain and not host.has_forbidden_byte(label) and label.utf8() is some(text) { return text }
+  panic("a label is one part of a domain name, in lower-case ASCII")
 }

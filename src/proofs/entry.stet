@@ -6,8 +6,11 @@ spec fn awaits_a_label(name: [u8]) -> Bool {
   name.is_empty() or (name[name.size - 1] == '.' and is_made_of_labels(name[..name.size - 1]))
 }
 
-spec fn is_label(label: [u8]) -> Bool {
-  is_part(label) and has_allowed_bytes(label) and label.size <= max_label_size
+pub spec fn is_label(label: [u8]) -> Bool {
+  is_part(label)
+    and has_allowed_bytes(label)
+    and is_lower_ascii(label)
+    and label.size <= max_label_size
 }
 
 spec fn has_one_more_label(before: [u8], name: [u8]) -> Bool {
@@ -15,7 +18,11 @@ spec fn has_one_more_label(before: [u8], name: [u8]) -> Bool {
 }
 
 proof fn lowering_a_part(part: [u8], label: [u8]) {
-  require is_label(part) and label == part.map(byte => byte.lower_ascii())
+  require is_part(part)
+    and has_allowed_bytes(part)
+    and is_ascii(part)
+    and part.size <= max_label_size
+  require label == part.map(byte => byte.lower_ascii())
   claim is_label(label) and folded(label) == folded(part)
 
   prove every byte: u8 { byte.lower_ascii() | 0x20 == byte | 0x20 }
@@ -27,6 +34,7 @@ proof fn adding_a_label(before: [u8], name: [u8]) {
 
   prove has_no_empty_part(name)
   prove has_allowed_bytes(name)
+  prove is_lower_ascii(name)
   prove every start in 0..name.size {
     not is_nearest_start(name, start, start + max_label_size + 1)
   } by {
