@@ -1,7 +1,7 @@
 // The tree while it's being built, before it's packed. It's a few flat lists, with no allocation
 // for each node, since building takes far more memory than the packed tree does.
 
-part proofs/adding
+part proofs/adding, proofs/ordering
 
 import ./entry { Entry, Kind, Listed, is_label, is_made_of_labels }
 import ./filter { Filter, min_sketched_size, sketch_for, sketch_of }
@@ -9,11 +9,11 @@ import ./host { part_start }
 import ./label { has_prefix, max_label_size }
 import ./names {
   folded, folding_a_part, folding_keeps_dots, has_part_at, is_nearest_start, is_part, is_start,
-  joined, joined_comes_apart, parent_of,
+  is_under, joined, joined_comes_apart, parent_of,
 }
-import ./nodes { Nodes, key_of }
-import ./rules { Marks, Walk, has_no_short_exception, marks_of }
-import ./shape { Shape }
+import ./nodes { Nodes, key_for, key_of }
+import ./rules { Marks, Walk, has_no_short_exception, kept_marks, leads_to_a_mark, marks_of }
+import ./shape { Shape, first_child }
 import ./shortcuts { Shortcuts, max_shortcut_size }
 import ./tree { Tree, root }
 import ./words { first_word, scramble }
@@ -36,6 +36,7 @@ type DraftNode {
   parent: Size = root,
   label_start: Size = 0,
   label_size: u8 = 0,
+  key: u16 = 0,
   marks: Marks = Marks {},
   sketch: u32? = none,
 }
@@ -77,7 +78,12 @@ pub fn Draft.add(edit self, entry: Entry) {
 
 // Drops the redundant entries, and lays out the rest level by level.
 pub fn Draft.pack(take self) -> Tree {
+  proved require @is_open()
+  claim result.list == @list
+
+  spec before = self
   @slots = []
+  proof same_places_keep_the_names(before, self)
   @drop_redundant_marks()
   (order, child_counts) = @level_order()
   names: ProofOnly<List<List<u8>>> = proof_only(@names_in(order))
@@ -131,7 +137,14 @@ fn Draft.child(edit self, parent: Size, label: [u8], sketch: u32?) -> Size {
   if @slots[slot] == root {
     spec before = self
     @slots[slot] = @nodes.size
-    @nodes.push(DraftNode { parent, label_start: @labels.size, label_size: u8(label.size), sketch })
+    @nodes.push(DraftNode {
+      parent,
+      label_start: @labels.size,
+      label_size: u8(label.size),
+      key: key_of(label),
+      sketch,
+    })
+
     @labels.extend(label)
     @names = proof_only(@names + [joined(folded(label), @names[parent])])
     proof adding_a_node(before, self, parent, label, slot)
@@ -189,42 +202,110 @@ fn home_slot(parent: Size, label: [u8], slot_count: Size) -> Int {
 
 // Walks down to each node as a query would, and keeps the marks that matter there.
 fn Draft.drop_redundant_marks(edit self) {
+  proved require @has_names() and @has_every_entry() and @has_all_marks()
+  claim @is_pruned() and @list == old @list
+
   // The only entry at the root is `*`, which every list has anyway.
+  spec before = self
   @nodes[root].marks = Marks {}
 
   var walks = List.filled(@nodes.size, Walk.new(root))
+  proof rules.walks_begin_at_the_root(@list, root)
   for node in 1..@nodes.size {
+    invariant @has_places_of(before) and walks.size == @nodes.size
+    invariant every done in 0..node {
+      walks[done].position == done and walks[done].has_read_all(@list, @names[done])
+    }
+
+    invariant every done in 0..node { @nodes[done].marks == kept_marks(@list, @names[done]) }
+    invariant every later in node..@nodes.size { @nodes[later].marks == before.nodes[later].marks }
+
+    proof naming(before, node)
     above = walks[@nodes[node].parent]
+    proof rules.builders_step(@list, @names[node], above, node)
     walks[node] = above.step(node, @nodes[node].marks)
     @nodes[node].marks = above.needed(@nodes[node].marks)
   }
+
+  proof same_places_keep_the_names(before, self)
 }
 
 // Lists the nodes that lead to a mark, with siblings in order of their keys, and counts each one's
 // children.
 fn Draft.level_order(self) -> (List<Size>, List<Size>) {
+  proved require @is_pruned()
+  claim @is_level_order(result.0, result.1)
+
+  links = @links()
+  var order: List<Size> = [root], child_counts = List<Size>()
+  while child_counts.size < order.size {
+    invariant @is_in_order_so_far(order, child_counts)
+
+    spec before = order
+    first = order.size
+    @push_children(edit order, links, order[child_counts.size])
+    proof one_more_parent(self, before, order, child_counts)
+    child_counts.push(order.size - first)
+  }
+
+  (order, child_counts)
+}
+
+// Links each node to those of its children that lead to a mark.
+fn Draft.links(self) -> List<Links> {
+  proved require @is_pruned()
+  claim @are_linked_from(result, 1)
+
   var links = List.filled(@nodes.size, Links {})
   for node in reverse 1..@nodes.size {
+    invariant @are_linked_from(links, node)
+
+    proof linking_shows_what_is_kept(self, links, node)
     if @nodes[node].marks == Marks {} and links[node].first_child == root { continue }
     parent = @nodes[node].parent
     links[node].next_sibling = links[parent].first_child
     links[parent].first_child = node
   }
 
-  var order: List<Size> = [root], child_counts = List<Size>()
-  while child_counts.size < order.size {
-    first = order.size
-    var child = links[order[child_counts.size]].first_child
-    while child != root {
-      order.push(child)
-      child = links[child].next_sibling
+  links
+}
+
+inline fn Draft.push_children(self, edit order: List<Size>, links: [Links], parent: Size) {
+  proved require @has_names() and @are_linked_from(links, 1) and parent < @nodes.size
+  claim (old order).is_prefix_of(order) and @are_children(order[old order.size..], parent)
+
+  first = order.size
+  var child = links[parent].first_child
+  while child != root {
+    invariant (old order).is_prefix_of(order) and (child == root or @is_kept_child(child, parent))
+    invariant every i in first..order.size { @is_kept_child(order[i], parent) }
+    invariant every node in 1..@nodes.size {
+      if @is_kept_child(node, parent) and (child == root or node < child) {
+        order[first..].has(node)
+      }
     }
 
-    order[first..].sort_by_int(node => key_of(@label(node)))
-    child_counts.push(order.size - first)
+    decreases if child == root { 0 } else { @nodes.size - child }
+
+    order.push(child)
+    child = links[child].next_sibling
   }
 
-  (order, child_counts)
+  @sort_by_key(edit order[first..])
+}
+
+inline fn Draft.sort_by_key(self, edit siblings: [Size]) {
+  proved require @has_names() and every node in siblings { root < node < @nodes.size }
+  claim @are_sorted(siblings)
+  claim every node in siblings { (old siblings).has(node) }
+  claim every node in old siblings { siblings.has(node) }
+
+  siblings.sort_by_int(node => @nodes[node].key)
+  proof permutation_has_same_items(siblings, old siblings)
+  prove every node in siblings { root < node < @nodes.size }
+  prove every node in siblings { @nodes[node].key == key_for(@label_of(node)) } by {
+    naming(self, node)
+  }
 }
 
 fn Draft.packed_nodes(self, order: [Size], child_counts: [Size]) -> Nodes {

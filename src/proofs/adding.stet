@@ -19,6 +19,7 @@ spec fn Draft.is_named(self, node: Int) -> Bool {
   0 < node < min(@nodes.size, @names.size)
     and @nodes[node].parent < node
     and is_label(@label_of(node))
+    and @nodes[node].key == key_for(@label_of(node))
     and @names[node] == joined(folded(@label_of(node)), @names[@nodes[node].parent])
     and is_sketch_for(@nodes[node].sketch, @nodes[node].parent, @names[node])
 }
@@ -295,6 +296,7 @@ proof fn adding_a_node(before: Draft, draft: Draft, parent: Size, label: [u8], s
   require draft.nodes.size == node + 1 and before.nodes.is_prefix_of(draft.nodes)
   require draft.is_child(node, parent, label) and draft.nodes[node].marks == Marks {}
   require is_sketch_for(draft.nodes[node].sketch, parent, name)
+  require draft.nodes[node].key == key_for(label)
 
   claim draft.is_open()
 
