@@ -1,22 +1,25 @@
 // The tree while it's being built, before it's packed. It's a few flat lists, with no allocation
 // for each node, since building takes far more memory than the packed tree does.
 
-part proofs/adding, proofs/ordering
+part proofs/adding, proofs/ordering, proofs/packing
 
 import ./entry { Entry, Kind, Listed, is_label, is_made_of_labels }
 import ./filter { Filter, min_sketched_size, sketch_for, sketch_of }
 import ./host { part_start }
-import ./label { has_prefix, max_label_size }
+import ./label { has_prefix, is_encoded, max_label_size }
 import ./names {
   folded, folding_a_part, folding_keeps_dots, has_part_at, is_nearest_start, is_part, is_start,
   is_under, joined, joined_comes_apart, parent_of,
 }
-import ./nodes { Nodes, key_for, key_of }
+import ./nodes { Node, Nodes, are_in_key_order, key_for, key_of }
 import ./rules { Marks, Walk, has_no_short_exception, kept_marks, leads_to_a_mark, marks_of }
-import ./shape { Shape, first_child }
+import ./shape { first_child_grows, Shape, first_child }
 import ./shortcuts { Shortcuts, max_shortcut_size }
-import ./tree { Tree, root }
-import ./words { first_word, scramble }
+import ./tree {
+  Tree, is_node_of, is_shortcut_to, is_tree_of, lead_to_plain_endings, lets_through, misses_no_name,
+  root,
+}
+import ./words { first_word, folded_byte, same_bytes, scramble, word_of }
 
 // The root is first, and each node comes after its parent. `slots` is a hash table of the others,
 // by parent and label. The root is nobody's child, so it stands for none, there and in `Links`.
@@ -26,10 +29,6 @@ pub type Draft {
   slots: List<Size>,
   pub readonly list: ProofOnly<List<Listed>> = proof_only([]),
   names: ProofOnly<List<List<u8>>> = proof_only([[]]),
-}
-
-spec fn Draft.names_in(self, order: [Size]) -> List<List<u8>> {
-  order.map(node => @names.get(node) else [])
 }
 
 type DraftNode {
@@ -86,14 +85,16 @@ pub fn Draft.pack(take self) -> Tree {
   proof same_places_keep_the_names(before, self)
   @drop_redundant_marks()
   (order, child_counts) = @level_order()
-  names: ProofOnly<List<List<u8>>> = proof_only(@names_in(order))
+  nodes = @packed_nodes(order, child_counts)
+  proof packing_makes_a_tree(self, order, child_counts, nodes.pushed)
+  proof the_order_has_every_name(self, order, child_counts)
   Tree(
     Shape(child_counts),
-    @packed_nodes(order, child_counts),
+    nodes,
     @filter(order),
     @shortcuts(order),
     @list,
-    names,
+    proof_only(@names_in(order)),
   )
 }
 
@@ -309,46 +310,132 @@ inline fn Draft.sort_by_key(self, edit siblings: [Size]) {
 }
 
 fn Draft.packed_nodes(self, order: [Size], child_counts: [Size]) -> Nodes {
-  var nodes = Nodes.new(), first_child = 1
+  proved require @has_names() and @is_level_order(order, child_counts)
+  claim result.is_finished() and @are_packed(order, child_counts, result.pushed, order.size)
+
+  var nodes = Nodes.new(), first = 1
   for i, node in order {
-    children = order[first_child..first_child + child_counts[i]]
-    nodes.push(@label(node), @nodes[node].marks, children.any(child => has_prefix(@label(child))))
-    first_child += children.size
+    invariant first == first_child(child_counts, i)
+    invariant nodes.is_open() and @are_packed(order, child_counts, nodes.pushed, i)
+
+    prove @has_children_of(order, child_counts, i)
+    proof labels_fit(self, node)
+    children = order[first..first + child_counts[i]]
+    nodes.push(@label(node), @nodes[node].marks, @has_encoded(children))
+    first += children.size
   }
 
   nodes.finish()
   nodes
 }
 
+fn Draft.has_encoded(self, siblings: [Size]) -> Bool {
+  proved require @has_names() and every node in siblings { node < @nodes.size }
+  claim result or every node in siblings { not is_encoded(folded(@label_of(node))) }
+
+  for node in siblings {
+    if has_prefix(@label(node)) { return true }
+    proof encoded_labels_have_the_prefix(self, node)
+  }
+
+  false
+}
+
 fn Draft.filter(self, order: [Size]) -> Filter {
+  proved require @is_pruned()
+    and @has_every_name(order)
+    and every node in order { node < @nodes.size }
+  claim misses_no_name(result, @list)
+
   var filter = Filter(order.count(node => @nodes[node].sketch is not none))
-  for node in order[1..] {
-    DraftNode { parent, marks, sketch, .. } = @nodes[node]
-    if sketch is some(name) { filter.add(name) }
-    if parent == root and marks.has_wildcard { filter.add_wildcard(@label(node)) }
+  for at, node in order {
+    invariant every i in 0..at { lets_through(filter, @list, @names[order[i]]) }
+
+    spec before = filter
+    @add_to_filter(edit filter, node)
+    prove every i in 0..at { lets_through(filter, @list, @names[order[i]]) } by {
+      a_last_part_is_short(self, order[i])
+      prove lets_through(before, @list, @names[order[i]])
+    }
   }
 
   filter
 }
 
+inline fn Draft.add_to_filter(self, edit filter: Filter, node: Size) {
+  proved require @is_pruned() and node < @nodes.size
+  claim lets_through(filter, @list, @names[node])
+  claim every sketch: u32 {
+    if (old filter).passes(sketch) { filter.passes(sketch) }
+  }
+
+  claim every part: List<u8> {
+    if (old filter).passes_all_under(part) { filter.passes_all_under(part) }
+  }
+
+  if node == root { return }
+
+  DraftNode { parent, marks, sketch, .. } = @nodes[node]
+  proof naming(self, node)
+  proof if parent != root { naming(self, parent) }
+  if sketch is some(name) { filter.add(name) }
+  if parent == root and marks.has_wildcard { filter.add_wildcard(@label(node)) }
+}
+
 fn Draft.shortcuts(self, order: [Size]) -> Shortcuts {
-  var shortcuts = Shortcuts(order.count(node => @shortcut_to(node) is not none))
+  proved require @is_pruned()
+    and has_no_short_exception(@list)
+    and every node in order { node < @nodes.size }
+  claim lead_to_plain_endings(result, @list, @names_in(order))
+
+  var shortcuts = Shortcuts(@shortcut_count(order))
   for i, node in order {
+    invariant lead_to_plain_endings(shortcuts, @list, @names_in(order))
+
     if @shortcut_to(node) is some(word) { shortcuts.offer(word, i) }
   }
 
   shortcuts
 }
 
+fn Draft.shortcut_count(self, order: [Size]) -> Size {
+  proved require @is_pruned()
+    and has_no_short_exception(@list)
+    and every node in order { node < @nodes.size }
+
+  var count = 0
+  for node in order { count += Int(@shortcut_to(node) is not none) }
+  count
+}
+
 // A shortcut leads to a short ending of one or two parts that has no wildcard.
 fn Draft.shortcut_to(self, node: Size) -> u64? {
+  proved require @is_pruned() and has_no_short_exception(@list) and node < @nodes.size
+  claim if result is some(word) {
+    is_shortcut_to(@list, word, @names[node]) and word < 1 << (8 * max_shortcut_size)
+  }
+
   DraftNode { parent, marks, .. } = @nodes[node]
   label = @label(node)
   if node == root or marks.has_wildcard or label.size > max_shortcut_size { return none }
-  if parent == root { return first_word(label) }
+  if parent == root {
+    proof a_shortcut_of_one_part(self, node)
+    return first_word(label)
+  }
 
+  proof naming(self, node)
   top = @label(parent)
   if @nodes[parent].parent != root or not marks.is_ending { return none }
   if label.size + 1 + top.size > max_shortcut_size { return none }
+  proof a_shortcut_of_two_parts(self, node)
+  word_of_two(label, top)
+}
+
+fn word_of_two(label: [u8], top: [u8]) -> u64 {
+  proved require label.size > 0 and top.size > 0 and label.size + 1 + top.size <= max_shortcut_size
+  claim result == word_of(joined(folded(label), folded(top)), 0)
+  claim never panics
+
+  proof joining_words(label, top)
   first_word(label) | (((first_word(top) << 8) | '.') << (8 * label.size))
 }

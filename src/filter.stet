@@ -63,11 +63,11 @@ pub fn Filter.add(edit self, sketch: u32) {
 
 pub fn Filter.add_wildcard(edit self, last_part: [u8]) {
   require not last_part.is_empty()
-  claim @passes_all_under(last_part)
+  claim @passes_all_under(folded(last_part))
 
   // A part of one byte may come after any other.
   for byte in 0..if last_part.size == 1 { 32 } else { 1 } {
-    invariant has_wild_ends(@wild_ends, last_part, byte)
+    invariant has_wild_ends(@wild_ends, folded(last_part), byte)
     invariant every i in 0..@wild_ends.size { (old @wild_ends)[i] == 0 or @wild_ends[i] != 0 }
 
     host = concat([[0, u8(byte), '.'], last_part])

@@ -67,7 +67,9 @@ proof fn sketch_ignores_case(name: [u8], start: Int) {
 
 proof fn ends_hash_alike(host: [u8], last_part: [u8], byte: u8) {
   require last_part.size > 0 and host == [0, byte, '.'] + last_part
-  claim end_hash_for(host) == wild_hash(byte, last_part)
+  claim end_hash_for(host) == wild_hash(byte, folded(last_part))
+
+  folding_keeps_caseless_bits(last_part)
 }
 
 proof fn wildcard_passes(filter: Filter, host: [u8], last: Int) {
