@@ -4,8 +4,11 @@
 pub module
 
 import ./src/draft { Draft }
-import ./src/entry { Entry }
-import ./src/tree { Tree }
+import ./src/entry { Entry, Listed, listed_by }
+import ./src/label { is_same_name }
+import ./src/names { is_domain_name, is_nearest_start, without_final_dot }
+import ./src/shape { first_child }
+import ./src/tree { Tree, is_ending_start }
 
 // A list of endings, as a tree that's read from a name's last part to its first.
 pub type Endings { tree: Tree }
@@ -17,6 +20,21 @@ pub data Split {
   ending: Str,      // `co.uk`
 }
 
+// Whether the pieces are the host's, cut at dots, with the site one part longer than the ending.
+spec fn Split.make_up(self, host: [u8]) -> Bool {
+  site = @site else return @subdomain is none and @ending == host
+  size = site.size - @ending.size - 1
+  size > 0
+    and is_nearest_start(site, 0, size)
+    and site.bytes[size..] == ['.'] + @ending.bytes
+    and host
+      == if @subdomain is some(subdomain) {
+        subdomain.bytes + ['.'] + site.bytes
+      } else {
+        site.bytes
+      }
+}
+
 pub type Problem = entry.Problem
 
 // `line` counts from 1. For `Endings.new`, it's the entry's place in the list.
@@ -26,17 +44,32 @@ BadEntry is Shown {
   fn text(self) -> Text { "line {@line}: \"{@text}\" {@problem.reason}" }
 }
 
+// For claims: every entry that the tree was built from, including those that were dropped.
+internal spec fn Endings.listed(self) -> List<Listed> { @tree.list }
+
 // Each entry is an ending (`co.uk`), a wildcard (`*.ck`) or an exception (`!www.ck`), in any order.
 pub fn Endings.new(entries: [Str]) -> Endings fails BadEntry {
+  claim if succeeds { result.listed() == entries.map(text => listed_by(text)) }
+
   var draft = Draft.new()
-  for index, text in entries { draft.add(read_entry(text, index + 1)) }
+  for index, text in entries {
+    invariant draft.is_open() and draft.list == entries[..index].map(it => listed_by(it))
+
+    draft.add(read_entry(text, index + 1))
+  }
+
   Endings { tree: draft.pack() }
 }
 
 // Reads the Public Suffix List's format: an entry on each line, blank lines and `//` comments.
 pub fn Endings.parse(list: Str) -> Endings fails BadEntry {
+  spec lines = list.trim_prefix("\u{feff}").parts('\n')
+  claim if succeeds { result.listed() == listed_on(lines) }
+
   var draft = Draft.new()
   for index, line in list.trim_prefix("\u{feff}").split('\n') {
+    invariant draft.is_open() and draft.list + listed_on(_rest.remaining()) == listed_on(lines)
+
     text = line.cut_text("//").0.trim()
     if not text.is_empty() { draft.add(read_entry(text, index + 1)) }
   }
@@ -48,6 +81,16 @@ pub fn Endings.parse(list: Str) -> Endings fails BadEntry {
 // A final dot is allowed, and stays on the ending and the site.
 pub inline fn Endings.split(self, host: Str) -> Split? {
   from host
+  spec name = without_final_dot(host)
+  claim (result is not none) == is_domain_name(name)
+  claim if result is some(pieces) { pieces.make_up(host) }
+
+  // The ending is the one that the whole list gives.
+  claim if result is some(pieces) {
+    is_ending_start(@listed(), name, host.size - pieces.ending.size)
+  }
+
+  claim never panics
   claim never allocates
   claim terminates
 
@@ -65,6 +108,8 @@ pub inline fn Endings.split(self, host: Str) -> Split? {
 // Returns the part of the host that one owner registered, or none if there's no such part.
 pub inline fn Endings.site(self, host: Str) -> Str? {
   from host
+  claim result == @split(host)?.site
+  claim never panics
   claim never allocates
   claim terminates
 
@@ -74,6 +119,14 @@ pub inline fn Endings.site(self, host: Str) -> Str? {
 // Whether two hosts have the same owner. A host with no site, such as a bare ending or an IP
 // address, is the same site only as itself.
 pub inline fn Endings.is_same_site(self, a: Str, b: Str) -> Bool {
+  claim result
+    == if @site(a) is some(site) {
+      @site(b) is some(other) and is_same_name(site, other)
+    } else {
+      is_same_name(a, b)
+    }
+
+  claim never panics
   claim never allocates
   claim terminates
 
@@ -85,6 +138,10 @@ pub fn Endings.entries(self) -> List<Text> {
   // Children are numbered in the order of their parents, so each node's parent lands at its number.
   var parents: List<Size> = [0], entries = List<Text>()
   for node in 0..@tree.nodes.count() {
+    invariant parents.size == first_child(@tree.shape.child_counts, node)
+    invariant every child in 1..parents.size { parents[child] < child }
+
+    proof tree.children_come_later(@tree, node)
     children = @tree.shape.children(node)
     parents.grow_by(children.end - children.first, node)
 
@@ -101,13 +158,27 @@ pub fn Endings.entries(self) -> List<Text> {
 // The size of the tree's arrays, with its filter and shortcuts.
 pub fn Endings.size_in_bytes(self) -> Int { @tree.size_in_bytes() }
 
+spec fn listed_on(lines: [[u8]]) -> List<Listed> {
+  line = lines.first() else return []
+  text = line.cut_bytes("//").0.trim()
+  if text.is_empty() { listed_on(lines[1..]) } else { [listed_by(text)] + listed_on(lines[1..]) }
+}
+
 fn read_entry(text: Str, line: Int) -> Entry fails BadEntry {
+  claim if succeeds { result.is_valid() and result.listed() == listed_by(text) }
+
   Entry.parse(text) catch problem { fail BadEntry { line, text, problem } }
 }
 
 fn Endings.name(self, node: Size, parents: [Size]) -> Text {
+  proved require node < @tree.nodes.count() and node < parents.size
+  proved require every child in 1..parents.size { parents[child] < child }
+
   var labels = List<Text>(), at = node
   while at != 0 {
+    invariant 0 <= at <= node
+    decreases at
+
     labels.push(@tree.nodes.label(at))
     at = parents[at]
   }

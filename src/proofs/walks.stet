@@ -262,6 +262,13 @@ proof fn stepping(tree: Tree, walk: Walk, host: [u8], node: Size, start: Int, en
   if not leads_to_a_mark(tree.list, name) { rules.a_dead_end_has_no_marks(tree.list, name) }
 }
 
+pub proof fn children_come_later(tree: Tree, parent: Size) {
+  require parent < tree.nodes.count()
+  claim parent < first_child(tree.shape.child_counts, parent)
+
+  prove is_node_of(tree.list, tree.names, tree.nodes.pushed, tree.shape.child_counts, parent)
+}
+
 proof fn children_are_in_order(tree: Tree, parent: Size) {
   require parent < tree.names.size
   claim are_in_key_order(
