@@ -3,6 +3,8 @@
 
 pub module
 
+must only panic explicitly
+
 import ./src/draft { Draft }
 import ./src/entry { Entry, Listed, listed_by }
 import ./src/label { is_same_name }
