@@ -1,6 +1,7 @@
 // What would hurt a browser's users, stated without the rule for which match wins.
 
 import boundary { Endings }
+import ./plain
 import ./worlds { endings_of, small_list }
 
 test "two owners under a listed ending or wildcard are never the same site" (seed: u32) {
@@ -12,6 +13,16 @@ test "two owners under a listed ending or wildcard are never the same site" (see
     expect not endings.is_same_site("www.ann.{ending}", "www.bob.{ending}")
     expect not endings.is_same_site("ann.{ending}", ending)
   }
+}
+
+test "owners in any script stay apart, and each is itself in any spelling" (a: Char, b: Char) {
+  endings = Endings(["co.uk", "*.公司.cn"])
+  ending = each("co.uk", "any.公司.cn", "é.XN--55QX5D.cn")
+  (ann, bob) = ("é{a}.{ending}", "É{b}.{ending}")
+  if plain.ending_parts([], ann) is none or plain.ending_parts([], bob) is none { return }
+  expect endings.is_same_site("www.{ann}", "www.{bob}")
+    == (plain.spelled(ann) == plain.spelled(bob))
+  expect endings.is_same_site("www.{ann}", plain.spelled(ann).upper_ascii())
 }
 
 type Piece = dot | uk | co | upper | digit | colon | star | accent | kelvin | other(Char)
@@ -52,4 +63,9 @@ test "any text is refused or cut at dots, and compares consistently" (
 test "any text is refused as a list, or its kept entries read back" (pieces: List<Piece>) {
   kept = (Endings.parse(text_of(pieces)) catch _ { return }).entries()
   expect endings_of(kept).entries() == kept
+}
+
+test "an entry is refused only if it's bad" (pieces: List<Piece>) {
+  text = "{each("", "a", "*.a", "!a")}{text_of(pieces)}"
+  expect (Endings([text]) succeeds) == plain.is_entry(text)
 }

@@ -16,6 +16,16 @@ pub fn ending_parts(entries: [Text], host: Str) -> Int? {
   model.ending_of(entries, spelled(name)).split('.').count()
 }
 
+// NOTES.md's rule for an entry that's accepted.
+pub fn is_entry(text: Str) -> Bool {
+  if text == "*" { return true }
+  name = text.strip_prefix("*.") else text.strip_prefix("!") else text
+  if text.starts_with("!") and not name.has('.') { return false }
+  if name.ends_with(".") or name.has('*') or name.has('!') { return false }
+  ending_parts([], name) is not none
+    and spelled(name).split('.').all(part => part.size <= 63 and part.bytes.is_ascii())
+}
+
 // Two hosts are the same site if they have the same owner.
 pub fn owner(entries: [Text], host: Str) -> Text {
   nobody = "nobody at {spelled(host)}"

@@ -1,0 +1,20 @@
+// The proofs would allow a filter that lets everything through, and no shortcuts at all.
+
+import ./draft { Draft }
+import ./entry { Entry }
+
+fn tree_of(entries: [Str]) -> Tree {
+  var draft = Draft.new()
+  for text in entries { draft.add(Entry.parse(text)) }
+  draft.pack()
+}
+
+test "the filter settles a host that no entry matches" {
+  tree = tree_of(["co.uk", "blogspot.com", "*.ck"])
+  expect not tree.filter.may_match("example.com", 0) and not tree.filter.may_match("shop.org", 0)
+}
+
+test "short endings have shortcuts" {
+  tree = tree_of(["co.uk", "blogspot.com", "*.ck"])
+  expect tree.shortcut("shop.co.uk", 5) is not none and tree.shortcut("shop.com", 5) is not none
+}
