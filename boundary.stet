@@ -178,7 +178,6 @@ fn Endings.name(self, node: Size, parents: [Size]) -> Text {
 
   var labels = List<Text>(), at = node
   while at != 0 {
-    invariant 0 <= at <= node
     decreases at
 
     labels.push(@tree.nodes.label(at))

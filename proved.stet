@@ -5,8 +5,7 @@ import ./boundary { Endings }
 import ./src/label { ascii_is_spelled_by_folding }
 import ./src/names {
   first_part_size, folded, has_allowed_bytes, has_no_empty_part, has_part_at, is_ascii,
-  is_domain_name, is_nearest_start, is_numeral, is_start, is_under, ends_in_a_number,
-  without_final_dot,
+  is_domain_name, is_start, is_under, without_final_dot,
 }
 import ./src/rules { is_match }
 import ./src/tree
@@ -34,12 +33,8 @@ pub proof fn owners_stay_apart(endings: Endings, a: Str, b: Str, owner: Size, en
   ascii_is_spelled_by_folding(name, 0)
   if endings.split(a) is some(pieces) {
     ascii_is_spelled_by_folding(name, a.size - pieces.ending.size)
-    prove pieces.ending.size >= a.size - ending
     if pieces.site is some(site) and endings.site(b) is some(other) {
-      prove a.size - site.size <= owner
       alike_from_a_later_part(a, a.size - site.size, b, b.size - other.size, owner)
-    } else {
-      alike_from_a_later_part(a, 0, b, 0, owner)
     }
   }
 }
@@ -52,13 +47,10 @@ pub proof fn case_makes_no_difference(endings: Endings, a: Str, b: Str) {
   (name, other) = (without_final_dot(a), without_final_dot(b))
   prove name.equals_no_case_ascii(other) and other.equals_no_case_ascii(name)
   if is_domain_name(name) { a_domain_name_in_any_case(name, other) }
-  if is_domain_name(other) { a_domain_name_in_any_case(other, name) }
   if endings.split(a) is some(pieces) and endings.split(b) is some(other_pieces) {
     names.folding_ignores_only_case(name, other)
     ascii_is_spelled_by_folding(name, 0)
     ascii_is_spelled_by_folding(other, 0)
-    ascii_is_spelled_by_folding(name, a.size - pieces.ending.size)
-    ascii_is_spelled_by_folding(other, b.size - other_pieces.ending.size)
   }
 }
 
@@ -70,9 +62,7 @@ proof fn a_name_is_under_its_last_parts(name: [u8], from: Int, start: Int) {
 
   if from < start {
     end = from + first_part_size(name[from..])
-    prove has_part_at(name, from, end) and end < start
     names.folding_a_part(name, from, end)
-    names.joined_comes_apart(folded(name[from..end]), folded(name)[end + 1..])
     a_name_is_under_its_last_parts(name, end + 1, start)
   }
 }
@@ -83,21 +73,9 @@ proof fn alike_from_a_later_part(a: [u8], i: Int, b: [u8], j: Int, later: Int) {
 
   spec at = b.size - (a.size - later)
   claim is_start(b, at) and a[later..].equals_no_case_ascii(b[at..])
-
-  prove every k in i..a.size { a[k].lower_ascii() == b[k - i + j].lower_ascii() } by {
-    prove a[i..][k - i].lower_ascii() == b[j..][k - i].lower_ascii()
-  }
 }
 
 proof fn a_domain_name_in_any_case(a: [u8], b: [u8]) {
   require is_domain_name(a) and a.equals_no_case_ascii(b)
   claim is_domain_name(b)
-
-  prove every i in 0..a.size { (a[i] == '.') == (b[i] == '.') }
-  prove has_no_empty_part(b) and has_allowed_bytes(b)
-  prove every start in 0..b.size {
-    if is_nearest_start(b, start, b.size) { not is_numeral(b[start..]) }
-  } by {
-    prove is_nearest_start(a, start, a.size) and not is_numeral(a[start..])
-  }
 }

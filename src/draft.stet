@@ -8,18 +8,17 @@ import ./filter { Filter, min_sketched_size, sketch_for, sketch_of }
 import ./host { part_start }
 import ./label { has_prefix, is_encoded, max_label_size }
 import ./names {
-  folded, folding_a_part, folding_keeps_dots, has_part_at, is_nearest_start, is_part, is_start,
-  is_under, joined, joined_comes_apart, parent_of,
+  folded, has_part_at, is_part, is_start, is_under, joined, joined_comes_apart, parent_of,
 }
-import ./nodes { Node, Nodes, are_in_key_order, key_for, key_of }
+import ./nodes { Node, Nodes, key_for, key_of }
 import ./rules { Marks, Walk, has_no_short_exception, kept_marks, leads_to_a_mark, marks_of }
-import ./shape { first_child_grows, Shape, first_child }
+import ./shape { Shape, first_child }
 import ./shortcuts { Shortcuts, max_shortcut_size }
 import ./tree {
   Tree, is_node_of, is_shortcut_to, is_tree_of, lead_to_plain_endings, lets_through, misses_no_name,
   root,
 }
-import ./words { first_word, folded_byte, same_bytes, scramble, word_of }
+import ./words { first_word, same_bytes, scramble, word_of }
 
 // The root is first, and each node comes after its parent. `slots` is a hash table of the others,
 // by parent and label. The root is nobody's child, so it stands for none, there and in `Links`.
@@ -71,7 +70,6 @@ pub fn Draft.add(edit self, entry: Entry) {
     spec at = start
   }
 
-  prove @names[node] == folded(name)
   @mark(node, entry.kind)
 }
 
@@ -80,9 +78,7 @@ pub fn Draft.pack(take self) -> Tree {
   proved require @is_open()
   claim result.list == @list
 
-  spec before = self
   @slots = []
-  proof same_places_keep_the_names(before, self)
   @drop_redundant_marks()
   (order, child_counts) = @level_order()
   nodes = @packed_nodes(order, child_counts)
@@ -103,7 +99,6 @@ fn Draft.label(self, node: Size) -> [u8] {
   claim result == @label_of(node)
   claim never panics
 
-  prove node == root or @is_named(node)
   @labels[@nodes[node].label_start..][..@nodes[node].label_size]
 }
 
@@ -158,20 +153,13 @@ fn Draft.grow_slots(edit self) {
   proved require @is_open()
   claim @is_open() and @list == old @list and @names == old @names
 
-  spec start = self
   @slots = List.filled(2 * @slots.size, root)
   for node in 1..@nodes.size {
     invariant @has_slots(node)
 
-    proof same_places_keep_the_names(start, self)
-    spec before = self
     slot = @slot_of(@nodes[node].parent, @label(node))
-    proof a_node_is_not_there_twice(self, node, slot)
     @slots[slot] = node
-    proof filling_a_slot(before, self, node, slot)
   }
-
-  proof same_places_keep_the_names(start, self)
 }
 
 // Returns the child's slot, or the empty one where it belongs.
@@ -181,6 +169,7 @@ fn Draft.slot_of(self, parent: Size, label: [u8]) -> Int {
 
   var slot = home_slot(parent, label, @slots.size)
   loop {
+    // Every slot that was passed holds some other node.
     invariant 0 <= slot < @slots.size and @is_not_before(slot, parent, label)
 
     node = @slots[slot]
@@ -211,13 +200,12 @@ fn Draft.drop_redundant_marks(edit self) {
   @nodes[root].marks = Marks {}
 
   var walks = List.filled(@nodes.size, Walk.new(root))
-  proof rules.walks_begin_at_the_root(@list, root)
   for node in 1..@nodes.size {
-    invariant @has_places_of(before) and walks.size == @nodes.size
     invariant every done in 0..node {
       walks[done].position == done and walks[done].has_read_all(@list, @names[done])
     }
 
+    // Earlier nodes have just the marks that matter, and later ones still have all of theirs.
     invariant every done in 0..node { @nodes[done].marks == kept_marks(@list, @names[done]) }
     invariant every later in node..@nodes.size { @nodes[later].marks == before.nodes[later].marks }
 
@@ -227,8 +215,6 @@ fn Draft.drop_redundant_marks(edit self) {
     walks[node] = above.step(node, @nodes[node].marks)
     @nodes[node].marks = above.needed(@nodes[node].marks)
   }
-
-  proof same_places_keep_the_names(before, self)
 }
 
 // Lists the nodes that lead to a mark, with siblings in order of their keys, and counts each one's
@@ -242,10 +228,8 @@ fn Draft.level_order(self) -> (List<Size>, List<Size>) {
   while child_counts.size < order.size {
     invariant @is_in_order_so_far(order, child_counts)
 
-    spec before = order
     first = order.size
     @push_children(edit order, links, order[child_counts.size])
-    proof one_more_parent(self, before, order, child_counts)
     child_counts.push(order.size - first)
   }
 
@@ -259,6 +243,7 @@ fn Draft.links(self) -> List<Links> {
 
   var links = List.filled(@nodes.size, Links {})
   for node in reverse 1..@nodes.size {
+    // Each parent's chain has just its kept children from here on, in order.
     invariant @are_linked_from(links, node)
 
     proof linking_shows_what_is_kept(self, links, node)
@@ -302,11 +287,6 @@ inline fn Draft.sort_by_key(self, edit siblings: [Size]) {
   claim every node in old siblings { siblings.has(node) }
 
   siblings.sort_by_int(node => @nodes[node].key)
-  proof permutation_has_same_items(siblings, old siblings)
-  prove every node in siblings { root < node < @nodes.size }
-  prove every node in siblings { @nodes[node].key == key_for(@label_of(node)) } by {
-    naming(self, node)
-  }
 }
 
 fn Draft.packed_nodes(self, order: [Size], child_counts: [Size]) -> Nodes {
@@ -318,8 +298,6 @@ fn Draft.packed_nodes(self, order: [Size], child_counts: [Size]) -> Nodes {
     invariant first == first_child(child_counts, i)
     invariant nodes.is_open() and @are_packed(order, child_counts, nodes.pushed, i)
 
-    prove @has_children_of(order, child_counts, i)
-    proof labels_fit(self, node)
     children = order[first..first + child_counts[i]]
     nodes.push(@label(node), @nodes[node].marks, @has_encoded(children))
     first += children.size
@@ -351,11 +329,9 @@ fn Draft.filter(self, order: [Size]) -> Filter {
   for at, node in order {
     invariant every i in 0..at { lets_through(filter, @list, @names[order[i]]) }
 
-    spec before = filter
     @add_to_filter(edit filter, node)
     prove every i in 0..at { lets_through(filter, @list, @names[order[i]]) } by {
       a_last_part_is_short(self, order[i])
-      prove lets_through(before, @list, @names[order[i]])
     }
   }
 
@@ -377,7 +353,6 @@ inline fn Draft.add_to_filter(self, edit filter: Filter, node: Size) {
 
   DraftNode { parent, marks, sketch, .. } = @nodes[node]
   proof naming(self, node)
-  proof if parent != root { naming(self, parent) }
   if sketch is some(name) { filter.add(name) }
   if parent == root and marks.has_wildcard { filter.add_wildcard(@label(node)) }
 }
@@ -390,8 +365,6 @@ fn Draft.shortcuts(self, order: [Size]) -> Shortcuts {
 
   var shortcuts = Shortcuts(@shortcut_count(order))
   for i, node in order {
-    invariant lead_to_plain_endings(shortcuts, @list, @names_in(order))
-
     if @shortcut_to(node) is some(word) { shortcuts.offer(word, i) }
   }
 
@@ -423,7 +396,6 @@ fn Draft.shortcut_to(self, node: Size) -> u64? {
     return first_word(label)
   }
 
-  proof naming(self, node)
   top = @label(parent)
   if @nodes[parent].parent != root or not marks.is_ending { return none }
   if label.size + 1 + top.size > max_shortcut_size { return none }

@@ -5,8 +5,8 @@ part proofs/entry
 import ./host
 import ./label { Label, TooLong, max_label_size, part_spelling, spelling }
 import ./names {
-  first_part, first_part_size, folded, folding_keeps_dots, has_allowed_bytes, has_no_empty_part,
-  is_ascii, is_nearest_start, is_part, joined, parent_of,
+  first_part_size, folded, folding_keeps_dots, has_allowed_bytes, has_no_empty_part,
+  is_nearest_start, is_part, parent_of,
 }
 
 pub type Kind = ending | wildcard | exception
@@ -70,7 +70,6 @@ pub fn Entry.parse(text: Str) -> Entry fails Problem {
   last_start = host.part_start(name, name.size)
   if host.is_number(name[last_start..]) { fail :address }
   if kind is :exception and last_start == 0 { fail :short_exception }
-  prove last_start == 0 or folded(name)[last_start - 1] == '.'
   Entry { kind, name }
 }
 
@@ -87,7 +86,6 @@ fn spell(written: Str) -> Text fails Problem {
 
   var name = "", rest = written
   loop {
-    invariant awaits_a_label(name)
     invariant rest.is_empty() or folded(name) + spelling(rest) == spelling(written)
     decreases rest.size
 
@@ -117,14 +115,12 @@ fn add_label(edit name: Text, part: Str) fails Problem {
       name.push(byte.lower_ascii())
     }
 
-    proof lowering_a_part(part, name.bytes[old name.size..])
     return
   }
 
   label = Label(part) catch TooLong {} { fail :long_part }
   text = checked_text(label.bytes())
   name.add(text)
-  prove name.bytes[old name.size..] == label.bytes()
   proof folding_keeps_dots(label.bytes())
 }
 

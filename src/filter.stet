@@ -68,7 +68,6 @@ pub fn Filter.add_wildcard(edit self, last_part: [u8]) {
   // A part of one byte may come after any other.
   for byte in 0..if last_part.size == 1 { 32 } else { 1 } {
     invariant has_wild_ends(@wild_ends, folded(last_part), byte)
-    invariant every i in 0..@wild_ends.size { (old @wild_ends)[i] == 0 or @wild_ends[i] != 0 }
 
     host = concat([[0, u8(byte), '.'], last_part])
     proof ends_hash_alike(host, last_part, u8(byte))
@@ -109,8 +108,6 @@ pub inline fn sketch_of(name: [u8], start: Int) -> u32 {
   claim result == sketch_for(folded(name)[start..])
   claim never panics
 
-  proof loading_caseless_bits(name, start)
-  proof sketch_ignores_case(name, start)
   (name.load_le32(start) & caseless_bits) +% end_hash(name) +% u32.wrap(name.size - start)
 }
 
@@ -143,6 +140,5 @@ inline fn end_hash(name: [u8]) -> u32 {
   claim result == end_hash_for(name)
   claim never panics
 
-  proof loading_caseless_bits(name, name.size - 4)
   (name.load_le32(name.size - 4) & (caseless_bits <<% 8)) *% 0x2c1b_3c6d
 }

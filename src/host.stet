@@ -1,8 +1,7 @@
 // What tells a domain name from other text. This follows the URL Standard's host parser.
 
 import ./names {
-  has_allowed_bytes, has_no_empty_part, is_allowed, is_domain_name, is_nearest_start, is_numeral,
-  ends_in_a_number, without_final_dot,
+  has_allowed_bytes, has_no_empty_part, is_allowed, is_domain_name, is_numeral, without_final_dot,
 }
 
 const forbidden = ascii_set_where(c => c <= ' ' or c == 0x7f or `#%/:<>?@[\]^|`.has(c))
@@ -17,7 +16,6 @@ pub fn is_forbidden(byte: u8) -> Bool {
 pub inline fn has_forbidden_byte(text: [u8]) -> Bool {
   claim result == not has_allowed_bytes(text)
 
-  prove every byte: u8 { forbidden.has(byte) == not is_allowed(byte) }
   text.find_in(forbidden) is not none
 }
 
@@ -41,15 +39,7 @@ pub inline fn domain_name(host: Str) -> Str? {
   claim never panics
 
   name = host.strip_suffix(".") else host
-  prove name == without_final_dot(host)
-  last = part_start(name, name.size)
-  prove is_nearest_start(name, last, name.size)
-  prove every start in 0..name.size {
-    if is_nearest_start(name, start, name.size) { start == last }
-  }
-
-  prove ends_in_a_number(name) == is_numeral(name[last..])
-  if is_number(name[last..]) { return none }
+  if is_number(name[part_start(name, name.size)..]) { return none }
   if has_empty_part(name) or has_forbidden_byte(name) { return none }
   name
 }
@@ -115,7 +105,6 @@ proof fn two_dots_in_a_word(word: u64, name: [u8], at: Int) {
 
   prove has_two_dots(word)
     == any k in 1..8 { byte_of(word, k - 1) == '.' and byte_of(word, k) == '.' } by bits
-  prove every i in at..min(at + 8, name.size) { name[i] == byte_of(word, i - at) }
 }
 
 inline fn has_two_dots(word: u64) -> Bool { (dots_in(word) & (dots_in(word) >> 8)) != 0 }

@@ -6,8 +6,8 @@ part proofs/label
 
 import unicode
 import ./names {
-  first_part, first_part_size, folded, folding_a_part, has_allowed_bytes, has_no_empty_part,
-  has_part_at, is_ascii, is_part, is_start, joined, parent_of,
+  first_part_size, folded, folding_a_part, has_allowed_bytes, has_no_empty_part, has_part_at,
+  is_ascii, is_part, is_start, joined,
 }
 
 // DNS allows no longer label (RFC 1035, section 2.3.4).
@@ -227,7 +227,6 @@ fn Label.push_number(edit self, number: Int, bias: Int) fails TooLong {
 
   var rest = number, place = base
   loop {
-    invariant rest >= 0 and 0 <= place <= base * (@size + 1)
     decreases max_label_size - @size
 
     threshold = (place - bias).clamp(min_threshold, max_threshold)

@@ -110,21 +110,12 @@ pub proof fn folding_ignores_only_case(a: [u8], b: [u8]) {
 
   prove every i in 0..min(a.size, b.size) {
     (folded(a)[i] == folded(b)[i]) == (a[i].lower_ascii() == b[i].lower_ascii())
-  } by {
-    folding_a_byte(a[i], b[i])
   }
-}
-
-proof fn folding_a_byte(a: u8, b: u8) {
-  require a < 128 and is_allowed(a) and b < 128 and is_allowed(b)
-  claim (a | 0x20 == b | 0x20) == (a.lower_ascii() == b.lower_ascii())
 }
 
 pub proof fn joined_comes_apart(part: [u8], parent: [u8]) {
   require is_part(part)
   claim first_part(joined(part, parent)) == part and parent_of(joined(part, parent)) == parent
-
-  prove first_part_size(joined(part, parent)) == part.size
 }
 
 // Whether a name has a part from `start` up to `end`.
@@ -142,7 +133,4 @@ pub proof fn folding_a_part(name: [u8], start: Int, end: Int) {
   claim start < end and is_part(folded(name[start..end]))
   claim folded(name)[start..]
     == joined(folded(name[start..end]), folded(name)[min(end + 1, name.size)..])
-
-  folding_keeps_dots(name)
-  prove folded(name[start..end]) == folded(name)[start..end]
 }

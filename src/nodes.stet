@@ -12,9 +12,7 @@ import ./label { max_label_size }
 import ./names { folded }
 import ./rules { Marks }
 import ./shape { Siblings }
-import ./words {
-  case_bit, first_bytes, first_word, folded_byte, same_bytes, unfold, word_at, word_of,
-}
+import ./words { case_bit, first_bytes, first_word, folded_byte, unfold, word_at, word_of }
 
 const head_size = 2
 
@@ -76,14 +74,11 @@ pub fn Nodes.push(edit self, label: [u8], marks: Marks, has_encoded_child: Bool)
   claim @is_open() and @pushed == old @pushed + [Node { label, marks, has_encoded_child }]
   claim never panics
 
-  spec before = self
   @push_record(marks, has_encoded_child)
   @keys.push(key_of(label))
   push_folded(edit @tails, label[min(head_size, label.size)..])
   @pushed = proof_only(@pushed + [Node { label, marks, has_encoded_child }])
   @tail_starts = proof_only(@tail_starts + [@tails.size])
-  prove every node in 0..before.pushed.size { @stores(node) } by { prove before.stores(node) }
-  prove @stores(before.pushed.size)
 }
 
 // This has to follow the last push.
@@ -92,7 +87,6 @@ pub fn Nodes.finish(edit self) {
   claim @is_finished() and @pushed == old @pushed
   claim never panics
 
-  spec before = self
   @push_record(Marks {}, false)
   @keys.grow_by(window, 0)
   @tails.grow_by(8, 0)
@@ -101,7 +95,6 @@ pub fn Nodes.finish(edit self) {
   @records.shrink_to_fit()
   @block_starts.shrink_to_fit()
   @tails.shrink_to_fit()
-  prove every node in 0..@pushed.size { @stores(node) } by { prove before.stores(node) }
 }
 
 // Finds the sibling whose label is `part`, whatever the case of its ASCII letters. `word` is the
@@ -168,18 +161,12 @@ simd fn Nodes.search_from(self, guess: Size, siblings: Siblings, part: [u8], wor
       decreases matches
 
       node = start + masks.first_set_bit(matches)
-      prove every other in start + from..node { @keys[other] != key } by {
-        prove not has_bit(matches, other - start)
-      }
+      prove every other in start + from..node { @keys[other] != key }
 
       if node >= end { return none }
       if @has_tail_of(node, part, word) { return node }
       matches = masks.clear_first_set_bit(matches)
       spec from = node + 1 - start
-    }
-
-    prove every other in start + from..start + window { @keys[other] != key } by {
-      prove not has_bit(matches, other - start)
     }
 
     if @keys[start + window - 1] > key { break }
@@ -239,7 +226,6 @@ pub fn Nodes.marks(self, node: Size) -> Marks {
   claim result == @pushed[node].marks
   claim never panics
 
-  prove @stores(node)
   record = @records[node]
   Marks {
     is_ending: (record & 1) != 0,
@@ -254,14 +240,12 @@ pub fn Nodes.has_encoded_child(self, node: Size) -> Bool {
   claim result == @pushed[node].has_encoded_child
   claim never panics
 
-  prove @stores(node)
   (@records[node] & 8) != 0
 }
 
 pub fn Nodes.label(self, node: Size) -> Text {
   proved require @is_finished() and node < @pushed.size
 
-  prove @stores(node)
   var label = concat([[0, 0], @tails[@tail_start(node)..@tail_start(node + 1)]])
   tail_hash = key_of_word(label, label.load_le64_padded())
   label.store_le16(0, (@keys[node] -% tail_hash) *% unscramble)
@@ -309,11 +293,7 @@ inline fn key_of_word(label: [u8], word: u64) -> u16 {
 fn push_folded(edit tails: List<u8>, tail: [u8]) {
   claim tails == old tails + folded(tail)
 
-  for at, byte in tail {
-    invariant tails == old tails + folded(tail)[..at]
-
-    tails.push(byte | case_bit)
-  }
+  for byte in tail { tails.push(byte | case_bit) }
 }
 
 fn Nodes.push_record(edit self, marks: Marks, has_encoded_child: Bool) {

@@ -47,11 +47,7 @@ pub proof fn the_longest_exception_wins(list: [Listed], name: [u8], exception: [
   decreases name.size
   claim is_excepted(list, name) and ending_of(list, name) == parent_of(exception)
 
-  if name != exception {
-    prove every other in list { other.name != name or is_under(name, other.name) }
-    prove not lists(list, :exception, name)
-    the_longest_exception_wins(list, parent_of(name), exception)
-  }
+  if name != exception { the_longest_exception_wins(list, parent_of(name), exception) }
 }
 
 // Otherwise, the ending is a match, and no other match is longer.

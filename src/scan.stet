@@ -4,8 +4,7 @@ import masks { Lane64 }
 import ./filter { min_sketched_size }
 import ./host { is_forbidden }
 import ./names {
-  folded, is_allowed, is_ascii, is_domain_name, is_nearest_start, is_start, has_no_empty_part,
-  has_allowed_bytes, is_numeral,
+  folded, has_allowed_bytes, is_allowed, is_ascii, is_domain_name, is_nearest_start, is_start,
 }
 import ./words { case_bit, case_bits }
 
@@ -54,7 +53,6 @@ pub inline fn scan_ordinary(host: [u8]) -> Scan? {
 
   row = row_of(host, 'a')
   if has_odd_byte(row) { return none }
-  prove is_ascii(host) and has_allowed_bytes(host)
 
   // A dot that begins a part leaves it empty.
   dots = masks.bitmask_x64(k => row[k] == '.')
@@ -68,7 +66,6 @@ pub inline fn scan_ordinary(host: [u8]) -> Scan? {
 
   second = starts.last_before(last)
   if not (0 <= second <= host.size - min_sketched_size) { return none }
-  proof no_start_means_no_dot(host, starts, second, last - 1)
   Scan { starts, last, second }
 }
 
@@ -126,10 +123,6 @@ pub inline fn Starts.last_before(self, position: Int) -> Int {
   claim never panics
 
   earlier = Starts { bits: @bits & ((u64(1) << position) - 1) }
-  prove every k in 0..64 {
-    has_bit(earlier.bits, k) == (k < position and has_bit(@bits, k))
-  } by bits
-
   earlier.last()
 }
 
@@ -149,14 +142,12 @@ inline fn is_any_lane(holds: fn(Lane64) -> Bool) -> Bool {
   claim result == any k in 0..row_size { holds(k) }
 
   lanes = masks.bitmask_x64(holds)
-  prove lanes == 0 or has_bit(lanes, lanes.trailing_zeros())
   lanes != 0
 }
 
 inline fn has_odd_byte(row: [u8; row_size]) -> Bool {
   claim result or every k in 0..row_size { row[k] < 128 and is_allowed(row[k]) }
 
-  proof limits_are_right()
   is_any_lane(k => i8.wrap(row[k]) <= limits[row[k] & 63])
 }
 

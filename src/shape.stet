@@ -49,6 +49,8 @@ pub fn Shape.new(child_counts: [Size]) -> Shape {
   for node, count in child_counts {
     invariant at == start_of_run(child_counts, node) and 64 * words.size >= bit_count
     invariant are_samples(samples, child_counts, node)
+
+    // The earlier nodes' runs are written, and every later bit is still 0.
     invariant has_runs(words, child_counts, node)
     invariant every i in at..64 * words.size { not is_one(words, i) }
 
@@ -96,14 +98,7 @@ inline fn set_ones(edit words: [u64], start: Size, end: Size) {
 
   claim never panics
 
-  for bit in start..end {
-    invariant every i in 0..64 * words.size {
-      is_one(words, i) == (is_one(old words, i) or start <= i < bit)
-    }
-
-    proof setting_a_bit(words, bit)
-    words[bit / 64] |= u64(1) << (bit % 64)
-  }
+  for bit in start..end { words[bit / 64] |= u64(1) << (bit % 64) }
 }
 
 inline fn Shape.run_start(self, node: Size) -> Size {
@@ -132,9 +127,10 @@ inline fn Shape.nth_zero(self, start: Size, n: Size) -> Size {
   var index = start / 64, left = n
   var zeros = ~@words[index] & (u64.max_value() <<% (start % 64))
   spec var from = start % 64
-  proof masked_zeros(@words, index, from, zeros)
   while zeros.count_ones() <= left {
     invariant 0 <= index < @words.size and 0 <= from < 64 and 0 <= left <= n
+
+    // `zeros` has this word's 0s that aren't counted yet, and `left` more are to be passed.
     invariant has_zeros_from(zeros, @words, index, from)
     invariant zeros_before(@words, 64 * index + from) + left == zeros_before(@words, start) + n
     decreases @words.size - index
@@ -145,7 +141,6 @@ inline fn Shape.nth_zero(self, start: Size, n: Size) -> Size {
     index += 1
     zeros = ~@words[index]
     spec from = 0
-    proof masked_zeros(@words, index, 0, zeros)
   }
 
   bit = nth_one(zeros, left)
@@ -162,7 +157,7 @@ inline fn nth_one(word: u64, n: Size) -> Size {
   var rest = word
   for cleared in 0..n {
     invariant rest.count_ones() == word.count_ones() - cleared
-    invariant lacks_lowest(rest, word, cleared)
+    invariant lacks_lowest(rest, word, cleared)  // Each pass clears the lowest 1.
 
     proof clearing_the_lowest(rest, word, cleared)
     rest &= rest - 1

@@ -15,20 +15,16 @@ import ./label {
 }
 import ./names {
   first_part_size, folded, has_allowed_bytes, has_no_empty_part, has_part_at, is_ascii,
-  is_domain_name, is_nearest_start, is_part, is_start, joined, joined_comes_apart, parent_of,
-  without_final_dot,
+  is_domain_name, is_nearest_start, is_part, is_start, joined, parent_of, without_final_dot,
 }
 import ./nodes { Node, Nodes, are_in_key_order }
 import ./rules {
   Marks, Walk, ending_of, has_no_short_exception, is_plain_ending, kept_marks, leads_to_a_mark,
 }
-import ./scan {
-  Scan, Starts, differ_near_the_end, is_same_piece, no_start_means_no_dot, plainly_differ,
-  scan_ordinary,
-}
+import ./scan { Scan, Starts, differ_near_the_end, is_same_piece, plainly_differ, scan_ordinary }
 import ./shape { Shape, first_child }
 import ./shortcuts { Shortcuts, max_shortcut_size }
-import ./words { first_bytes, first_word, folded_byte, same_bytes, word_at, word_of }
+import ./words { first_bytes, first_word, same_bytes, word_at, word_of }
 
 // `shape` and `nodes` are the tree, and the next two only save time. For the proofs, `list` has
 // every entry that it was built from, dropped or not, and `names` has each node's whole name.
@@ -156,7 +152,6 @@ inline fn Tree.scanned_cuts(self, host: [u8], scan: Scan) -> Cuts {
   claim result.are_right(@list, host)
   claim never panics
 
-  proof scanned_is_ordinary(host, scan)
   if @filter.may_match(host, scan.second) { return @ordinary_cuts(host, scan.starts) }
 
   proof the_filter_settles_it(self, host, scan)
@@ -172,11 +167,9 @@ simd fn Tree.ordinary_cuts(self, host: [u8], starts: Starts) -> Cuts {
   if host.size < 8 { return @walk_from(root, host.size, host, starts) }
 
   last = starts.last()
-  proof no_start_means_no_dot(host, starts, last, host.size)
   proof the_part_before(host, starts, last)
   second = starts.last_before(last)
   if @shortcut(host, second) is some(node) {
-    proof the_part_before(host, starts, second)
     third = starts.last_before(second)
     if third >= 0 and @filter.may_have(host, third) {
       return @walk_from(node, second, host, starts)
@@ -212,7 +205,6 @@ simd fn Tree.walk_from(self, first: Size, position: Int, host: [u8], starts: Sta
   claim never panics
 
   var walk = Walk.new(host.size), node = first, end = host.size
-  proof beginning(self, host, first, position)
   if first != root {
     (walk, end) = (walk.step(position, Marks { is_ending: true }), position - 1)
   }
@@ -233,7 +225,6 @@ simd fn Tree.walk_from(self, first: Size, position: Int, host: [u8], starts: Sta
     end = start - 1
   }
 
-  prove is_ending_start(@list, host, walk.ending)
   proof the_part_before(host, starts, walk.ending)
   Cuts { site: starts.last_before(walk.ending), ending: walk.ending }
 }
@@ -259,7 +250,6 @@ inline fn Tree.ordinary_child(self, parent: Size, host: [u8], start: Int, end: I
   }
 
   proof cutting_a_word(host, start, end)
-  prove part_spelling(part) == folded(part)
   @find_child(parent, part, word)
 }
 
@@ -283,7 +273,6 @@ inline fn Tree.ending_start(self, name: Str) -> Int {
   claim never panics
 
   var walk = Walk.new(name.size), node: Size = root, end = name.size
-  proof beginning(self, name, root, name.size)
   while end > 0 {
     invariant @has_walked(walk, name, node, end)
     decreases end

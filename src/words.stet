@@ -88,7 +88,5 @@ proof fn folding_and_shifting(word: u64, count: Int) {
   claim every k in 0..8 {
     byte_of((word | case_bits) >> (8 * count), k)
       == if k + count < 8 { byte_of(word, k + count) | 0x20 } else { 0 }
-  } by {
-    cases count
   }
 }

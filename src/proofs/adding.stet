@@ -123,26 +123,6 @@ proof fn reading_a_label(name: [u8], start: Int, end: Int) {
   claim is_label(name[start..end])
   claim folded(name)[start..]
     == joined(folded(name[start..end]), folded(name)[min(end + 1, name.size)..])
-
-  folding_a_part(name, start, end)
-  prove not is_nearest_start(name, start, start + max_label_size + 1)
-}
-
-proof fn same_places_keep_the_names(before: Draft, draft: Draft) {
-  require before.has_names() and draft.has_places_of(before)
-  claim draft.has_names()
-
-  unfold before.has_names()
-  prove every node in 1..draft.nodes.size { draft.is_named(node) } by {
-    prove before.is_named(node) and draft.label_of(node) == before.label_of(node)
-  }
-}
-
-proof fn names_differ(draft: Draft) {
-  require draft.has_names()
-  claim every j in 0..draft.names.size {
-    every i in 0..draft.names.size { i == j or draft.names[i] != draft.names[j] }
-  }
 }
 
 proof fn naming(draft: Draft, node: Int) {
@@ -150,11 +130,6 @@ proof fn naming(draft: Draft, node: Int) {
   claim draft.is_named(node) and is_part(folded(draft.label_of(node)))
   claim parent_of(draft.names[node]) == draft.names[draft.nodes[node].parent]
   claim names.first_part(draft.names[node]) == folded(draft.label_of(node))
-
-  prove draft.is_named(node)
-
-  folding_keeps_dots(draft.label_of(node))
-  joined_comes_apart(folded(draft.label_of(node)), draft.names[draft.nodes[node].parent])
 }
 
 spec fn marked(marks: Marks, kind: Kind) -> Marks {
@@ -163,15 +138,6 @@ spec fn marked(marks: Marks, kind: Kind) -> Marks {
     has_wildcard: marks.has_wildcard or kind is :wildcard,
     is_exception: marks.is_exception or kind is :exception,
   }
-}
-
-proof fn one_more_entry(list: [Listed], added: Listed, name: [u8]) {
-  claim marks_of(list + [added], name)
-    == if added.name == name {
-      marked(marks_of(list, name), added.kind)
-    } else {
-      marks_of(list, name)
-    }
 }
 
 proof fn marking_a_node(before: Draft, draft: Draft, node: Size, kind: Kind) {
@@ -193,18 +159,6 @@ proof fn marking_a_node(before: Draft, draft: Draft, node: Size, kind: Kind) {
   }
 
   claim draft.is_open()
-
-  same_places_keep_the_names(before, draft)
-  names_differ(before)
-  prove every other in 1..draft.nodes.size { draft.has_slot_for(other) } by {
-    prove before.has_slot_for(other) and draft.label_of(other) == before.label_of(other)
-  }
-
-  prove every other in 0..draft.nodes.size {
-    draft.nodes[other].marks == marks_of(draft.list, draft.names[other])
-  } by {
-    one_more_entry(before.list, added, draft.names[other])
-  }
 }
 
 proof fn labels_fold_apart(a: [u8], b: [u8]) {
@@ -212,7 +166,6 @@ proof fn labels_fold_apart(a: [u8], b: [u8]) {
   claim a == b
 
   names.folding_ignores_only_case(a, b)
-  prove every i in 0..a.size { a[i] == b[i] } by { prove a[i].lower_ascii() == b[i].lower_ascii() }
 }
 
 proof fn looking_up(draft: Draft, parent: Size, label: [u8], slot: Int) {
@@ -228,33 +181,13 @@ proof fn looking_up(draft: Draft, parent: Size, label: [u8], slot: Int) {
     draft.names[draft.slots[slot]] == name
   }
 
-  if draft.slots[slot] != root {
-    naming(draft, draft.slots[slot])
-    return
-  }
+  if draft.slots[slot] != root { return }
 
-  prove every node in 1..draft.nodes.size { not draft.is_child(node, parent, label) } by {
-    prove draft.has_slot_for(node)
-  }
-
-  folding_keeps_dots(label)
   joined_comes_apart(folded(label), draft.names[parent])
-  names_differ(draft)
   prove every node in 1..draft.nodes.size { draft.names[node] != name } by {
     naming(draft, node)
     labels_fold_apart(draft.label_of(node), label)
-    prove draft.is_child(node, parent, label)
   }
-}
-
-proof fn a_node_is_not_there_twice(draft: Draft, node: Size, slot: Int) {
-  require draft.has_names() and root < node < draft.nodes.size and draft.has_slots(node)
-  require draft.is_slot_of(slot, draft.nodes[node].parent, draft.label_of(node))
-  claim draft.slots[slot] == root
-
-  names_differ(draft)
-  naming(draft, node)
-  if draft.slots[slot] != root { naming(draft, draft.slots[slot]) }
 }
 
 proof fn filling_a_slot(before: Draft, draft: Draft, node: Size, slot: Int) {
@@ -267,19 +200,6 @@ proof fn filling_a_slot(before: Draft, draft: Draft, node: Size, slot: Int) {
   }
 
   claim draft.has_slots(node + 1)
-
-  prove every other in 1..node { draft.has_slot_for(other) } by {
-    prove before.has_slot_for(other)
-      and draft.is_child(other, before.nodes[other].parent, before.label_of(other))
-  }
-
-  prove draft.slots[slot] == node
-    and is_reached(
-      draft.slots,
-      home_of(draft.nodes[node].parent, draft.label_of(node), draft.slots.size),
-      slot,
-    )
-  prove draft.has_slot_for(node)
 }
 
 proof fn adding_a_node(before: Draft, draft: Draft, parent: Size, label: [u8], slot: Int) {
@@ -300,14 +220,7 @@ proof fn adding_a_node(before: Draft, draft: Draft, parent: Size, label: [u8], s
 
   claim draft.is_open()
 
-  unfold before.has_names()
-  prove every other in 1..node { draft.label_of(other) == before.label_of(other) } by {
-    prove before.is_named(other)
-  }
+  prove every other in 1..node { draft.label_of(other) == before.label_of(other) }
 
-  prove every other in 1..node { draft.is_named(other) } by { prove before.is_named(other) }
-  prove draft.is_named(node)
-  prove draft.has_names()
   filling_a_slot(before, draft, node, slot)
-  prove marks_of(draft.list, name) == Marks {}
 }

@@ -46,23 +46,8 @@ proof fn setting_bits_keeps_others(word: u64, added: u64) {
   }
 }
 
-proof fn loading_caseless_bits(name: [u8], at: Int) {
-  require 0 <= at <= name.size - 4
-
-  spec rest = above_a_byte(name[at + 1], name[at + 2], name[at + 3])
-  claim name.load_le32(at) & (caseless_bits <<% 8) == rest
-  claim name.load_le32(at) & caseless_bits == caseless(name[at]) | rest
-}
-
 proof fn folding_keeps_caseless_bits(name: [u8]) {
   claim every i in 0..name.size { caseless(folded(name)[i]) == caseless(name[i]) }
-}
-
-proof fn sketch_ignores_case(name: [u8], start: Int) {
-  require 0 <= start <= name.size - min_sketched_size
-  claim sketch_for(folded(name)[start..]) == sketch_for(name[start..])
-
-  folding_keeps_caseless_bits(name)
 }
 
 proof fn ends_hash_alike(host: [u8], last_part: [u8], byte: u8) {
@@ -79,6 +64,5 @@ proof fn wildcard_passes(filter: Filter, host: [u8], last: Int) {
 
   folding_keeps_caseless_bits(host)
   byte = host[host.size - 3] & 0x1f
-  prove caseless(byte) == caseless(host[host.size - 3])
   prove end_hash_for(host) == wild_hash(byte, folded(host)[last..])
 }

@@ -8,11 +8,6 @@ pub proof fn spelling_a_part(name: [u8], start: Int, end: Int) {
   spec part = part_spelling(name[start..end])
   claim start < end and is_part(part)
   claim spelling(name[start..]) == joined(part, spelling(name[min(end + 1, name.size)..]))
-
-  folding_a_part(name, start, end)
-  prove first_part_size(name[start..]) == end - start
-  prove first_part(name[start..]) == name[start..end]
-  prove parent_of(name[start..]) == name[min(end + 1, name.size)..]
 }
 
 pub proof fn ascii_is_spelled_by_folding(name: [u8], start: Int) {
@@ -23,10 +18,7 @@ pub proof fn ascii_is_spelled_by_folding(name: [u8], start: Int) {
 
   if start < name.size {
     end = start + first_part_size(name[start..])
-    prove has_part_at(name, start, end)
-    spelling_a_part(name, start, end)
     folding_a_part(name, start, end)
-    prove is_ascii(name[start..end])
     ascii_is_spelled_by_folding(name, min(end + 1, name.size))
   }
 }
@@ -43,6 +35,4 @@ pub proof fn spelling_in_unicode(part: Str) {
   }
 
   claim if folds_outside_ascii(part) { is_encoded(spelled) or spelled.size > max_label_size }
-
-  unfold part_spelling(part)
 }

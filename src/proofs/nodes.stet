@@ -107,10 +107,7 @@ proof fn same_tails_hash_alike(a: [u8], b: [u8], count: Int) {
   require every i in head_size..max(a.size, b.size) { folded_byte(a, i) == folded_byte(b, i) }
   claim hash_of_later_words(a, count) == hash_of_later_words(b, count)
 
-  if count > 0 {
-    same_tails_hash_alike(a, b, count - 1)
-    same_bytes(word_of(a, 8 * count), word_of(b, 8 * count))
-  }
+  if count > 0 { same_tails_hash_alike(a, b, count - 1) }
 }
 
 proof fn same_labels_have_one_key(a: [u8], b: [u8]) {
@@ -118,7 +115,6 @@ proof fn same_labels_have_one_key(a: [u8], b: [u8]) {
   claim key_for(a) == key_for(b)
 
   same_tails_hash_alike(a, b, max(a.size - 1, 0) / 8)
-  same_bytes(word_of(a, 0), word_of(b, 0))
 }
 
 proof fn top_of_a_product(word: u64) {
@@ -127,14 +123,9 @@ proof fn top_of_a_product(word: u64) {
     == u16((low *% key_scramble) >> 48) +% (u16(word >> 48) *% 0x9e37)
 
   head = Int(word >> 48)
-  prove Int(word) == Int(low) + head * (1 << 48)
   prove Int(word *% key_scramble)
     == (Int(low *% key_scramble) + head * 0x9e37 * (1 << 48)) % (1 << 64)
-  prove Int(word *% key_scramble) / (1 << 48)
-    == (Int(low *% key_scramble) / (1 << 48) + head * 0x9e37) % 65_536
 }
-
-proof fn unscrambling(head: u16) { claim (head *% 0x9e37) *% unscramble == head }
 
 proof fn key_tells_the_head(a: u64, b: u64, rest: u64) {
   require every k in 2..8 { byte_of(a, k) == byte_of(b, k) }
@@ -147,8 +138,6 @@ proof fn key_tells_the_head(a: u64, b: u64, rest: u64) {
   top_of_a_product(x)
   top_of_a_product(y)
   prove u16(x >> 48) *% 0x9e37 == u16(y >> 48) *% 0x9e37
-  unscrambling(u16(x >> 48))
-  unscrambling(u16(y >> 48))
   prove x >> 48 == y >> 48
 }
 
@@ -162,15 +151,6 @@ proof fn same_key_and_tail(a: [u8], b: [u8]) {
   prove count == max(b.size - 1, 0) / 8
   same_tails_hash_alike(a, b, count)
   key_tells_the_head(word_of(a, 0), word_of(b, 0), hash_of_later_words(a, count))
-  prove every i in 0..head_size { folded_byte(a, i) == folded_byte(b, i) } by {
-    prove byte_of(word_of(a, 0), i) == byte_of(word_of(b, 0), i)
-  }
-
-  prove folded_byte(a, min(a.size, b.size)) == folded_byte(b, min(a.size, b.size))
-  prove a.size == b.size
-  prove every i in 0..a.size { folded(a)[i] == folded(b)[i] } by {
-    prove folded_byte(a, i) == folded_byte(b, i)
-  }
 }
 
 proof fn key_and_tail_tell_the_label(nodes: Nodes, node: Size, part: [u8]) {
@@ -179,8 +159,6 @@ proof fn key_and_tail_tell_the_label(nodes: Nodes, node: Size, part: [u8]) {
   claim nodes.is_labeled(node, part)
     == (tail_size(nodes.pushed[node].label) == tail_size(part)
       and has_bytes(nodes.tails, nodes.tail_starts[node], part, head_size, part.size))
-
-  prove nodes.stores(node)
 
   label = nodes.pushed[node].label
   if tail_size(label) == tail_size(part)
@@ -198,11 +176,6 @@ proof fn keys_lead_to_the_label(nodes: Nodes, first: Size, end: Size, part: [u8]
 
   claim every node in first..end {
     if nodes.is_labeled(node, part) { nodes.keys[node] == key_for(part) }
-  }
-
-  prove end + window <= nodes.keys.size
-  prove every node in first..end { nodes.keys[node] == key_for(nodes.pushed[node].label) } by {
-    prove nodes.stores(node)
   }
 
   prove every node in first..end {
@@ -225,10 +198,6 @@ proof fn comparing_first_words(tails: [u8], start: Int, part: [u8]) {
 
   loaded_word_has_bytes(tails, start)
   comparing_past_the_head(tails.load_le64(start), word_of(part, 0), part.size)
-  prove every i in 2..min(8, part.size) {
-    tails.get(start + i - head_size) == byte_of(tails.load_le64(start), i - 2)
-      and folded(part)[i] == byte_of(word_of(part, 0), i)
-  }
 }
 
 proof fn comparing_later_words(tails: [u8], start: Int, part: [u8], at: Int) {
@@ -246,6 +215,4 @@ proof fn comparing_later_words(tails: [u8], start: Int, part: [u8], at: Int) {
     tails.get(start + i - head_size) == byte_of(next, i - at)
       and folded(part)[i] == byte_of(word_of(part, at), i - at)
   }
-
-  if has_bytes(tails, start, part, at, at + 8) { same_bytes(next, word_of(part, at)) }
 }

@@ -77,7 +77,6 @@ proof fn a_kept_node_keeps_its_parent(draft: Draft, node: Int) {
 
   naming(draft, node)
   if parent != root and not leads_to_a_mark(draft.list, draft.names[parent]) {
-    naming(draft, parent)
     rules.nothing_changes_past_a_dead_end(draft.list, draft.names[node])
   }
 }
@@ -92,18 +91,10 @@ proof fn a_kept_child_leads_down(draft: Draft, top: Int, node: Int) {
   decreases node
   claim any child in top + 1..draft.nodes.size { draft.is_kept_child(child, top) }
 
-  names_differ(draft)
-  prove node != root
   naming(draft, node)
-  naming(draft, top)
   a_kept_node_keeps_its_parent(draft, node)
   parent = draft.nodes[node].parent
-  prove is_under(draft.names[parent], draft.names[top])
-  if parent == top {
-    prove draft.is_kept_child(node, top)
-  } else {
-    a_kept_child_leads_down(draft, top, parent)
-  }
+  if parent != top { a_kept_child_leads_down(draft, top, parent) }
 }
 
 proof fn an_unmarked_node_is_kept_for_a_child(draft: Draft, node: Int) {
@@ -118,14 +109,10 @@ proof fn an_unmarked_node_is_kept_for_a_child(draft: Draft, node: Int) {
       kept_marks(draft.list, draft.names[other]) == Marks {}
     }
   } by {
-    if not leads_to_a_mark(draft.list, draft.names[other]) {
-      rules.a_dead_end_has_no_marks(draft.list, draft.names[other])
-    } else if other != node {
+    if leads_to_a_mark(draft.list, draft.names[other]) and other != node {
       a_kept_child_leads_down(draft, node, other)
     }
   }
-
-  unfold leads_to_a_mark(draft.list, draft.names[node])
 }
 
 proof fn linking_shows_what_is_kept(draft: Draft, links: [Links], node: Int) {
@@ -136,8 +123,6 @@ proof fn linking_shows_what_is_kept(draft: Draft, links: [Links], node: Int) {
   claim leads_to_a_mark(draft.list, draft.names[node])
     == (draft.nodes[node].marks != Marks {} or links[node].first_child != root)
 
-  naming(draft, node)
-  prove draft.is_next(node, node + 1, links[node].first_child)
   if links[node].first_child != root {
     a_kept_node_keeps_its_parent(draft, links[node].first_child)
   } else if draft.nodes[node].marks == Marks {} {
@@ -145,37 +130,4 @@ proof fn linking_shows_what_is_kept(draft: Draft, links: [Links], node: Int) {
   } else if not leads_to_a_mark(draft.list, draft.names[node]) {
     rules.a_dead_end_has_no_marks(draft.list, draft.names[node])
   }
-}
-
-proof fn later_counts_move_no_child(child_counts: [Size], count: Size, at: Int) {
-  require at <= child_counts.size
-  claim first_child(child_counts + [count], at) == first_child(child_counts, at)
-
-  if at > 0 { later_counts_move_no_child(child_counts, count, at - 1) }
-}
-
-proof fn one_more_parent(draft: Draft, before: [Size], order: [Size], child_counts: [Size]) {
-  spec done = child_counts.size
-
-  require draft.is_in_order_so_far(before, child_counts)
-    and done < before.size
-    and order.size <= 1 << 48
-  require before.is_prefix_of(order) and draft.are_children(order[before.size..], before[done])
-
-  spec count = Size(order.size - before.size)
-  claim draft.is_in_order_so_far(order, child_counts + [count])
-
-  prove every at in 0..done { draft.has_children_of(order, child_counts + [count], at) } by {
-    prove draft.has_children_of(before, child_counts, at)
-    later_counts_move_no_child(child_counts, count, at)
-    later_counts_move_no_child(child_counts, count, at + 1)
-    (first, end) = (first_child(child_counts, at), first_child(child_counts, at + 1))
-    prove order[first..end] == before[first..end]
-  }
-
-  later_counts_move_no_child(child_counts, count, done)
-  prove first_child(child_counts + [count], done + 1) == order.size
-  prove draft.has_children_of(order, child_counts + [count], done)
-  unfold draft.are_children(order[before.size..], before[done])
-  prove order == before + order[before.size..]
 }

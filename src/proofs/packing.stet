@@ -40,19 +40,9 @@ spec fn Draft.has_every_name(self, order: [Size]) -> Bool {
   }
 }
 
-proof fn labels_fit(draft: Draft, node: Size) {
-  require draft.has_names() and node < draft.nodes.size
-  claim draft.label_of(node).size <= max_label_size
-    and names.has_allowed_bytes(draft.label_of(node))
-
-  if node != root { naming(draft, node) }
-}
-
 proof fn a_last_part_is_short(draft: Draft, node: Size) {
   require draft.has_names() and node < draft.nodes.size
   claim if parent_of(draft.names[node]).is_empty() { draft.names[node].size <= max_label_size }
-
-  if node != root { naming(draft, node) }
 }
 
 proof fn encoded_labels_have_the_prefix(draft: Draft, node: Size) {
@@ -60,11 +50,6 @@ proof fn encoded_labels_have_the_prefix(draft: Draft, node: Size) {
 
   spec label = draft.label_of(node)
   claim if is_encoded(folded(label)) { label.starts_with_no_case_ascii("xn--") }
-
-  labels_fit(draft, node)
-  if is_encoded(folded(label)) {
-    prove label[0] is 'x' | 'X' and label[1] is 'n' | 'N' and label[2] == '-' and label[3] == '-'
-  }
 }
 
 proof fn every_ancestor_has_a_node(draft: Draft, node: Size, name: [u8]) {
@@ -82,7 +67,6 @@ proof fn a_needed_name_has_a_node(draft: Draft, name: [u8]) {
   require draft.is_pruned() and leads_to_a_mark(draft.list, name)
   claim draft.names.has(name)
 
-  unfold leads_to_a_mark(draft.list, name)
   prove every node in 0..draft.nodes.size {
     if is_under(draft.names[node], name) { draft.names.has(name) }
   } by {
@@ -102,9 +86,6 @@ proof fn a_kept_child_is_placed(
   spec first = first_child(child_counts, at)
   spec end = first_child(child_counts, at + 1)
   claim any child in first..end { order[child] == node }
-
-  unfold draft.are_children(order[first..end], order[at])
-  prove order[first..end].has(node)
 }
 
 proof fn a_kept_node_is_in_the_order(
@@ -164,12 +145,7 @@ proof fn a_needed_part_has_a_child(
   }
 
   a_needed_name_has_a_node(draft, name)
-  joined_comes_apart(part, draft.names[order[at]])
-  names_differ(draft)
-  if draft.names.find(name) is some(node) {
-    naming(draft, node)
-    a_kept_child_is_placed(draft, order, child_counts, at, node)
-  }
+  if draft.names.find(name) is some(node) { naming(draft, node) }
 }
 
 proof fn packing_makes_a_node(
@@ -184,19 +160,8 @@ proof fn packing_makes_a_node(
   claim is_node_of(draft.list, draft.names_in(order), packed, child_counts, at)
 
   (first, end) = (first_child(child_counts, at), first_child(child_counts, at + 1))
-  siblings = order[first..end]
-  unfold draft.are_children(siblings, order[at])
-  prove draft.is_packed(order, child_counts, at, packed[at])
-  prove every j in first..end {
-    every i in first..j { key_for(packed[i].label) <= key_for(packed[j].label) }
-  } by {
-    prove packed[i].label == draft.label_of(siblings[i - first])
-      and packed[j].label == draft.label_of(siblings[j - first])
-  }
 
   prove every child in first..end { tree.is_child(draft.names_in(order), packed, at, child) } by {
-    prove draft.is_kept_child(siblings[child - first], order[at])
-    prove draft.is_packed(order, child_counts, child, packed[child])
     naming(draft, order[child])
   }
 
@@ -224,10 +189,6 @@ proof fn packing_makes_a_tree(draft: Draft, order: [Size], child_counts: [Size],
 proof fn a_short_name_has_a_small_word(name: [u8], size: Int) {
   require name.size <= size < 8
   claim word_of(name, 0) < 1 << (8 * size)
-
-  word = word_of(name, 0)
-  prove every k in 0..8 { k < size or byte_of(word, k) == 0 }
-  prove word < 1 << (8 * size) by { cases size }
 }
 
 proof fn joining_bytes(low: u64, high: u64, size: Int) {
@@ -241,8 +202,6 @@ proof fn joining_bytes(low: u64, high: u64, size: Int) {
       } else {
         byte_of(high, k - size - 1)
       }
-  } by {
-    cases size
   }
 }
 
@@ -253,13 +212,11 @@ proof fn joining_words(label: [u8], top: [u8]) {
   spec word = word_of(label, 0) | (high <<% (8 * label.size))
   spec name = joined(folded(label), folded(top))
   claim word == word_of(name, 0)
-  claim word_of(top, 0) < 1 << 32 and high << (8 * label.size) < 1 << 48 by { cases label.size }
+  claim word_of(top, 0) < 1 << 32 and high << (8 * label.size) < 1 << 48
 
-  a_short_name_has_a_small_word(top, 5 - label.size)
   joining_bytes(word_of(label, 0), word_of(top, 0), label.size)
   prove name == folded(label) + ['.'] + folded(top)
   prove folded(name) == name
-  prove every k in 0..8 { byte_of(word, k) == folded_byte(name, k) }
   same_bytes(word, word_of(name, 0))
 }
 
@@ -278,7 +235,6 @@ proof fn a_shortcut_of_one_part(draft: Draft, node: Size) {
   prove name == folded(draft.label_of(node)) and folded(name) == name
   same_bytes(word, word_of(name, 0))
   a_short_name_has_a_small_word(name, max_shortcut_size)
-  rules.marks_show_a_plain_ending(draft.list, name)
 }
 
 proof fn a_shortcut_of_two_parts(draft: Draft, node: Size) {
@@ -302,5 +258,4 @@ proof fn a_shortcut_of_two_parts(draft: Draft, node: Size) {
   prove name == folded(draft.label_of(node)) + ['.'] + folded(draft.label_of(parent))
   prove folded(name) == name
   a_short_name_has_a_small_word(name, max_shortcut_size)
-  rules.marks_show_a_plain_ending(draft.list, name)
 }

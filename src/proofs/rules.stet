@@ -68,20 +68,6 @@ pub spec fn Walk.has_read_all(self, list: [Listed], name: [u8]) -> Bool {
   @has_read(list, name) and @is_under_exception == is_excepted(list, name) and @ending <= @position
 }
 
-pub proof fn walks_begin_at_the_root(list: [Listed], position: Size) {
-  claim Walk.new(position).has_read(list, []) and Walk.new(position).has_read_all(list, [])
-}
-
-pub proof fn walks_may_begin_at_a_plain_ending(
-  list: [Listed],
-  name: [u8],
-  end: Size,
-  position: Size,
-) {
-  require is_plain_ending(list, name)
-  claim Walk.new(end).step(position, Marks { is_ending: true }).has_read(list, name)
-}
-
 pub proof fn builders_step(list: [Listed], name: [u8], walk: Walk, position: Size) {
   require not name.is_empty()
     and walk.has_read_all(list, parent_of(name))
@@ -115,8 +101,6 @@ pub proof fn every_name_has_an_ending(list: [Listed], name: [u8]) {
 pub proof fn a_dead_end_has_no_marks(list: [Listed], name: [u8]) {
   require not leads_to_a_mark(list, name)
   claim kept_marks(list, name) == Marks {}
-
-  prove is_under(name, name)
 }
 
 proof fn under_the_parent_too(name: [u8], ending: [u8]) {
@@ -137,22 +121,9 @@ pub proof fn nothing_changes_past_a_dead_end(list: [Listed], name: [u8]) {
   } by {
     under_the_parent_too(entry.name, name)
   }
-
-  a_dead_end_has_no_marks(list, parent_of(name))
-  a_dead_end_has_no_marks(list, name)
 }
 
 pub proof fn a_plain_ending_stands(list: [Listed], name: [u8]) {
   require is_plain_ending(list, parent_of(name)) and not leads_to_a_mark(list, name)
   claim ending_of(list, name) == parent_of(name)
-
-  a_dead_end_has_no_marks(list, name)
-}
-
-pub proof fn marks_show_a_plain_ending(list: [Listed], name: [u8]) {
-  require has_no_short_exception(list)
-    and not name.is_empty()
-    and not kept_marks(list, name).has_wildcard
-  require parent_of(name).is_empty() or kept_marks(list, name).is_ending
-  claim is_plain_ending(list, name)
 }

@@ -2,20 +2,11 @@
 
 part of scan
 
-proof fn limits_are_right() {
-  claim every byte: u8 {
-    (i8.wrap(byte) > limits[byte & 63]) == (byte < 128 and is_allowed(byte))
-  }
-}
-
 proof fn starts_follow_dots(host: [u8], dots: u64, starts: Starts) {
   require host.size < row_size and starts.bits == (dots <<% 1) +% 1 and dots & starts.bits == 0
   require every k in 0..row_size { has_bit(dots, k) == (k < host.size and host[k] == '.') }
   claim starts.are_of(host)
   claim every k in 0..host.size { host[k] != '.' or not is_start(host, k) }
-
-  prove every k in 0..64 { has_bit(starts.bits, k) == (k == 0 or has_bit(dots, k - 1)) } by bits
-  prove every k in 0..64 { not (has_bit(starts.bits, k) and has_bit(dots, k)) } by bits
 }
 
 pub proof fn no_start_means_no_dot(host: [u8], starts: Starts, start: Int, end: Int) {
@@ -24,21 +15,12 @@ pub proof fn no_start_means_no_dot(host: [u8], starts: Starts, start: Int, end: 
     and start <= end <= host.size < row_size
   require every k in start + 1..end + 1 { not has_bit(starts.bits, k) }
   claim is_nearest_start(host, start, end)
-
-  prove every i in start..end { host[i] != '.' } by { prove not has_bit(starts.bits, i + 1) }
 }
 
 proof fn last_part_is_no_number(host: [u8], starts: Starts, last: Int) {
   require starts.are_of(host) and host.size < row_size
   require last == starts.last() and 0 <= last < host.size and host[last] & 0x40 != 0
   claim is_nearest_start(host, last, host.size) and not names.ends_in_a_number(host)
-
-  no_start_means_no_dot(host, starts, last, host.size)
-  prove host[last] >= 0x40
-  prove not is_numeral(host[last..])
-  prove every start in 0..host.size {
-    if is_nearest_start(host, start, host.size) { start == last }
-  }
 }
 
 proof fn comparing_bytes(a: u8, b: u8) {
@@ -62,14 +44,11 @@ proof fn comparing_rows(a: [u8], b: [u8], row: [u8; row_size], other: [u8; row_s
   if folded(a) == folded(b) {
     prove every k in 0..row_size { (row[k] ^ other[k]) & ~case_bit == 0 } by {
       comparing_bytes(row[k], other[k])
-      prove k >= a.size or folded(a)[k] == folded(b)[k]
     }
   } else if every k in 0..row_size { (row[k] ^ other[k]) & ~case_bit == 0 } {
     comparing_bytes(row[min(a.size, b.size)], other[min(a.size, b.size)])
     prove a.size == b.size
-    prove every k in 0..a.size { folded(a)[k] == folded(b)[k] } by {
-      comparing_bytes(row[k], other[k])
-    }
+    prove every k in 0..a.size { folded(a)[k] == folded(b)[k] }
   }
 }
 
@@ -95,7 +74,6 @@ proof fn last_word_has_bytes(host: [u8]) {
     host[i] == byte_of(host.load_be64(host.size - 8), host.size - 1 - i)
   }
 
-  loaded_word_has_bytes(host, host.size - 8)
   prove every k in 0..8 {
     byte_of(host.load_be64(host.size - 8), k) == byte_of(host.load_le64(host.size - 8), 7 - k)
   }

@@ -75,15 +75,6 @@ proof fn first_child_is_a_sum(child_counts: [Size], node: Int) {
   if node > 0 { first_child_is_a_sum(child_counts, node - 1) }
 }
 
-proof fn setting_a_bit(words: [u64], bit: Int) {
-  require 0 <= bit < 64 * words.size
-
-  spec after = words.with_item_at(bit / 64, words[bit / 64] | (u64(1) <<% (bit % 64)))
-  claim every i in 0..64 * words.size { is_one(after, i) == (is_one(words, i) or i == bit) }
-
-  set_bit_if(words[bit / 64], bit % 64, true)
-}
-
 proof fn one_more_run(before: [u64], words: [u64], child_counts: [Size], node: Int) {
   spec start = start_of_run(child_counts, node)
   spec end = start_of_run(child_counts, node + 1)
@@ -96,14 +87,6 @@ proof fn one_more_run(before: [u64], words: [u64], child_counts: [Size], node: I
   }
 
   claim has_runs(words, child_counts, node + 1)
-
-  prove every earlier in 0..node {
-    is_run(words, start_of_run(child_counts, earlier), start_of_run(child_counts, earlier + 1))
-  } by {
-    first_child_grows(child_counts, earlier + 1, node)
-  }
-
-  prove is_run(words, start, end)
 }
 
 proof fn zeros_in_a_run(words: [u64], start: Int, end: Int, at: Int) {
@@ -144,27 +127,12 @@ proof fn run_ends_at_its_zero(words: [u64], child_counts: [Size], node: Int) {
     if not is_one(words, at) and zeros_before(words, at) == node { at == last }
   }
 
-  first_child_grows(child_counts, node + 1, child_counts.size)
   zeros_before_a_run(words, child_counts, node)
-  zeros_in_a_run(words, start, last + 1, last)
-  prove not is_one(words, last)
-  zeros_grow(words, last, 64 * words.size)
   prove every at in 0..64 * words.size {
     if not is_one(words, at) and zeros_before(words, at) == node { at == last }
   } by {
     if at < last { zeros_grow(words, at, last) }
-    if last < at { zeros_grow(words, last, at) }
   }
-}
-
-proof fn masked_zeros(words: [u64], index: Int, from: Int, zeros: u64) {
-  require 0 <= index < words.size and 0 <= from < 64
-  require zeros == ~words[index] & (u64.max_value() <<% from)
-  claim has_zeros_from(zeros, words, index, from)
-
-  prove every k in 0..64 {
-    has_bit(zeros, k) == (k >= from and not has_bit(words[index], k))
-  } by bits
 }
 
 proof fn counting_zeros(zeros: u64, words: [u64], index: Int, from: Int, end: Int) {
@@ -199,7 +167,6 @@ proof fn ones_without_the_lowest(word: u64, end: Int) {
     == ones_below(word & (word - 1), end) + Int(word.trailing_zeros() < end)
   claim if end <= word.trailing_zeros() { ones_below(word, end) == 0 }
 
-  lowest_one(word)
   if end > 0 { ones_without_the_lowest(word, end - 1) }
 }
 

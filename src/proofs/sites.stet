@@ -11,10 +11,6 @@ proof fn alike_ends_fold_alike(a: [u8], i: Int, b: [u8], j: Int, count: Int) {
   require 0 <= i <= a.size and 0 <= j <= b.size and a[i..].equals_no_case_ascii(b[j..])
   require 1 <= count <= a.size - i
   claim folded(a)[a.size - count] == folded(b)[b.size - count]
-
-  at = a.size - i - count
-  prove a[i..][at].lower_ascii() == b[j..][at].lower_ascii()
-  prove every byte: u8 { byte.lower_ascii() | 0x20 == byte | 0x20 }
 }
 
 // Two hosts of one site have a dot inside it, and any that go on have another before it.
@@ -47,8 +43,6 @@ proof fn one_site_ends_alike(
     alike_ends_fold_alike(a, 0, b, 0, count)
   } else if count <= a.size - a_cuts.site {
     alike_ends_fold_alike(a, a_cuts.site, b, b_cuts.site, count)
-  } else {
-    prove a[a_cuts.site - 1] == '.' and b[b_cuts.site - 1] == '.' and a[a_cuts.ending - 1] == '.'
   }
 }
 
@@ -74,7 +68,6 @@ proof fn comparing_folded_sites(list: [Listed], a: [u8], a_cuts: Cuts, b: [u8], 
     }
 
   if a_cuts.site < 0 or b_cuts.site < 0 {
-    names.folding_ignores_only_case(a, b)
     if folded(a) == folded(b) { case_moves_no_cut(list, a, a_cuts, b, b_cuts) }
   } else {
     names.folding_ignores_only_case(a[a_cuts.site..], b[b_cuts.site..])
@@ -106,17 +99,10 @@ proof fn alike_ends_have_alike_parts(a: [u8], scan: Scan, i: Int, b: [u8], other
 
   names.folding_keeps_dots(a)
   names.folding_keeps_dots(b)
-  prove a.size - i == b.size - j
-  prove every k in i..a.size { folded(a)[k] == folded(b)[k - i + j] } by {
-    prove folded(a[i..])[k - i] == folded(b[j..])[k - i]
-  }
+  prove every k in i..a.size { folded(a)[k] == folded(b)[k - i + j] }
 
   prove every k in i..a.size { (a[k] == '.') == (b[k - i + j] == '.') }
   prove b[scan.last - 1 - i + j] == '.' and a[other.last - 1 - j + i] == '.'
-  prove scan.last - i == other.last - j
-  prove scan.second == i or b[scan.second - 1 - i + j] == '.'
-  prove other.second == j or a[other.second - 1 - j + i] == '.'
-  prove scan.second - i == other.second - j
 }
 
 // Hosts of one site share their last two parts, and that's enough if the filter settles them.
@@ -144,9 +130,7 @@ proof fn comparing_scans(
   prove folded(a[scan.second..]) == folded(a)[scan.second..]
   prove folded(b[other.second..]) == folded(b)[other.second..]
   prove if is_same { end_alike } by {
-    if a_cuts.site < 0 or b_cuts.site < 0 {
-      alike_ends_have_alike_parts(a, scan, 0, b, other, 0)
-    } else {
+    if a_cuts.site >= 0 and b_cuts.site >= 0 {
       alike_ends_have_alike_parts(a, scan, a_cuts.site, b, other, b_cuts.site)
     }
   }
@@ -154,7 +138,6 @@ proof fn comparing_scans(
   if end_alike and not tree.filter.may_match(a, scan.second) {
     alike_ends_have_alike_parts(a, scan, scan.second, b, other, other.second)
     the_filter_settles_it(tree, a, scan)
-    the_filter_settles_it(tree, b, other)
     only_one_cut_is_right(tree.list, a, a_cuts, Cuts { site: scan.second, ending: scan.last })
     only_one_cut_is_right(tree.list, b, b_cuts, Cuts { site: other.second, ending: other.last })
   }

@@ -150,7 +150,6 @@ proof fn the_part_ending_at(host: [u8], starts: Starts, end: Int) {
     and (end == host.size or start <= host.size - min_sketched_size)
 
   prove has_bit(starts.bits, 0) and not has_bit(starts.bits, end)
-  no_start_means_no_dot(host, starts, start, end)
 }
 
 proof fn the_part_before(host: [u8], starts: Starts, start: Int) {
@@ -164,7 +163,6 @@ proof fn the_part_before(host: [u8], starts: Starts, start: Int) {
   }
 
   prove has_bit(starts.bits, 0)
-  if start > 0 { no_start_means_no_dot(host, starts, before, start - 1) }
 }
 
 proof fn the_parent_comes_next(host: [u8], start: Int, end: Int) {
@@ -173,7 +171,6 @@ proof fn the_parent_comes_next(host: [u8], start: Int, end: Int) {
   claim parent_of(spelling(host[start..])) == spelling(host[min(end + 1, host.size)..])
 
   spelling_a_part(host, start, end)
-  joined_comes_apart(part_spelling(host[start..end]), spelling(host[min(end + 1, host.size)..]))
 }
 
 proof fn nothing_matches_further_left(list: [Listed], host: [u8], from: Int, start: Int) {
@@ -185,36 +182,9 @@ proof fn nothing_matches_further_left(list: [Listed], host: [u8], from: Int, sta
 
   if from < start {
     end = from + first_part_size(host[from..])
-    prove has_part_at(host, from, end)
-    prove end < start
     the_parent_comes_next(host, from, end)
     nothing_matches_further_left(list, host, end + 1, start)
     rules.nothing_changes_past_a_dead_end(list, spelling(host[from..]))
-  }
-}
-
-proof fn beginning(tree: Tree, host: [u8], first: Size, position: Int) {
-  require is_name(host) and (first == root or tree.is_plain_node_for(first, host, position))
-
-  spec walk = Walk.new(host.size)
-  claim if first == root {
-    tree.has_walked(walk, host, root, host.size)
-  } else {
-    tree.has_walked(walk.step(position, Marks { is_ending: true }), host, first, position - 1)
-  }
-
-  if first == root {
-    prove spelling(host[host.size..]) == []
-    rules.walks_begin_at_the_root(tree.list, host.size)
-    prove is_right_so_far(tree.list, walk, host)
-  } else {
-    rules.walks_may_begin_at_a_plain_ending(
-      tree.list,
-      spelling(host[position..]),
-      host.size,
-      position,
-    )
-    prove is_right_so_far(tree.list, walk.step(position, Marks { is_ending: true }), host)
   }
 }
 
@@ -229,14 +199,11 @@ proof fn one_step_is_right(list: [Listed], walk: Walk, host: [u8], start: Int, e
     is_ending_start(list, host, next.ending)
   }
 
-  unfold is_right_so_far(list, walk, host)
   the_parent_comes_next(host, start, end)
+
+  // This is where dropping is shown to change nothing.
   rules.querys_step(list, name, walk, start)
   rules.every_name_has_an_ending(list, name)
-  prove start <= next.ending <= host.size
-  prove spelling(host[next.ending..]) == ending_of(list, name)
-  prove next.ending < host.size and is_start(host, next.ending)
-  prove host[0..] == host
   if not leads_to_a_mark(list, name) { nothing_matches_further_left(list, host, 0, start) }
 }
 
@@ -265,8 +232,6 @@ proof fn stepping(tree: Tree, walk: Walk, host: [u8], node: Size, start: Int, en
 pub proof fn children_come_later(tree: Tree, parent: Size) {
   require parent < tree.nodes.count()
   claim parent < first_child(tree.shape.child_counts, parent)
-
-  prove is_node_of(tree.list, tree.names, tree.nodes.pushed, tree.shape.child_counts, parent)
 }
 
 proof fn children_are_in_order(tree: Tree, parent: Size) {
@@ -291,11 +256,7 @@ proof fn searching_the_children(tree: Tree, parent: Size, part: [u8], found: Siz
 
   prove is_node_of(tree.list, tree.names, tree.nodes.pushed, tree.shape.child_counts, parent)
 
-  unfold is_node_of(tree.list, tree.names, tree.nodes.pushed, tree.shape.child_counts, parent)
-  if found is some(child) {
-    prove is_child(tree.names, tree.nodes.pushed, parent, child)
-    prove is_node_of(tree.list, tree.names, tree.nodes.pushed, tree.shape.child_counts, child)
-  }
+  if found is some(child) { prove is_child(tree.names, tree.nodes.pushed, parent, child) }
 }
 
 proof fn ruling_out_a_part(tree: Tree, parent: Size, part: [u8]) {
@@ -304,10 +265,6 @@ proof fn ruling_out_a_part(tree: Tree, parent: Size, part: [u8]) {
     part.size <= max_label_size
       and (tree.nodes.pushed[parent].has_encoded_child or not is_encoded(part))
   }
-
-  prove is_node_of(tree.list, tree.names, tree.nodes.pushed, tree.shape.child_counts, parent)
-
-  unfold is_node_of(tree.list, tree.names, tree.nodes.pushed, tree.shape.child_counts, parent)
 }
 
 proof fn cutting_a_word(host: [u8], start: Int, end: Int) {
@@ -323,10 +280,7 @@ proof fn the_filter_rules_it_out(tree: Tree, host: [u8], start: Int, end: Int) {
     and not tree.filter.passes(sketch_for(folded(host)[start..]))
   claim not leads_to_a_mark(tree.list, spelling(host[start..]))
 
-  the_parent_comes_next(host, start, end)
   ascii_is_spelled_by_folding(host, start)
-  prove not lets_through(tree.filter, tree.list, spelling(host[start..]))
-  unfold misses_no_name(tree.filter, tree.list)
 }
 
 proof fn a_shortcut_settles_it(tree: Tree, host: [u8], site: Int, ending: Int) {
@@ -337,8 +291,6 @@ proof fn a_shortcut_settles_it(tree: Tree, host: [u8], site: Int, ending: Int) {
       and site <= host.size - min_sketched_size
       and not tree.filter.passes(sketch_for(folded(host)[site..])))
   claim is_ending_start(tree.list, host, ending)
-
-  prove host[0..] == host
 
   if ending > 0 {
     the_filter_rules_it_out(tree, host, site, ending - 1)
@@ -362,24 +314,7 @@ proof fn the_filter_settles_it(tree: Tree, host: [u8], scan: Scan) {
     if not leads_to_a_mark(tree.list, last) { rules.a_dead_end_has_no_marks(tree.list, last) }
   }
 
-  rules.marks_show_a_plain_ending(tree.list, last)
   a_shortcut_settles_it(tree, host, scan.second, scan.last)
-}
-
-proof fn a_short_word_tells_the_name(host: [u8], start: Int, name: [u8]) {
-  require 0 <= start < host.size and name.size < 8 and word_of(host, start) == word_of(name, 0)
-  claim folded(host)[start..] == folded(name)
-
-  prove every k in 0..8 { folded_byte(host, start + k) == folded_byte(name, k) } by {
-    prove byte_of(word_of(host, start), k) == byte_of(word_of(name, 0), k)
-  }
-
-  size = min(host.size - start, name.size)
-  prove folded_byte(host, start + size) == folded_byte(name, size)
-  prove host.size - start == name.size
-  prove every k in 0..name.size { folded(host)[start + k] == folded(name)[k] } by {
-    prove folded_byte(host, start + k) == folded_byte(name, k)
-  }
 }
 
 proof fn taking_a_shortcut(tree: Tree, host: [u8], start: Int, found: Size?) {
@@ -389,11 +324,8 @@ proof fn taking_a_shortcut(tree: Tree, host: [u8], start: Int, found: Size?) {
 
   if found is some(node) {
     prove byte_of(word_of(host, start), 0) != 0
-    prove tree.shortcuts.leads(word_of(host, start), node)
-    unfold lead_to_plain_endings(tree.shortcuts, tree.list, tree.names)
     prove node < tree.names.size
       and is_shortcut_to(tree.list, word_of(host, start), tree.names[node])
-    a_short_word_tells_the_name(host, start, tree.names[node])
     ascii_is_spelled_by_folding(host, start)
   }
 }
