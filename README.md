@@ -65,14 +65,30 @@ The quick way is for ASCII domain names of two or more parts and under 64 bytes.
     tmp/browser demo/endings.txt
 
 ## What's proved
-- `split`, `site` and `is_same_site` never allocate, and never loop forever.
-- Given the entries that match a host, the rule picks the longest exception, and otherwise the ending with the most parts. A host that the filter or a shortcut settles doesn't go through that rule, so its answer is only tested.
-- Given the same, leaving out the entries that the builder's rule calls redundant doesn't change the ending.
-- In an entry, and in a host that can't take the quick way, the search for the start of a part stops just after the nearest dot, or at the start of the name.
+These hold for every list that's accepted, and for any text as a host. They're claims on the public calls, in boundary.stet and proved.stet, so they cover the builder, the LOUDS bits, the scan, the filter, the shortcuts and both walks. They take the claims of Stet's own libraries as given.
+
+- **The ending is the one that the list gives.** The longest exception wins, and otherwise the longest match. That rule is `ending_of`, in src/rules.stet.
+- **Dropping changes no answer,** since that rule goes by every entry that you passed, dropped or not.
+- **The pieces fall on dots and make up the host,** and the site is the ending and one more part. `split` gives none just if the host isn't a domain name.
+- **`is_same_site` agrees with comparing the two sites,** or the two hosts if the first has no site. In ASCII, that comparison ignores case and nothing else.
+- **Owners stay apart, among ASCII hosts.** If a host is under an ending or a wildcard, and under no exception, every host of its site has the same part before that ending.
+- **The case of an ASCII host doesn't change** whether it's split, or where.
+- **`split`, `site` and `is_same_site` never panic,** allocate or loop forever.
+- **No index is out of range and no sum overflows** in building a list, or in `entries()`.
+
+The proofs stop at a part that isn't ASCII. It's proved to match by whatever label `Label` makes of it, and its site is compared by whatever `is_same_name` says. That those two are right is only tested.
+
+## What's checked at run time
+A failure of either would be a panic. No query makes these checks.
+- The builder checks that each label that it makes from Unicode is one part of a domain name, in lower-case ASCII.
+- `entries()` checks that each label that it reads back is text.
 
 ## What's only tested
-- Finding the entries that match, on whole parts, which covers building, packing and searching the tree and feeding those two rules. Answers are compared with a plain model that tries every entry.
-- The quick way: checking a whole host and finding its parts at once, the filter, the shortcuts, and telling sites apart by their last bytes. Answers are compared with a plain version, tests/plain.tests, on real entries and on generated hosts of every size and spelling.
-- That the builder leaves no redundant entry.
-- Letter case, `xn--` forms, comparing sites, and refusing bad entries and hosts.
-- That no list or host causes a panic. Indexes and sums that aren't proved safe are checked at run time. test/large.stet tries 300,000 entries, an entry of 200,000 parts, and hosts of megabytes.
+- Case outside ASCII, `xn--` forms, and comparing hosts that have Unicode in them. Answers are compared with a plain version, tests/plain.tests, on real entries and on generated hosts of every size and spelling.
+- That good entries are accepted, and that bad ones are refused with the right line and reason.
+- That the builder leaves no redundant entry, and what `entries()` lists.
+- That building and `entries()` come to an end. test/large.stet tries 300,000 entries, an entry of 200,000 parts, and hosts of megabytes.
+- That the tree stays tiny. A generated list like the Public Suffix List has to fit in 15 bytes an entry, and `size_in_bytes()` is compared with what's allocated.
+- That the quick way is taken at all. The times above are measured by hand.
+
+The lemmas are in src/proofs/, and you needn't read them to see what's claimed. The words that the claims use for names are in src/names.stet.
