@@ -149,6 +149,10 @@ test "a list may have a byte order mark and CR LF" {
   expect Endings.parse("\u{feff}co.uk\r\n\r\n  *.ck\r\n").site("a.b.co.uk") == "b.co.uk"
 }
 
+test "a comment ends at a lone CR" {
+  expect not Endings.parse("// Britain\rco.uk\r").is_same_site("ann.co.uk", "bob.co.uk")
+}
+
 test "a bad entry is reported with its line" {
   bad = BadEntry { line: 3, text: "co..uk", problem: :empty_part }
   expect Endings.parse("// First\n\nco..uk") fails BadEntry { line: 3, text: "co..uk", .. }
