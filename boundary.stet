@@ -12,6 +12,8 @@ import ./src/names { is_domain_name, is_nearest_start, without_final_dot }
 import ./src/shape { first_child }
 import ./src/tree { Tree, is_ending_start }
 
+const line_ends = ascii_set("\r\n")
+
 // A list of endings, as a tree that's read from a name's last part to its first.
 pub type Endings { tree: Tree }
 
@@ -65,15 +67,20 @@ pub fn Endings.new(entries: [Str]) -> Endings fails BadEntry {
 
 // Reads the Public Suffix List's format: an entry on each line, blank lines and `//` comments.
 pub fn Endings.parse(list: Str) -> Endings fails BadEntry {
-  spec lines = list.trim_prefix("\u{feff}").parts('\n')
-  claim if succeeds { result.listed() == listed_on(lines) }
+  spec whole = listed_in(list.trim_prefix("\u{feff}"))
+  claim if succeeds { result.listed() == whole }
 
-  var draft = Draft.new()
-  for index, line in list.trim_prefix("\u{feff}").split('\n') {
-    invariant draft.is_open() and draft.list + listed_on(_rest.remaining()) == listed_on(lines)
+  var draft = Draft.new(), rest = list.trim_prefix("\u{feff}"), number = 1
+  loop {
+    invariant draft.is_open() and draft.list + listed_in(rest) == whole
+    invariant number + rest.size <= list.size + 1
+    decreases rest.size
 
+    (line, after) = rest.cut_in(line_ends)
     text = line.cut_text("//").0.trim()
-    if not text.is_empty() { draft.add(read_entry(text, index + 1)) }
+    if not text.is_empty() { draft.add(read_entry(text, number)) }
+    if not rest.bytes[line.size..].starts_with("\r\n") { number += 1 }
+    rest = after else break
   }
 
   Endings { tree: draft.pack() }
@@ -160,10 +167,16 @@ pub fn Endings.entries(self) -> List<Text> {
 // The size of the tree's arrays, with its filter and shortcuts.
 pub fn Endings.size_in_bytes(self) -> Int { @tree.size_in_bytes() }
 
-spec fn listed_on(lines: [[u8]]) -> List<Listed> {
-  line = lines.first() else return []
+spec fn listed_in(list: [u8]) -> List<Listed> {
+  decreases list.size
+
+  end = list.find_in(line_ends) else return listed_on(list)
+  listed_on(list[..end]) + listed_in(list[end + 1..])
+}
+
+spec fn listed_on(line: [u8]) -> List<Listed> {
   text = line.cut_bytes("//").0.trim()
-  if text.is_empty() { listed_on(lines[1..]) } else { [listed_by(text)] + listed_on(lines[1..]) }
+  if text.is_empty() { [] } else { [listed_by(text)] }
 }
 
 fn read_entry(text: Str, line: Int) -> Entry fails BadEntry {
