@@ -153,6 +153,11 @@ test "a comment ends at a lone CR" {
   expect not Endings.parse("// Britain\rco.uk\r").is_same_site("ann.co.uk", "bob.co.uk")
 }
 
+test "a no-break space or a joined file's byte order mark isn't part of an entry" {
+  endings = Endings.parse(each("co.uk\u{a0}", "com\n\u{feff}co.uk"))
+  expect not endings.is_same_site("ann.co.uk", "bob.co.uk")
+}
+
 test "a bad entry is reported with its line" {
   bad = BadEntry { line: 3, text: "co..uk", problem: :empty_part }
   expect Endings.parse("// First\n\nco..uk") fails BadEntry { line: 3, text: "co..uk", .. }
