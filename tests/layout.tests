@@ -8,20 +8,34 @@ table LineEnd | text: Str {
   cr          | "\r"
 }
 
-table Padding | text: Str {
-  nothing     | ""
-  space       | " "
-  tab         | "\t"
+const spaces = spaces_within_a_line()
+
+fn spaces_within_a_line() -> List<Char> {
+  chars = List.filled_by(0x1_0000, code => u32(code)).filter_map(code => Char.of(code))
+  chars.filter(char => char.is_space() and char is not '\n' | '\r')
 }
 
-data Line { before: Padding, has_entry: Bool, after: Padding, has_comment: Bool, end: LineEnd }
+fn padding(choices: [u8]) -> Text {
+  choices.map(choice => "{spaces[Int(choice) % spaces.size]}").join("")
+}
+
+// Joining files can leave a byte order mark at the start of any line.
+data Line {
+  has_mark: Bool,
+  before: List<u8>,
+  has_entry: Bool,
+  after: List<u8>,
+  has_comment: Bool,
+  end: LineEnd,
+}
 
 test "every line's entry is read, and a bad one is reported by its line" (lines: List<Line>) {
   var text = "", entries = List<Text>(), line_count = 0
   for i, line in lines {
     entry: Text = if line.has_entry { "entry{i}.uk" } else { "" }
     comment = if line.has_comment { "// comment.uk" } else { "" }
-    written = "{line.before.text}{entry}{line.after.text}{comment}{line.end.text}"
+    mark = if line.has_mark { "\u{feff}" } else { "" }
+    written = "{mark}{padding(line.before)}{entry}{padding(line.after)}{comment}{line.end.text}"
 
     // This would only finish the CR LF of the line before.
     if written == "\n" and text.ends_with("\r") { continue }
