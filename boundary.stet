@@ -5,6 +5,7 @@ pub module
 
 must only panic explicitly
 
+import unicode
 import ./src/draft { Draft }
 import ./src/entry { Entry, Listed, listed_by }
 import ./src/label { is_same_name }
@@ -67,17 +68,18 @@ pub fn Endings.new(entries: [Str]) -> Endings fails BadEntry {
 
 // Reads the Public Suffix List's format: an entry on each line, blank lines and `//` comments.
 pub fn Endings.parse(list: Str) -> Endings fails BadEntry {
-  spec whole = listed_in(list.trim_prefix("\u{feff}"))
-  claim if succeeds { result.listed() == whole }
+  claim if succeeds { result.listed() == listed_in(list) }
 
-  var draft = Draft.new(), rest = list.trim_prefix("\u{feff}"), number = 1
+  var draft = Draft.new(), rest = list, number = 1
   loop {
-    invariant draft.is_open() and draft.list + listed_in(rest) == whole
+    invariant draft.is_open() and draft.list + listed_in(rest) == listed_in(list)
     invariant number + rest.size <= list.size + 1
     decreases rest.size
 
     (line, after) = rest.cut_in(line_ends)
-    text = line.cut_text("//").0.trim()
+
+    // Any line may have a byte order mark, since a list may be several files joined together.
+    text = unicode.trim(line.trim_prefix("\u{feff}").cut_text("//").0)
     if not text.is_empty() { draft.add(read_entry(text, number)) }
     if not rest.bytes[line.size..].starts_with("\r\n") { number += 1 }
     rest = after else break
@@ -167,15 +169,15 @@ pub fn Endings.entries(self) -> List<Text> {
 // The size of the tree's arrays, with its filter and shortcuts.
 pub fn Endings.size_in_bytes(self) -> Int { @tree.size_in_bytes() }
 
-spec fn listed_in(list: [u8]) -> List<Listed> {
+spec fn listed_in(list: Str) -> List<Listed> {
   decreases list.size
 
-  end = list.find_in(line_ends) else return listed_on(list)
-  listed_on(list[..end]) + listed_in(list[end + 1..])
+  (line, after) = list.cut_in(line_ends)
+  if after is some(rest) { listed_on(line) + listed_in(rest) } else { listed_on(line) }
 }
 
-spec fn listed_on(line: [u8]) -> List<Listed> {
-  text = line.cut_bytes("//").0.trim()
+spec fn listed_on(line: Str) -> List<Listed> {
+  text = unicode.trim(line.trim_prefix("\u{feff}").cut_text("//").0)
   if text.is_empty() { [] } else { [listed_by(text)] }
 }
 
