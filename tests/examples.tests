@@ -93,6 +93,23 @@ test "a part matches in Unicode and in its xn-- form" {
   expect not endings.is_same_site("ann.{ending}", "bob.{ending}")
 }
 
+// The second of each pair is what ICU's UTS 46 parser makes of the first.
+test "an entry that a URL parser would respell is never silently lost" {
+  (entry, parsed) = each(
+    ("c\u{ad}o.uk", "co.uk"),
+    ("co.uk\u{200b}", "co.uk"),
+    ("co。uk", "co.uk"),
+    ("ｃｏ.uk", "co.uk"),
+    ("a\u{30a}lesund.no", "xn--lesund-hua.no"),
+    ("İzmir.tr", "xn--izmir-7fd.tr"),
+    ("βόλος.gr", "xn--nxasmm1c.gr"),
+  )
+  expect not Endings([parsed]).is_same_site("ann.{parsed}", "bob.{parsed}")
+
+  endings = Endings([entry]) catch _ { return }
+  expect not endings.is_same_site("ann.{parsed}", "bob.{parsed}")
+}
+
 test "a host's parts may be of any length" {
   long = each("a", "é").repeat(300)
   expect site_of("www.{long}.com") == "{long}.com"
