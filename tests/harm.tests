@@ -1,6 +1,7 @@
 // What would hurt a browser's users, stated without the rule for which match wins.
 
 import boundary { Endings }
+import unicode
 import ./plain
 import ./worlds { endings_of, small_list }
 
@@ -23,6 +24,32 @@ test "owners in any script stay apart, and each is itself in any spelling" (a: C
   expect endings.is_same_site("www.{ann}", "www.{bob}")
     == (plain.spelled(ann) == plain.spelled(bob))
   expect endings.is_same_site("www.{ann}", plain.spelled(ann).upper_ascii())
+}
+
+fn expect_refused_or_matched(entry: Str) {
+  endings = Endings([entry]) catch _ { return }
+  ending = plain.parsed(entry)
+  expect endings.site("www.ann.{ending}") == "ann.{ending}"
+}
+
+test "with any one character, an entry is refused or matches a URL parser's hosts" {
+  set_time_limit(120s)
+  for code in u32(0)..0x11_0000 {
+    char = Char.of(code) else continue
+    if unicode.category(char) is :unassigned | :private_use { continue }
+    expect_refused_or_matched("a{char}b.uk")
+  }
+}
+
+// These combine with each other, change places, or change with their case.
+const restless_chars: List<Char> =
+  "aAjJsßẞİıΣσςαιᾳΐǰé\u{301}\u{307}\u{30c}\u{323}\u{345}\u{200d}가\u{11a8}".char_list()
+
+test "with several, an entry is refused or matches a URL parser's hosts" {
+  first = each(restless_chars)
+  for second in restless_chars {
+    for third in restless_chars { expect_refused_or_matched("{first}{second}{third}.uk") }
+  }
 }
 
 type Piece = dot | uk | co | upper | digit | colon | star | accent | kelvin | other(Char)

@@ -42,11 +42,29 @@ pub fn last_parts(host: Str, count: Int) -> Text? {
 
 pub fn spelled(name: Str) -> Text { name.split('.').map(part => spelled_part(part)).join(".") }
 
+// The host that a URL parser makes of a name, by the mapping of UTS 46. This leaves out the checks
+// by which a parser refuses a name.
+pub fn parsed(name: Str) -> Text {
+  unicode.nfc(name.char_list().map(char => mapped(char)).join(""))
+    .split('.')
+    .map(part => if part.bytes.is_ascii() { Text(part) } else { encoded(part) })
+    .join(".")
+}
+
+fn mapped(char: Char) -> Text {
+  if char is 'ß' | 'ς' | '\u{200c}' | '\u{200d}' { return "{char}" }
+  if char == 'ẞ' { return "ß" }
+  if unicode.is_default_ignorable(char) { return "" }
+  unicode.nfkc(unicode.fold_full(unicode.nfkc("{char}"))).replace("。", ".")
+}
+
+fn encoded(part: Str) -> Text { "xn--{punycode(part.char_list().map(char => Int(char)))}" }
+
 fn spelled_part(part: Str) -> Text {
   folded = unicode.fold_simple(part)
   if folded.bytes.is_ascii() { return folded }
-  encoded = "xn--{punycode(folded.char_list().map(char => Int(char)))}"
-  if encoded.size <= 63 { encoded } else { folded }
+  label = encoded(folded)
+  if label.size <= 63 { label } else { folded }
 }
 
 fn is_forbidden(byte: u8) -> Bool { byte <= ' ' or byte == 0x7f or `#%/:<>?@[\]^|`.has(byte) }
