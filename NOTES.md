@@ -21,6 +21,7 @@ SPEC.md is silent on these. Each has the answer that the package gives today.
 ## Other rules
 - A host isn't a domain name if it's empty, has an empty part, ends in a decimal or `0x` number, or has a space, an ASCII control character or one of `#%/:<>?@[\]^|`.
 - One bad entry refuses the whole list. An entry is bad if it isn't a domain name, has a final dot, a stray `*` or `!` or a part that's too long, or is an exception of one part.
+- An entry is also bad if it would miss the hosts that a URL parser gives: if it has a space, control or invisible character from anywhere in Unicode, U+FFFD, `。` or `ς`, or anything that UTS 46 would respell, such as a wide letter, `İ` or an accent that's typed separately. A joiner is allowed after a character outside ASCII.
 - In a list's text, a line ends with LF, CR LF or CR. A byte order mark at the start of a line and any Unicode spaces around an entry are ignored, and a comment may follow an entry. A second word on the line is refused.
-- Case is Unicode's simple folding, so `ς` matches `σ`, and `ß` doesn't match `ss`. Nothing else is normalized: `。` isn't a dot, and an accent that's typed separately makes a different part.
+- Case is Unicode's simple folding, so `ς` matches `σ`, and `ß` doesn't match `ss`. Nothing else in a host is normalized: `。` isn't a dot, and an accent that's typed separately makes a different part.
 - `entries()` is sorted, in lower case and in `xn--` forms.

@@ -20,6 +20,22 @@ test "a malformed entry is refused" {
   expect Entry.parse("!uk") fails :short_exception
 }
 
+test "an entry that would miss a URL's hosts is refused" {
+  for text in ["co.uk\u{a0}org.uk", "co.uk\u{200b}", "co.uk\u{200d}", "\u{80}.uk", "b\u{fffd}.no"] {
+    expect Entry.parse(text) fails :bad_character
+  }
+
+  for text in ["co。uk", "＊.ck", "*.ｃｋ", "!a\u{30a}l.no", "İzmir.tr", "βόλος.gr"] {
+    expect Entry.parse(text) fails :unsafe_spelling
+  }
+}
+
+test "an entry may have what a URL parser keeps, in either case" {
+  expect Entry.parse(each("faß.de", "FAẞ.DE")).name == "xn--fa-hia.de"
+  expect Entry.parse("ΒΌΛΟΣ.gr").name == "xn--nxasmq6b.gr"
+  expect Entry.parse("\u{dc1}\u{dca}\u{200d}\u{dbb}\u{dd3}.lk").name == "xn--10cl1a0b660p.lk"
+}
+
 test "a part may be as long as DNS allows" {
   expect Entry.parse("a".repeat(63)) succeeds
   expect Entry.parse("a".repeat(64)) fails :long_part

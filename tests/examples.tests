@@ -94,7 +94,7 @@ test "a part matches in Unicode and in its xn-- form" {
 }
 
 // The second of each pair is what ICU's UTS 46 parser makes of the first.
-test "an entry that a URL parser would respell is never silently lost" {
+test "an entry that a URL parser would respell is refused, and its ASCII form works" {
   (entry, parsed) = each(
     ("c\u{ad}o.uk", "co.uk"),
     ("co.uk\u{200b}", "co.uk"),
@@ -104,10 +104,8 @@ test "an entry that a URL parser would respell is never silently lost" {
     ("İzmir.tr", "xn--izmir-7fd.tr"),
     ("βόλος.gr", "xn--nxasmm1c.gr"),
   )
+  expect Endings([entry]) fails BadEntry { line: 1, .. }
   expect not Endings([parsed]).is_same_site("ann.{parsed}", "bob.{parsed}")
-
-  endings = Endings([entry]) catch _ { return }
-  expect not endings.is_same_site("ann.{parsed}", "bob.{parsed}")
 }
 
 test "a host's parts may be of any length" {

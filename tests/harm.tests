@@ -27,6 +27,8 @@ test "owners in any script stay apart, and each is itself in any spelling" (a: C
 }
 
 fn expect_refused_or_matched(entry: Str) {
+  expect (entry, Endings([entry]) succeeds) == (entry, plain.is_entry(entry))
+
   endings = Endings([entry]) catch _ { return }
   ending = plain.parsed(entry)
   expect endings.site("www.ann.{ending}") == "ann.{ending}"

@@ -24,6 +24,18 @@ pub fn is_entry(text: Str) -> Bool {
   if name.ends_with(".") or name.has('*') or name.has('!') { return false }
   ending_parts([], name) is not none
     and spelled(name).split('.').all(part => part.size <= 63 and part.bytes.is_ascii())
+    and spelled(name) == parsed(name)
+    and not has_hidden_char(unicode.fold_simple(name).char_list())
+}
+
+// These are the hidden characters that `parsed` keeps.
+fn has_hidden_char(chars: [Char]) -> Bool {
+  for i, char in chars {
+    if char.is_space() or char is '\u{80}'..='\u{9f}' | '\u{fffd}' { return true }
+    if char is '\u{200c}' | '\u{200d}' and (i == 0 or Int(chars[i - 1]) < 128) { return true }
+  }
+
+  false
 }
 
 // Two hosts are the same site if they have the same owner.
