@@ -39,4 +39,6 @@ test "an entry may have what a URL parser keeps, in either case" {
 test "a part may be as long as DNS allows" {
   expect Entry.parse("a".repeat(63)) succeeds
   expect Entry.parse("a".repeat(64)) fails :long_part
+  expect Entry.parse("é".repeat(57)) succeeds
+  expect Entry.parse("é".repeat(58)) fails :long_part
 }

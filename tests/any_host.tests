@@ -66,6 +66,17 @@ test "hosts of every size give the plain answers" {
   expect_plain_answers(["co.uk", "*.ck", "*.{"a".repeat(40)}.a"], hosts)
 }
 
+// A slip in how Punycode adapts its bias only shows at a few distances between characters.
+test "a part is the same as its xn-- form, however far apart its characters are" {
+  endings = endings_of([])
+  for code in u32(0x100)..0xd000 {
+    [char, next] = [code, code + 300].filter_map(it => Char.of(it)) else panic("a surrogate")
+    for host in ["{char}{next}.cn", "abé{char}{next}.cn"] {
+      expect (host, endings.is_same_site(host, plain.spelled(host))) == (host, true)
+    }
+  }
+}
+
 // Parts that are easily mistaken for each other, or that end near the edge of a word.
 const tricky_parts: List<Text> = words_of("""
   a b co uk k s ſ é É xn--9ca xn--9ca- bücher xn--bcher-kva 公司 xn--55qx5d 1a 0xg a_b a~b abcdefg

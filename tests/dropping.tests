@@ -1,5 +1,6 @@
 import boundary { Endings }
 import ./model
+import ./plain
 import ./worlds { endings_of, small_hosts, small_list }
 
 fn kept(entries: Str) -> Text { Endings(entries.words().list()).entries().join(" ") }
@@ -14,6 +15,14 @@ test kept {
   "!a.b.c"                                => "!a.b.c"
   "!a.b.c b.c"                            => "b.c"
   "!b.c !a.b.c"                           => "!a.b.c"
+}
+
+test "every byte that an entry may have is listed as it was given, wherever it falls" {
+  before = "a".repeat(each(0..10))
+  for byte in u8(0)..128 {
+    entry = "x.{before}{Char(byte)}z.uk"
+    if plain.is_entry(entry) { expect kept(entry) == entry.lower_ascii() }
+  }
 }
 
 test "a dropped entry takes no room" {

@@ -26,6 +26,27 @@ test "owners in any script stay apart, and each is itself in any spelling" (a: C
   expect endings.is_same_site("www.{ann}", plain.spelled(ann).upper_ascii())
 }
 
+test "parts that only look alike, or that are too long for a label, have different owners" {
+  long = "é".repeat(70)
+  owners: List<Text> = [
+    "straße",
+    "strasse",
+    "ı",
+    "i",
+    "İ",
+    "é",
+    "e",
+    "xn--bcher-kva",
+    long,
+    "{long}é",
+    "xn--{long}",
+    "xn--{"a".repeat(70)}",
+  ]
+  (ann, bob) = (each(owners), each(owners))
+  ending = each("co.uk", "公司.cn")
+  expect Endings([ending]).is_same_site("{ann}.{ending}", "{bob}.{ending}") == (ann == bob)
+}
+
 fn expect_refused_or_matched(entry: Str) {
   expect (entry, Endings([entry]) succeeds) == (entry, plain.is_entry(entry))
 
