@@ -22,6 +22,7 @@ fn any_site(edit rng: Rng, listed: [Text]) -> Text {
   common = common_endings[rng.below(common_endings.size)]
   match rng.below(600) {
     0..480 => "{name}.{common}"
+    480..570 if listed.is_empty() => "{name}.{common}"
     480..570 => "{name}.{listed[rng.below(listed.size)]}"
     570..575 => "{name}.{common}".upper_ascii()
     575..580 => "{name}.{common}."
@@ -42,8 +43,9 @@ fn any_host(edit rng: Rng, site: Str) -> Text {
 }
 
 fn hosts_under(list: Str) -> List<Text> {
-  entries = list.lines().filter(line => not line.is_empty() and not line.starts_with("//"))
-  listed = entries.map(entry => entry.trim_prefix("!").replace("*", "any"))
+  no_endings = Endings([])
+  names = list.lines().map(line => line.trim_prefix("!").replace("*", "any"))
+  listed = names.filter(name => no_endings.split(name) is not none)
   var rng = random.new(1), hosts = List<Text>(), partners = List<Text>()
   while hosts.size < site_count {
     site = any_site(edit rng, listed)
