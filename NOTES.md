@@ -1,8 +1,12 @@
 # Notes
 
 ## Open questions
-SPEC.md is silent on these. Each has the answer that the package gives today.
+SPEC.md doesn't settle these. Each has the answer that the package gives today.
 
+- **Is `ς` the same letter as `σ`?** Yes, since SPEC.md says that case makes no difference and both are `Σ`. But a URL parser keeps them apart. So the host `βόλος.gr`, passed in Unicode, is the same site as `βόλοσ.gr`, which may have another owner, and doesn't match its own form `xn--nxasmm1c.gr`, in a host or in an entry. That can break rule 5. The alternative is to keep `ς`, which breaks rule 4 for `ΒΌΛΟΣ.gr`.
+- **Must a host have been through a URL parser?** Yes. Otherwise `ann.ｃｏ.uk` and `bob.ｃｏ.uk`, in wide letters, miss `co.uk` and are called one site, against rule 5. The alternative is for queries to refuse or normalize such hosts, which would slow those in Unicode.
+- **Is `co.uk,` or `"co.uk"` a good entry?** Yes, since the URL Standard lets a host have such punctuation. So a list pasted from CSV or JSON loses those endings with no error. The alternative is to allow only letters, digits, `-` and `_` from ASCII.
+- **May a list come from an attacker?** No. The builder's hash is fixed, so entries that are chosen to collide take quadratic time: 80,000 took 18 s. The alternative is a random seed, which callers would have to pass or grant.
 - **Which of two matching exceptions wins?** The one with the most parts, which keeps more owners apart.
 - **What if no entry matches?** The last part is the ending, as in the Public Suffix List. So an entry of one part, such as `com`, is redundant, and a caller can't ask whether an ending was listed.
 - **Does `*.kobe.jp` make `kobe.jp` an ending?** No. A wildcard stands for exactly one part. libpsl says yes, so list `kobe.jp` too if you want that.

@@ -32,7 +32,7 @@ fn main() {
 | `*.kobe.jp` | Any one part before `kobe.jp` makes an ending. |
 | `!city.kobe.jp` | This is a site, so its ending is `kobe.jp`. |
 
-An exception beats every other match, and otherwise the ending with the most parts wins. With no match, the last part is the ending. Case makes no difference, in any script, and a part in Unicode matches its `xn--` form. Slices keep the host's own spelling, so compare hosts by `is_same_site`, and not by `==` on their sites. Pass the host that a URL parser gives you, with no port. NOTES.md has the edge cases.
+An exception beats every other match, and otherwise the ending with the most parts wins. With no match, the last part is the ending. Case makes no difference, in any script, and a part in Unicode matches its `xn--` form, unless it has a `ς`. An entry that would miss a URL's hosts, such as one with an invisible character, a wide letter or a `ς`, is refused, so write that one in ASCII. Slices keep the host's own spelling, so compare hosts by `is_same_site`, and not by `==` on their sites. Pass the host that a URL parser gives you, with no port. NOTES.md has the edge cases.
 
 ## Demo
     stet build demo/main.stet -o tmp/demo
@@ -76,7 +76,7 @@ These hold for every list that's accepted, and for any text as a host. They're c
 - **`split`, `site` and `is_same_site` never panic,** allocate or loop forever.
 - **No index is out of range and no sum overflows** in building a list, or in `entries()`.
 
-The proofs stop at a part that isn't ASCII. It's proved to match by whatever label `Label` makes of it, and its site is compared by whatever `is_same_name` says. That those two are right is only tested.
+The proofs stop at a part that isn't ASCII. It's proved to match by whatever label `Label` makes of it, and its site is compared by whatever `is_same_name` says. That those two are right is only tested. The claim on `parse` finds lines, comments and spaces by the same library calls as the code, so that it's the right format is only tested too.
 
 ## What's checked at run time
 A failure of either would be a panic. No query makes these checks.
@@ -86,6 +86,7 @@ A failure of either would be a panic. No query makes these checks.
 ## What's only tested
 - Case outside ASCII, `xn--` forms, and comparing hosts that have Unicode in them. Answers are compared with a plain version, tests/plain.tests, on real entries and on generated hosts of every size and spelling.
 - That good entries are accepted, and that bad ones are refused with the right line and reason.
+- That no layout of a list's text loses an entry, and that an accepted entry matches the hosts that a URL parser gives. The second is tried with every assigned character, against a plain version of UTS 46's mapping.
 - That the builder leaves no redundant entry, and what `entries()` lists.
 - That building and `entries()` come to an end. test/large.stet tries 300,000 entries, an entry of 200,000 parts, and hosts of megabytes.
 - That the tree stays tiny. A generated list like the Public Suffix List has to fit in 15 bytes an entry, and `size_in_bytes()` is compared with what's allocated.
