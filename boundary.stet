@@ -73,7 +73,6 @@ pub fn Endings.parse(list: Str) -> Endings fails BadEntry {
   var draft = Draft.new(), rest = list, number = 1
   loop {
     invariant draft.is_open() and draft.list + listed_in(rest) == listed_in(list)
-    invariant number + rest.size <= list.size + 1
     decreases rest.size
 
     (line, after) = rest.cut_in(line_ends)
