@@ -180,3 +180,29 @@ test "a bad entry is reported with its line" {
   expect Endings.parse("com net") fails BadEntry { problem: :bad_character, .. }
   expect "{bad}" == `line 3: "co..uk" has an empty part`
 }
+
+test "an entry with stray punctuation is refused" {
+  entry = each("co.uk,", `"co.uk"`, "'co.uk'", "co.uk;", "co.uk,com.au", "“co.uk”", "co.uk、")
+  expect Endings.parse(entry) fails BadEntry { line: 1, problem: :bad_character, .. }
+  expect Endings([entry]) fails BadEntry { line: 1, problem: :bad_character, .. }
+}
+
+test "a comment may have punctuation" {
+  expect Endings.parse("com\n// \"a\", b;\n(co.uk)") fails BadEntry {
+    line: 3,
+    problem: :bad_character,
+    ..,
+  }
+
+  expect Endings(["com", "uk", "(co.uk)"]) fails BadEntry { line: 3, problem: :bad_character, .. }
+}
+
+test "an ending that really has punctuation is listed in its xn-- form" {
+  endings = Endings(["_a-1.uk", "❤.ws", "xn--collegi-xma.cat"])
+  expect endings.site("www.ann.col·legi.cat") == "ann.col·legi.cat"
+  expect Endings(["col·legi.cat"]) fails BadEntry { problem: :bad_character, .. }
+}
+
+test "a host may have punctuation" {
+  expect Endings(["co.uk"]).site("www.a,b.co.uk") == "a,b.co.uk"
+}
