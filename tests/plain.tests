@@ -21,11 +21,16 @@ pub fn is_entry(text: Str) -> Bool {
   if text == "*" { return true }
   name = text.strip_prefix("*.") else text.strip_prefix("!") else text
   if text.starts_with("!") and not name.has('.') { return false }
-  if name.ends_with(".") or name.has('*') or name.has('!') { return false }
+  if name.ends_with(".") or name.char_list().any(char => is_stray(char)) { return false }
   ending_parts([], name) is not none
     and spelled(name).split('.').all(part => part.size <= 63 and part.bytes.is_ascii())
     and spelled(name) == parsed(name)
     and not has_hidden_char(unicode.fold_simple(name).char_list())
+}
+
+fn is_stray(char: Char) -> Bool {
+  if Int(char) >= 128 { return unicode.category(char).label.starts_with("P") }
+  not "abcdefghijklmnopqrstuvwxyz0123456789-_.".contains("{char.lower_ascii()}")
 }
 
 // These are the hidden characters that `parsed` keeps.
