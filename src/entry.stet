@@ -72,6 +72,7 @@ pub fn Entry.parse(text: Str) -> Entry fails Problem {
   last_start = host.part_start(name, name.size)
   if host.is_number(name[last_start..]) { fail :address }
   if kind is :exception and last_start == 0 { fail :short_exception }
+  if has_punctuation(written) { fail :bad_character }
   Entry { kind, name }
 }
 
@@ -126,6 +127,16 @@ fn add_label(edit name: Text, part: Str) fails Problem {
   text = checked_text(label.bytes())
   name.add(text)
   proof folding_keeps_dots(label.bytes())
+}
+
+// A host may have punctuation, but in a list it's far likelier to be left over from CSV or JSON.
+fn has_punctuation(name: Str) -> Bool {
+  for char in name.chars {
+    if char is 'a'..='z' | 'A'..='Z' | '0'..='9' | '-' | '_' | '.' { continue }
+    if Int(char) < 128 or unicode.category(char).label.starts_with("P") { return true }
+  }
+
+  false
 }
 
 // Finds a space, a control, an invisible character or the mark of text that was decoded wrongly.

@@ -30,6 +30,20 @@ test "an entry that would miss a URL's hosts is refused" {
   }
 }
 
+test "punctuation is refused in any part of any kind of entry" {
+  for text in ["a~b.uk", "*.c$k", "!www.ck,", "é+.uk", "a‐b.uk", "a‿b.uk"] {
+    expect Entry.parse(text) fails :bad_character
+  }
+}
+
+test "an entry that has punctuation and another problem is refused for the other" {
+  expect Entry.parse(`"*.ck"`) fails :misplaced_wildcard
+  expect Entry.parse("co,.") fails :empty_part
+  expect Entry.parse("a,b.1") fails :address
+  expect Entry.parse("!uk,") fails :short_exception
+  expect Entry.parse("ｃｏ.uk,") fails :unsafe_spelling
+}
+
 test "an entry may have what a URL parser keeps, in either case" {
   expect Entry.parse(each("faß.de", "FAẞ.DE")).name == "xn--fa-hia.de"
   expect Entry.parse("ΒΌΛΟΣ.gr").name == "xn--nxasmq6b.gr"

@@ -50,9 +50,9 @@ test "real entries give the plain answers" {
 
 test "every ASCII byte gives the plain answers, wherever it falls" {
   at = each(0, 3, 4, 7, 9, 12, 14, 16)
-  host = "www.shop_.co.`u`k"
+  host = "www.shop_.co.{each("`u`k", "_u-k")}"
   hosts = List.filled_by(128, byte => "{host[..at]}{Char(u8(byte))}{host[at + 1..]}")
-  expect_plain_answers(["co.`u`k", "shop_.co.`u`k"], hosts.flat_map(odd => [odd, Text(host)]))
+  expect_plain_answers(["co._u-k", "shop_.co._u-k"], hosts.flat_map(odd => [odd, Text(host)]))
 }
 
 test "hosts of every size give the plain answers" {
@@ -99,7 +99,7 @@ fn respelled(edit rng: Rng, name: Str) -> Text {
 
 test "generated lists and hosts give the plain answers" (seed: u32) {
   var rng = random.new(seed)
-  parts = rng.sample(tricky_parts, 2 + rng.below(6))
+  parts = rng.sample(tricky_parts.filter(part => plain.is_entry(part)), 2 + rng.below(6))
   var names = copy parts[..2], entries = List<Text>(), hosts = List<Text>()
   for _ in 0..12 {
     name = "{one_of(edit rng, parts)}.{one_of(edit rng, names)}"
