@@ -9,6 +9,7 @@ import ./names {
   first_part_size, folded, folding_keeps_dots, has_allowed_bytes, has_no_empty_part,
   is_nearest_start, is_part, parent_of,
 }
+import ./unchanged { has_hidden_char, is_respelled }
 
 pub type Kind = ending | wildcard | exception
 
@@ -123,7 +124,9 @@ fn add_label(edit name: Text, part: Str) fails Problem {
 
   label = Label(part) catch TooLong {} { fail :long_part }
   if has_hidden_char(part) { fail :bad_character }
-  if not has_same_label_in_urls(part) { fail :unsafe_spelling }
+
+  // A URL parser keeps `ς`, which `Label` folds to `σ`.
+  if is_respelled(part) or part.contains("ς") { fail :unsafe_spelling }
   text = checked_text(label.bytes())
   name.add(text)
   proof folding_keeps_dots(label.bytes())
@@ -137,28 +140,6 @@ fn has_punctuation(name: Str) -> Bool {
   }
 
   false
-}
-
-// Finds a space, a control, an invisible character or the mark of text that was decoded wrongly.
-// Scripts such as Persian and Sinhala need the two joiners, but never after ASCII.
-fn has_hidden_char(part: Str) -> Bool {
-  var may_join = false
-  for char in part.chars {
-    if char.is_space() or unicode.category(char) is :control or char == '\u{fffd}' { return true }
-    is_joiner = may_join and char is '\u{200c}' | '\u{200d}'
-    if unicode.is_default_ignorable(char) and not is_joiner { return true }
-    may_join = Int(unicode.fold_char(char)) >= 128
-  }
-
-  false
-}
-
-// `Label` only folds case, one character for one. A URL parser (UTS 46) also folds one into
-// several, apart from `ß`, and puts the part in NFKC. It keeps `ς`, and takes `。` for a dot.
-fn has_same_label_in_urls(part: Str) -> Bool {
-  if part.contains("ς") or part.contains("。") { return false }
-  simple = unicode.fold_simple(part)
-  simple.split_text("ß").all(piece => unicode.nfkc(unicode.fold_full(piece)) == piece)
 }
 
 // That this passes rests on Unicode's case tables, which the prover can't read.

@@ -1,0 +1,109 @@
+// Whether a URL parser (UTS 46) would leave a name as it is, apart from its case. One that it would
+// change gets other labels there than from `Label`, which only folds case.
+//
+// Each character is judged by its case folding, so case makes no difference. Queries can't
+// allocate, so the tables are worked out from Unicode's normal forms when the program is built.
+
+import unicode
+
+// The first and last code of each range of characters that change even when they stand alone.
+const changing_ranges =
+  unicode.property_ranges("Changes_When_NFKC_Casefolded") else panic("Unicode has this property")
+
+// No later character has a class, or is made by NFC.
+const end_of_marks = 0x2_0000
+
+const decompositions = find_decompositions()
+const mark_classes = find_mark_classes()
+
+// Finds a space, a control, an invisible character or the mark of text that was decoded wrongly.
+// Scripts such as Persian and Sinhala need the two joiners, but never after ASCII.
+pub fn has_hidden_char(name: Str) -> Bool {
+  var may_join = false
+  for char in name.chars {
+    if char.is_space() or unicode.category(char) is :control or char == '\u{fffd}' { return true }
+    if unicode.is_default_ignorable(char) and not (may_join and is_joiner(char)) { return true }
+    may_join = Int(unicode.fold_char(char)) >= 128
+  }
+
+  false
+}
+
+// A parser replaces some characters, and then puts the name in NFC. That sorts each run of marks by
+// class, and composes what it can with the last starter, which is a character of class 0.
+pub fn is_respelled(name: Str) -> Bool {
+  var starter = '.', last_class = 0
+  for written in name.chars {
+    char = unicode.fold_char(written)
+    class = mark_class(char)
+    if is_replaced(char) or 0 < class < last_class { return true }
+
+    is_blocked = last_class > 0 and class <= last_class
+    if not is_blocked and composes(starter, char, class) { return true }
+    if class == 0 { starter = char }
+    last_class = class
+  }
+
+  false
+}
+
+fn is_joiner(char: Char) -> Bool { char is '\u{200c}' | '\u{200d}' }
+
+// A parser departs from Unicode's property in keeping `ß` and joiners, and taking `。` for a dot.
+fn is_replaced(char: Char) -> Bool {
+  if char == 'ß' or is_joiner(char) { return false }
+  at = changing_ranges.partition_point(code => code < Int(char))
+  at % 2 == 1 or changing_ranges.get(at) == Int(char) or char == '。'
+}
+
+fn mark_class(char: Char) -> Int { mark_classes.get(char) else 0 }
+
+// NFC takes both characters apart first. So a dot below composes with the `a` of `â`, since it's
+// sorted before the circumflex.
+fn composes(starter: Char, char: Char, class: Int) -> Bool {
+  var base = starter
+  if class > 0 and decompositions.get(starter) is some(pieces) and pieces.first() is some(first) {
+    base = first
+    for piece in pieces[1..] {
+      if mark_class(piece) > class { break }
+      base = unicode.compose_chars(base, piece) else break
+    }
+  }
+
+  unicode.compose_chars(base, decompositions.get(char)?.first() else char) is not none
+}
+
+fn chars_below(end: Size) -> List<Char> {
+  List.filled_by(end, code => code).filter_map(code => Char.of(try u32.of(code)))
+}
+
+// Hangul's 11,172 syllables are left out, since they hold no marks and compose only as a whole.
+fn find_decompositions() -> Map<Char, List<Char>> {
+  var found = Map<Char, List<Char>>()
+  for char in chars_below(end_of_marks) {
+    if is_replaced(char) or unicode.script(char) is :hangul { continue }
+    pieces = unicode.nfd("{char}").char_list()
+    if pieces.size > 1 { found[char] = pieces }
+  }
+
+  found
+}
+
+// Numbers the classes from 1, in Unicode's order. Every mark that has a class is sorted before
+// U+0345, apart from that one, which folds to a letter.
+fn find_mark_classes() -> Map<Char, Int> {
+  marks = chars_below(end_of_marks)
+    .filter(char => not is_replaced(char) and is_sorted_before(char, '\u{345}'))
+  sorted = unicode.nfd(marks.map(mark => "{mark}").join("")).char_list()
+  var classes = Map<Char, Int>(), class = 1
+  for at, mark in sorted {
+    if at > 0 and is_sorted_before(sorted[at - 1], mark) { class += 1 }
+    classes[mark] = class
+  }
+
+  classes
+}
+
+fn is_sorted_before(mark: Char, other: Char) -> Bool {
+  not unicode.nfd("{other}{mark}").starts_with("{other}")
+}
