@@ -206,3 +206,57 @@ test "an ending that really has punctuation is listed in its xn-- form" {
 test "a host may have punctuation" {
   expect Endings(["co.uk"]).site("www.a,b.co.uk") == "a,b.co.uk"
 }
+
+test "a host that a URL parser would respell isn't split" {
+  host = each(
+    "ann.ｃｏ.uk",
+    "ｗww.ann.co.uk",
+    "ann。co。uk",
+    "1.2.3.４",
+    "ann.co.uk\u{a0}",
+    "ann.co.uk\u{200b}",
+    "ann.c\u{ad}o.uk",
+  )
+  endings = Endings(["co.uk"])
+  expect endings.split(host) is none and endings.site(host) is none
+}
+
+test "such a host is the same site only as itself" {
+  endings = Endings(["co.uk"])
+  expect endings.is_same_site("ann.ｃｏ.uk", "ANN.ＣＯ.uk")
+  expect not endings.is_same_site("1.2.3.４", "9.9.3.４")
+
+  // The last has the Punycode of the wide letters.
+  other = each("bob.ｃｏ.uk", "www.ann.ｃｏ.uk", "ann.co.uk", "ann.xn--oi7cya.uk")
+  expect not endings.is_same_site("ann.ｃｏ.uk", other)
+  expect not endings.is_same_site(other, "ann.ｃｏ.uk")
+}
+
+test "an accent has to be part of its letter" {
+  endings = Endings(["aéroport.ci"])
+  expect endings.site("www.ann.AÉROPORT.ci") == "ann.AÉROPORT.ci"
+  expect endings.split("www.ann.Ae\u{301}ROPORT.ci") is none
+}
+
+test "ordinary words in any script are split" {
+  word = each(
+    "भारत",
+    "việt",
+    "straße",
+    "βόλος",
+    "한국",
+    "é".repeat(70),
+    "বাংলা",
+    "இந்தியா",
+    "ที่นี่",
+    "မြန်မာ",
+    "\u{1ecd}\u{300}y\u{1ecd}\u{301}",       // Yoruba has no one character for these letters.
+    "\u{dc1}\u{dca}\u{200d}\u{dbb}\u{dd3}",  // Sinhala and Persian need joiners.
+    "\u{646}\u{627}\u{645}\u{647}\u{200c}\u{627}\u{6cc}",
+  )
+  expect Endings(["co.uk"]).site("www.{word}.co.uk") == "{word}.co.uk"
+}
+
+test "a final sigma is a sigma" {
+  expect Endings(["co.uk"]).is_same_site("βόλος.co.uk", "ΒΌΛΟΣ.co.uk")
+}
