@@ -77,12 +77,20 @@ test "a part is the same as its xn-- form, however far apart its characters are"
   }
 }
 
+test "a host that isn't a domain name gives the plain answers in each spelling" {
+  odd = each(odd_spellings + [":80", "..", ".1"])
+  hosts: List<Text> = ["é.é{odd}", "É.É{odd}", "xn--9ca.é{odd}", plain.spelled("é.é{odd}"), "é.é"]
+  expect_plain_answers([], hosts)
+}
+
 // Parts that are easily mistaken for each other, or that end near the edge of a word.
 const tricky_parts: List<Text> = words_of("""
   a b co uk k s ſ é É xn--9ca xn--9ca- bücher xn--bcher-kva 公司 xn--55qx5d 1a 0xg a_b a~b abcdefg
   abcdefgh abcdefghi bbcdefghi abcdefghj abcdefghijklmnop abcdefghijklmnopq abcdefghiXklmnopq
   abcdefghijklmnopqrstuvwxyz
   """)
+
+const odd_spellings: List<Text> = ["ａ", "e\u{301}", "。", "\u{200d}.", "\u{a0}", " ", "\u{fffd}"]
 
 fn one_of(edit rng: Rng, texts: [Text]) -> Text { texts[rng.below(texts.size)] }
 
@@ -93,6 +101,7 @@ fn respelled(edit rng: Rng, name: Str) -> Text {
     2 => name.replace("k", "\u{212a}")
     3 => "{name}{one_of(edit rng, [".", ".", "..", ".1", ".0x", ":80"])}"
     4 => "{one_of(edit rng, [".", "a..", "a b.", "*.", "x"])}{name}"
+    5 => name.replace(one_of(edit rng, ["a", "é", "."]), one_of(edit rng, odd_spellings))
     else => name
   }
 }

@@ -65,6 +65,33 @@ test "whatever punctuation is pasted in with an entry, the list is refused or ke
   }
 }
 
+// A host may only be split as a URL parser's form of it is. If it isn't, no other host is its site.
+fn expect_refused_or_parsed(endings: Endings, name: Str) {
+  host = "www.ann.{name}"
+  expect (host, endings.split(host) is none) == (host, plain.ending_parts([], host) is none)
+  for other in [unicode.fold_simple(host), host.upper_ascii()] {
+    expect (host, endings.split(other) is none) == (host, endings.split(host) is none)
+    expect_both_ways(endings, host, other, true)
+  }
+
+  parsed = plain.parsed(host.replace("ς", "σ"))
+  if endings.site(host) is some(site) {
+    expect (host, endings.site(parsed) else "") == (host, plain.parsed(site.replace("ς", "σ")))
+    expect_both_ways(endings, host, parsed, true)
+    return
+  }
+
+  for other in [parsed, plain.spelled(host), "ann.{name}", "www.bob.{name}"] {
+    if endings.split(other) is not none or not other.starts_with("www.ann.") {
+      expect_both_ways(endings, host, other, false)
+    }
+  }
+}
+
+fn expect_both_ways(endings: Endings, a: Str, b: Str, is_same: Bool) {
+  expect (a, b, endings.is_same_site(a, b), endings.is_same_site(b, a)) == (a, b, is_same, is_same)
+}
+
 fn expect_refused_or_matched(entry: Str) {
   expect (entry, Endings([entry]) succeeds) == (entry, plain.is_entry(entry))
 
@@ -82,6 +109,17 @@ test "with any one character, an entry is refused or matches a URL parser's host
   }
 }
 
+test "with any one character, a host is refused or gets the site of a URL parser's host" {
+  set_time_limit(120s)
+  endings = Endings(["ab.uk", "aab.uk", "áb.uk"])
+  for code in u32(0)..0x11_0000 {
+    char = Char.of(code) else continue
+    is_unused = unicode.category(char) is :unassigned | :private_use
+    if is_unused and not unicode.is_default_ignorable(char) { continue }
+    expect_refused_or_parsed(endings, "a{char}b.uk")
+  }
+}
+
 // These combine with each other, change places, or change with their case.
 const restless_chars: List<Char> =
   "aAjJsßẞİıΣσςαιᾳΐǰé\u{301}\u{307}\u{30c}\u{323}\u{345}\u{200d}가\u{11a8}".char_list()
@@ -90,6 +128,16 @@ test "with several, an entry is refused or matches a URL parser's hosts" {
   first = each(restless_chars)
   for second in restless_chars {
     for third in restless_chars { expect_refused_or_matched("{first}{second}{third}.uk") }
+  }
+}
+
+test "with several, a host is refused or gets the site of a URL parser's host" {
+  endings = Endings(["*.uk"])
+  first = each(restless_chars)
+  for second in restless_chars {
+    for third in restless_chars {
+      expect_refused_or_parsed(endings, "{first}{second}{third}.uk")
+    }
   }
 }
 

@@ -12,7 +12,7 @@ pub fn ending_parts(entries: [Text], host: Str) -> Int? {
     return none
   }
 
-  if is_number(parts[parts.size - 1].lower_ascii()) { return none }
+  if is_number(parts[parts.size - 1].lower_ascii()) or is_oddly_spelled(name) { return none }
   model.ending_of(entries, spelled(name)).split('.').count()
 }
 
@@ -25,7 +25,12 @@ pub fn is_entry(text: Str) -> Bool {
   ending_parts([], name) is not none
     and spelled(name).split('.').all(part => part.size <= 63 and part.bytes.is_ascii())
     and spelled(name) == parsed(name)
-    and not has_hidden_char(unicode.fold_simple(name).char_list())
+}
+
+// NOTES.md's rule for a spelling that no host may have.
+fn is_oddly_spelled(name: Str) -> Bool {
+  folded = unicode.fold_simple(name)
+  has_hidden_char(folded.char_list()) or normalized(name.replace("ς", "σ")) != folded
 }
 
 fn is_stray(char: Char) -> Bool {
@@ -36,7 +41,10 @@ fn is_stray(char: Char) -> Bool {
 // These are the hidden characters that `parsed` keeps.
 fn has_hidden_char(chars: [Char]) -> Bool {
   for i, char in chars {
-    if char.is_space() or char is '\u{80}'..='\u{9f}' | '\u{fffd}' { return true }
+    if char.is_space() or char is '\u{0}'..='\u{1f}' | '\u{7f}'..='\u{9f}' | '\u{fffd}' {
+      return true
+    }
+
     if char is '\u{200c}' | '\u{200d}' and (i == 0 or Int(chars[i - 1]) < 128) { return true }
   }
 
@@ -45,6 +53,7 @@ fn has_hidden_char(chars: [Char]) -> Bool {
 
 // Two hosts are the same site if they have the same owner.
 pub fn owner(entries: [Text], host: Str) -> Text {
+  if is_oddly_spelled(host) { return "oddly spelled {unicode.fold_simple(host)}" }
   nobody = "nobody at {spelled(host)}"
   count = ending_parts(entries, host) else return nobody
   spelled(last_parts(host, count + 1) else return nobody)
@@ -62,10 +71,14 @@ pub fn spelled(name: Str) -> Text { name.split('.').map(part => spelled_part(par
 // The host that a URL parser makes of a name, by the mapping of UTS 46. This leaves out the checks
 // by which a parser refuses a name.
 pub fn parsed(name: Str) -> Text {
-  unicode.nfc(name.char_list().map(char => mapped(char)).join(""))
+  normalized(name)
     .split('.')
     .map(part => if part.bytes.is_ascii() { Text(part) } else { encoded(part) })
     .join(".")
+}
+
+fn normalized(name: Str) -> Text {
+  unicode.nfc(name.char_list().map(char => mapped(char)).join(""))
 }
 
 fn mapped(char: Char) -> Text {
