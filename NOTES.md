@@ -4,7 +4,6 @@
 SPEC.md doesn't settle these. Each has the answer that the package gives today.
 
 - **Is `ς` the same letter as `σ`?** Yes, since SPEC.md says that case makes no difference and both are `Σ`. But a URL parser keeps them apart. So the host `βόλος.gr`, passed in Unicode, is the same site as `βόλοσ.gr`, which may have another owner, and doesn't match its own form `xn--nxasmm1c.gr`, in a host or in an entry. That can break rule 5. The alternative is to keep `ς`, which breaks rule 4 for `ΒΌΛΟΣ.gr`.
-- **Must a host have been through a URL parser?** Yes. Otherwise `ann.ｃｏ.uk` and `bob.ｃｏ.uk`, in wide letters, miss `co.uk` and are called one site, against rule 5. The alternative is for queries to refuse or normalize such hosts, which would slow those in Unicode.
 - **May a list come from an attacker?** No. The builder's hash is fixed, so entries that are chosen to collide take quadratic time: 80,000 took 18 s. The alternative is a random seed, which callers would have to pass or grant.
 - **Which of two matching exceptions wins?** The one with the most parts, which keeps more owners apart.
 - **What if no entry matches?** The last part is the ending, as in the Public Suffix List. So an entry of one part, such as `com`, is redundant, and a caller can't ask whether an ending was listed.
@@ -20,12 +19,16 @@ SPEC.md doesn't settle these. Each has the answer that the package gives today.
 4. Letter case makes no difference.
 5. Two owners under a shared ending are never called the same site.
 6. A query never allocates, and no host makes it crash or hang.
+7. However a host is spelled, it's either refused or gets the site that its ASCII form from a URL parser would get, apart from `ς`.
+8. The order of two hosts makes no difference.
 
 ## Other rules
-- A host isn't a domain name if it's empty, has an empty part, ends in a decimal or `0x` number, or has a space, an ASCII control character or one of `#%/:<>?@[\]^|`.
+- A host isn't a domain name if it's empty, has an empty part, ends in a decimal or `0x` number, has one of `#%/:<>?@[\]^|`, or is oddly spelled.
+- A name is oddly spelled if it has a space, control or invisible character from anywhere in Unicode, U+FFFD, `。`, or anything that a URL parser (UTS 46) would respell, such as a wide letter, `İ` or an accent that's typed separately. A joiner is allowed after a character outside ASCII.
+- An oddly spelled host is refused and never respelled. It's the same site only as itself, in any case of its letters, so none of its parts matches an `xn--` form.
 - One bad entry refuses the whole list. An entry is bad if it isn't a domain name, has a final dot, a stray `*` or `!` or a part that's too long, or is an exception of one part.
 - The only ASCII characters in a part of an entry are letters, digits, `-` and `_`, and it has no other punctuation (Unicode's category P). Breaking that is a `bad_character`, unless the entry has another problem too. Comments and hosts may have punctuation.
-- An entry is also bad if it would miss the hosts that a URL parser gives: if it has a space, control or invisible character from anywhere in Unicode, U+FFFD, `。` or `ς`, or anything that UTS 46 would respell, such as a wide letter, `İ` or an accent that's typed separately. A joiner is allowed after a character outside ASCII.
+- An entry is also bad if it has `ς`, since it would miss the hosts that a URL parser gives.
 - In a list's text, a line ends with LF, CR LF or CR. A byte order mark at the start of a line and any Unicode spaces around an entry are ignored, and a comment may follow an entry. A second word on the line is refused.
-- Case is Unicode's simple folding, so `ς` matches `σ`, and `ß` doesn't match `ss`. Nothing else in a host is normalized: `。` isn't a dot, and an accent that's typed separately makes a different part.
+- Case is Unicode's simple folding, so `ς` matches `σ`, and `ß` doesn't match `ss`.
 - `entries()` is sorted, in lower case and in `xn--` forms.

@@ -32,7 +32,11 @@ fn main() {
 | `*.kobe.jp` | Any one part before `kobe.jp` makes an ending. |
 | `!city.kobe.jp` | This is a site, so its ending is `kobe.jp`. |
 
-An exception beats every other match, and otherwise the ending with the most parts wins. With no match, the last part is the ending. Case makes no difference, in any script, and a part in Unicode matches its `xn--` form, unless it has a `ς`. An entry that would miss a URL's hosts, such as one with an invisible character, a wide letter or a `ς`, is refused, so write that one in ASCII. Punctuation other than `-` and `_` is refused too, as in `co.uk,` or `"co.uk"`. If a name really has some outside ASCII, as `col·legi.cat` does, list its `xn--` form. Slices keep the host's own spelling, so compare hosts by `is_same_site`, and not by `==` on their sites. Pass the host that a URL parser gives you, with no port. NOTES.md has the edge cases.
+An exception beats every other match, and otherwise the ending with the most parts wins. With no match, the last part is the ending. Case makes no difference, in any script, and a part in Unicode matches its `xn--` form, unless it has a `ς`. Slices keep the host's own spelling, so compare hosts by `is_same_site`, and not by `==` on their sites.
+
+Pass a host with no port, in ASCII or in Unicode. One that a URL parser would spell another way is refused, so it isn't split, and is the same site only as itself. That covers wide letters, `。`, spaces, invisible characters and accents that are typed separately. It also covers a few everyday letters that a parser takes apart, such as Turkish `İ` and Thai `ำ`, so pass the parser's form of a host that has one. The check is exact, with no margin of extra refusals.
+
+An entry is refused for the same spellings, or for a `ς`, so write that one in ASCII. It's also refused for punctuation other than `-` and `_`, as in `co.uk,` or `"co.uk"`. If a name really has some outside ASCII, as `col·legi.cat` does, list its `xn--` form. NOTES.md has the edge cases.
 
 ## Demo
     stet build demo/main.stet -o tmp/demo

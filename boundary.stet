@@ -87,7 +87,8 @@ pub fn Endings.parse(list: Str) -> Endings fails BadEntry {
   Endings { tree: draft.pack() }
 }
 
-// Returns none if the host isn't a domain name, as with an IP address, an empty part or a port.
+// Returns none if the host isn't a domain name, as with an IP address, an empty part, a port, or a
+// spelling that a URL parser would change, such as a wide letter or an invisible character.
 // A final dot is allowed, and stays on the ending and the site.
 pub inline fn Endings.split(self, host: Str) -> Split? {
   from host

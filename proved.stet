@@ -76,6 +76,6 @@ proof fn alike_from_a_later_part(a: [u8], i: Int, b: [u8], j: Int, later: Int) {
 }
 
 proof fn a_domain_name_in_any_case(a: [u8], b: [u8]) {
-  require is_domain_name(a) and a.equals_no_case_ascii(b)
+  require is_ascii(a) and is_domain_name(a) and a.equals_no_case_ascii(b)
   claim is_domain_name(b)
 }

@@ -9,6 +9,7 @@ import ./names {
   first_part_size, folded, folding_a_part, has_allowed_bytes, has_no_empty_part, has_part_at,
   is_ascii, is_part, is_start, joined,
 }
+import ./unchanged { is_unchanged }
 
 // DNS allows no longer label (RFC 1035, section 2.3.4).
 pub const max_label_size = 63
@@ -120,7 +121,8 @@ pub fn needs_encoding(part: Str) -> Bool {
   false
 }
 
-// Whether two names have the same parts, however each part is spelled.
+// Whether two names have the same parts, however each part is spelled. A name that a URL parser
+// would change is only itself, in any case, since `Label` doesn't give its true `xn--` form.
 pub fn is_same_name(a: Str, b: Str) -> Bool {
   claim if is_ascii(a) and is_ascii(b) { result == a.bytes.equals_no_case_ascii(b) }
   claim never panics
@@ -135,6 +137,7 @@ pub fn is_same_name(a: Str, b: Str) -> Bool {
   }
 
   other_parts.next() is none
+    and (unicode.equals_no_case(a, b) or (is_unchanged(a) and is_unchanged(b)))
 }
 
 fn is_same_part(a: Str, b: Str) -> Bool {

@@ -1,5 +1,7 @@
-// The words in which claims speak of names. None of this is built, and it calls none of the code
-// that it judges.
+// The words in which claims speak of names. None of this is built. It calls none of the code that
+// it judges, except to ask whether a URL parser would change a name that isn't ASCII.
+
+import ./unchanged { is_unchanged_text }
 
 // A name with its case folded. See `folding_ignores_only_case`.
 pub spec fn folded(name: [u8]) -> [u8] {
@@ -100,7 +102,10 @@ pub spec fn ends_in_a_number(name: [u8]) -> Bool {
 
 // Takes a host without its final dot.
 pub spec fn is_domain_name(name: [u8]) -> Bool {
-  has_no_empty_part(name) and has_allowed_bytes(name) and not ends_in_a_number(name)
+  has_no_empty_part(name)
+    and has_allowed_bytes(name)
+    and not ends_in_a_number(name)
+    and (is_ascii(name) or is_unchanged_text(name))
 }
 
 // Two names fold alike just if they differ only in the case of their letters.

@@ -16,6 +16,17 @@ const end_of_marks = 0x2_0000
 const decompositions = find_decompositions()
 const mark_classes = find_mark_classes()
 
+// Lets claims ask `is_unchanged` of bytes. None says that its answer is right.
+pub spec fn is_unchanged_text(name: [u8]) -> Bool {
+  name.size <= 1 << 48 and is_utf8(name) and is_unchanged(name)
+}
+
+pub fn is_unchanged(name: Str) -> Bool {
+  claim never panics
+
+  not has_hidden_char(name) and not is_respelled(name)
+}
+
 // Finds a space, a control, an invisible character or the mark of text that was decoded wrongly.
 // Scripts such as Persian and Sinhala need the two joiners, but never after ASCII.
 pub fn has_hidden_char(name: Str) -> Bool {

@@ -38,8 +38,21 @@ fn check_long_hosts() {
   }
 }
 
+fn check_long_runs_of_marks() {
+  endings = Endings(["co.uk"])
+  long = "x" + "\u{301}".repeat(2_000_000)
+  check(endings.site("www.{long}.co.uk") == "{long}.co.uk", "a long run of marks")
+
+  // A URL parser would move the dot below to the front of the run.
+  odd = "{long}\u{323}.co.uk"
+  check(endings.split(odd) is none, "a long run of marks out of order")
+  check(endings.is_same_site(odd, odd.upper_ascii()), "a long odd host and its capitals")
+  check(not endings.is_same_site(odd, "www.{odd}"), "a long odd host and its subdomain")
+}
+
 fn main() {
   check_wide_list()
   check_deep_list()
   check_long_hosts()
+  check_long_runs_of_marks()
 }

@@ -72,7 +72,8 @@ test "a part is the same as its xn-- form, however far apart its characters are"
   for code in u32(0x100)..0xd000 {
     [char, next] = [code, code + 300].filter_map(it => Char.of(it)) else panic("a surrogate")
     for host in ["{char}{next}.cn", "abé{char}{next}.cn"] {
-      expect (host, endings.is_same_site(host, plain.spelled(host))) == (host, true)
+      is_name = plain.ending_parts([], host) is not none
+      expect (host, endings.is_same_site(host, plain.spelled(host))) == (host, is_name)
     }
   }
 }
