@@ -16,6 +16,9 @@ const end_of_marks = 0x2_0000
 const decompositions = find_decompositions()
 const mark_classes = find_mark_classes()
 
+// A bit for each of the first 65,536 characters, set if it's safe whatever comes before it.
+const plain_bits = find_plain_bits()
+
 // Lets claims ask `is_unchanged` of bytes. None says that its answer is right.
 pub spec fn is_unchanged_text(name: [u8]) -> Bool {
   name.size <= 1 << 48 and is_utf8(name) and is_unchanged(name)
@@ -24,7 +27,11 @@ pub spec fn is_unchanged_text(name: [u8]) -> Bool {
 pub fn is_unchanged(name: Str) -> Bool {
   claim never panics
 
-  not has_hidden_char(name) and not is_respelled(name)
+  for char in name.chars {
+    if not is_plain(char) { return not has_hidden_char(name) and not is_respelled(name) }
+  }
+
+  true
 }
 
 // Finds a space, a control, an invisible character or the mark of text that was decoded wrongly.
@@ -56,6 +63,11 @@ pub fn is_respelled(name: Str) -> Bool {
   }
 
   false
+}
+
+inline fn is_plain(char: Char) -> Bool {
+  word = plain_bits.get(Int(char) / 64) else return false
+  ((word >> (Int(char) % 64)) & 1) == 1
 }
 
 fn is_joiner(char: Char) -> Bool { char is '\u{200c}' | '\u{200d}' }
@@ -113,6 +125,18 @@ fn find_mark_classes() -> Map<Char, Int> {
   }
 
   classes
+}
+
+// Among these characters, only marks and Hangul's single letters act on the one before them.
+fn find_plain_bits() -> List<u64> {
+  var words = List.filled(1024, u64(0))
+  for char in chars_below(64 * words.size) {
+    if unicode.category(char).label.starts_with("M") or char is '\u{1100}'..='\u{11ff}' { continue }
+    if has_hidden_char("{char}") or is_replaced(unicode.fold_char(char)) { continue }
+    words[Int(char) / 64] |= u64(1) << (Int(char) % 64)
+  }
+
+  words
 }
 
 fn is_sorted_before(mark: Char, other: Char) -> Bool {

@@ -5,6 +5,7 @@ fn expect_exact(name: Str) {
   pieces = unicode.fold_simple(name).split_text("ß").map(piece => Text(piece))
   is_changed = pieces.any(piece => unicode.nfkc(unicode.fold_full(piece)) != piece)
   expect (name, is_respelled(name)) == (name, is_changed)
+  expect (name, is_unchanged(name)) == (name, not is_changed and not has_hidden_char(name))
 }
 
 fn assigned_chars() -> List<Char> {
@@ -63,4 +64,8 @@ test "so is a letter with several marks" (seed: u32) {
     after = List.filled_by(2 + rng.below(3), _ => "{near[rng.below(near.size)]}")
     for first in [letter, near[0]] { expect_exact("{first}{after.join("")}") }
   }
+}
+
+test "everyday letters take the quick way" {
+  for char in "Www-1.Bücher.ПРИМЕР.公司.한국.βόλος".chars { expect is_plain(char) }
 }
