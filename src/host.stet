@@ -3,6 +3,7 @@
 import ./names {
   has_allowed_bytes, has_no_empty_part, is_allowed, is_domain_name, is_numeral, without_final_dot,
 }
+import ./scan { is_allowed_ascii }
 import ./unchanged { is_unchanged }
 
 const forbidden = ascii_set_where(c => c <= ' ' or c == 0x7f or `#%/:<>?@[\]^|`.has(c))
@@ -41,8 +42,9 @@ pub inline fn domain_name(host: Str) -> Str? {
 
   name = host.strip_suffix(".") else host
   if is_number(name[part_start(name, name.size)..]) { return none }
-  if has_empty_part(name) or has_forbidden_byte(name) { return none }
-  if not name.bytes.is_ascii() and not is_unchanged(name) { return none }
+  if has_empty_part(name) { return none }
+  if is_allowed_ascii(name) { return name }
+  if has_forbidden_byte(name) or not is_unchanged(name) { return none }
   name
 }
 

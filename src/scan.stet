@@ -69,6 +69,23 @@ pub inline fn scan_ordinary(host: [u8]) -> Scan? {
   Scan { starts, last, second }
 }
 
+// Checks the bytes of a name of any size, a row at a time.
+pub inline fn is_allowed_ascii(name: [u8]) -> Bool {
+  claim result == (is_ascii(name) and has_allowed_bytes(name))
+  claim never panics
+
+  var at = 0
+  while at < name.size {
+    invariant 0 <= at <= name.size and every i in 0..at { name[i] < 128 and is_allowed(name[i]) }
+
+    end = min(at + row_size, name.size)
+    if has_odd_byte(row_of(name[at..end], 'a')) { return false }
+    at = end
+  }
+
+  true
+}
+
 // Tells most sites apart by their last eight bytes. In ASCII, two hosts of one site are spelled
 // alike as far back as their second dot from the end. False means nothing.
 pub inline fn plainly_differ(a: [u8], b: [u8]) -> Bool {
@@ -146,7 +163,7 @@ inline fn is_any_lane(holds: fn(Lane64) -> Bool) -> Bool {
 }
 
 inline fn has_odd_byte(row: [u8; row_size]) -> Bool {
-  claim result or every k in 0..row_size { row[k] < 128 and is_allowed(row[k]) }
+  claim result != every k in 0..row_size { row[k] < 128 and is_allowed(row[k]) }
 
   is_any_lane(k => i8.wrap(row[k]) <= limits[row[k] & 63])
 }
