@@ -2,7 +2,7 @@
 
 Finds where a site's own name begins in a host name: `shop.co.uk` has one owner, while `co.uk` is an ending that anyone can register under. You provide the endings, such as the Public Suffix List. The builder drops the redundant ones, and packs the rest from right to left into a LOUDS tree. Queries don't allocate.
 
-Add the package with `stet add DIR local/boundary`, where DIR is this folder. Then:
+Add the package with `stet add DIR local/boundary`, where DIR is this folder. That takes about a minute the first time. Then:
 
 ```stet
 import local/boundary { Endings }
@@ -37,6 +37,10 @@ An exception beats every other match, and otherwise the ending with the most par
 Pass a host with no port, in ASCII or in Unicode. One that a URL parser would spell another way is refused, so it isn't split, and is the same site only as itself. That covers wide letters, `。`, spaces, invisible characters and accents that are typed separately. It also covers a few everyday letters that a parser takes apart, such as Turkish `İ` and Thai `ำ`, so pass the parser's form of a host that has one. The check is exact, with no margin of extra refusals.
 
 An entry is refused for the same spellings, or for a `ς`, so write that one in ASCII. It's also refused for punctuation other than `-` and `_`, as in `co.uk,` or `"co.uk"`. If a name really has some outside ASCII, as `col·legi.cat` does, list its `xn--` form. NOTES.md has the edge cases.
+
+There's one limit on keeping owners apart. `ς` matches `σ`, since both are `Σ`, but a URL parser keeps them apart. So `βόλος.gr` is the same site as `βόλοσ.gr`, which may have another owner. If you need the two kept apart, pass the `xn--` form.
+
+A host may come from anyone, but a list is trusted. The builder doesn't resist entries that are chosen to collide, and takes quadratic time on them.
 
 ## Demo
     stet build demo/main.stet -o tmp/demo
@@ -80,7 +84,7 @@ These hold for every list that's accepted, and for any text as a host. They're c
 - **`split`, `site` and `is_same_site` never panic,** allocate or loop forever.
 - **No index is out of range and no sum overflows** in building a list, or in `entries()`.
 
-The proofs stop at a part that isn't ASCII. It's proved to match by whatever label `Label` makes of it, and its site is compared by whatever `is_same_name` says. That those two are right is only tested. The claim on `parse` finds lines, comments and spaces by the same library calls as the code, so that it's the right format is only tested too.
+The proofs stop at a host that isn't ASCII. Its spelling is judged by whatever `is_unchanged` says, each part matches by whatever label `Label` makes of it, and its site is compared by whatever `is_same_name` says. That those three are right is only tested. The claim on `parse` finds lines, comments and spaces by the same library calls as the code, so that it's the right format is only tested too.
 
 ## What's checked at run time
 A failure of either would be a panic. No query makes these checks.
@@ -89,8 +93,10 @@ A failure of either would be a panic. No query makes these checks.
 
 ## What's only tested
 - Case outside ASCII, `xn--` forms, and comparing hosts that have Unicode in them. Answers are compared with a plain version, tests/plain.tests, on real entries and on generated hosts of every size and spelling.
-- That good entries are accepted, and that bad ones are refused with the right line and reason.
-- That no layout of a list's text loses an entry, and that an accepted entry matches the hosts that a URL parser gives. The second is tried with every assigned character, against a plain version of UTS 46's mapping.
+- Which hosts in Unicode are refused, and that the others get the site of a URL parser's form. That's tried with every assigned character, against a plain version of UTS 46's mapping, and with every pair that could compose, against Unicode's normal forms.
+- That a refused host in Unicode is the same site only as itself, and that the order of two hosts makes no difference.
+- That good entries are accepted, and that bad ones, such as those with punctuation, are refused with the right line and reason.
+- That no layout of a list's text loses an entry, and that an accepted entry matches the hosts that a URL parser gives. The second is tried with every assigned character too.
 - That the builder leaves no redundant entry, and what `entries()` lists.
 - That building and `entries()` come to an end. test/large.stet tries 300,000 entries, an entry of 200,000 parts, and hosts of megabytes.
 - That the tree stays tiny. A generated list like the Public Suffix List has to fit in 15 bytes an entry, and `size_in_bytes()` is compared with what's allocated.
