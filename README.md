@@ -56,16 +56,18 @@ It prints:
 ## Size and speed
 The Public Suffix List of February 2023 has 9,506 entries. The builder keeps 8,026 of them, in 122 KB, and takes about 4 ms. About 42 KB of that is two tables that only save time: a Bloom filter, which settles most hosts without a search, and shortcuts to short endings such as `com` and `co.uk`.
 
-On one Xeon server with AVX-512, and with the hosts in the cache:
+On one server with AVX-512, and with the hosts in the cache:
 
 | Call | Time |
 |-|-|
-| `split`, under common endings | 25 ns |
-| `split`, under entries picked at random | 105 ns |
-| `split`, of a host in Unicode or of 200 bytes | 180 ns |
-| `is_same_site`, for two different sites | 10 ns |
+| `split`, under common endings | 17 ns |
+| `split`, under entries picked at random | 85 ns |
+| `split`, of a host of 200 bytes | 120 ns |
+| `split`, of a host in Unicode | 165 ns |
+| `split`, of a host with combining marks, as in Hindi or Thai | 700 ns |
+| `is_same_site`, for two different sites | 7 ns |
 
-The quick way is for ASCII domain names of two or more parts and under 64 bytes. bench/browser.stet asks 50 million queries about 100,000 hosts, which don't fit in the cache. That takes about 5 s there, or 8 s without AVX-512. To time your own list:
+The quick way is for ASCII domain names of two or more parts and under 64 bytes. bench/browser.stet asks 50 million queries about 100,000 hosts, which don't fit in the cache. That takes about 5 s there, and longer without AVX-512. To time your own list:
 
     stet build bench/main.stet -o tmp/bench
     tmp/bench demo/endings.txt
@@ -93,10 +95,10 @@ A failure of either would be a panic. No query makes these checks.
 
 ## What's only tested
 - Case outside ASCII, `xn--` forms, and comparing hosts that have Unicode in them. Answers are compared with a plain version, tests/plain.tests, on real entries and on generated hosts of every size and spelling.
-- Which hosts in Unicode are refused, and that the others get the site of a URL parser's form. That's tried with every assigned character, against a plain version of UTS 46's mapping, and with every pair that could compose, against Unicode's normal forms.
+- Which hosts in Unicode are refused, and that the others get the site of a URL parser's form. That's tried with every assigned character that isn't for private use, against a plain version of UTS 46's mapping, and with every pair that could compose, against Unicode's normal forms.
 - That a refused host in Unicode is the same site only as itself, and that the order of two hosts makes no difference.
 - That good entries are accepted, and that bad ones, such as those with punctuation, are refused with the right line and reason.
-- That no layout of a list's text loses an entry, and that an accepted entry matches the hosts that a URL parser gives. The second is tried with every assigned character too.
+- That no layout of a list's text loses an entry, and that an accepted entry matches the hosts that a URL parser gives. The second is tried with those same characters.
 - That the builder leaves no redundant entry, and what `entries()` lists.
 - That building and `entries()` come to an end. test/large.stet tries 300,000 entries, an entry of 200,000 parts, and hosts of megabytes.
 - That the tree stays tiny. A generated list like the Public Suffix List has to fit in 15 bytes an entry, and `size_in_bytes()` is compared with what's allocated.

@@ -36,6 +36,7 @@ fn main() -> u8 {
     List.filled_by(host_count, i => "{Char(u8(Int('a') + i % 26))}.{["co", "io", "uk"][i % 3]}")
   long = common.map(host => "{"subdomain.".repeat(20)}{host}")
   foreign = hosts_under(["пример.рф", "公司.cn", "bücher.de"])
+  marked = hosts_under(["भारत", "தமிழ்.com", "ที่นี่.com"])
   indexes = timing.inputs(List.filled_by(host_count - 1, i => i))
   report = timing.run((edit bench) => {
     bench.time("split, common endings", indexes, i => endings.split(common[i])?.ending.size)
@@ -43,6 +44,7 @@ fn main() -> u8 {
     bench.time("split, tiny", indexes, i => endings.split(tiny[i])?.ending.size)
     bench.time("split, 200 bytes", indexes, i => endings.split(long[i])?.ending.size)
     bench.time("split, Unicode", indexes, i => endings.split(foreign[i])?.ending.size)
+    bench.time("split, combining marks", indexes, i => endings.split(marked[i])?.ending.size)
     bench.time(
       "is_same_site, Unicode",
       indexes,
