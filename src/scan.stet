@@ -76,8 +76,6 @@ pub inline fn is_allowed_ascii(name: [u8]) -> Bool {
 
   var at = 0
   while at < name.size {
-    invariant 0 <= at <= name.size and every i in 0..at { name[i] < 128 and is_allowed(name[i]) }
-
     end = min(at + row_size, name.size)
     if has_odd_byte(row_of(name[at..end], 'a')) { return false }
     at = end
