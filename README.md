@@ -98,7 +98,7 @@ A failure of either would be a panic. No query makes these checks.
 - Which hosts in Unicode are refused, and that the others get the site of a URL parser's form. That's tried with every assigned character that isn't for private use, against a plain version of UTS 46's mapping, and with every pair that could compose, against Unicode's normal forms.
 - That a refused host in Unicode is the same site only as itself, and that the order of two hosts makes no difference.
 - That good entries are accepted, and that bad ones, such as those with punctuation, are refused with the right line and reason.
-- That no layout of a list's text loses an entry, and that an accepted entry matches the hosts that a URL parser gives. The second is tried with those same characters.
+- That no layout of a list's text loses an entry, and that an accepted entry matches the hosts that a URL parser gives. The second is tried with the same characters as hosts are.
 - That the builder leaves no redundant entry, and what `entries()` lists.
 - That building and `entries()` come to an end. test/large.stet tries 300,000 entries, an entry of 200,000 parts, and hosts of megabytes.
 - That the tree stays tiny. A generated list like the Public Suffix List has to fit in 15 bytes an entry, and `size_in_bytes()` is compared with what's allocated.
