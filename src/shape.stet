@@ -11,11 +11,11 @@ const nodes_per_sample = 16
 
 // The first bit is the lowest one of the first word. Most queries only go through the top two
 // levels, whose runs are the longest, so `top` keeps where each of those nodes' children begin, and
-// then where the last one's end.
+// then where the last one's end. It stops early if a number doesn't fit.
 pub type Shape {
   words: List<u64>,
   samples: List<Size>,
-  top: List<Size>,
+  top: List<u32>,
   pub readonly child_counts: ProofOnly<List<Size>>,
 }
   claim is_louds(@words, @child_counts)
@@ -62,13 +62,13 @@ pub fn Shape.new(child_counts: [Size]) -> Shape {
     at += count + 1
   }
 
-  var top: List<Size> = [1]
+  var top: List<u32> = [1]
   for node, count in child_counts.first_items(1 + child_counts[0]) {
     invariant top.size == node + 1
     invariant every i in 0..top.size { top[i] == first_child(child_counts, i) }
 
     proof first_child_grows(child_counts, node + 1, child_counts.size)
-    top.push(top[node] + count)
+    top.push(u32.of(Int(top[node]) + count) else break)
   }
 
   Shape { words, samples, top, child_counts: proof_only(child_counts) }
@@ -88,7 +88,7 @@ pub inline fn Shape.children(self, node: Size) -> Siblings {
   Siblings { first, end: first + (@nth_zero(start, 0) - start) }
 }
 
-pub fn Shape.size_in_bytes(self) -> Int { 8 * (@words.size + @samples.size + @top.size) }
+pub fn Shape.size_in_bytes(self) -> Int { 8 * (@words.size + @samples.size) + 4 * @top.size }
 
 inline fn set_ones(edit words: [u64], start: Size, end: Size) {
   proved require start <= end <= 64 * words.size
