@@ -10,6 +10,7 @@ import ./src/draft { Draft }
 import ./src/entry { Entry, Listed, listed_by }
 import ./src/label { is_same_name }
 import ./src/names { is_domain_name, is_nearest_start, without_final_dot }
+import ./src/rules { BothMarks }
 import ./src/shape { first_child }
 import ./src/tree { Tree, is_ending_start }
 
@@ -40,9 +41,13 @@ spec fn Split.make_up(self, host: [u8]) -> Bool {
       }
 }
 
+// An entry is `:registry`, as `co.uk` is, or `:private`, as `github.io` is.
+pub type Section = entry.Section
+
 pub type Problem = entry.Problem
 
-// `line` counts from 1. For `Endings.new`, it's the entry's place in the list.
+// `line` counts from 1. For `Endings.new`, it's the entry's place, counting through the registry
+// entries and on through the private ones.
 pub data BadEntry { line: Int, text: Text, problem: Problem }
 
 BadEntry is Shown {
@@ -53,14 +58,25 @@ BadEntry is Shown {
 internal spec fn Endings.listed(self) -> List<Listed> { @tree.list }
 
 // Each entry is an ending (`co.uk`), a wildcard (`*.ck`) or an exception (`!www.ck`), in any order.
-pub fn Endings.new(entries: [Str]) -> Endings fails BadEntry {
-  claim if succeeds { result.listed() == entries.map(text => listed_by(text)) }
+// `entries` are the registry entries.
+pub fn Endings.new(entries: [Str], private: [Str] = []) -> Endings fails BadEntry {
+  spec registry = entries.map(text => listed_by(text, :registry))
+  claim if succeeds {
+    result.listed() == registry + private.map(text => listed_by(text, :private))
+  }
 
   var draft = Draft.new()
   for index, text in entries {
-    invariant draft.is_open() and draft.list == entries[..index].map(it => listed_by(it))
+    invariant draft.is_open() and draft.list == registry[..index]
 
-    draft.add(read_entry(text, index + 1))
+    draft.add(read_entry(text, index + 1), :registry)
+  }
+
+  for index, text in private {
+    invariant draft.is_open()
+    invariant draft.list == registry + private[..index].map(it => listed_by(it, :private))
+
+    draft.add(read_entry(text, entries.size + index + 1), :private)
   }
 
   Endings { tree: draft.pack() }
@@ -79,7 +95,7 @@ pub fn Endings.parse(list: Str) -> Endings fails BadEntry {
 
     // Any line may have a byte order mark, since a list may be several files joined together.
     text = unicode.trim(line.trim_prefix("\u{feff}").cut_text("//").0)
-    if not text.is_empty() { draft.add(read_entry(text, number)) }
+    if not text.is_empty() { draft.add(read_entry(text, number), :registry) }
     if not rest.bytes[line.size..].starts_with("\r\n") { number += 1 }
     rest = after else break
   }
@@ -144,8 +160,9 @@ pub inline fn Endings.is_same_site(self, a: Str, b: Str) -> Bool {
   @tree.is_same_site(a, b)
 }
 
-// Returns the entries that were kept, sorted, in lower case and in their `xn--` forms.
-pub fn Endings.entries(self) -> List<Text> {
+// Returns the entries that were kept, sorted, in lower case and in their `xn--` forms. With a
+// section, it returns just that one's.
+pub fn Endings.entries(self, section: Section? = none) -> List<Text> {
   // Children are numbered in the order of their parents, so each node's parent lands at its number.
   var parents: List<Size> = [0], entries = List<Text>()
   for node in 0..@tree.nodes.count() {
@@ -156,7 +173,12 @@ pub fn Endings.entries(self) -> List<Text> {
     children = @tree.shape.children(node)
     parents.grow_by(children.end - children.first, node)
 
-    marks = @tree.nodes.marks(node)
+    both = BothMarks {
+      all: @tree.nodes.marks(node, :all_entries),
+      registry: @tree.nodes.marks(node, :registry_only),
+    }
+
+    marks = if section is some(wanted) { both.in_section(wanted) } else { both.all }
     if marks.is_ending { entries.push(@name(node, parents)) }
     if marks.has_wildcard { entries.push("*.{@name(node, parents)}") }
     if marks.is_exception { entries.push("!{@name(node, parents)}") }
@@ -178,11 +200,14 @@ spec fn listed_in(list: Str) -> List<Listed> {
 
 spec fn listed_on(line: Str) -> List<Listed> {
   text = unicode.trim(line.trim_prefix("\u{feff}").cut_text("//").0)
-  if text.is_empty() { [] } else { [listed_by(text)] }
+  if text.is_empty() { [] } else { [listed_by(text, :registry)] }
 }
 
 fn read_entry(text: Str, line: Int) -> Entry fails BadEntry {
-  claim if succeeds { result.is_valid() and result.listed() == listed_by(text) }
+  claim if succeeds {
+    result.is_valid()
+      and every section: Section { result.listed(section) == listed_by(text, section) }
+  }
 
   Entry.parse(text) catch problem { fail BadEntry { line, text, problem } }
 }

@@ -3,7 +3,7 @@
 
 part proofs/adding, proofs/ordering, proofs/packing
 
-import ./entry { Entry, Kind, Listed, is_label, is_made_of_labels }
+import ./entry { Entry, Kind, Listed, Section, is_label, is_made_of_labels }
 import ./filter { Filter, min_sketched_size, sketch_for, sketch_of }
 import ./host { part_start }
 import ./label { has_prefix, is_encoded, max_label_size }
@@ -11,7 +11,10 @@ import ./names {
   folded, has_part_at, is_part, is_start, is_under, joined, joined_comes_apart, parent_of,
 }
 import ./nodes { Node, Nodes, key_for, key_of }
-import ./rules { Marks, Walk, has_no_short_exception, kept_marks, leads_to_a_mark, marks_of }
+import ./rules {
+  BothMarks, Marks, Scope, Walk, both_marks_of, has_no_short_exception, in_scope, kept_marks,
+  leads_to_a_mark, nearest_exception, needed_marks, overrides, overrides_registry,
+}
 import ./shape { Shape, first_child }
 import ./shortcuts { Shortcuts, max_shortcut_size }
 import ./tree {
@@ -35,7 +38,7 @@ type DraftNode {
   label_start: Size = 0,
   label_size: u8 = 0,
   key: u16 = 0,
-  marks: Marks = Marks {},
+  marks: BothMarks = BothMarks {},
   sketch: u32? = none,
 }
 
@@ -47,9 +50,9 @@ pub fn Draft.new() -> Draft {
   Draft { nodes: [DraftNode {}], labels: [], slots: List.filled(8, root) }
 }
 
-pub fn Draft.add(edit self, entry: Entry) {
+pub fn Draft.add(edit self, entry: Entry, section: Section) {
   proved require @is_open() and entry.is_valid()
-  claim @is_open() and @list == old @list + [entry.listed()]
+  claim @is_open() and @list == old @list + [entry.listed(section)]
 
   name = entry.name.bytes
   var node: Size = root, end = name.size
@@ -70,7 +73,7 @@ pub fn Draft.add(edit self, entry: Entry) {
     spec at = start
   }
 
-  @mark(node, entry.kind)
+  @mark(node, entry.kind, section)
 }
 
 // Drops the redundant entries, and lays out the rest level by level.
@@ -102,21 +105,26 @@ fn Draft.label(self, node: Size) -> [u8] {
   @labels[@nodes[node].label_start..][..@nodes[node].label_size]
 }
 
-fn Draft.mark(edit self, node: Size, kind: Kind) {
+fn Draft.mark(edit self, node: Size, kind: Kind, section: Section) {
   proved require @is_open() and node < @names.size
   proved require kind is not :exception or not parent_of(@names[node]).is_empty()
-  claim @is_open() and @list == old @list + [Listed { kind, name: @names[node] }]
+  claim @is_open() and @list == old @list + [Listed { section, kind, name: @names[node] }]
 
   spec before = self
   edit marks = @nodes[node].marks
-  match kind {
-    :ending => marks.is_ending = true
-    :wildcard => marks.has_wildcard = true
-    :exception => marks.is_exception = true
-  }
+  marks.all = marked(marks.all, kind)
+  if section is :registry { marks.registry = marked(marks.registry, kind) }
 
-  @list = proof_only(@list + [Listed { kind, name: @names[node] }])
-  proof marking_a_node(before, self, node, kind)
+  @list = proof_only(@list + [Listed { section, kind, name: @names[node] }])
+  proof marking_a_node(before, self, node, kind, section)
+}
+
+fn marked(marks: Marks, kind: Kind) -> Marks {
+  match kind {
+    :ending => Marks { ..marks, is_ending: true }
+    :wildcard => Marks { ..marks, has_wildcard: true }
+    :exception => Marks { ..marks, is_exception: true }
+  }
 }
 
 // Adds the child if it's new.
@@ -190,31 +198,82 @@ fn home_slot(parent: Size, label: [u8], slot_count: Size) -> Int {
   Int(hash.mul_high(u64(slot_count)))
 }
 
-// Walks down to each node as a query would, and keeps the marks that matter there.
 fn Draft.drop_redundant_marks(edit self) {
   proved require @has_names() and @has_every_entry() and @has_all_marks()
   claim @is_pruned() and @list == old @list
 
-  // The only entry at the root is `*`, which every list has anyway.
   spec before = self
-  @nodes[root].marks = Marks {}
-
-  var walks = List.filled(@nodes.size, Walk.new(root))
-  for node in 1..@nodes.size {
-    invariant every done in 0..node {
-      walks[done].position == done and walks[done].has_read_all(@list, @names[done])
-    }
+  all = @needed_marks(:all_entries)
+  registry = @needed_marks(:registry_only)
+  overriding = @overriding_exceptions(registry)
+  for node in 0..@nodes.size {
+    invariant @has_places_of(before) and @list == before.list
 
     // Earlier nodes have just the marks that matter, and later ones still have all of theirs.
     invariant every done in 0..node { @nodes[done].marks == kept_marks(@list, @names[done]) }
     invariant every later in node..@nodes.size { @nodes[later].marks == before.nodes[later].marks }
 
-    proof naming(before, node)
-    above = walks[@nodes[node].parent]
-    proof rules.builders_step(@list, @names[node], above, node)
-    walks[node] = above.step(node, @nodes[node].marks)
-    @nodes[node].marks = above.needed(@nodes[node].marks)
+    needed = BothMarks { all: all[node], registry: registry[node] }
+    @nodes[node].marks = @nodes[node].marks.kept(needed, overriding[node])
   }
+}
+
+// Walks down to each node as a query would, and returns the marks that matter there.
+fn Draft.needed_marks(self, scope: Scope) -> List<Marks> {
+  spec list = in_scope(@list, scope)
+  proved require @has_names() and @has_all_marks()
+  claim result.size == @nodes.size
+  claim every node in 0..result.size { result[node] == needed_marks(list, @names[node]) }
+
+  // The only entry at the root is `*`, which every list has anyway.
+  var needed = List.filled(@nodes.size, Marks {})
+  var walks = List.filled(@nodes.size, Walk.new(root))
+  for node in 1..@nodes.size {
+    invariant every done in 0..node {
+      walks[done].position == done and walks[done].has_read_all(list, @names[done])
+    }
+
+    invariant every done in 0..node { needed[done] == needed_marks(list, @names[done]) }
+
+    proof naming(self, node)
+    above = walks[@nodes[node].parent]
+    marks = @nodes[node].marks.in_scope(scope)
+    proof rules.builders_step(list, @names[node], above, node)
+    walks[node] = above.step(node, marks)
+    needed[node] = above.needed(marks)
+  }
+
+  needed
+}
+
+// Says of each node whether it has the nearest exception to an ending or a wildcard in `registry`.
+fn Draft.overriding_exceptions(self, registry: [Marks]) -> List<Bool> {
+  proved require @has_names() and @has_every_entry() and @has_all_marks()
+  proved require registry.size == @nodes.size and every node in 0..registry.size {
+    registry[node] == needed_marks(in_scope(@list, :registry_only), @names[node])
+  }
+
+  claim result.size == @nodes.size
+  claim every node in 0..result.size { result[node] == overrides_registry(@list, @names[node]) }
+
+  var overriding = List.filled(@nodes.size, false)
+  var nearest: List<Size> = List.filled(@nodes.size, root)
+  for node in 1..@nodes.size {
+    invariant every done in 0..node {
+      nearest[done] <= done and @names[nearest[done]] == nearest_exception(@list, @names[done])
+    }
+
+    invariant every other in 0..@nodes.size {
+      overriding[other] == any done in 0..node { overrides(@list, @names[other], @names[done]) }
+    }
+
+    proof naming(self, node)
+    DraftNode { parent, marks, .. } = @nodes[node]
+    nearest[node] = if marks.all.is_exception { node } else { nearest[parent] }
+    if nearest[node] != root and registry[node].make_endings() { overriding[nearest[node]] = true }
+  }
+
+  overriding
 }
 
 // Lists the nodes that lead to a mark, with siblings in order of their keys, and counts each one's
@@ -247,7 +306,7 @@ fn Draft.links(self) -> List<Links> {
     invariant @are_linked_from(links, node)
 
     proof linking_shows_what_is_kept(self, links, node)
-    if @nodes[node].marks == Marks {} and links[node].first_child == root { continue }
+    if @nodes[node].marks == BothMarks {} and links[node].first_child == root { continue }
     parent = @nodes[node].parent
     links[node].next_sibling = links[parent].first_child
     links[parent].first_child = node
@@ -354,7 +413,7 @@ inline fn Draft.add_to_filter(self, edit filter: Filter, node: Size) {
   DraftNode { parent, marks, sketch, .. } = @nodes[node]
   proof naming(self, node)
   if sketch is some(name) { filter.add(name) }
-  if parent == root and marks.has_wildcard { filter.add_wildcard(@label(node)) }
+  if parent == root and marks.all.has_wildcard { filter.add_wildcard(@label(node)) }
 }
 
 fn Draft.shortcuts(self, order: [Size]) -> Shortcuts {
@@ -388,7 +447,8 @@ fn Draft.shortcut_to(self, node: Size) -> u64? {
     is_shortcut_to(@list, word, @names[node]) and word < 1 << (8 * max_shortcut_size)
   }
 
-  DraftNode { parent, marks, .. } = @nodes[node]
+  parent = @nodes[node].parent
+  marks = @nodes[node].marks.all
   label = @label(node)
   if node == root or marks.has_wildcard or label.size > max_shortcut_size { return none }
   if parent == root {
@@ -397,7 +457,7 @@ fn Draft.shortcut_to(self, node: Size) -> u64? {
   }
 
   top = @label(parent)
-  if @nodes[parent].parent != root or not marks.is_ending { return none }
+  if @nodes[parent].parent != root or not marks.is_ending or marks.is_exception { return none }
   if label.size + 1 + top.size > max_shortcut_size { return none }
   proof a_shortcut_of_two_parts(self, node)
   word_of_two(label, top)

@@ -12,25 +12,31 @@ import ./names {
 import ./unchanged { has_hidden_char, is_respelled }
 
 pub type Kind = ending | wildcard | exception
+pub type Section = registry | private
 
 // The name is spelled as the tree's labels are, and leaves out a wildcard's `*.` or an exception's
 // `!`.
 pub data Entry { kind: Kind, name: Text }
 
 // An entry as claims see it, with its name in the spelling that's matched.
-pub spec data Listed { kind: Kind, name: List<u8> }
+pub spec data Listed { section: Section, kind: Kind, name: List<u8> }
 
-pub spec fn Entry.listed(self) -> Listed { Listed { kind: @kind, name: folded(@name) } }
+pub spec fn Entry.listed(self, section: Section) -> Listed {
+  Listed { section, kind: @kind, name: folded(@name) }
+}
 
 // What an entry's text says.
-pub spec fn listed_by(text: [u8]) -> Listed {
-  if text == "*" { return Listed { kind: :wildcard, name: [] } }
-  if text.starts_with("*.") { return Listed { kind: :wildcard, name: spelling(text[2..]) } }
-  if text.starts_with("!") {
-    return Listed { kind: :exception, name: spelling(text[1..]) }
+pub spec fn listed_by(text: [u8], section: Section) -> Listed {
+  if text == "*" { return Listed { section, kind: :wildcard, name: [] } }
+  if text.starts_with("*.") {
+    return Listed { section, kind: :wildcard, name: spelling(text[2..]) }
   }
 
-  Listed { kind: :ending, name: spelling(text) }
+  if text.starts_with("!") {
+    return Listed { section, kind: :exception, name: spelling(text[1..]) }
+  }
+
+  Listed { section, kind: :ending, name: spelling(text) }
 }
 
 pub spec fn is_lower_ascii(name: [u8]) -> Bool {
@@ -64,7 +70,10 @@ pub table Problem    | reason: Str {
 }
 
 pub fn Entry.parse(text: Str) -> Entry fails Problem {
-  claim if succeeds { result.is_valid() and result.listed() == listed_by(text) }
+  claim if succeeds {
+    result.is_valid()
+      and every section: Section { result.listed(section) == listed_by(text, section) }
+  }
 
   if text == "*" { return Entry { kind: :wildcard, name: "" } }
 

@@ -1,4 +1,4 @@
-// Each node's label and marks, packed into four bytes and the label's tail.
+// Each node's label and marks, packed into four and a half bytes and the label's tail.
 //
 // A label is one part of a name, in ASCII with its case folded. Its head is its first two bytes,
 // and its tail is the rest. Its key is its scrambled head, plus a hash of its tail. That spreads
@@ -10,7 +10,7 @@ part proofs/nodes
 import masks
 import ./label { max_label_size }
 import ./names { folded }
-import ./rules { Marks }
+import ./rules { BothMarks, Marks, Scope }
 import ./shape { Siblings }
 import ./words { case_bit, first_bytes, first_word, folded_byte, unfold, word_at, word_of }
 
@@ -23,17 +23,20 @@ const unscramble: u16 = 30599
 // How many keys a search compares at once.
 const window = 64
 
-// A record has the marks and `has_encoded_child` in its low bits, and above them the offset of the
-// tail in its block. There's room for that offset: 64 tails of 61 bytes take less than 2^12.
+// A record has the marks of all entries and `has_encoded_child` in its low bits, and above them the
+// offset of the tail in its block. There's room for that offset: 64 tails of 61 bytes take less
+// than 2^12.
 const flag_bits = 4
 const nodes_per_block = 64
 
 // There's one more record than there are nodes, to say where the last tail ends. The keys are
 // padded so that a window can begin at any node, and the tails so that a word can begin at any
-// byte.
+// byte. The registry entries' marks are kept apart, two nodes to a byte, since few queries read
+// them.
 pub type Nodes {
   keys: List<u16> = [],
   records: List<u16> = [],
+  registry_marks: List<u8> = [],
   block_starts: List<Size> = [],
   tails: List<u8> = [],
   pub readonly pushed: ProofOnly<List<Node>> = proof_only([]),
@@ -41,7 +44,7 @@ pub type Nodes {
 }
 
 // What `push` was given.
-pub spec data Node { label: List<u8>, marks: Marks, has_encoded_child: Bool }
+pub spec data Node { label: List<u8>, marks: BothMarks, has_encoded_child: Bool }
 
 pub spec fn are_in_key_order(nodes: [Node], first: Int, end: Int) -> Bool {
   0 <= first <= end <= nodes.size and every j in first..end {
@@ -69,12 +72,13 @@ pub fn Nodes.new() -> Nodes {
 }
 
 // Siblings have to be next to each other, and in order of their keys.
-pub fn Nodes.push(edit self, label: [u8], marks: Marks, has_encoded_child: Bool) {
+pub fn Nodes.push(edit self, label: [u8], marks: BothMarks, has_encoded_child: Bool) {
   proved require @is_open() and label.size <= max_label_size
   claim @is_open() and @pushed == old @pushed + [Node { label, marks, has_encoded_child }]
   claim never panics
 
-  @push_record(marks, has_encoded_child)
+  push_half_byte(edit @registry_marks, @keys.size, bits_of(marks.registry))
+  @push_record(marks.all, has_encoded_child)
   @keys.push(key_of(label))
   push_folded(edit @tails, label[min(head_size, label.size)..])
   @pushed = proof_only(@pushed + [Node { label, marks, has_encoded_child }])
@@ -93,6 +97,7 @@ pub fn Nodes.finish(edit self) {
 
   @keys.shrink_to_fit()
   @records.shrink_to_fit()
+  @registry_marks.shrink_to_fit()
   @block_starts.shrink_to_fit()
   @tails.shrink_to_fit()
 }
@@ -221,17 +226,15 @@ inline fn is_tail_at(tails: [u8], start: Int, part: [u8], word: u64) -> Bool {
   true
 }
 
-pub fn Nodes.marks(self, node: Size) -> Marks {
+pub inline fn Nodes.marks(self, node: Size, scope: Scope) -> Marks {
   proved require @is_finished() and node < @pushed.size
-  claim result == @pushed[node].marks
+  claim result == @pushed[node].marks.in_scope(scope)
   claim never panics
 
-  record = @records[node]
-  Marks {
-    is_ending: (record & 1) != 0,
-    has_wildcard: (record & 2) != 0,
-    is_exception: (record & 4) != 0,
-  }
+  marks_in(match scope {
+    :all_entries => @records[node]
+    :registry_only => half_byte(@registry_marks, node)
+  })
 }
 
 // Whether any child's label is an `xn--` form.
@@ -260,7 +263,7 @@ pub fn Nodes.count(self) -> Int {
 }
 
 pub fn Nodes.size_in_bytes(self) -> Int {
-  2 * (@keys.size + @records.size) + 8 * @block_starts.size + @tails.size
+  2 * (@keys.size + @records.size) + @registry_marks.size + 8 * @block_starts.size + @tails.size
 }
 
 // Ignores the case of ASCII letters.
@@ -296,6 +299,36 @@ fn push_folded(edit tails: List<u8>, tail: [u8]) {
   for byte in tail { tails.push(byte | case_bit) }
 }
 
+fn bits_of(marks: Marks) -> u8 {
+  claim result < 8 and marks_in(result) == marks
+
+  u8(Int(marks.is_ending) + 2 * Int(marks.has_wildcard) + 4 * Int(marks.is_exception))
+}
+
+inline fn marks_in(bits: u16) -> Marks {
+  Marks { is_ending: (bits & 1) != 0, has_wildcard: (bits & 2) != 0, is_exception: (bits & 4) != 0 }
+}
+
+// `count` is how many halves there are already. The high half of a byte is filled first.
+fn push_half_byte(edit bytes: List<u8>, count: Size, half: u8) {
+  proved require bytes.size == (count + 1) / 2 and half < 16
+  claim bytes.size == count / 2 + 1 and half_byte(bytes, count) == half
+  claim every i in 0..count { half_byte(bytes, i) == half_byte(old bytes, i) }
+  claim never panics
+
+  if count % 2 == 0 {
+    bytes.push(half << 4)
+  } else {
+    bytes[count / 2] = (bytes[count / 2] & 0xf0) | half
+  }
+}
+
+inline fn half_byte(bytes: [u8], at: Size) -> u8 {
+  proved require at / 2 < bytes.size
+
+  if at % 2 == 0 { bytes[at / 2] >> 4 } else { bytes[at / 2] & 0xf }
+}
+
 fn Nodes.push_record(edit self, marks: Marks, has_encoded_child: Bool) {
   proved require @is_open()
   claim @records.size == old @records.size + 1 and (old @records).is_prefix_of(@records)
@@ -307,10 +340,7 @@ fn Nodes.push_record(edit self, marks: Marks, has_encoded_child: Bool) {
   node = @records.size
   if node % nodes_per_block == 0 { @block_starts.push(@tails.size) }
   offset = @tails.size - @block_starts[node / nodes_per_block]
-  flags = Int(marks.is_ending)
-    + 2 * Int(marks.has_wildcard)
-    + 4 * Int(marks.is_exception)
-    + 8 * Int(has_encoded_child)
+  flags = Int(bits_of(marks)) + 8 * Int(has_encoded_child)
   proof packing_a_record(offset, flags, marks, has_encoded_child)
   @records.push(u16((offset << flag_bits) | flags))
 }

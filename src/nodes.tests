@@ -1,6 +1,10 @@
 import ./label { max_label_size }
 
-fn nodes_of(labels: [Text], marks: Marks = Marks {}, has_encoded_child: Bool = false) -> Nodes {
+fn nodes_of(
+  labels: [Text],
+  marks: BothMarks = BothMarks {},
+  has_encoded_child: Bool = false,
+) -> Nodes {
   var nodes = Nodes.new()
   for label in labels { nodes.push(label, marks, has_encoded_child) }
   nodes.finish()
@@ -60,13 +64,14 @@ test "a search stays among the siblings" {
 }
 
 test "blocks of the longest labels read back, with their marks" (
-  marks: Marks,
+  marks: BothMarks,
   has_encoded_child: Bool,
 ) {
   labels = List.filled_by(2 * nodes_per_block + 1, i => i.zero_pad(max_label_size))
   nodes = nodes_of(labels, marks, has_encoded_child)
   for node, label in labels {
-    expect nodes.label(node) == label and nodes.marks(node) == marks
+    expect nodes.label(node) == label and nodes.marks(node, :all_entries) == marks.all
+    expect nodes.marks(node, :registry_only) == marks.registry
     expect nodes.has_encoded_child(node) == has_encoded_child
   }
 }

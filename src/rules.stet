@@ -2,8 +2,15 @@
 
 part proofs/rules
 
-import ./entry { Kind, Listed }
+import ./entry { Kind, Listed, Section }
 import ./names { is_under, parent_of }
+
+// Which entries a question goes by.
+pub type Scope = all_entries | registry_only
+
+pub spec fn in_scope(list: [Listed], scope: Scope) -> [Listed] {
+  if scope is :all_entries { list } else { list.filter(entry => entry.section is :registry) }
+}
 
 pub spec fn lists(list: [Listed], kind: Kind, name: [u8]) -> Bool {
   any entry in list { entry.kind == kind and entry.name == name }
@@ -71,6 +78,47 @@ pub data Marks {
   is_ending: Bool = false,     // It lists `kobe.jp`.
   has_wildcard: Bool = false,  // It lists `*.kobe.jp`.
   is_exception: Bool = false,  // It lists `!kobe.jp`.
+}
+
+// Whether the name, or each one just under it, is said to be an ending.
+pub fn Marks.make_endings(self) -> Bool { @is_ending or @has_wildcard }
+
+// What all entries say about one name, and what the registry entries among them say.
+pub data BothMarks { all: Marks = Marks {}, registry: Marks = Marks {} }
+
+pub fn BothMarks.in_scope(self, scope: Scope) -> Marks {
+  match scope {
+    :all_entries => @all
+    :registry_only => @registry
+  }
+}
+
+// A private copy of a registry entry leaves no mark of its own.
+pub fn BothMarks.in_section(self, section: Section) -> Marks {
+  match section {
+    :registry => @registry
+    :private => Marks {
+      is_ending: @all.is_ending and not @registry.is_ending,
+      has_wildcard: @all.has_wildcard and not @registry.has_wildcard,
+      is_exception: @all.is_exception and not @registry.is_exception,
+    }
+  }
+}
+
+// Returns the marks to keep, given those that each scope needs by itself. A registry entry that's
+// kept counts in both scopes, so an exception that overrides one has to be kept too.
+pub fn BothMarks.kept(self, needed: BothMarks, overrides_registry: Bool) -> BothMarks {
+  BothMarks { all, registry } = needed
+  is_exception = all.is_exception or registry.is_exception or overrides_registry
+  BothMarks {
+    all: Marks {
+      is_ending: all.is_ending or registry.is_ending,
+      has_wildcard: all.has_wildcard or registry.has_wildcard,
+      is_exception,
+    },
+    // A registry's exception may be needed only because of a private entry. It's still theirs.
+    registry: Marks { ..registry, is_exception: is_exception and @registry.is_exception },
+  }
 }
 
 // What's known after reading some of a name's parts, from right to left. A position stands for a

@@ -221,7 +221,7 @@ simd fn Tree.walk_from(self, first: Size, position: Int, host: [u8], starts: Sta
       break
     }
 
-    walk = walk.step(start, @nodes.marks(node))
+    walk = walk.step(start, @nodes.marks(node, :all_entries))
     end = start - 1
   }
 
@@ -282,7 +282,7 @@ inline fn Tree.ending_start(self, name: Str) -> Int {
 
     // A wildcard matches a part that isn't in the tree, but nothing further left can match.
     node = @child(node, name[start..end]) else return walk.step(start, Marks {}).ending
-    walk = walk.step(start, @nodes.marks(node))
+    walk = walk.step(start, @nodes.marks(node, :all_entries))
     end = start - 1
   }
 

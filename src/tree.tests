@@ -5,7 +5,7 @@ import ./entry { Entry }
 
 fn tree_of(entries: [Str]) -> Tree {
   var draft = Draft.new()
-  for text in entries { draft.add(Entry.parse(text)) }
+  for text in entries { draft.add(Entry.parse(text), :registry) }
   draft.pack()
 }
 

@@ -1,7 +1,9 @@
 import boundary { Endings }
 import ./model
 import ./plain
-import ./worlds { endings_of, small_hosts, small_list }
+import ./worlds {
+  Sections, chain_count, chain_hosts, chain_sections, endings_of, small_hosts, small_sections,
+}
 
 fn kept(entries: Str) -> Text { Endings(entries.words().list()).entries().join(" ") }
 
@@ -17,6 +19,20 @@ test kept {
   "!b.c !a.b.c"                           => "!a.b.c"
 }
 
+fn kept_by_section(registry: Str, private: Str) -> (Text, Text) {
+  endings = Endings(registry.words().list(), private.words().list())
+  (endings.entries(:registry).join(" "), endings.entries(:private).join(" "))
+}
+
+test kept_by_section {
+  "*.ck a.b.ck", "!b.ck"       => ("*.ck a.b.ck", "!b.ck")
+  "a.uk", "*.uk"               => ("a.uk", "*.uk")
+  "co.uk *.ck", "CO.UK a.ck"   => ("*.ck co.uk", "")
+  "b.c !a.b.c", "*.b.c !a.b.c" => ("!a.b.c b.c", "*.b.c")
+  "x.a.b.c", "!b.c"            => ("x.a.b.c", "!b.c")
+  "x.a.b.c", "!b.c !a.b.c"     => ("x.a.b.c", "!a.b.c")
+}
+
 test "every byte that an entry may have is listed as it was given, wherever it falls" {
   before = "a".repeat(each(0..10))
   for byte in u8(0)..128 {
@@ -30,22 +46,60 @@ test "a dropped entry takes no room" {
   expect padded.size_in_bytes() == Endings(["*.ck"]).size_in_bytes()
 }
 
-fn model_answers(entries: [Text]) -> List<Text> {
-  small_hosts.map(host => model.ending_of(entries, host))
+fn model_answers(sections: Sections, hosts: [Text]) -> List<Text> {
+  all = sections.registry + sections.private
+  hosts.map(host => "{model.ending_of(all, host)} {model.ending_of(sections.registry, host)}")
+}
+
+fn kept_sections(sections: Sections) -> Sections {
+  endings = sections.endings()
+  Sections { registry: endings.entries(:registry), private: endings.entries(:private) }
+}
+
+fn expect_just_what_is_needed(sections: Sections, hosts: [Text]) {
+  survivors = kept_sections(sections)
+  Sections { registry, private } = survivors
+  expect registry.all(entry => sections.registry.has(entry))
+  expect private.all(entry => sections.private.has(entry) and not sections.registry.has(entry))
+  expect sections.endings().entries() == (registry + private).sorted()
+
+  answers = model_answers(sections, hosts)
+  expect model_answers(survivors, hosts) == answers
+  for entry in registry + private {
+    fewer = Sections {
+      registry: registry.filter(other => other != entry),
+      private: private.filter(other => other != entry),
+    }
+
+    expect model_answers(fewer, hosts) != answers
+  }
 }
 
 test "dropping changes no answer, and leaves nothing that could be dropped" (seed: u32) {
-  entries = small_list(seed)
-  survivors = endings_of(entries).entries()
-  answers = model_answers(entries)
-  expect survivors.all(entry => entries.has(entry))
-  expect model_answers(survivors) == answers
-  for entry in survivors {
-    expect model_answers(survivors.filter(other => other != entry)) != answers
+  sections = small_sections(seed)
+  expect_just_what_is_needed(Sections { ..sections, private: [] }, small_hosts)
+  expect_just_what_is_needed(sections, small_hosts)
+}
+
+test "that holds however the entries along one name are shared between the sections" {
+  set_time_limit(120s)
+  for number in 0..chain_count {
+    expect_just_what_is_needed(chain_sections(number), chain_hosts)
   }
 }
 
 test "the order of entries makes no difference" (seed: u32) {
-  entries = small_list(seed)
-  expect endings_of(entries.reversed()).entries() == endings_of(entries).entries()
+  sections = small_sections(seed)
+  reversed = Sections {
+    registry: sections.registry.reversed(),
+    private: sections.private.reversed(),
+  }
+
+  expect kept_sections(reversed) == kept_sections(sections)
+}
+
+test "a private copy of a registry entry makes no difference" (seed: u32) {
+  sections = small_sections(seed)
+  copied = Sections { ..sections, private: sections.private + sections.registry }
+  expect kept_sections(copied) == kept_sections(sections)
 }

@@ -38,5 +38,5 @@ test "the size that's reported leaves out no array" {
 
   // One table of 2 KB is stored in place, beside the lists' pointers and sizes.
   expect endings.size_in_bytes() == in_lists + 2048
-  expect in_place <= 2048 + 256
+  expect in_place <= 2048 + 280
 }

@@ -3,7 +3,9 @@
 import boundary { Endings }
 import random
 
-pub fn endings_of(entries: [Text]) -> Endings { Endings(entries.map(entry => entry[..])) }
+pub fn endings_of(entries: [Text], private: [Text] = []) -> Endings {
+  Endings(entries.map(entry => entry[..]), private.map(entry => entry[..]))
+}
 
 // Every name of 1 to `max_parts` parts.
 pub fn names(parts: [Str], max_parts: Int) -> List<Text> {
@@ -30,3 +32,30 @@ pub fn small_list(seed: u32) -> List<Text> {
   var rng = random.new(seed)
   List.filled_by(rng.below(14), _ => small_entries[rng.below(small_entries.size)])
 }
+
+pub data Sections { registry: List<Text>, private: List<Text> }
+
+pub fn Sections.endings(self) -> Endings { endings_of(@registry, @private) }
+
+pub fn small_sections(seed: u32) -> Sections {
+  Sections { registry: small_list(seed), private: small_list(~seed) }
+}
+
+// One way to put each entry along one name in a section or in neither. Its digits in base 3 choose.
+pub fn chain_sections(number: Int) -> Sections {
+  var sections = Sections { registry: [], private: [] }, rest = number
+  for entry in chain_entries {
+    if rest % 3 == 1 { sections.registry.push(entry) }
+    if rest % 3 == 2 { sections.private.push(entry) }
+    rest /= 3
+  }
+
+  sections
+}
+
+const chain_entries: List<Text> = entries_for(["c", "b.c", "a.b.c"]) + ["*"]
+pub const chain_count: Int = Int(3).pow(chain_entries.size)
+
+pub const chain_hosts: List<Text> = [
+  "x", "c", "b.c", "x.c", "a.b.c", "x.b.c", "y.x.c", "x.a.b.c", "y.x.a.b.c",
+]

@@ -48,7 +48,7 @@ spec fn Draft.has_every_entry(self) -> Bool {
 
 spec fn Draft.has_all_marks(self) -> Bool {
   @names.size == @nodes.size
-    and every node in 0..@nodes.size { @nodes[node].marks == marks_of(@list, @names[node]) }
+    and every node in 0..@nodes.size { @nodes[node].marks == both_marks_of(@list, @names[node]) }
 }
 
 // More entries may be added.
@@ -132,27 +132,27 @@ proof fn naming(draft: Draft, node: Int) {
   claim names.first_part(draft.names[node]) == folded(draft.label_of(node))
 }
 
-spec fn marked(marks: Marks, kind: Kind) -> Marks {
-  Marks {
-    is_ending: marks.is_ending or kind is :ending,
-    has_wildcard: marks.has_wildcard or kind is :wildcard,
-    is_exception: marks.is_exception or kind is :exception,
-  }
-}
-
-proof fn marking_a_node(before: Draft, draft: Draft, node: Size, kind: Kind) {
+proof fn marking_a_node(before: Draft, draft: Draft, node: Size, kind: Kind, section: Section) {
   require before.is_open()
     and draft.has_places_of(before)
     and draft.slots == before.slots
     and node < before.nodes.size
 
-  spec added = Listed { kind, name: before.names[node] }
+  spec added = Listed { section, kind, name: before.names[node] }
+  spec marks = before.nodes[node].marks
 
   require draft.list == before.list + [added] and has_no_short_exception([added])
   require every other in 0..draft.nodes.size {
     draft.nodes[other].marks
       == if other == node {
-        marked(before.nodes[other].marks, kind)
+        BothMarks {
+          all: marked(marks.all, kind),
+          registry: if section is :registry {
+            marked(marks.registry, kind)
+          } else {
+            marks.registry
+          },
+        }
       } else {
         before.nodes[other].marks
       }
@@ -214,7 +214,7 @@ proof fn adding_a_node(before: Draft, draft: Draft, parent: Size, label: [u8], s
   require draft.slots == before.slots.with_item_at(slot, node) and draft.list == before.list
   require draft.labels == before.labels + label and draft.names == before.names + [name]
   require draft.nodes.size == node + 1 and before.nodes.is_prefix_of(draft.nodes)
-  require draft.is_child(node, parent, label) and draft.nodes[node].marks == Marks {}
+  require draft.is_child(node, parent, label) and draft.nodes[node].marks == BothMarks {}
   require is_sketch_for(draft.nodes[node].sketch, parent, name)
   require draft.nodes[node].key == key_for(label)
 

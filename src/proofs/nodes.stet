@@ -27,10 +27,7 @@ spec fn has_bytes(tails: [u8], start: Int, label: [u8], from: Int, end: Int) -> 
 }
 
 spec fn has_flags(record: u16, marks: Marks, has_encoded_child: Bool) -> Bool {
-  (record & 1 != 0) == marks.is_ending
-    and (record & 2 != 0) == marks.has_wildcard
-    and (record & 4 != 0) == marks.is_exception
-    and (record & 8 != 0) == has_encoded_child
+  marks_in(record) == marks and (record & 8 != 0) == has_encoded_child
 }
 
 spec fn are_offsets(records: [u16], block_starts: [Size], tail_starts: [Size]) -> Bool {
@@ -52,7 +49,9 @@ spec fn Nodes.stores(self, node: Int) -> Bool {
   0 <= node < min(@pushed.size, @tail_starts.size - 1)
     and node < min(@keys.size, @records.size)
     and @keys[node] == key_for(@pushed[node].label)
-    and has_flags(@records[node], @pushed[node].marks, @pushed[node].has_encoded_child)
+    and has_flags(@records[node], @pushed[node].marks.all, @pushed[node].has_encoded_child)
+    and node / 2 < @registry_marks.size
+    and marks_in(half_byte(@registry_marks, node)) == @pushed[node].marks.registry
     and @tail_starts[node + 1] == @tail_starts[node] + tail_size(@pushed[node].label)
     and @tail_starts[node + 1] <= @tail_starts[@tail_starts.size - 1]
     and has_bytes(
@@ -76,6 +75,7 @@ pub spec fn Nodes.is_open(self) -> Bool {
   @stores_all()
     and @keys.size == @pushed.size
     and @records.size == @pushed.size
+    and @registry_marks.size == (@pushed.size + 1) / 2
     and @tails.size == @tail_starts[@pushed.size]
     and has_room(@block_starts, @records.size, @tails.size)
 }
@@ -91,11 +91,7 @@ pub spec fn Nodes.is_finished(self) -> Bool {
 
 proof fn packing_a_record(offset: Int, flags: Int, marks: Marks, has_encoded_child: Bool) {
   require 0 <= offset < 4096
-  require flags
-    == Int(marks.is_ending)
-      + 2 * Int(marks.has_wildcard)
-      + 4 * Int(marks.is_exception)
-      + 8 * Int(has_encoded_child)
+  require flags == Int(bits_of(marks)) + 8 * Int(has_encoded_child)
 
   spec record = (offset << flag_bits) | flags
   claim 0 <= record < 65_536

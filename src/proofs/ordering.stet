@@ -100,13 +100,13 @@ proof fn a_kept_child_leads_down(draft: Draft, top: Int, node: Int) {
 proof fn an_unmarked_node_is_kept_for_a_child(draft: Draft, node: Int) {
   require draft.is_pruned()
     and root < node < draft.nodes.size
-    and draft.nodes[node].marks == Marks {}
+    and draft.nodes[node].marks == BothMarks {}
   require every child in node + 1..draft.nodes.size { not draft.is_kept_child(child, node) }
   claim not leads_to_a_mark(draft.list, draft.names[node])
 
   prove every other in 0..draft.nodes.size {
     if is_under(draft.names[other], draft.names[node]) {
-      kept_marks(draft.list, draft.names[other]) == Marks {}
+      kept_marks(draft.list, draft.names[other]) == BothMarks {}
     }
   } by {
     if leads_to_a_mark(draft.list, draft.names[other]) and other != node {
@@ -121,11 +121,11 @@ proof fn linking_shows_what_is_kept(draft: Draft, links: [Links], node: Int) {
     and draft.are_linked_from(links, node + 1)
   claim draft.nodes[node].parent < node
   claim leads_to_a_mark(draft.list, draft.names[node])
-    == (draft.nodes[node].marks != Marks {} or links[node].first_child != root)
+    == (draft.nodes[node].marks != BothMarks {} or links[node].first_child != root)
 
   if links[node].first_child != root {
     a_kept_node_keeps_its_parent(draft, links[node].first_child)
-  } else if draft.nodes[node].marks == Marks {} {
+  } else if draft.nodes[node].marks == BothMarks {} {
     an_unmarked_node_is_kept_for_a_child(draft, node)
   } else if not leads_to_a_mark(draft.list, draft.names[node]) {
     rules.a_dead_end_has_no_marks(draft.list, draft.names[node])

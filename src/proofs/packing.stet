@@ -224,7 +224,7 @@ proof fn a_shortcut_of_one_part(draft: Draft, node: Size) {
   require draft.is_pruned()
     and has_no_short_exception(draft.list)
     and root < node < draft.nodes.size
-  require draft.nodes[node].parent == root and not draft.nodes[node].marks.has_wildcard
+  require draft.nodes[node].parent == root and not draft.nodes[node].marks.all.has_wildcard
   require draft.label_of(node).size <= max_shortcut_size
 
   spec word = word_of(draft.label_of(node), 0)
@@ -244,7 +244,8 @@ proof fn a_shortcut_of_two_parts(draft: Draft, node: Size) {
   spec name = draft.names[node]
 
   require parent != root and draft.nodes[parent].parent == root
-  require draft.nodes[node].marks.is_ending and not draft.nodes[node].marks.has_wildcard
+  require draft.nodes[node].marks.all.is_ending and not draft.nodes[node].marks.all.has_wildcard
+  require not draft.nodes[node].marks.all.is_exception
   require draft.label_of(node).size + 1 + draft.label_of(parent).size <= max_shortcut_size
 
   claim draft.label_of(parent).size > 0

@@ -15,8 +15,8 @@ pub spec fn is_wild(list: [Listed], name: [u8]) -> Bool {
   (name.is_empty() or lists(list, :wildcard, name)) and not is_excepted(list, name)
 }
 
-// The marks that the tree stores.
-pub spec fn kept_marks(list: [Listed], name: [u8]) -> Marks {
+// The marks that a list needs, if it's only ever asked as a whole.
+pub spec fn needed_marks(list: [Listed], name: [u8]) -> Marks {
   opaque
 
   claim if name.is_empty() { result == Marks {} }
@@ -34,11 +34,48 @@ pub spec fn kept_marks(list: [Listed], name: [u8]) -> Marks {
   }
 }
 
+pub spec fn both_marks_of(list: [Listed], name: [u8]) -> BothMarks {
+  BothMarks { all: marks_of(list, name), registry: marks_of(in_scope(list, :registry_only), name) }
+}
+
+// The longest exception that a name is under, or the empty name if there's none.
+pub spec fn nearest_exception(list: [Listed], name: [u8]) -> [u8] {
+  decreases name.size
+  claim result.is_empty() != is_excepted(list, name)
+  claim result.is_empty() or lists(list, :exception, result)
+
+  if name.is_empty() or lists(list, :exception, name) { return name }
+  nearest_exception(list, parent_of(name))
+}
+
+// Whether this is the exception that overrides an ending or a wildcard that's kept for `name`.
+pub spec fn overrides(list: [Listed], exception: [u8], name: [u8]) -> Bool {
+  not exception.is_empty()
+    and nearest_exception(list, name) == exception
+    and needed_marks(in_scope(list, :registry_only), name).make_endings()
+}
+
+pub spec fn overrides_registry(list: [Listed], exception: [u8]) -> Bool {
+  any entry in list { overrides(list, exception, entry.name) }
+}
+
+// The marks that the tree stores.
+pub spec fn kept_marks(list: [Listed], name: [u8]) -> BothMarks {
+  opaque
+
+  needed = BothMarks {
+    all: needed_marks(list, name),
+    registry: needed_marks(in_scope(list, :registry_only), name),
+  }
+
+  both_marks_of(list, name).kept(needed, overrides_registry(list, name))
+}
+
 // Whether the tree needs a node for the name.
 pub spec fn leads_to_a_mark(list: [Listed], name: [u8]) -> Bool {
   opaque
   any entry in list {
-    is_under(entry.name, name) and kept_marks(list, entry.name) != Marks {}
+    is_under(entry.name, name) and kept_marks(list, entry.name) != BothMarks {}
   }
 }
 
@@ -73,12 +110,12 @@ pub proof fn builders_step(list: [Listed], name: [u8], walk: Walk, position: Siz
     and walk.has_read_all(list, parent_of(name))
     and position > walk.position
   claim walk.step(position, marks_of(list, name)).has_read_all(list, name)
-  claim walk.needed(marks_of(list, name)) == kept_marks(list, name)
+  claim walk.needed(marks_of(list, name)) == needed_marks(list, name)
 }
 
 pub proof fn querys_step(list: [Listed], name: [u8], walk: Walk, position: Size) {
   spec parent = parent_of(name)
-  spec next = walk.step(position, kept_marks(list, name))
+  spec next = walk.step(position, kept_marks(list, name).all)
 
   require not name.is_empty()
     and walk.has_read(list, parent)
@@ -100,7 +137,7 @@ pub proof fn every_name_has_an_ending(list: [Listed], name: [u8]) {
 
 pub proof fn a_dead_end_has_no_marks(list: [Listed], name: [u8]) {
   require not leads_to_a_mark(list, name)
-  claim kept_marks(list, name) == Marks {}
+  claim kept_marks(list, name) == BothMarks {}
 }
 
 proof fn under_the_parent_too(name: [u8], ending: [u8]) {

@@ -49,7 +49,7 @@ pub spec fn is_child(names: [[u8]], nodes: [Node], parent: Int, child: Int) -> B
 
 pub spec fn lets_through(filter: Filter, list: [Listed], name: [u8]) -> Bool {
   if parent_of(name).is_empty() {
-    filter.passes_all_under(name) or not kept_marks(list, name).has_wildcard
+    filter.passes_all_under(name) or not kept_marks(list, name).all.has_wildcard
   } else {
     filter.passes(sketch_for(name)) or name.size < min_sketched_size
   }
@@ -193,7 +193,7 @@ proof fn one_step_is_right(list: [Listed], walk: Walk, host: [u8], start: Int, e
   require has_part_at(host, start, end) and walk.position == min(end + 1, host.size)
 
   spec name = spelling(host[start..])
-  spec next = walk.step(start, kept_marks(list, name))
+  spec next = walk.step(start, kept_marks(list, name).all)
   claim is_right_so_far(list, next, host)
   claim if start == 0 or not leads_to_a_mark(list, name) {
     is_ending_start(list, host, next.ending)
@@ -217,7 +217,7 @@ proof fn stepping(tree: Tree, walk: Walk, host: [u8], node: Size, start: Int, en
   claim name == joined(part_spelling(host[start..end]), tree.names[node])
   claim every child in 0..tree.names.size {
     if tree.is_node_for(child, name) {
-      tree.has_walked(walk.step(start, kept_marks(tree.list, name)), host, child, start - 1)
+      tree.has_walked(walk.step(start, kept_marks(tree.list, name).all), host, child, start - 1)
     }
   }
 
@@ -309,7 +309,7 @@ proof fn the_filter_settles_it(tree: Tree, host: [u8], scan: Scan) {
   the_parent_comes_next(host, scan.last, host.size)
   ascii_is_spelled_by_folding(host, scan.last)
   prove parent_of(last).is_empty() and not tree.filter.passes_all_under(last)
-  prove not kept_marks(tree.list, last).has_wildcard by {
+  prove not kept_marks(tree.list, last).all.has_wildcard by {
     unfold misses_no_name(tree.filter, tree.list)
     if not leads_to_a_mark(tree.list, last) { rules.a_dead_end_has_no_marks(tree.list, last) }
   }
