@@ -10,7 +10,7 @@ import ./src/draft { Draft }
 import ./src/entry { Entry, Listed, listed_by }
 import ./src/label { is_same_name }
 import ./src/names { is_domain_name, is_nearest_start, without_final_dot }
-import ./src/rules { BothMarks }
+import ./src/rules { BothMarks, in_scope }
 import ./src/shape { first_child }
 import ./src/tree { Tree, is_ending_start }
 
@@ -43,6 +43,9 @@ spec fn Split.make_up(self, host: [u8]) -> Bool {
 
 // An entry is `:registry`, as `co.uk` is, or `:private`, as `github.io` is.
 pub type Section = entry.Section
+
+// A query goes by `:all_entries`, or by `:registry_only`, as if the list had no private entries.
+pub type Scope = rules.Scope
 
 pub type Problem = entry.Problem
 
@@ -106,22 +109,22 @@ pub fn Endings.parse(list: Str) -> Endings fails BadEntry {
 // Returns none if the host isn't a domain name, as with an IP address, an empty part, a port, or a
 // spelling that a URL parser would change, such as a wide letter or an invisible character.
 // A final dot is allowed, and stays on the ending and the site.
-pub inline fn Endings.split(self, host: Str) -> Split? {
+pub inline fn Endings.split(self, host: Str, scope: Scope = :all_entries) -> Split? {
   from host
   spec name = without_final_dot(host)
   claim (result is not none) == is_domain_name(name)
   claim if result is some(pieces) { pieces.make_up(host) }
 
-  // The ending is the one that the whole list gives.
+  // The ending is the one that the list's entries in this scope give, dropped or not.
   claim if result is some(pieces) {
-    is_ending_start(@listed(), name, host.size - pieces.ending.size)
+    is_ending_start(in_scope(@listed(), scope), name, host.size - pieces.ending.size)
   }
 
   claim never panics
   claim never allocates
   claim terminates
 
-  cuts = @tree.cuts(host)
+  cuts = @tree.cuts(scope, host)
   if cuts.ending < 0 { return none }
   ending = host[cuts.ending..]
   if cuts.site < 0 { return Split { subdomain: none, site: none, ending } }
@@ -133,22 +136,22 @@ pub inline fn Endings.split(self, host: Str) -> Split? {
 }
 
 // Returns the part of the host that one owner registered, or none if there's no such part.
-pub inline fn Endings.site(self, host: Str) -> Str? {
+pub inline fn Endings.site(self, host: Str, scope: Scope = :all_entries) -> Str? {
   from host
-  claim result == @split(host)?.site
+  claim result == @split(host, scope)?.site
   claim never panics
   claim never allocates
   claim terminates
 
-  (try @split(host)).site
+  (try @split(host, scope)).site
 }
 
 // Whether two hosts have the same owner. A host with no site, such as a bare ending or an IP
 // address, is the same site only as itself.
-pub inline fn Endings.is_same_site(self, a: Str, b: Str) -> Bool {
+pub inline fn Endings.is_same_site(self, a: Str, b: Str, scope: Scope = :all_entries) -> Bool {
   claim result
-    == if @site(a) is some(site) {
-      @site(b) is some(other) and is_same_name(site, other)
+    == if @site(a, scope) is some(site) {
+      @site(b, scope) is some(other) and is_same_name(site, other)
     } else {
       is_same_name(a, b)
     }
@@ -157,7 +160,7 @@ pub inline fn Endings.is_same_site(self, a: Str, b: Str) -> Bool {
   claim never allocates
   claim terminates
 
-  @tree.is_same_site(a, b)
+  @tree.is_same_site(scope, a, b)
 }
 
 // Returns the entries that were kept, sorted, in lower case and in their `xn--` forms. With a

@@ -1,53 +1,61 @@
 // What would hurt a browser's users, proved of the public calls. These are about hosts in ASCII,
 // which is how a URL parser gives them.
 
-import ./boundary { Endings }
+import ./boundary { Endings, Scope }
 import ./src/label { ascii_is_spelled_by_folding }
 import ./src/names {
   first_part_size, folded, has_allowed_bytes, has_no_empty_part, has_part_at, is_ascii,
   is_domain_name, is_start, is_under, without_final_dot,
 }
-import ./src/rules { is_match }
+import ./src/rules { in_scope, is_match }
 import ./src/tree
 
 // Say that `a` has a part at `owner`, just before a shared ending, and that no exception covers it.
 // Then every host of its site has that same part before that same ending.
-pub proof fn owners_stay_apart(endings: Endings, a: Str, b: Str, owner: Size, ending: Size) {
+pub proof fn owners_stay_apart(
+  endings: Endings,
+  scope: Scope,
+  a: Str,
+  b: Str,
+  owner: Size,
+  ending: Size,
+) {
+  spec list = in_scope(endings.listed(), scope)
   spec name = without_final_dot(a)
 
   require is_ascii(a) and is_ascii(b) and is_domain_name(name)
   require ending < name.size and has_part_at(name, owner, ending - 1)
-  require is_match(endings.listed(), folded(name)[ending..])
-  require every entry in endings.listed() {
+  require is_match(list, folded(name)[ending..])
+  require every entry in list {
     entry.kind is not :exception or not is_under(folded(name), entry.name)
   }
 
   spec at = b.size - (a.size - owner)
-  claim if endings.is_same_site(a, b) {
+  claim if endings.is_same_site(a, b, scope) {
     is_start(b, at) and a.bytes[owner..].equals_no_case_ascii(b.bytes[at..])
   }
 
-  if not endings.is_same_site(a, b) { return }
+  if not endings.is_same_site(a, b, scope) { return }
   a_name_is_under_its_last_parts(name, 0, ending)
-  rules.the_longest_match_wins(endings.listed(), folded(name), folded(name)[ending..])
+  rules.the_longest_match_wins(list, folded(name), folded(name)[ending..])
   ascii_is_spelled_by_folding(name, 0)
-  if endings.split(a) is some(pieces) {
+  if endings.split(a, scope) is some(pieces) {
     ascii_is_spelled_by_folding(name, a.size - pieces.ending.size)
-    if pieces.site is some(site) and endings.site(b) is some(other) {
+    if pieces.site is some(site) and endings.site(b, scope) is some(other) {
       alike_from_a_later_part(a, a.size - site.size, b, b.size - other.size, owner)
     }
   }
 }
 
 // Changing the case of a host's letters doesn't change whether it's split, or where.
-pub proof fn case_makes_no_difference(endings: Endings, a: Str, b: Str) {
+pub proof fn case_makes_no_difference(endings: Endings, scope: Scope, a: Str, b: Str) {
   require is_ascii(a) and is_ascii(b) and a.bytes.equals_no_case_ascii(b)
-  claim endings.split(a)?.ending.size == endings.split(b)?.ending.size
+  claim endings.split(a, scope)?.ending.size == endings.split(b, scope)?.ending.size
 
   (name, other) = (without_final_dot(a), without_final_dot(b))
   prove name.equals_no_case_ascii(other) and other.equals_no_case_ascii(name)
   if is_domain_name(name) { a_domain_name_in_any_case(name, other) }
-  if endings.split(a) is some(pieces) and endings.split(b) is some(other_pieces) {
+  if endings.split(a, scope) is some(pieces) and endings.split(b, scope) is some(other_pieces) {
     names.folding_ignores_only_case(name, other)
     ascii_is_spelled_by_folding(name, 0)
     ascii_is_spelled_by_folding(other, 0)

@@ -19,7 +19,8 @@ import ./names {
 }
 import ./nodes { Node, Nodes, are_in_key_order }
 import ./rules {
-  Marks, Walk, ending_of, has_no_short_exception, is_plain_ending, kept_marks, leads_to_a_mark,
+  Marks, Scope, Walk, ending_of, has_no_short_exception, in_scope, is_plain_ending, kept_marks,
+  leads_to_a_mark,
 }
 import ./scan { Scan, Starts, differ_near_the_end, is_same_piece, plainly_differ, scan_ordinary }
 import ./shape { Shape, first_child }
@@ -63,6 +64,8 @@ pub spec fn Cuts.are_right_for_host(self, list: [Listed], host: [u8]) -> Bool {
   if is_domain_name(name) { @are_right(list, name) } else { @site == -1 and @ending == -1 }
 }
 
+pub spec fn Tree.listed(self, scope: Scope) -> [Listed] { in_scope(@list, scope) }
+
 pub fn Tree.new(
   take shape: Shape,
   take nodes: Nodes,
@@ -79,28 +82,29 @@ pub fn Tree.new(
   Tree { shape, nodes, filter, shortcuts, list, names }
 }
 
-pub simd fn Tree.cuts(self, host: Str) -> Cuts {
-  claim result.are_right_for_host(@list, host)
+pub simd fn Tree.cuts(self, scope: Scope, host: Str) -> Cuts {
+  claim result.are_right_for_host(@listed(scope), host)
   claim never panics
 
-  scan = scan_ordinary(host) else return @general_cuts(host)
-  @scanned_cuts(host, scan)
+  scan = scan_ordinary(host) else return @general_cuts(scope, host)
+  @scanned_cuts(scope, host, scan)
 }
 
-pub simd fn Tree.is_same_site(self, a: Str, b: Str) -> Bool {
-  claim result == @has_same_general_site(a, b)
+pub simd fn Tree.is_same_site(self, scope: Scope, a: Str, b: Str) -> Bool {
+  claim result == @has_same_general_site(scope, a, b)
   claim never panics
 
   if plainly_differ(a, b) {
-    proof plainly_different_sites(@list, a, @cuts(a), b, @cuts(b))
+    proof plainly_different_sites(@listed(scope), a, @cuts(scope, a), b, @cuts(scope, b))
     return false
   }
 
-  scan = scan_ordinary(a) else return @has_same_general_site(a, b)
-  other = scan_ordinary(b) else return @has_same_general_site(a, b)
-  proof comparing_scans(self, a, scan, @cuts(a), b, other, @cuts(b))
+  scan = scan_ordinary(a) else return @has_same_general_site(scope, a, b)
+  other = scan_ordinary(b) else return @has_same_general_site(scope, a, b)
+  proof comparing_scans(self, scope, a, scan, @cuts(scope, a), b, other, @cuts(scope, b))
   if not is_same_piece(a.bytes[scan.second..], b.bytes[other.second..]) { return false }
-  not @filter.may_match(a, scan.second) or @has_same_ordinary_site(a, b, scan.starts, other.starts)
+  not @filter.may_match(a, scan.second)
+    or @has_same_ordinary_site(scope, a, b, scan.starts, other.starts)
 }
 
 pub fn Tree.size_in_bytes(self) -> Int {
@@ -112,6 +116,7 @@ pub fn Tree.size_in_bytes(self) -> Int {
 
 simd fn Tree.has_same_ordinary_site(
   self,
+  scope: Scope,
   a: Str,
   b: Str,
   a_starts: Starts,
@@ -119,89 +124,102 @@ simd fn Tree.has_same_ordinary_site(
 ) -> Bool {
   proved require is_ordinary(a, a_starts) and is_domain_name(a)
   proved require is_ordinary(b, b_starts) and is_domain_name(b)
-  claim result == have_one_site(a, @cuts(a).site, b, @cuts(b).site)
+  claim result == have_one_site(a, @cuts(scope, a).site, b, @cuts(scope, b).site)
   claim never panics
 
-  a_cuts = @ordinary_cuts(a, a_starts)
-  b_cuts = @ordinary_cuts(b, b_starts)
+  a_cuts = @ordinary_cuts(scope, a, a_starts)
+  b_cuts = @ordinary_cuts(scope, b, b_starts)
   proof {
-    only_one_cut_is_right(@list, a, a_cuts, @cuts(a))
-    only_one_cut_is_right(@list, b, b_cuts, @cuts(b))
-    comparing_folded_sites(@list, a, a_cuts, b, b_cuts)
+    only_one_cut_is_right(@listed(scope), a, a_cuts, @cuts(scope, a))
+    only_one_cut_is_right(@listed(scope), b, b_cuts, @cuts(scope, b))
+    comparing_folded_sites(@listed(scope), a, a_cuts, b, b_cuts)
   }
 
   if a_cuts.site < 0 or b_cuts.site < 0 { return is_same_piece(a, b) }
   is_same_piece(a.bytes[a_cuts.site..], b.bytes[b_cuts.site..])
 }
 
-fn Tree.has_same_general_site(self, a: Str, b: Str) -> Bool {
+fn Tree.has_same_general_site(self, scope: Scope, a: Str, b: Str) -> Bool {
   claim if is_ascii(a) and is_ascii(b) {
-    result == have_one_site(a, @cuts(a).site, b, @cuts(b).site)
+    result == have_one_site(a, @cuts(scope, a).site, b, @cuts(scope, b).site)
   }
 
   claim never panics
 
-  a_site = @cuts(a).site
+  a_site = @cuts(scope, a).site
   if a_site < 0 { return is_same_name(a, b) }
-  b_site = @cuts(b).site
+  b_site = @cuts(scope, b).site
   b_site >= 0 and is_same_name(a[a_site..], b[b_site..])
 }
 
-inline fn Tree.scanned_cuts(self, host: [u8], scan: Scan) -> Cuts {
+inline fn Tree.scanned_cuts(self, scope: Scope, host: [u8], scan: Scan) -> Cuts {
   proved require scan.is_of(host)
-  claim result.are_right(@list, host)
+  claim result.are_right(@listed(scope), host)
   claim never panics
 
-  if @filter.may_match(host, scan.second) { return @ordinary_cuts(host, scan.starts) }
+  if @filter.may_match(host, scan.second) { return @ordinary_cuts(scope, host, scan.starts) }
 
-  proof the_filter_settles_it(self, host, scan)
+  proof the_filter_settles_it(self, scope, host, scan)
   Cuts { site: scan.second, ending: scan.last }
 }
 
 // Begins as far down the tree as a shortcut leads.
-simd fn Tree.ordinary_cuts(self, host: [u8], starts: Starts) -> Cuts {
+simd fn Tree.ordinary_cuts(self, scope: Scope, host: [u8], starts: Starts) -> Cuts {
   proved require is_ordinary(host, starts)
-  claim result.are_right(@list, host)
+  claim result.are_right(@listed(scope), host)
   claim never panics
 
-  if host.size < 8 { return @walk_from(root, host.size, host, starts) }
+  if host.size < 8 { return @walk_from(scope, root, host.size, host, starts) }
 
   last = starts.last()
   proof the_part_before(host, starts, last)
   second = starts.last_before(last)
-  if @shortcut(host, second) is some(node) {
+  if @shortcut(scope, host, second) is some(node) {
     third = starts.last_before(second)
     if third >= 0 and @filter.may_have(host, third) {
-      return @walk_from(node, second, host, starts)
+      return @walk_from(scope, node, second, host, starts)
     }
 
-    proof a_shortcut_settles_it(self, host, third, second)
+    proof a_shortcut_settles_it(self, scope, host, third, second)
     return Cuts { site: third, ending: second }
   }
 
-  top = @shortcut(host, last) else return @walk_from(root, host.size, host, starts)
-  @walk_from(top, last, host, starts)
+  top = @shortcut(scope, host, last) else return @walk_from(scope, root, host.size, host, starts)
+  @walk_from(scope, top, last, host, starts)
 }
 
-inline fn Tree.shortcut(self, host: [u8], start: Int) -> Size? {
+inline fn Tree.shortcut(self, scope: Scope, host: [u8], start: Int) -> Size? {
   proved require is_name(host)
     and is_ascii(host)
     and is_start(host, start)
     and start < host.size
     and host.size >= 8
-  claim if result is some(node) { @is_plain_node_for(node, host, start) }
+  claim if result is some(node) { @is_plain_node_for(scope, node, host, start) }
   claim never panics
 
-  found = @shortcuts.find(word_at(host, start))
-  proof taking_a_shortcut(self, host, start, found)
-  found
+  node = try @shortcuts.find(word_at(host, start))
+  proof taking_a_shortcut(self, scope, host, start, node)
+
+  // It may lead to a private ending.
+  if scope is :registry_only and @nodes.marks(node, scope) != @nodes.marks(node, :all_entries) {
+    return none
+  }
+
+  node
 }
 
 // `first` is the root, or the node of an ending that has no wildcard and begins at `position`.
-simd fn Tree.walk_from(self, first: Size, position: Int, host: [u8], starts: Starts) -> Cuts {
+simd fn Tree.walk_from(
+  self,
+  scope: Scope,
+  first: Size,
+  position: Int,
+  host: [u8],
+  starts: Starts,
+) -> Cuts {
   proved require is_ordinary(host, starts)
-  proved require first == root or @is_plain_node_for(first, host, position)
-  claim result.are_right(@list, host)
+  proved require first == root or @is_plain_node_for(scope, first, host, position)
+  claim result.are_right(@listed(scope), host)
   claim never panics
 
   var walk = Walk.new(host.size), node = first, end = host.size
@@ -210,18 +228,18 @@ simd fn Tree.walk_from(self, first: Size, position: Int, host: [u8], starts: Sta
   }
 
   while end > 0 {
-    invariant @has_walked(walk, host, node, end)
+    invariant @has_walked(scope, walk, host, node, end)
     decreases end
 
     start = starts.last_before(end)
     proof the_part_ending_at(host, starts, end)
-    proof stepping(self, walk, host, node, start, end)
+    proof stepping(self, scope, walk, host, node, start, end)
     node = @ordinary_child(node, host, start, end) else {
       walk = walk.step(start, Marks {})
       break
     }
 
-    walk = walk.step(start, @nodes.marks(node, :all_entries))
+    walk = walk.step(start, @nodes.marks(node, scope))
     end = start - 1
   }
 
@@ -254,35 +272,35 @@ inline fn Tree.ordinary_child(self, parent: Size, host: [u8], start: Int, end: I
 }
 
 // Takes any text at all.
-simd fn Tree.general_cuts(self, host: Str) -> Cuts {
-  claim result.are_right_for_host(@list, host)
+simd fn Tree.general_cuts(self, scope: Scope, host: Str) -> Cuts {
+  claim result.are_right_for_host(@listed(scope), host)
   claim never panics
 
   if host.bytes.strip_suffix(".") is some(bare) and scan_ordinary(bare) is some(scan) {
-    return @scanned_cuts(bare, scan)
+    return @scanned_cuts(scope, bare, scan)
   }
 
   name = hosts.domain_name(host) else return Cuts { site: -1, ending: -1 }
-  ending = @ending_start(name)
+  ending = @ending_start(scope, name)
   Cuts { site: if ending == 0 { -1 } else { hosts.part_start(name, ending - 1) }, ending }
 }
 
-inline fn Tree.ending_start(self, name: Str) -> Int {
+inline fn Tree.ending_start(self, scope: Scope, name: Str) -> Int {
   proved require is_name(name)
-  claim is_ending_start(@list, name, result)
+  claim is_ending_start(@listed(scope), name, result)
   claim never panics
 
   var walk = Walk.new(name.size), node: Size = root, end = name.size
   while end > 0 {
-    invariant @has_walked(walk, name, node, end)
+    invariant @has_walked(scope, walk, name, node, end)
     decreases end
 
     start = hosts.part_start(name, end)
-    proof stepping(self, walk, name, node, start, end)
+    proof stepping(self, scope, walk, name, node, start, end)
 
     // A wildcard matches a part that isn't in the tree, but nothing further left can match.
     node = @child(node, name[start..end]) else return walk.step(start, Marks {}).ending
-    walk = walk.step(start, @nodes.marks(node, :all_entries))
+    walk = walk.step(start, @nodes.marks(node, scope))
     end = start - 1
   }
 

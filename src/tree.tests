@@ -16,5 +16,6 @@ test "the filter settles a host that no entry matches" {
 
 test "short endings have shortcuts" {
   tree = tree_of(["co.uk", "blogspot.com", "*.ck"])
-  expect tree.shortcut("shop.co.uk", 5) is not none and tree.shortcut("shop.com", 5) is not none
+  expect tree.shortcut(:all_entries, "shop.co.uk", 5) is not none
+    and tree.shortcut(:all_entries, "shop.com", 5) is not none
 }

@@ -1,11 +1,21 @@
+import boundary { Endings, Scope }
 import random
 import ./model
-import ./worlds { endings_of, entries_for, small_hosts, small_list }
+import ./worlds {
+  Sections, chain_count, chain_hosts, chain_sections, endings_of, entries_for, small_hosts,
+  small_sections,
+}
 
-fn expect_agreement(entries: [Text], hosts: [Text]) {
-  endings = endings_of(entries)
+fn expect_agreement(sections: Sections, hosts: [Text]) {
+  endings = sections.endings()
+  for scope in Scope.all {
+    expect_pieces(endings, scope, sections.in_scope(scope), hosts)
+  }
+}
+
+fn expect_pieces(endings: Endings, scope: Scope, entries: [Text], hosts: [Text]) {
   for host in hosts {
-    split = endings.split(host) else panic("{host} wasn't split")
+    split = endings.split(host, scope) else panic("{host} wasn't split")
     expect split.ending == model.ending_of(entries, host)
     expect split.site == model.site_of(entries, host)
     if split.subdomain is some(subdomain) {
@@ -25,12 +35,19 @@ test "every list of entries along one name agrees with the model" {
       if ((chosen >> i) & 1) == 1 { list.push(entry) }
     }
 
-    expect_agreement(list, hosts)
+    expect_pieces(endings_of(list), :all_entries, list, hosts)
   }
 }
 
+test "so does every way to share them between the sections" {
+  set_time_limit(120s)
+  for number in 0..chain_count { expect_agreement(chain_sections(number), chain_hosts) }
+}
+
 test "a small list agrees with the model" (seed: u32) {
-  expect_agreement(small_list(seed), small_hosts)
+  sections = small_sections(seed)
+  expect_agreement(Sections { ..sections, private: [] }, small_hosts)
+  expect_agreement(sections, small_hosts)
 }
 
 test "a wide tree agrees with the model" {
@@ -43,18 +60,26 @@ test "a wide tree agrees with the model" {
   }
 
   entries = entries_for(known).filter(_ => rng.below(5) == 0)
-  expect_agreement(entries, known + known.map(name => "w.x.{name.upper_ascii()}"))
+  expect_agreement(
+    Sections.dealt(entries, edit rng),
+    known + known.map(name => "w.x.{name.upper_ascii()}"),
+  )
 }
 
-test "hosts are the same site exactly when the model gives them one owner" (seed: u32) {
-  entries = small_list(seed)
-  endings = endings_of(entries)
+test "hosts are the same site exactly when the model gives them one owner" (
+  seed: u32,
+  scope: Scope,
+) {
+  sections = small_sections(seed)
+  entries = sections.in_scope(scope)
+  endings = sections.endings()
   owners = small_hosts.map(host => model.site_of(entries, host) else "nobody at {host}")
   var rng = random.new(seed)
   for _ in 0..5 {
     i = rng.below(small_hosts.size)
     for j, other in small_hosts {
-      expect endings.is_same_site(small_hosts[i], other.upper_ascii()) == (owners[i] == owners[j])
+      expect endings.is_same_site(small_hosts[i], other.upper_ascii(), scope)
+        == (owners[i] == owners[j])
     }
   }
 }

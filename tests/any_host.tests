@@ -1,11 +1,20 @@
 // Compares the package with the plain version, on hosts of every size and spelling.
 
+import boundary { Endings, Scope }
 import random { Rng }
 import ./plain
-import ./worlds { endings_of }
+import ./worlds { Sections, endings_of }
 
 fn expect_plain_answers(entries: [Text], hosts: [Text]) {
-  endings = endings_of(entries)
+  var rng = random.new(hosts.size)
+  sections = Sections.dealt(entries, edit rng)
+  endings = sections.endings()
+  for scope in Scope.all {
+    expect_plain_sites(endings, scope, sections.in_scope(scope), hosts)
+  }
+}
+
+fn expect_plain_sites(endings: Endings, scope: Scope, entries: [Text], hosts: [Text]) {
   spelled = entries.map(entry => {
     "{if entry.starts_with("!") { "!" } else { "" }}{plain.spelled(entry.trim_prefix("!"))}"
   })
@@ -13,13 +22,13 @@ fn expect_plain_answers(entries: [Text], hosts: [Text]) {
   owners = hosts.map(host => plain.owner(spelled, host))
   for i, host in hosts {
     for j in max(0, i - 8)..min(i + 8, hosts.size) {
-      expect (host, hosts[j], endings.is_same_site(host, hosts[j]))
+      expect (host, hosts[j], endings.is_same_site(host, hosts[j], scope))
         == (host, hosts[j], owners[i] == owners[j])
     }
 
     count = plain.ending_parts(spelled, host)
-    expect (host, endings.split(host) is none) == (host, count is none)
-    split = endings.split(host) else continue
+    expect (host, endings.split(host, scope) is none) == (host, count is none)
+    split = endings.split(host, scope) else continue
     expect split.ending == plain.last_parts(host, count else 0)
     expect split.site == plain.last_parts(host, (count else 0) + 1)
     expect (split.subdomain.map(it => "{it}.") else "") + (split.site else split.ending) == host

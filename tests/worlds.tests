@@ -1,7 +1,7 @@
 // Lists and hosts made of so few parts that they often overlap.
 
-import boundary { Endings }
-import random
+import boundary { Endings, Scope }
+import random { Rng }
 
 pub fn endings_of(entries: [Text], private: [Text] = []) -> Endings {
   Endings(entries.map(entry => entry[..]), private.map(entry => entry[..]))
@@ -36,6 +36,20 @@ pub fn small_list(seed: u32) -> List<Text> {
 pub data Sections { registry: List<Text>, private: List<Text> }
 
 pub fn Sections.endings(self) -> Endings { endings_of(@registry, @private) }
+
+pub fn Sections.in_scope(self, scope: Scope) -> List<Text> {
+  if scope is :all_entries { @registry + @private } else { @registry }
+}
+
+// Puts each entry in one section or the other.
+pub fn Sections.dealt(entries: [Text], edit rng: Rng) -> Sections {
+  var sections = Sections { registry: [], private: [] }
+  for entry in entries {
+    if rng.chance(0.6) { sections.registry.push(entry) } else { sections.private.push(entry) }
+  }
+
+  sections
+}
 
 pub fn small_sections(seed: u32) -> Sections {
   Sections { registry: small_list(seed), private: small_list(~seed) }

@@ -77,7 +77,7 @@ proof fn a_kept_node_keeps_its_parent(draft: Draft, node: Int) {
 
   naming(draft, node)
   if parent != root and not leads_to_a_mark(draft.list, draft.names[parent]) {
-    rules.nothing_changes_past_a_dead_end(draft.list, draft.names[node])
+    rules.nothing_changes_past_a_dead_end(draft.list, :all_entries, draft.names[node])
   }
 }
 

@@ -90,13 +90,21 @@ pub spec fn is_plain_ending(list: [Listed], name: [u8]) -> Bool {
   ending_of(list, name) == name and not is_wild(list, name)
 }
 
-// A query may miss an exception that was dropped. That does no harm, since everything but another
-// exception is dropped below one.
+// A walk may miss an exception that was dropped. `Walk.is_guarded` says why that does no harm.
 pub spec fn Walk.has_read(self, list: [Listed], name: [u8]) -> Bool {
   opaque
   @is_under_wildcard == is_wild(list, name)
     and (is_excepted(list, name) or not @is_under_exception)
     and (@ending == @position) == (ending_of(list, name) == name)
+}
+
+// The only endings and wildcards that are kept under an exception are registry entries under a
+// private one, and a query by all entries has read that exception.
+pub spec fn Walk.is_guarded(self, list: [Listed], scope: Scope, name: [u8]) -> Bool {
+  opaque
+  scope is :registry_only
+    or @is_under_exception
+    or not overrides_registry(list, nearest_exception(list, name))
 }
 
 // The builder misses none.
@@ -113,15 +121,17 @@ pub proof fn builders_step(list: [Listed], name: [u8], walk: Walk, position: Siz
   claim walk.needed(marks_of(list, name)) == needed_marks(list, name)
 }
 
-pub proof fn querys_step(list: [Listed], name: [u8], walk: Walk, position: Size) {
+pub proof fn querys_step(whole: [Listed], scope: Scope, name: [u8], walk: Walk, position: Size) {
+  spec list = in_scope(whole, scope)
   spec parent = parent_of(name)
-  spec next = walk.step(position, kept_marks(list, name).all)
+  spec next = walk.step(position, kept_marks(whole, name).in_scope(scope))
 
   require not name.is_empty()
     and walk.has_read(list, parent)
+    and walk.is_guarded(whole, scope, parent)
     and position < walk.position <= walk.ending
 
-  claim next.has_read(list, name)
+  claim next.has_read(list, name) and next.is_guarded(whole, scope, name)
   claim (next.ending == position and ending_of(list, name) == name)
     or (next.ending == walk.position and ending_of(list, name) == parent)
     or (next.ending == walk.ending and ending_of(list, name) == ending_of(list, parent))
@@ -148,10 +158,10 @@ proof fn under_the_parent_too(name: [u8], ending: [u8]) {
   if name != ending { under_the_parent_too(parent_of(name), ending) }
 }
 
-pub proof fn nothing_changes_past_a_dead_end(list: [Listed], name: [u8]) {
+pub proof fn nothing_changes_past_a_dead_end(list: [Listed], scope: Scope, name: [u8]) {
   require not parent_of(name).is_empty() and not leads_to_a_mark(list, parent_of(name))
   claim not leads_to_a_mark(list, name)
-    and ending_of(list, name) == ending_of(list, parent_of(name))
+    and ending_of(in_scope(list, scope), name) == ending_of(in_scope(list, scope), parent_of(name))
 
   prove every entry in list {
     if is_under(entry.name, name) { is_under(entry.name, parent_of(name)) }
@@ -160,7 +170,8 @@ pub proof fn nothing_changes_past_a_dead_end(list: [Listed], name: [u8]) {
   }
 }
 
-pub proof fn a_plain_ending_stands(list: [Listed], name: [u8]) {
-  require is_plain_ending(list, parent_of(name)) and not leads_to_a_mark(list, name)
-  claim ending_of(list, name) == parent_of(name)
+pub proof fn a_plain_ending_stands(list: [Listed], scope: Scope, name: [u8]) {
+  require is_plain_ending(in_scope(list, scope), parent_of(name))
+    and not leads_to_a_mark(list, name)
+  claim ending_of(in_scope(list, scope), name) == parent_of(name)
 }

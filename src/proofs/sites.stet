@@ -108,6 +108,7 @@ proof fn alike_ends_have_alike_parts(a: [u8], scan: Scan, i: Int, b: [u8], other
 // Hosts of one site share their last two parts, and that's enough if the filter settles them.
 proof fn comparing_scans(
   tree: Tree,
+  scope: Scope,
   a: [u8],
   scan: Scan,
   a_cuts: Cuts,
@@ -115,8 +116,8 @@ proof fn comparing_scans(
   other: Scan,
   b_cuts: Cuts,
 ) {
-  require scan.is_of(a) and a_cuts.are_right(tree.list, a)
-  require other.is_of(b) and b_cuts.are_right(tree.list, b)
+  require scan.is_of(a) and a_cuts.are_right(tree.listed(scope), a)
+  require other.is_of(b) and b_cuts.are_right(tree.listed(scope), b)
 
   spec end_alike = folded(a[scan.second..]) == folded(b[other.second..])
   spec is_same = have_one_site(a, a_cuts.site, b, b_cuts.site)
@@ -126,7 +127,7 @@ proof fn comparing_scans(
 
   scanned_is_ordinary(a, scan)
   scanned_is_ordinary(b, other)
-  comparing_folded_sites(tree.list, a, a_cuts, b, b_cuts)
+  comparing_folded_sites(tree.listed(scope), a, a_cuts, b, b_cuts)
   prove folded(a[scan.second..]) == folded(a)[scan.second..]
   prove folded(b[other.second..]) == folded(b)[other.second..]
   prove if is_same { end_alike } by {
@@ -137,8 +138,15 @@ proof fn comparing_scans(
 
   if end_alike and not tree.filter.may_match(a, scan.second) {
     alike_ends_have_alike_parts(a, scan, scan.second, b, other, other.second)
-    the_filter_settles_it(tree, a, scan)
-    only_one_cut_is_right(tree.list, a, a_cuts, Cuts { site: scan.second, ending: scan.last })
-    only_one_cut_is_right(tree.list, b, b_cuts, Cuts { site: other.second, ending: other.last })
+    the_filter_settles_it(tree, scope, a, scan)
+    only_one_cut_is_right(tree.listed(scope), a, a_cuts, Cuts {
+      site: scan.second,
+      ending: scan.last,
+    })
+
+    only_one_cut_is_right(tree.listed(scope), b, b_cuts, Cuts {
+      site: other.second,
+      ending: other.last,
+    })
   }
 }

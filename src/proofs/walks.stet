@@ -63,10 +63,12 @@ pub spec fn misses_no_name(filter: Filter, list: [Listed]) -> Bool {
 }
 
 pub spec fn is_shortcut_to(list: [Listed], word: u64, name: [u8]) -> Bool {
+  marks = kept_marks(list, name)
   0 < name.size <= max_shortcut_size
     and folded(name) == name
     and word == word_of(name, 0)
     and is_plain_ending(list, name)
+    and (marks.registry != marks.all or is_plain_ending(in_scope(list, :registry_only), name))
 }
 
 pub spec fn lead_to_plain_endings(shortcuts: Shortcuts, list: [Listed], names: [[u8]]) -> Bool {
@@ -105,22 +107,23 @@ spec fn Tree.is_result_for(self, found: Size?, name: [u8]) -> Bool {
   if found is some(node) { @is_node_for(node, name) } else { not leads_to_a_mark(@list, name) }
 }
 
-spec fn Tree.is_plain_node_for(self, node: Int, host: [u8], start: Int) -> Bool {
+spec fn Tree.is_plain_node_for(self, scope: Scope, node: Int, host: [u8], start: Int) -> Bool {
   is_start(host, start)
     and start < host.size
     and root < node < @names.size
     and @names[node] == spelling(host[start..])
-    and is_plain_ending(@list, @names[node])
+    and is_plain_ending(@listed(scope), @names[node])
 }
 
 // The walk has reached `node`, and the next part ends at `end`.
-spec fn Tree.has_walked(self, walk: Walk, host: [u8], node: Int, end: Int) -> Bool {
-  is_right_so_far(@list, walk, host)
+spec fn Tree.has_walked(self, scope: Scope, walk: Walk, host: [u8], node: Int, end: Int) -> Bool {
+  is_right_so_far(@listed(scope), walk, host)
+    and walk.is_guarded(@list, scope, spelling(host[walk.position..]))
     and 0 <= node < @names.size
     and @names[node] == spelling(host[walk.position..])
     and (node == root) == (walk.position == host.size)
     and end == walk.position - Int(node != root)
-    and (end > 0 or is_ending_start(@list, host, walk.ending))
+    and (end > 0 or is_ending_start(@listed(scope), host, walk.ending))
 }
 
 spec fn is_right_so_far(list: [Listed], walk: Walk, host: [u8]) -> Bool {
@@ -173,43 +176,68 @@ proof fn the_parent_comes_next(host: [u8], start: Int, end: Int) {
   spelling_a_part(host, start, end)
 }
 
-proof fn nothing_matches_further_left(list: [Listed], host: [u8], from: Int, start: Int) {
+proof fn nothing_matches_further_left(
+  list: [Listed],
+  scope: Scope,
+  host: [u8],
+  from: Int,
+  start: Int,
+) {
   require is_name(host) and is_start(host, from) and is_start(host, start) and from <= start
   require not leads_to_a_mark(list, spelling(host[start..]))
   decreases start - from
   claim not leads_to_a_mark(list, spelling(host[from..]))
-  claim ending_of(list, spelling(host[from..])) == ending_of(list, spelling(host[start..]))
+  claim ending_of(in_scope(list, scope), spelling(host[from..]))
+    == ending_of(in_scope(list, scope), spelling(host[start..]))
 
   if from < start {
     end = from + first_part_size(host[from..])
     the_parent_comes_next(host, from, end)
-    nothing_matches_further_left(list, host, end + 1, start)
-    rules.nothing_changes_past_a_dead_end(list, spelling(host[from..]))
+    nothing_matches_further_left(list, scope, host, end + 1, start)
+    rules.nothing_changes_past_a_dead_end(list, scope, spelling(host[from..]))
   }
 }
 
-proof fn one_step_is_right(list: [Listed], walk: Walk, host: [u8], start: Int, end: Int) {
-  require is_name(host) and has_no_short_exception(list) and is_right_so_far(list, walk, host)
+proof fn one_step_is_right(
+  whole: [Listed],
+  scope: Scope,
+  walk: Walk,
+  host: [u8],
+  start: Int,
+  end: Int,
+) {
+  spec list = in_scope(whole, scope)
+
+  require is_name(host) and has_no_short_exception(whole) and is_right_so_far(list, walk, host)
   require has_part_at(host, start, end) and walk.position == min(end + 1, host.size)
+  require walk.is_guarded(whole, scope, spelling(host[walk.position..]))
 
   spec name = spelling(host[start..])
-  spec next = walk.step(start, kept_marks(list, name).all)
-  claim is_right_so_far(list, next, host)
-  claim if start == 0 or not leads_to_a_mark(list, name) {
+  spec next = walk.step(start, kept_marks(whole, name).in_scope(scope))
+  claim is_right_so_far(list, next, host) and next.is_guarded(whole, scope, name)
+  claim if start == 0 or not leads_to_a_mark(whole, name) {
     is_ending_start(list, host, next.ending)
   }
 
   the_parent_comes_next(host, start, end)
 
   // This is where dropping is shown to change nothing.
-  rules.querys_step(list, name, walk, start)
+  rules.querys_step(whole, scope, name, walk, start)
   rules.every_name_has_an_ending(list, name)
-  if not leads_to_a_mark(list, name) { nothing_matches_further_left(list, host, 0, start) }
+  if not leads_to_a_mark(whole, name) { nothing_matches_further_left(whole, scope, host, 0, start) }
 }
 
-proof fn stepping(tree: Tree, walk: Walk, host: [u8], node: Size, start: Int, end: Int) {
+proof fn stepping(
+  tree: Tree,
+  scope: Scope,
+  walk: Walk,
+  host: [u8],
+  node: Size,
+  start: Int,
+  end: Int,
+) {
   require is_name(host)
-    and tree.has_walked(walk, host, node, end)
+    and tree.has_walked(scope, walk, host, node, end)
     and is_nearest_start(host, start, end)
 
   spec name = spelling(host[start..])
@@ -217,15 +245,21 @@ proof fn stepping(tree: Tree, walk: Walk, host: [u8], node: Size, start: Int, en
   claim name == joined(part_spelling(host[start..end]), tree.names[node])
   claim every child in 0..tree.names.size {
     if tree.is_node_for(child, name) {
-      tree.has_walked(walk.step(start, kept_marks(tree.list, name).all), host, child, start - 1)
+      tree.has_walked(
+        scope,
+        walk.step(start, kept_marks(tree.list, name).in_scope(scope)),
+        host,
+        child,
+        start - 1,
+      )
     }
   }
 
   claim leads_to_a_mark(tree.list, name)
-    or is_ending_start(tree.list, host, walk.step(start, Marks {}).ending)
+    or is_ending_start(tree.listed(scope), host, walk.step(start, Marks {}).ending)
 
   spelling_a_part(host, start, end)
-  one_step_is_right(tree.list, walk, host, start, end)
+  one_step_is_right(tree.list, scope, walk, host, start, end)
   if not leads_to_a_mark(tree.list, name) { rules.a_dead_end_has_no_marks(tree.list, name) }
 }
 
@@ -283,27 +317,27 @@ proof fn the_filter_rules_it_out(tree: Tree, host: [u8], start: Int, end: Int) {
   ascii_is_spelled_by_folding(host, start)
 }
 
-proof fn a_shortcut_settles_it(tree: Tree, host: [u8], site: Int, ending: Int) {
+proof fn a_shortcut_settles_it(tree: Tree, scope: Scope, host: [u8], site: Int, ending: Int) {
   require is_name(host) and is_ascii(host) and is_start(host, ending)
-  require is_plain_ending(tree.list, spelling(host[ending..]))
+  require is_plain_ending(tree.listed(scope), spelling(host[ending..]))
   require ending == 0
     or (has_part_at(host, site, ending - 1)
       and site <= host.size - min_sketched_size
       and not tree.filter.passes(sketch_for(folded(host)[site..])))
-  claim is_ending_start(tree.list, host, ending)
+  claim is_ending_start(tree.listed(scope), host, ending)
 
   if ending > 0 {
     the_filter_rules_it_out(tree, host, site, ending - 1)
     the_parent_comes_next(host, site, ending - 1)
-    rules.a_plain_ending_stands(tree.list, spelling(host[site..]))
-    nothing_matches_further_left(tree.list, host, 0, site)
+    rules.a_plain_ending_stands(tree.list, scope, spelling(host[site..]))
+    nothing_matches_further_left(tree.list, scope, host, 0, site)
   }
 }
 
-proof fn the_filter_settles_it(tree: Tree, host: [u8], scan: Scan) {
+proof fn the_filter_settles_it(tree: Tree, scope: Scope, host: [u8], scan: Scan) {
   require scan.is_of(host) and not tree.filter.passes(sketch_for(folded(host)[scan.second..]))
   require not tree.filter.passes_all_under(folded(host)[scan.last..])
-  claim Cuts { site: scan.second, ending: scan.last }.are_right(tree.list, host)
+  claim Cuts { site: scan.second, ending: scan.last }.are_right(tree.listed(scope), host)
 
   last = spelling(host[scan.last..])
   the_parent_comes_next(host, scan.last, host.size)
@@ -314,18 +348,19 @@ proof fn the_filter_settles_it(tree: Tree, host: [u8], scan: Scan) {
     if not leads_to_a_mark(tree.list, last) { rules.a_dead_end_has_no_marks(tree.list, last) }
   }
 
-  a_shortcut_settles_it(tree, host, scan.second, scan.last)
+  a_shortcut_settles_it(tree, scope, host, scan.second, scan.last)
 }
 
-proof fn taking_a_shortcut(tree: Tree, host: [u8], start: Int, found: Size?) {
+proof fn taking_a_shortcut(tree: Tree, scope: Scope, host: [u8], start: Int, node: Size) {
   require is_name(host) and is_ascii(host) and is_start(host, start) and start < host.size
-  require found == tree.shortcuts.find(word_of(host, start))
-  claim if found is some(node) { tree.is_plain_node_for(node, host, start) }
+  require tree.shortcuts.find(word_of(host, start)) == node
+  claim node < tree.nodes.pushed.size
 
-  if found is some(node) {
-    prove byte_of(word_of(host, start), 0) != 0
-    prove node < tree.names.size
-      and is_shortcut_to(tree.list, word_of(host, start), tree.names[node])
-    ascii_is_spelled_by_folding(host, start)
-  }
+  spec marks = tree.nodes.pushed[node].marks
+  claim if marks.in_scope(scope) == marks.all { tree.is_plain_node_for(scope, node, host, start) }
+
+  prove byte_of(word_of(host, start), 0) != 0
+  prove node < tree.names.size and is_shortcut_to(tree.list, word_of(host, start), tree.names[node])
+  prove is_node_of(tree.list, tree.names, tree.nodes.pushed, tree.shape.child_counts, node)
+  ascii_is_spelled_by_folding(host, start)
 }
