@@ -15,6 +15,8 @@ import ./src/shape { first_child }
 import ./src/tree { Tree, is_ending_start }
 
 const line_ends = ascii_set("\r\n")
+const begin_marker = "// ===BEGIN PRIVATE DOMAINS==="
+const end_marker = "// ===END PRIVATE DOMAINS==="
 
 // A list of endings, as a tree that's read from a name's last part to its first.
 pub type Endings { tree: Tree }
@@ -86,21 +88,39 @@ pub fn Endings.new(entries: [Str], private: [Str] = []) -> Endings fails BadEntr
 }
 
 // Reads the Public Suffix List's format: an entry on each line, blank lines and `//` comments.
+// An entry is private if it's between a BEGIN marker and an END marker.
 pub fn Endings.parse(list: Str) -> Endings fails BadEntry {
-  claim if succeeds { result.listed() == listed_in(list) }
+  claim if succeeds { result.listed() == listed_in(list, :registry) }
 
   var draft = Draft.new(), rest = list, number = 1
+  var section: Section = :registry, begin_number = 0
   loop {
-    invariant draft.is_open() and draft.list + listed_in(rest) == listed_in(list)
+    invariant draft.is_open()
+      and draft.list + listed_in(rest, section) == listed_in(list, :registry)
     decreases rest.size
 
     (line, after) = rest.cut_in(line_ends)
 
     // Any line may have a byte order mark, since a list may be several files joined together.
-    text = unicode.trim(line.trim_prefix("\u{feff}").cut_text("//").0)
-    if not text.is_empty() { draft.add(read_entry(text, number), :registry) }
+    written = line.trim_prefix("\u{feff}")
+    text = unicode.trim(written.cut_text("//").0)
+    if not text.is_empty() { draft.add(read_entry(text, number), section) }
+    if section_after(written) is some(next) {
+      if next == section {
+        fail BadEntry { line: number, text: unicode.trim(written), problem: :bad_section }
+      }
+
+      section = next
+      if section is :private { begin_number = number }
+    }
+
     if not rest.bytes[line.size..].starts_with("\r\n") { number += 1 }
     rest = after else break
+  }
+
+  // The list may have been cut short, and lost some endings.
+  if section is :private {
+    fail BadEntry { line: begin_number, text: begin_marker, problem: :bad_section }
   }
 
   Endings { tree: draft.pack() }
@@ -194,16 +214,33 @@ pub fn Endings.entries(self, section: Section? = none) -> List<Text> {
 // The size of the tree's arrays, with its filter and shortcuts.
 pub fn Endings.size_in_bytes(self) -> Int { @tree.size_in_bytes() }
 
-spec fn listed_in(list: Str) -> List<Listed> {
+// `section` is the one that the first line is in.
+spec fn listed_in(list: Str, section: Section) -> List<Listed> {
   decreases list.size
 
   (line, after) = list.cut_in(line_ends)
-  if after is some(rest) { listed_on(line) + listed_in(rest) } else { listed_on(line) }
+  rest = after else return listed_on(line, section)
+  whole = unicode.trim(line.trim_prefix("\u{feff}"))
+  next: Section = if whole == begin_marker {
+    :private
+  } else if whole == end_marker {
+    :registry
+  } else {
+    section
+  }
+
+  listed_on(line, section) + listed_in(rest, next)
 }
 
-spec fn listed_on(line: Str) -> List<Listed> {
+spec fn listed_on(line: Str, section: Section) -> List<Listed> {
   text = unicode.trim(line.trim_prefix("\u{feff}").cut_text("//").0)
-  if text.is_empty() { [] } else { [listed_by(text, :registry)] }
+  if text.is_empty() { [] } else { [listed_by(text, section)] }
+}
+
+// Returns none if the line isn't a marker.
+fn section_after(line: Str) -> Section? {
+  text = unicode.trim(line)
+  if text == begin_marker { :private } else if text == end_marker { :registry } else { none }
 }
 
 fn read_entry(text: Str, line: Int) -> Entry fails BadEntry {

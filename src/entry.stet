@@ -67,6 +67,7 @@ pub table Problem    | reason: Str {
   short_exception    | "is an exception of one part, which would leave no ending"
   address            | "ends in a number, as only an IP address does"
   unsafe_spelling    | "would miss a URL's hosts as it's spelled, so write it in its ASCII form"
+  bad_section        | "doesn't pair up, as each private section's BEGIN and END have to"
 }
 
 pub fn Entry.parse(text: Str) -> Entry fails Problem {

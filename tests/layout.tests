@@ -47,3 +47,31 @@ test "every line's entry is read, and a bad one is reported by its line" (lines:
   expect Endings.parse(text).entries() == entries.sorted()
   expect Endings.parse("{text}co..uk") fails BadEntry { line, .. } and line == line_count + 1
 }
+
+test "each entry is in the section that the markers give it" (lines: List<Line>) {
+  var text = "", registry = List<Text>(), private = List<Text>(), is_private = false
+  for i, line in lines {
+    var words: Text = "entry{i}.uk"
+    if not line.has_entry {
+      is_private = not is_private
+      words = "// ==={if is_private { "BEGIN" } else { "END" }} PRIVATE DOMAINS==="
+    } else if is_private {
+      private.push(words)
+    } else {
+      registry.push(words)
+    }
+
+    mark = if line.has_mark { "\u{feff}" } else { "" }
+    text.add("{mark}{padding(line.before)}{words}{padding(line.after)}{line.end.text}")
+  }
+
+  if is_private {
+    expect Endings.parse(text) fails BadEntry { line, problem: :bad_section, .. }
+      and lines.find_last_where(it => not it.has_entry) == line - 1
+    text.add("// ===END PRIVATE DOMAINS===")
+  }
+
+  endings = Endings.parse(text)
+  expect endings.entries(:registry) == registry.sorted()
+  expect endings.entries(:private) == private.sorted()
+}

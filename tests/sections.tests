@@ -2,8 +2,16 @@
 
 import boundary { BadEntry, Endings, Split }
 
+const begin = "// ===BEGIN PRIVATE DOMAINS==="
+const end = "// ===END PRIVATE DOMAINS==="
+
+// Puts each word on a line, with the markers in place of BEGIN and END.
+fn list_of(words: Str) -> Text {
+  words.replace(" ", "\n").replace("BEGIN", begin).replace("END", end)
+}
+
 fn sample() -> Endings {
-  Endings(["com", "io", "co.uk", "*.ck", "!www.ck"], ["github.io", "*.cloud.co.uk", "lan"])
+  Endings.parse(list_of("com io co.uk *.ck !www.ck BEGIN github.io *.cloud.co.uk lan END"))
 }
 
 test "a private ending counts unless the question is by registry entries alone" {
@@ -46,4 +54,54 @@ test "a single list is all registry entries" {
 
 test "a private exception overrides a registry's ending of two parts" {
   expect Endings(["co.uk"], ["!co.uk"]).site("www.shop.co.uk") == "co.uk"
+}
+
+fn refusal(words: Str) -> (Int, boundary.Problem)? {
+  _ = Endings.parse(list_of(words)) catch bad { return (bad.line, bad.problem) }
+  none
+}
+
+test refusal {
+  "BEGIN END BEGIN END"  => none
+  "com END"              => (2, :bad_section)
+  "com BEGIN a.io"       => (2, :bad_section)
+  "BEGIN a.io BEGIN END" => (3, :bad_section)
+  "BEGIN END END"        => (3, :bad_section)
+  "BEGIN END BEGIN"      => (3, :bad_section)
+  "BEGIN a..io"          => (2, :empty_part)
+  "a..io END"            => (1, :empty_part)
+  "END a..io"            => (1, :bad_section)
+}
+
+test "a bad marker is reported with its text" {
+  marker = each(begin, end)
+  expect Endings.parse("com\r\n \t{marker} \r\n") fails BadEntry { line: 2, text, .. }
+    and text == marker
+}
+
+test "a list may have several private sections, however it's laid out" {
+  list = list_of("BEGIN a.io END b.io BEGIN c.io END")
+    .replace("// ", each("// ", " \t// ", "\u{feff}\u{a0}// "))
+    .replace("\n", each("\n", "\r\n", "\r", "  \r\n"))
+  endings = Endings.parse(list)
+  expect endings.entries(:registry) == ["b.io"] and endings.entries(:private) == ["a.io", "c.io"]
+}
+
+test "a marker after an entry is a comment" {
+  expect Endings.parse("a.io {begin}\nb.io").entries(:registry) == ["a.io", "b.io"]
+}
+
+test "so is a line that's only like a marker" {
+  marker = each(begin, end)
+  line = each(
+    marker.lower_ascii(),
+    marker.replace("// ", "//"),
+    marker.replace("// ", "//  "),
+    marker.replace("PRIVATE", "ICANN"),
+    "/{marker}",
+    "{marker}=",
+    "{marker} // More",
+  )
+  expect Endings.parse("{line}\na.io").entries(:registry) == ["a.io"]
+  expect Endings.parse("{begin}\n{line}\na.io\n{end}").entries(:private) == ["a.io"]
 }
