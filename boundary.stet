@@ -8,9 +8,9 @@ must only panic explicitly
 import unicode
 import ./src/draft { Draft }
 import ./src/entry { Entry, Listed, listed_by }
-import ./src/label { is_same_name }
+import ./src/label { is_same_name, spelling }
 import ./src/names { is_domain_name, is_nearest_start, without_final_dot }
-import ./src/rules { BothMarks, in_scope }
+import ./src/rules { BothMarks, in_scope, origin_of }
 import ./src/shape { first_child }
 import ./src/tree { Tree, is_ending_start }
 
@@ -48,6 +48,10 @@ pub type Section = entry.Section
 
 // A query goes by `:all_entries`, or by `:registry_only`, as if the list had no private entries.
 pub type Scope = rules.Scope
+
+// An ending is `:unlisted` if no entry matches the host. It's `:registry` if a registry entry does,
+// and registry entries alone give the same ending. Otherwise it's `:private`.
+pub type Origin = rules.Origin
 
 pub type Problem = entry.Problem
 
@@ -183,6 +187,23 @@ pub inline fn Endings.is_same_site(self, a: Str, b: Str, scope: Scope = :all_ent
   @tree.is_same_site(scope, a, b)
 }
 
+// Says where the host's ending comes from, or returns none if the host isn't a domain name.
+pub fn Endings.origin(self, host: Str, scope: Scope = :all_entries) -> Origin? {
+  spec name = without_final_dot(host)
+  claim (result is not none) == is_domain_name(name)
+  claim if result is some(origin) {
+    origin == origin_of(in_scope(@listed(), scope), spelling(name))
+  }
+
+  claim scope is :all_entries or result is not some(:private)
+
+  claim never panics
+  claim never allocates
+  claim terminates
+
+  @tree.origin(scope, host)
+}
+
 // Returns the entries that were kept, sorted, in lower case and in their `xn--` forms. With a
 // section, it returns just that one's.
 pub fn Endings.entries(self, section: Section? = none) -> List<Text> {
@@ -203,7 +224,10 @@ pub fn Endings.entries(self, section: Section? = none) -> List<Text> {
 
     marks = if section is some(wanted) { both.in_section(wanted) } else { both.all }
     if marks.is_ending { entries.push(@name(node, parents)) }
-    if marks.has_wildcard { entries.push("*.{@name(node, parents)}") }
+    if marks.has_wildcard {
+      entries.push(if node == tree.root { "*" } else { "*.{@name(node, parents)}" })
+    }
+
     if marks.is_exception { entries.push("!{@name(node, parents)}") }
   }
 

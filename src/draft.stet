@@ -12,8 +12,8 @@ import ./names {
 }
 import ./nodes { Node, Nodes, key_for, key_of }
 import ./rules {
-  BothMarks, Marks, Scope, Walk, both_marks_of, has_no_short_exception, in_scope, kept_marks,
-  leads_to_a_mark, nearest_exception, needed_marks, overrides, overrides_registry,
+  BothMarks, Marks, Scope, Walk, both_marks_of, has_no_short_exception, in_scope, is_covered,
+  kept_marks, leads_to_a_mark, nearest_exception, needed_marks, overrides, overrides_registry,
 }
 import ./shape { Shape, first_child }
 import ./shortcuts { Shortcuts, max_shortcut_size }
@@ -91,7 +91,7 @@ pub fn Draft.pack(take self) -> Tree {
     Shape(child_counts),
     nodes,
     @filter(order),
-    @shortcuts(order),
+    @shortcuts(order, child_counts),
     @list,
     proof_only(@names_in(order)),
   )
@@ -225,8 +225,10 @@ fn Draft.needed_marks(self, scope: Scope) -> List<Marks> {
   claim result.size == @nodes.size
   claim every node in 0..result.size { result[node] == needed_marks(list, @names[node]) }
 
-  // The only entry at the root is `*`, which every list has anyway.
-  var needed = List.filled(@nodes.size, Marks {})
+  // The only entry at the root is `*`. It changes no ending, but it matches every name.
+  has_star = @nodes[root].marks.in_scope(scope).has_wildcard
+  var needed = List.filled(@nodes.size, Marks { has_wildcard: has_star })
+  var covered = List.filled(@nodes.size, has_star)
   var walks = List.filled(@nodes.size, Walk.new(root))
   for node in 1..@nodes.size {
     invariant every done in 0..node {
@@ -234,13 +236,16 @@ fn Draft.needed_marks(self, scope: Scope) -> List<Marks> {
     }
 
     invariant every done in 0..node { needed[done] == needed_marks(list, @names[done]) }
+    invariant every done in 0..node { covered[done] == is_covered(list, @names[done]) }
 
     proof naming(self, node)
-    above = walks[@nodes[node].parent]
+    parent = @nodes[node].parent
+    above = walks[parent]
     marks = @nodes[node].marks.in_scope(scope)
     proof rules.builders_step(list, @names[node], above, node)
     walks[node] = above.step(node, marks)
-    needed[node] = above.needed(marks)
+    needed[node] = above.needed(marks, covered[parent])
+    covered[node] = covered[parent] or marks.match_longer_names()
   }
 
   needed
@@ -416,32 +421,37 @@ inline fn Draft.add_to_filter(self, edit filter: Filter, node: Size) {
   if parent == root and marks.all.has_wildcard { filter.add_wildcard(@label(node)) }
 }
 
-fn Draft.shortcuts(self, order: [Size]) -> Shortcuts {
+fn Draft.shortcuts(self, order: [Size], child_counts: [Size]) -> Shortcuts {
   proved require @is_pruned()
     and has_no_short_exception(@list)
+    and child_counts.size == order.size
     and every node in order { node < @nodes.size }
   claim lead_to_plain_endings(result, @list, @names_in(order))
 
-  var shortcuts = Shortcuts(@shortcut_count(order))
+  var shortcuts = Shortcuts(@shortcut_count(order, child_counts))
   for i, node in order {
-    if @shortcut_to(node) is some(word) { shortcuts.offer(word, i) }
+    if @shortcut_to(node, child_counts[i]) is some(word) { shortcuts.offer(word, i) }
   }
 
   shortcuts
 }
 
-fn Draft.shortcut_count(self, order: [Size]) -> Size {
+fn Draft.shortcut_count(self, order: [Size], child_counts: [Size]) -> Size {
   proved require @is_pruned()
     and has_no_short_exception(@list)
+    and child_counts.size == order.size
     and every node in order { node < @nodes.size }
 
   var count = 0
-  for node in order { count += Int(@shortcut_to(node) is not none) }
+  for i, node in order {
+    count += Int(@shortcut_to(node, child_counts[i]) is not none)
+  }
+
   count
 }
 
 // A shortcut leads to a short ending of one or two parts that has no wildcard.
-fn Draft.shortcut_to(self, node: Size) -> u64? {
+fn Draft.shortcut_to(self, node: Size, child_count: Size) -> u64? {
   proved require @is_pruned() and has_no_short_exception(@list) and node < @nodes.size
   claim if result is some(word) {
     is_shortcut_to(@list, word, @names[node]) and word < 1 << (8 * max_shortcut_size)
@@ -452,6 +462,8 @@ fn Draft.shortcut_to(self, node: Size) -> u64? {
   label = @label(node)
   if node == root or marks.has_wildcard or label.size > max_shortcut_size { return none }
   if parent == root {
+    // Most last parts have nothing under them, and the filter settles their hosts.
+    if child_count == 0 { return none }
     proof a_shortcut_of_one_part(self, node)
     return first_word(label)
   }

@@ -42,6 +42,30 @@ pub spec fn ending_of(list: [Listed], name: [u8]) -> [u8] {
   ending_of(list, parent_of(name))
 }
 
+// Whether a written entry of any kind matches a name's last parts, whether or not it wins.
+pub spec fn has_matching_entry(list: [Listed], name: [u8]) -> Bool {
+  decreases name.size
+
+  not name.is_empty()
+    and (lists(list, :ending, name)
+      or lists(list, :exception, name)
+      or lists(list, :wildcard, parent_of(name))
+      or has_matching_entry(list, parent_of(name)))
+}
+
+pub type Origin = unlisted | registry | private
+
+// The origin of a name's ending, going by all of a list's entries.
+pub spec fn origin_of(list: [Listed], name: [u8]) -> Origin {
+  registry = in_scope(list, :registry_only)
+  if not has_matching_entry(list, name) { return :unlisted }
+  if has_matching_entry(registry, name) and ending_of(registry, name) == ending_of(list, name) {
+    return :registry
+  }
+
+  :private
+}
+
 // An exception beats every other match, and its own first part isn't in the ending.
 pub proof fn the_longest_exception_wins(list: [Listed], name: [u8], exception: [u8]) {
   require not exception.is_empty()
@@ -82,6 +106,9 @@ pub data Marks {
 
 // Whether the name, or each one just under it, is said to be an ending.
 pub fn Marks.make_endings(self) -> Bool { @is_ending or @has_wildcard }
+
+pub fn Marks.match_the_name(self) -> Bool { @is_ending or @is_exception }
+pub fn Marks.match_longer_names(self) -> Bool { @match_the_name() or @has_wildcard }
 
 // What all entries say about one name, and what the registry entries among them say.
 pub data BothMarks { all: Marks = Marks {}, registry: Marks = Marks {} }
@@ -150,13 +177,16 @@ pub fn Walk.step(self, position: Int, marks: Marks) -> Walk {
   Walk { position, ending, is_under_wildcard, is_under_exception }
 }
 
-// Returns the marks that can change an answer, of those that the next step would read.
-pub fn Walk.needed(self, marks: Marks) -> Marks {
+// Returns the marks that can change an answer, of those that the next step would read. Unless the
+// name is matched by an entry further up, its own entry is what makes it listed.
+pub fn Walk.needed(self, marks: Marks, is_matched_above: Bool) -> Marks {
   // An exception says that its parent is the ending, which may be so already.
   if marks.is_exception {
-    return Marks { is_exception: @is_under_wildcard or @ending != @position }
+    return Marks {
+      is_exception: not is_matched_above or @is_under_wildcard or @ending != @position,
+    }
   }
 
   if @is_under_exception { return Marks {} }
-  Marks { ..marks, is_ending: marks.is_ending and not @is_under_wildcard }
+  Marks { ..marks, is_ending: marks.is_ending and not (is_matched_above and @is_under_wildcard) }
 }

@@ -4,7 +4,7 @@
 // instructions are waiting for this one. So the commonest answer takes the fewest, and each rarer
 // case is a function of its own.
 
-part proofs/sites, proofs/walks
+part proofs/origins, proofs/sites, proofs/walks
 
 import ./entry { Listed }
 import ./filter { Filter, min_sketched_size, sketch_for }
@@ -19,8 +19,8 @@ import ./names {
 }
 import ./nodes { Node, Nodes, are_in_key_order }
 import ./rules {
-  Marks, Scope, Walk, ending_of, has_no_short_exception, in_scope, is_plain_ending, kept_marks,
-  leads_to_a_mark,
+  Marks, Origin, Scope, Walk, ending_of, has_matching_entry, is_covered, origin_of,
+  has_no_short_exception, in_scope, is_plain_ending, kept_marks, leads_to_a_mark,
 }
 import ./scan { Scan, Starts, differ_near_the_end, is_same_piece, plainly_differ, scan_ordinary }
 import ./shape { Shape, first_child }
@@ -105,6 +105,25 @@ pub simd fn Tree.is_same_site(self, scope: Scope, a: Str, b: Str) -> Bool {
   if not is_same_piece(a.bytes[scan.second..], b.bytes[other.second..]) { return false }
   not @filter.may_match(a, scan.second)
     or @has_same_ordinary_site(scope, a, b, scan.starts, other.starts)
+}
+
+pub fn Tree.origin(self, scope: Scope, host: Str) -> Origin? {
+  spec bare = without_final_dot(host)
+  claim (result is not none) == is_domain_name(bare)
+  claim if result is some(origin) { origin == origin_of(@listed(scope), spelling(bare)) }
+  claim never panics
+
+  ending = @cuts(scope, host).ending
+  if ending < 0 { return none }
+
+  name = host.strip_suffix(".") else host
+  if not @has_matching_entry(scope, name) { return :unlisted }
+  if scope is :registry_only { return :registry }
+  if not @has_matching_entry(:registry_only, name) { return :private }
+
+  registry_ending = @cuts(:registry_only, host).ending
+  proof spellings_tell_starts_apart(name, ending, registry_ending)
+  if registry_ending == ending { :registry } else { :private }
 }
 
 pub fn Tree.size_in_bytes(self) -> Int {
@@ -305,6 +324,30 @@ inline fn Tree.ending_start(self, scope: Scope, name: Str) -> Int {
   }
 
   walk.ending
+}
+
+// Stops at the first entry that matches, which is usually the last part's own.
+simd fn Tree.has_matching_entry(self, scope: Scope, name: Str) -> Bool {
+  proved require is_name(name)
+  claim result == has_matching_entry(@listed(scope), spelling(name))
+  claim never panics
+
+  var node: Size = root, end = name.size
+  spec var at = name.size
+  while end > 0 {
+    invariant @has_reached(scope, name, node, at, end)
+    decreases end
+
+    start = hosts.part_start(name, end)
+    proof looking_for_a_match(self, scope, name, node, at, start, end)
+    if @nodes.marks(node, scope).match_longer_names() { return true }
+    node = @child(node, name[start..end]) else return false
+    end = start - 1
+    spec at = start
+  }
+
+  proof a_node_says_what_matches(self, scope, node)
+  @nodes.marks(node, scope).match_the_name()
 }
 
 inline fn Tree.child(self, parent: Size, part: Str) -> Size? {

@@ -19,3 +19,7 @@ test "short endings have shortcuts" {
   expect tree.shortcut(:all_entries, "shop.co.uk", 5) is not none
     and tree.shortcut(:all_entries, "shop.com", 5) is not none
 }
+
+test "a last part with nothing under it has none" {
+  expect tree_of(["org", "co.uk"]).shortcut(:all_entries, "shop.org", 5) is none
+}

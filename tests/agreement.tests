@@ -11,6 +11,12 @@ fn expect_agreement(sections: Sections, hosts: [Text]) {
   for scope in Scope.all {
     expect_pieces(endings, scope, sections.in_scope(scope), hosts)
   }
+
+  for host in hosts {
+    expect endings.origin(host)?.name == model.origin_of(sections.registry, sections.private, host)
+    expect endings.origin(host, :registry_only)?.name
+      == model.origin_of(sections.registry, [], host)
+  }
 }
 
 fn expect_pieces(endings: Endings, scope: Scope, entries: [Text], hosts: [Text]) {

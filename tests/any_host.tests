@@ -12,13 +12,24 @@ fn expect_plain_answers(entries: [Text], hosts: [Text]) {
   for scope in Scope.all {
     expect_plain_sites(endings, scope, sections.in_scope(scope), hosts)
   }
+
+  (registry, private) = (spelled_entries(sections.registry), spelled_entries(sections.private))
+  for host in hosts {
+    expect (host, endings.origin(host)?.name else "none")
+      == (host, plain.origin(registry, private, host) else "none")
+    expect (host, endings.origin(host, :registry_only)?.name else "none")
+      == (host, plain.origin(registry, [], host) else "none")
+  }
+}
+
+fn spelled_entries(entries: [Text]) -> List<Text> {
+  entries.map(entry => {
+    "{if entry.starts_with("!") { "!" } else { "" }}{plain.spelled(entry.trim_prefix("!"))}"
+  })
 }
 
 fn expect_plain_sites(endings: Endings, scope: Scope, entries: [Text], hosts: [Text]) {
-  spelled = entries.map(entry => {
-    "{if entry.starts_with("!") { "!" } else { "" }}{plain.spelled(entry.trim_prefix("!"))}"
-  })
-
+  spelled = spelled_entries(entries)
   owners = hosts.map(host => plain.owner(spelled, host))
   for i, host in hosts {
     for j in max(0, i - 8)..min(i + 8, hosts.size) {

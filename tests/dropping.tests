@@ -9,14 +9,18 @@ fn kept(entries: Str) -> Text { Endings(entries.words().list()).entries().join("
 
 test kept {
   "co.uk CO.UK co.uk"                     => "co.uk"
-  "com * uk co.uk"                        => "co.uk"
+  "com * uk co.uk"                        => "* co.uk"
+  "com uk co.uk"                          => "co.uk com uk"
   "*.ck co.ck a.co.ck"                    => "*.ck a.co.ck"
   "kobe.jp *.kobe.jp"                     => "*.kobe.jp kobe.jp"
   "*.ck !www.ck www.ck *.www.ck a.www.ck" => "!www.ck *.ck"
-  "!www.com a.www.com"                    => ""
+  "!www.com a.www.com"                    => "!www.com"
+  "com !www.com a.www.com"                => "com"
+  "* com"                                 => "*"
   "!a.b.c"                                => "!a.b.c"
   "!a.b.c b.c"                            => "b.c"
-  "!b.c !a.b.c"                           => "!a.b.c"
+  "!b.c !a.b.c"                           => "!a.b.c !b.c"
+  "c !b.c !a.b.c"                         => "!a.b.c c"
 }
 
 fn kept_by_section(registry: Str, private: Str) -> (Text, Text) {
@@ -25,12 +29,16 @@ fn kept_by_section(registry: Str, private: Str) -> (Text, Text) {
 }
 
 test kept_by_section {
-  "*.ck a.b.ck", "!b.ck"       => ("*.ck a.b.ck", "!b.ck")
-  "a.uk", "*.uk"               => ("a.uk", "*.uk")
-  "co.uk *.ck", "CO.UK a.ck"   => ("*.ck co.uk", "")
-  "b.c !a.b.c", "*.b.c !a.b.c" => ("!a.b.c b.c", "*.b.c")
-  "x.a.b.c", "!b.c"            => ("x.a.b.c", "!b.c")
-  "x.a.b.c", "!b.c !a.b.c"     => ("x.a.b.c", "!a.b.c")
+  "*.ck a.b.ck", "!b.ck"                         => ("*.ck a.b.ck", "!b.ck")
+  "a.uk", "*.uk"                                 => ("a.uk", "*.uk")
+  "co.uk *.ck", "CO.UK a.ck"                     => ("*.ck co.uk", "")
+  "b.c !a.b.c", "*.b.c !a.b.c"                   => ("!a.b.c b.c", "*.b.c")
+  "x.a.b.c", "!b.c"                              => ("x.a.b.c", "!b.c")
+  "c x.a.b.c", "!b.c"                            => ("c x.a.b.c", "!b.c")
+  "c x.a.b.c", "!b.c !a.b.c"                     => ("c x.a.b.c", "!a.b.c")
+  "uk co.uk *.ck", "CO.UK a.ck !shop.uk 公司.uk" => ("*.ck co.uk uk", "xn--55qx5d.uk")
+  "com", "*"                                     => ("com", "*")
+  "*", "com *"                                   => ("*", "")
 }
 
 test "every byte that an entry may have is listed as it was given, wherever it falls" {
@@ -42,13 +50,18 @@ test "every byte that an entry may have is listed as it was given, wherever it f
 }
 
 test "a dropped entry takes no room" {
-  padded = Endings(["com", "*.ck", "a.ck", "b.ck", "!www.org", "a.b.www.org"])
-  expect padded.size_in_bytes() == Endings(["*.ck"]).size_in_bytes()
+  padded = Endings(["org", "*.ck", "a.ck", "b.ck", "!www.org", "a.b.www.org"], ["c.ck", "!a.org"])
+  expect padded.size_in_bytes() == Endings(["org", "*.ck"]).size_in_bytes()
 }
 
 fn model_answers(sections: Sections, hosts: [Text]) -> List<Text> {
-  all = sections.registry + sections.private
-  hosts.map(host => "{model.ending_of(all, host)} {model.ending_of(sections.registry, host)}")
+  Sections { registry, private } = sections
+  hosts.flat_map(host => [
+    model.ending_of(registry + private, host),
+    model.ending_of(registry, host),
+    model.origin_of(registry, private, host),
+    model.origin_of(registry, [], host),
+  ])
 }
 
 fn kept_sections(sections: Sections) -> Sections {

@@ -23,6 +23,22 @@ pub fn site_of(entries: [Text], host: Str) -> Text? {
   if size > parts.size { none } else { parts.last_items(size).join(".") }
 }
 
+// To ask by registry entries alone, pass no private ones.
+pub fn origin_of(registry: [Text], private: [Text], host: Str) -> Text {
+  all = registry + private
+  if not has_match(all, host) { return "unlisted" }
+  if has_match(registry, host) and ending_of(registry, host) == ending_of(all, host) {
+    return "registry"
+  }
+
+  "private"
+}
+
+fn has_match(entries: [Text], host: Str) -> Bool {
+  parts = host.split('.').list()
+  entries.any(entry => matches(entry.trim_prefix("!").split('.').list(), parts))
+}
+
 fn matches(pattern: [Str], parts: [Str]) -> Bool {
   if pattern.size > parts.size { return false }
   for i, part in parts.last_items(pattern.size) {

@@ -16,6 +16,12 @@ pub fn ending_parts(entries: [Text], host: Str) -> Int? {
   model.ending_of(entries, spelled(name)).split('.').count()
 }
 
+// Takes entries that are already spelled.
+pub fn origin(registry: [Text], private: [Text], host: Str) -> Text? {
+  if ending_parts([], host) is none { return none }
+  model.origin_of(registry, private, spelled(host.trim_suffix(".")))
+}
+
 // NOTES.md's rule for an entry that's accepted.
 pub fn is_entry(text: Str) -> Bool {
   if text == "*" { return true }

@@ -1,6 +1,6 @@
-// Registry entries and private ones, by example.
+// Registry entries and private ones, and the origins that they give, by example.
 
-import boundary { BadEntry, Endings, Split }
+import boundary { BadEntry, Endings, Origin, Problem, Scope, Split }
 
 const begin = "// ===BEGIN PRIVATE DOMAINS==="
 const end = "// ===END PRIVATE DOMAINS==="
@@ -26,7 +26,7 @@ test "a private ending counts unless the question is by registry entries alone" 
 }
 
 test "a registry's ending counts either way, and so does the last part" {
-  scope = each(boundary.Scope.all)
+  scope = each(Scope.all)
   expect not sample().is_same_site("ann.co.uk", "bob.co.uk", scope)
   expect sample().site("www.report.pdf", scope) == "report.pdf"
 }
@@ -35,10 +35,46 @@ test "a private exception overrides a registry's ending, but not by registry ent
   endings = Endings(["*.ck", "a.b.ck"], ["!b.ck"])
   expect endings.site("x.a.b.ck") == "b.ck"
   expect endings.site("x.a.b.ck", :registry_only) == "x.a.b.ck"
+  expect endings.origin("x.a.b.ck") == :private
 }
 
 test "a short private ending doesn't count by registry entries alone" {
   expect Endings([], ["uk.com"]).site("www.shop.uk.com", :registry_only) == "uk.com"
+}
+
+// By all entries, and then by registry entries alone.
+fn origins(host: Str) -> (Origin?, Origin?) {
+  (sample().origin(host), sample().origin(host, :registry_only))
+}
+
+test origins {
+  "EXAMPLE.COM."    => (:registry, :registry)
+  "com"             => (:registry, :registry)
+  "a.ck"            => (:registry, :registry)
+  "www.ck"          => (:registry, :registry)
+  "cloud.co.uk"     => (:registry, :registry)
+  "github.io"       => (:private, :registry)
+  "ann.github.io"   => (:private, :registry)
+  "a.x.cloud.co.uk" => (:private, :registry)
+  "printer.lan"     => (:private, :unlisted)
+  "report.pdf"      => (:unlisted, :unlisted)
+  "ck"              => (:unlisted, :unlisted)
+  "shop.uk"         => (:unlisted, :unlisted)
+  "10.0.0.1"        => (none, none)
+  "ann.ｃｏ.uk"     => (none, none)
+}
+
+test "a private entry that gives the registry's ending leaves its origin alone" {
+  endings = Endings(["uk", "co.uk", "*.ck"], ["CO.UK", "a.ck", "!shop.uk", "公司.uk"])
+  expect endings.origin("shop.uk") == :registry and endings.origin("ann.公司.uk") == :private
+
+  wild = Endings(["a.uk"], ["*.uk"])
+  expect wild.origin("x.a.uk") == :registry and wild.origin("x.b.uk") == :private
+}
+
+test "a written * matches every domain name" {
+  expect Endings(["*", "com"]).origin("report.pdf") == :registry
+  expect Endings(["com"], ["*"]).origin("localhost") == :private
 }
 
 test "a bad entry's place counts through the registry entries and on through the private ones" {
@@ -56,7 +92,7 @@ test "a private exception overrides a registry's ending of two parts" {
   expect Endings(["co.uk"], ["!co.uk"]).site("www.shop.co.uk") == "co.uk"
 }
 
-fn refusal(words: Str) -> (Int, boundary.Problem)? {
+fn refusal(words: Str) -> (Int, Problem)? {
   _ = Endings.parse(list_of(words)) catch bad { return (bad.line, bad.problem) }
   none
 }

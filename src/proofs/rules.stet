@@ -15,21 +15,33 @@ pub spec fn is_wild(list: [Listed], name: [u8]) -> Bool {
   (name.is_empty() or lists(list, :wildcard, name)) and not is_excepted(list, name)
 }
 
+// Whether a written entry matches every name that's under this one and longer.
+pub spec fn is_covered(list: [Listed], name: [u8]) -> Bool {
+  has_matching_entry(list, name) or lists(list, :wildcard, name)
+}
+
 // The marks that a list needs, if it's only ever asked as a whole.
 pub spec fn needed_marks(list: [Listed], name: [u8]) -> Marks {
   opaque
 
-  claim if name.is_empty() { result == Marks {} }
+  claim if name.is_empty() {
+    result == Marks { has_wildcard: lists(list, :wildcard, name) }
+  }
 
   parent = parent_of(name)
-  if name.is_empty() { return Marks {} }
+  if name.is_empty() { return Marks { has_wildcard: lists(list, :wildcard, name) } }
   if lists(list, :exception, name) {
-    return Marks { is_exception: is_wild(list, parent) or ending_of(list, parent) != parent }
+    return Marks {
+      is_exception: not is_covered(list, parent)
+        or is_wild(list, parent)
+        or ending_of(list, parent) != parent,
+    }
   }
 
   if is_excepted(list, parent) { return Marks {} }
   Marks {
-    is_ending: lists(list, :ending, name) and not is_wild(list, parent),
+    is_ending: lists(list, :ending, name)
+      and not (is_covered(list, parent) and is_wild(list, parent)),
     has_wildcard: lists(list, :wildcard, name),
   }
 }
@@ -118,7 +130,8 @@ pub proof fn builders_step(list: [Listed], name: [u8], walk: Walk, position: Siz
     and walk.has_read_all(list, parent_of(name))
     and position > walk.position
   claim walk.step(position, marks_of(list, name)).has_read_all(list, name)
-  claim walk.needed(marks_of(list, name)) == needed_marks(list, name)
+  claim walk.needed(marks_of(list, name), is_covered(list, parent_of(name)))
+    == needed_marks(list, name)
 }
 
 pub proof fn querys_step(whole: [Listed], scope: Scope, name: [u8], walk: Walk, position: Size) {
@@ -135,6 +148,17 @@ pub proof fn querys_step(whole: [Listed], scope: Scope, name: [u8], walk: Walk, 
   claim (next.ending == position and ending_of(list, name) == name)
     or (next.ending == walk.position and ending_of(list, name) == parent)
     or (next.ending == walk.ending and ending_of(list, name) == ending_of(list, parent))
+}
+
+// The first entry that matches on the way down is never dropped.
+pub proof fn the_first_match_is_kept(whole: [Listed], scope: Scope, name: [u8]) {
+  spec list = in_scope(whole, scope)
+  spec marks = kept_marks(whole, name).in_scope(scope)
+
+  require name.is_empty() or not is_covered(list, parent_of(name))
+
+  claim marks.match_the_name() == has_matching_entry(list, name)
+  claim marks.match_longer_names() == is_covered(list, name)
 }
 
 pub proof fn every_name_has_an_ending(list: [Listed], name: [u8]) {

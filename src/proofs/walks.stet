@@ -49,7 +49,7 @@ pub spec fn is_child(names: [[u8]], nodes: [Node], parent: Int, child: Int) -> B
 
 pub spec fn lets_through(filter: Filter, list: [Listed], name: [u8]) -> Bool {
   if parent_of(name).is_empty() {
-    filter.passes_all_under(name) or not kept_marks(list, name).all.has_wildcard
+    name.is_empty() or filter.passes_all_under(name) or not kept_marks(list, name).all.has_wildcard
   } else {
     filter.passes(sketch_for(name)) or name.size < min_sketched_size
   }
