@@ -178,7 +178,7 @@ inline fn Tree.scanned_cuts(self, scope: Scope, host: [u8], scan: Scan) -> Cuts 
 
   if @filter.may_match(host, scan.second) { return @ordinary_cuts(scope, host, scan.starts) }
 
-  proof the_filter_settles_it(self, scope, host, scan)
+  proof the_filter_settles_it(self, scope, host, scan.second, scan.last)
   Cuts { site: scan.second, ending: scan.last }
 }
 
@@ -300,12 +300,34 @@ simd fn Tree.general_cuts(self, scope: Scope, host: Str) -> Cuts {
   }
 
   name = hosts.domain_name(host) else return Cuts { site: -1, ending: -1 }
-  ending = @ending_start(scope, name)
+
+  // The filter only knows names as they're spelled in ASCII.
+  can_filter = name.bytes.is_ascii()
+  if can_filter and @cuts_without_a_search(scope, name) is some(cuts) { return cuts }
+
+  ending = @ending_start(scope, name, can_filter)
   Cuts { site: if ending == 0 { -1 } else { hosts.part_start(name, ending - 1) }, ending }
 }
 
-inline fn Tree.ending_start(self, scope: Scope, name: Str) -> Int {
-  proved require is_name(name)
+inline fn Tree.cuts_without_a_search(self, scope: Scope, name: [u8]) -> Cuts? {
+  proved require is_name(name) and is_ascii(name)
+  claim if result is some(cuts) { cuts.are_right(@listed(scope), name) }
+  claim never panics
+
+  last = hosts.part_start(name, name.size)
+  if last == 0 {
+    proof a_lone_part_is_an_ending(self, scope, name)
+    return Cuts { site: -1, ending: 0 }
+  }
+
+  second = hosts.part_start(name, last - 1)
+  if second > name.size - min_sketched_size or @filter.may_match(name, second) { return none }
+  proof the_filter_settles_it(self, scope, name, second, last)
+  Cuts { site: second, ending: last }
+}
+
+inline fn Tree.ending_start(self, scope: Scope, name: Str, can_filter: Bool) -> Int {
+  proved require is_name(name) and (is_ascii(name) or not can_filter)
   claim is_ending_start(@listed(scope), name, result)
   claim never panics
 
@@ -317,8 +339,14 @@ inline fn Tree.ending_start(self, scope: Scope, name: Str) -> Int {
     start = hosts.part_start(name, end)
     proof stepping(self, scope, walk, name, node, start, end)
 
+    found = if can_filter and start <= name.size - min_sketched_size {
+      @ordinary_child(node, name, start, end)
+    } else {
+      @child(node, name[start..end])
+    }
+
     // A wildcard matches a part that isn't in the tree, but nothing further left can match.
-    node = @child(node, name[start..end]) else return walk.step(start, Marks {}).ending
+    node = found else return walk.step(start, Marks {}).ending
     walk = walk.step(start, @nodes.marks(node, scope))
     end = start - 1
   }

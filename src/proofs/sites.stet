@@ -138,7 +138,7 @@ proof fn comparing_scans(
 
   if end_alike and not tree.filter.may_match(a, scan.second) {
     alike_ends_have_alike_parts(a, scan, scan.second, b, other, other.second)
-    the_filter_settles_it(tree, scope, a, scan)
+    the_filter_settles_it(tree, scope, a, scan.second, scan.last)
     only_one_cut_is_right(tree.listed(scope), a, a_cuts, Cuts {
       site: scan.second,
       ending: scan.last,

@@ -334,21 +334,30 @@ proof fn a_shortcut_settles_it(tree: Tree, scope: Scope, host: [u8], site: Int, 
   }
 }
 
-proof fn the_filter_settles_it(tree: Tree, scope: Scope, host: [u8], scan: Scan) {
-  require scan.is_of(host) and not tree.filter.passes(sketch_for(folded(host)[scan.second..]))
-  require not tree.filter.passes_all_under(folded(host)[scan.last..])
-  claim Cuts { site: scan.second, ending: scan.last }.are_right(tree.listed(scope), host)
+proof fn the_filter_settles_it(tree: Tree, scope: Scope, host: [u8], second: Int, last: Int) {
+  require is_name(host) and is_ascii(host) and is_nearest_start(host, last, host.size)
+  require is_nearest_start(host, second, last - 1) and second <= host.size - min_sketched_size
+  require not tree.filter.passes(sketch_for(folded(host)[second..]))
+  require not tree.filter.passes_all_under(folded(host)[last..])
+  claim Cuts { site: second, ending: last }.are_right(tree.listed(scope), host)
 
-  last = spelling(host[scan.last..])
-  the_parent_comes_next(host, scan.last, host.size)
-  ascii_is_spelled_by_folding(host, scan.last)
-  prove parent_of(last).is_empty() and not tree.filter.passes_all_under(last)
-  prove not kept_marks(tree.list, last).all.has_wildcard by {
+  top = spelling(host[last..])
+  the_parent_comes_next(host, last, host.size)
+  ascii_is_spelled_by_folding(host, last)
+  prove parent_of(top).is_empty() and not tree.filter.passes_all_under(top)
+  prove not kept_marks(tree.list, top).all.has_wildcard by {
     unfold misses_no_name(tree.filter, tree.list)
-    if not leads_to_a_mark(tree.list, last) { rules.a_dead_end_has_no_marks(tree.list, last) }
+    if not leads_to_a_mark(tree.list, top) { rules.a_dead_end_has_no_marks(tree.list, top) }
   }
 
-  a_shortcut_settles_it(tree, scope, host, scan.second, scan.last)
+  a_shortcut_settles_it(tree, scope, host, second, last)
+}
+
+proof fn a_lone_part_is_an_ending(tree: Tree, scope: Scope, host: [u8]) {
+  require is_name(host) and is_nearest_start(host, 0, host.size)
+  claim is_ending_start(tree.listed(scope), host, 0)
+
+  the_parent_comes_next(host, 0, host.size)
 }
 
 proof fn taking_a_shortcut(tree: Tree, scope: Scope, host: [u8], start: Int, node: Size) {
