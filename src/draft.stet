@@ -13,7 +13,7 @@ import ./names {
 import ./nodes { Node, Nodes, key_for, key_of }
 import ./rules {
   BothMarks, Marks, Scope, Walk, both_marks_of, has_no_short_exception, in_scope, is_covered,
-  kept_marks, leads_to_a_mark, nearest_exception, needed_marks, overrides, overrides_registry,
+  kept_marks, leads_to_a_mark, nearest_exception, needed_marks, overrides_registry,
 }
 import ./shape { Shape, first_child }
 import ./shortcuts { Shortcuts, max_shortcut_size }
@@ -269,10 +269,15 @@ fn Draft.overriding_exceptions(self, registry: [Marks]) -> List<Bool> {
     }
 
     invariant every other in 0..@nodes.size {
-      overriding[other] == any done in 0..node { overrides(@list, @names[other], @names[done]) }
+      if overriding[other] { overrides_registry(@list, @names[other]) }
+    }
+
+    invariant every done in 0..node {
+      if nearest[done] != root and registry[done].make_endings() { overriding[nearest[done]] }
     }
 
     proof naming(self, node)
+    proof rules.a_needed_mark_is_listed(@list, :registry_only, @names[node])
     DraftNode { parent, marks, .. } = @nodes[node]
     nearest[node] = if marks.all.is_exception { node } else { nearest[parent] }
     if nearest[node] != root and registry[node].make_endings() { overriding[nearest[node]] = true }

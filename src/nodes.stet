@@ -77,8 +77,8 @@ pub fn Nodes.push(edit self, label: [u8], marks: BothMarks, has_encoded_child: B
   claim @is_open() and @pushed == old @pushed + [Node { label, marks, has_encoded_child }]
   claim never panics
 
-  push_half_byte(edit @registry_marks, @keys.size, bits_of(marks.registry))
   @push_record(marks.all, has_encoded_child)
+  push_half_byte(edit @registry_marks, @keys.size, bits_of(marks.registry))
   @keys.push(key_of(label))
   push_folded(edit @tails, label[min(head_size, label.size)..])
   @pushed = proof_only(@pushed + [Node { label, marks, has_encoded_child }])

@@ -45,6 +45,7 @@ pub spec fn ending_of(list: [Listed], name: [u8]) -> [u8] {
 // Whether a written entry of any kind matches a name's last parts, whether or not it wins.
 pub spec fn has_matching_entry(list: [Listed], name: [u8]) -> Bool {
   decreases name.size
+  claim if is_excepted(list, name) { result }
 
   not name.is_empty()
     and (lists(list, :ending, name)

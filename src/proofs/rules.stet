@@ -134,6 +134,24 @@ pub proof fn builders_step(list: [Listed], name: [u8], walk: Walk, position: Siz
     == needed_marks(list, name)
 }
 
+// A scope has all the marks that it needs, and none that it doesn't list.
+proof fn what_is_kept(whole: [Listed], scope: Scope, name: [u8]) {
+  spec list = in_scope(whole, scope)
+  spec kept = kept_marks(whole, name).in_scope(scope)
+  claim are_among(needed_marks(list, name), kept) and are_among(kept, marks_of(list, name))
+}
+
+spec fn are_among(marks: Marks, others: Marks) -> Bool {
+  (others.is_ending or not marks.is_ending)
+    and (others.has_wildcard or not marks.has_wildcard)
+    and (others.is_exception or not marks.is_exception)
+}
+
+pub proof fn a_needed_mark_is_listed(whole: [Listed], scope: Scope, name: [u8]) {
+  claim needed_marks(in_scope(whole, scope), name) == Marks {}
+    or any entry in whole { entry.name == name }
+}
+
 pub proof fn querys_step(whole: [Listed], scope: Scope, name: [u8], walk: Walk, position: Size) {
   spec list = in_scope(whole, scope)
   spec parent = parent_of(name)
@@ -159,6 +177,8 @@ pub proof fn the_first_match_is_kept(whole: [Listed], scope: Scope, name: [u8]) 
 
   claim marks.match_the_name() == has_matching_entry(list, name)
   claim marks.match_longer_names() == is_covered(list, name)
+
+  what_is_kept(whole, scope, name)
 }
 
 pub proof fn every_name_has_an_ending(list: [Listed], name: [u8]) {
@@ -192,6 +212,11 @@ pub proof fn nothing_changes_past_a_dead_end(list: [Listed], scope: Scope, name:
   } by {
     under_the_parent_too(entry.name, name)
   }
+
+  a_dead_end_has_no_marks(list, name)
+  a_dead_end_has_no_marks(list, parent_of(name))
+  what_is_kept(list, scope, name)
+  what_is_kept(list, scope, parent_of(name))
 }
 
 pub proof fn a_plain_ending_stands(list: [Listed], scope: Scope, name: [u8]) {
