@@ -1,13 +1,13 @@
-// What would hurt a browser's users, proved of the public calls. These are about hosts in ASCII,
-// which is how a URL parser gives them.
+// What would hurt a browser's users, proved of the public calls. The first two are about hosts in
+// ASCII, which is how a URL parser gives them.
 
 import ./boundary { Endings, Scope }
-import ./src/label { ascii_is_spelled_by_folding }
+import ./src/label { ascii_is_spelled_by_folding, spelling }
 import ./src/names {
   first_part_size, folded, has_allowed_bytes, has_no_empty_part, has_part_at, is_ascii,
   is_domain_name, is_start, is_under, without_final_dot,
 }
-import ./src/rules { in_scope, is_match }
+import ./src/rules { ending_of, have_the_same_entries, in_scope, is_match }
 import ./src/tree
 
 // Say that `a` has a part at `owner`, just before a shared ending, and that no exception covers it.
@@ -47,18 +47,111 @@ pub proof fn owners_stay_apart(
   }
 }
 
-// Changing the case of a host's letters doesn't change whether it's split, or where.
+// Changing the case of a host's letters doesn't change whether it's split, or where, or its origin.
 pub proof fn case_makes_no_difference(endings: Endings, scope: Scope, a: Str, b: Str) {
   require is_ascii(a) and is_ascii(b) and a.bytes.equals_no_case_ascii(b)
   claim endings.split(a, scope)?.ending.size == endings.split(b, scope)?.ending.size
+  claim endings.origin(a, scope) == endings.origin(b, scope)
 
   (name, other) = (without_final_dot(a), without_final_dot(b))
   prove name.equals_no_case_ascii(other) and other.equals_no_case_ascii(name)
   if is_domain_name(name) { a_domain_name_in_any_case(name, other) }
+  if is_domain_name(other) { a_domain_name_in_any_case(other, name) }
   if endings.split(a, scope) is some(pieces) and endings.split(b, scope) is some(other_pieces) {
     names.folding_ignores_only_case(name, other)
     ascii_is_spelled_by_folding(name, 0)
     ascii_is_spelled_by_folding(other, 0)
+  }
+}
+
+// Whatever the private entries are, asking by registry entries alone is like taking them out.
+pub proof fn private_entries_are_ignored(endings: Endings, without: Endings, a: Str, b: Str) {
+  require without.listed() == endings.listed().filter(entry => entry.section is not :private)
+  claim endings.split(a, :registry_only) == without.split(a)
+  claim endings.origin(a, :registry_only) == without.origin(a)
+  claim endings.is_same_site(a, b, :registry_only) == without.is_same_site(a, b)
+
+  same_entries_answer_alike(endings, :registry_only, without, :all_entries, a)
+  same_entries_answer_alike(endings, :registry_only, without, :all_entries, b)
+}
+
+// Two lists whose sections have the same entries, in any order, give the same answers.
+pub proof fn order_makes_no_difference(
+  endings: Endings,
+  other: Endings,
+  scope: Scope,
+  a: Str,
+  b: Str,
+) {
+  require have_the_same_entries(endings.listed(), other.listed())
+  claim endings.split(a, scope) == other.split(a, scope)
+  claim endings.origin(a, scope) == other.origin(a, scope)
+  claim endings.is_same_site(a, b, scope) == other.is_same_site(a, b, scope)
+
+  same_entries_answer_alike(endings, scope, other, scope, a)
+  same_entries_answer_alike(endings, scope, other, scope, b)
+}
+
+// A caller who's told that an ending is a registry's is never given a site that wasn't registered.
+pub proof fn a_registry_ending_is_the_registrys(endings: Endings, host: Str) {
+  require endings.origin(host) == :registry
+  claim endings.split(host) == endings.split(host, :registry_only)
+  claim endings.origin(host, :registry_only) == :registry
+
+  same_endings_split_alike(endings, :all_entries, endings, :registry_only, host)
+  spec registry = in_scope(endings.listed(), :registry_only)
+  rules.only_the_entries_matter(
+    registry,
+    in_scope(registry, :registry_only),
+    spelling(without_final_dot(host)),
+  )
+}
+
+proof fn same_entries_answer_alike(
+  a: Endings,
+  a_scope: Scope,
+  b: Endings,
+  b_scope: Scope,
+  host: Str,
+) {
+  spec a_list = in_scope(a.listed(), a_scope)
+  spec b_list = in_scope(b.listed(), b_scope)
+
+  require have_the_same_entries(a_list, b_list)
+
+  claim a.split(host, a_scope) == b.split(host, b_scope)
+  claim a.origin(host, a_scope) == b.origin(host, b_scope)
+
+  name = spelling(without_final_dot(host))
+  rules.only_the_entries_matter(a_list, b_list, name)
+  rules.only_the_entries_matter(
+    in_scope(a_list, :registry_only),
+    in_scope(b_list, :registry_only),
+    name,
+  )
+  same_endings_split_alike(a, a_scope, b, b_scope, host)
+}
+
+proof fn same_endings_split_alike(
+  a: Endings,
+  a_scope: Scope,
+  b: Endings,
+  b_scope: Scope,
+  host: Str,
+) {
+  spec name = without_final_dot(host)
+
+  require ending_of(in_scope(a.listed(), a_scope), spelling(name))
+    == ending_of(in_scope(b.listed(), b_scope), spelling(name))
+
+  claim a.split(host, a_scope) == b.split(host, b_scope)
+
+  if a.split(host, a_scope) is some(pieces) and b.split(host, b_scope) is some(others) {
+    tree.spellings_tell_starts_apart(
+      name,
+      host.size - pieces.ending.size,
+      host.size - others.ending.size,
+    )
   }
 }
 

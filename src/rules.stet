@@ -12,6 +12,11 @@ pub spec fn in_scope(list: [Listed], scope: Scope) -> [Listed] {
   if scope is :all_entries { list } else { list.filter(entry => entry.section is :registry) }
 }
 
+// Order and repeats don't count.
+pub spec fn have_the_same_entries(a: [Listed], b: [Listed]) -> Bool {
+  (every entry in a { b.has(entry) }) and every entry in b { a.has(entry) }
+}
+
 pub spec fn lists(list: [Listed], kind: Kind, name: [u8]) -> Bool {
   any entry in list { entry.kind == kind and entry.name == name }
 }
@@ -52,6 +57,17 @@ pub spec fn has_matching_entry(list: [Listed], name: [u8]) -> Bool {
       or lists(list, :exception, name)
       or lists(list, :wildcard, parent_of(name))
       or has_matching_entry(list, parent_of(name)))
+}
+
+// A wildcard needs one more part than its name has, and any other entry needs just its name's.
+pub proof fn any_entry_that_fits_matches(list: [Listed], name: [u8]) {
+  require every entry in list { entry.kind is :wildcard or not entry.name.is_empty() }
+  decreases name.size
+  claim has_matching_entry(list, name) == any entry in list {
+    is_under(name, entry.name) and (entry.kind is not :wildcard or name != entry.name)
+  }
+
+  if not name.is_empty() { any_entry_that_fits_matches(list, parent_of(name)) }
 }
 
 pub type Origin = unlisted | registry | private

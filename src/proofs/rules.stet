@@ -224,3 +224,12 @@ pub proof fn a_plain_ending_stands(list: [Listed], scope: Scope, name: [u8]) {
     and not leads_to_a_mark(list, name)
   claim ending_of(in_scope(list, scope), name) == parent_of(name)
 }
+
+pub proof fn only_the_entries_matter(a: [Listed], b: [Listed], name: [u8]) {
+  require have_the_same_entries(a, b)
+  decreases name.size
+  claim is_excepted(a, name) == is_excepted(b, name) and ending_of(a, name) == ending_of(b, name)
+  claim has_matching_entry(a, name) == has_matching_entry(b, name)
+
+  if not name.is_empty() { only_the_entries_matter(a, b, parent_of(name)) }
+}
