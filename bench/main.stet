@@ -41,6 +41,11 @@ fn main() -> u8 {
   report = timing.run((edit bench) => {
     bench.time("split, common endings", indexes, i => endings.split(common[i])?.ending.size)
     bench.time("split, any entry", indexes, i => endings.split(listed[i])?.ending.size)
+    bench.time(
+      "split, any entry, registry only",
+      indexes,
+      i => endings.split(listed[i], :registry_only)?.ending.size,
+    )
     bench.time("split, tiny", indexes, i => endings.split(tiny[i])?.ending.size)
     bench.time("split, 200 bytes", indexes, i => endings.split(long[i])?.ending.size)
     bench.time("split, Unicode", indexes, i => endings.split(foreign[i])?.ending.size)
@@ -56,6 +61,7 @@ fn main() -> u8 {
       _ => Endings.parse("co.uk\n*.ck\n!www.ck").size_in_bytes(),
     )
     bench.time("is_same_site", indexes, i => endings.is_same_site(common[i], common[i + 1]))
+    bench.time("origin, common endings", indexes, i => endings.origin(common[i]))
   })
 
   Console.print(report.text())

@@ -1,6 +1,6 @@
 // Runs lists and hosts that are far larger than real ones through the built code.
 
-import boundary { Endings }
+import boundary { Endings, Origin }
 
 const sibling_count = 300_000
 const deep_part_count = 200_000
@@ -28,6 +28,36 @@ fn check_deep_list() {
   check(endings.site("x.www.{deep}") == "www.{deep}", "a deep exception")
 }
 
+// Every other customer is a private ending, and every fourth is a registry's too.
+fn check_wide_sections() {
+  registry = List.filled_by(sibling_count / 2, i => "customer{4 * i}.example")
+  private = List.filled_by(sibling_count, i => "customer{2 * i}.example")
+  endings = Endings.parse("{in_private_section(private.join("\n"))}\n{registry.join("\n")}")
+  check(endings.entries(:registry) == registry.sorted(), "the registry entries of a wide list")
+  check(endings.entries(:private).size == sibling_count / 2, "the private entries of a wide list")
+  for i in 0..2 * sibling_count {
+    host = "www.customer{i}.example"
+    origin: Origin = if i % 4 == 0 { :registry } else if i % 2 == 0 { :private } else { :unlisted }
+    check(endings.origin(host) == origin, "the origin of {host}")
+    check((endings.site(host, :registry_only) == host) == (i % 4 == 0), "the site of {host}")
+  }
+}
+
+fn check_deep_sections() {
+  deep = "a.".repeat(deep_part_count) + "example"
+  endings = Endings.parse("*.{deep}\n{in_private_section("!a.example")}")
+  check(endings.entries(:private) == ["!a.example"], "an exception far above a wildcard")
+  check(endings.site("x.y.{deep}") == "a.example", "a deep wildcard that's overridden")
+  check(endings.site("x.y.{deep}", :registry_only) == "x.y.{deep}", "a deep registry wildcard")
+  check(endings.origin("y.{deep}") == :private, "a deep private origin")
+  check(endings.origin("y.{deep}", :registry_only) == :registry, "a deep registry origin")
+  check(endings.origin(deep, :registry_only) == :unlisted, "a deep name that isn't listed")
+}
+
+fn in_private_section(lines: Str) -> Text {
+  "// ===BEGIN PRIVATE DOMAINS===\n{lines}\n// ===END PRIVATE DOMAINS==="
+}
+
 fn check_long_hosts() {
   endings = Endings(["co.uk"])
   for piece in ["a", "é", "a.b", "é.ü"] {
@@ -35,6 +65,7 @@ fn check_long_hosts() {
     check(endings.is_same_site("{long}.shop.co.uk", "shop.co.uk"), "a long subdomain")
     check(not endings.is_same_site("{long}x.co.uk", "{long}y.co.uk"), "a long site")
     check(not endings.is_same_site("{long}:1", "{long}:2"), "long text that isn't a name")
+    check(endings.origin("{long}.co.uk") == :registry, "the origin of a long host")
   }
 }
 
@@ -53,6 +84,8 @@ fn check_long_runs_of_marks() {
 fn main() {
   check_wide_list()
   check_deep_list()
+  check_wide_sections()
+  check_deep_sections()
   check_long_hosts()
   check_long_runs_of_marks()
 }

@@ -26,6 +26,17 @@ test "a list like the Public Suffix List takes at most 15 bytes for each entry" 
   expect endings_of(lifelike_list(8000)).size_in_bytes() <= 15 * 8000
 }
 
+// The real list also has 1,480 entries of one part, and all but about 320 have nothing under them.
+test "with those too, and a private section, it fits in 145,000 bytes" {
+  var rng = random.new(2)
+  entries = lifelike_list(8026)
+  last_parts = entries.map(entry => Text(entry.cut_last('.').1 else entry))
+  lone_parts = List.filled_by(1160, _ => any_part(edit rng, 3, 10))
+  endings = endings_of(entries[..5900] + last_parts + lone_parts, entries[5900..])
+  expect endings.entries().size > 9400
+  expect endings.size_in_bytes() <= 145_000
+}
+
 test "a short list takes at most 2,400 bytes" {
   expect Endings(["co.uk", "*.kobe.jp", "!city.kobe.jp"]).size_in_bytes() <= 2400
 }
