@@ -19,11 +19,12 @@ fn main() {
 | Call | What it does |
 |-|-|
 | `Endings.parse(list)` | Builds the tree from text with an entry on each line, and `//` comments. It fails with a `BadEntry` that gives the line and the reason. |
-| `Endings.new(entries)` | The same, from a list of entries. |
+| `Endings.new(entries, private)` | The same, from a list of registry entries and, if you like, one of private entries. |
 | `split(host)` | Returns the host's `subdomain`, `site` and `ending`, as slices of it, or none if it isn't a domain name. |
 | `site(host)` | Returns just the site. A host that's only an ending has none. |
 | `is_same_site(a, b)` | Says whether two hosts have the same site. A host with none is the same site only as itself. |
-| `entries()` | Lists the entries that were kept. |
+| `origin(host)` | Says whether the host's ending is `:registry`, `:private` or `:unlisted`, or returns none if it isn't a domain name. |
+| `entries()` | Lists the entries that were kept. `entries(:registry)` and `entries(:private)` list one section's. |
 | `size_in_bytes()` | The size of the tree, with its filter and shortcuts. |
 
 | Entry | What it means |
@@ -42,6 +43,22 @@ There's one limit on keeping owners apart. `ς` matches `σ`, since both are `Σ
 
 A host may come from anyone, but a list is trusted. The builder doesn't resist entries that are chosen to collide, and takes quadratic time on them.
 
+## Registry entries and private ones
+A registry's ending, such as `co.uk`, is one that names are registered under. A private one, such as `github.io`, is a registered name that its owner shares out. In a list's text, an entry is private if it's between these two lines, and a list whose markers don't pair up is refused:
+
+    // ===BEGIN PRIVATE DOMAINS===
+    // ===END PRIVATE DOMAINS===
+
+`split`, `site`, `is_same_site` and `origin` go by all entries. With `:registry_only` as a last argument, they answer as if the list had no private ones.
+
+| For | Ask | Why |
+|-|-|-|
+| Cookies | `site(host)` or `is_same_site(a, b)` | `ann.github.io` and `bob.github.io` have different owners. By registry entries alone they're one site, so never ask that way for cookies. |
+| Certificates and abuse reports | `site(host, :registry_only)` | That's the name that was really registered, which for `ann.github.io` is `github.io`. |
+| Finding links | `origin(word) is some(:registry \| :private)` | `example.com` has a listed ending, while `report.pdf` is `:unlisted`, though it has a site. To pass over a bare ending such as `com`, also check that `site(word, :registry_only)` isn't none. |
+
+The origin is `:unlisted` if no entry matches the host. It's `:registry` if a registry entry does, and registry entries alone give the same ending as all entries do. Otherwise it's `:private`.
+
 ## Demo
     stet build demo/main.stet -o tmp/demo
     tmp/demo demo/endings.txt www.shop.co.uk MAIL.Shop.co.uk port.kobe.jp 10.0.0.1
@@ -54,18 +71,19 @@ It prints:
     10.0.0.1: not a domain name
 
 ## Size and speed
-The Public Suffix List of February 2023 has 9,506 entries. The builder keeps 8,026 of them, in 122 KB, and takes about 4 ms. About 42 KB of that is two tables that only save time: a Bloom filter, which settles most hosts without a search, and shortcuts to short endings such as `com` and `co.uk`.
+The Public Suffix List of February 2023 has 9,506 entries. None is redundant. The tree takes 141,385 bytes, and about 4 ms to build. About 42 KB of that is two tables that only save time: a Bloom filter, which settles most hosts without a search, and shortcuts to short endings such as `com` and `co.uk`.
 
 On one server with AVX-512, and with the hosts in the cache:
 
 | Call | Time |
 |-|-|
-| `split`, under common endings | 17 ns |
-| `split`, under entries picked at random | 85 ns |
-| `split`, of a host of 200 bytes | 120 ns |
-| `split`, of a host in Unicode | 165 ns |
-| `split`, of a host with combining marks, as in Hindi or Thai | 700 ns |
+| `split`, under common endings | 18 ns |
+| `split`, under entries picked at random | 75 ns |
+| `split`, of a host of 200 bytes | 85 ns |
+| `split`, of a host in Unicode | 190 ns |
+| `split`, of a host with combining marks, as in Hindi or Thai | 750 ns |
 | `is_same_site`, for two different sites | 7 ns |
+| `origin`, under common endings | 100 ns |
 
 The quick way is for ASCII domain names of two or more parts and under 64 bytes. bench/browser.stet asks 50 million queries about 100,000 hosts, which don't fit in the cache. That takes about 5 s there, and longer without AVX-512. To time your own list:
 
@@ -75,18 +93,20 @@ The quick way is for ASCII domain names of two or more parts and under 64 bytes.
     tmp/browser demo/endings.txt
 
 ## What's proved
-These hold for every list that's accepted, and for any text as a host. They're claims on the public calls, in boundary.stet and proved.stet, so they cover the builder, the LOUDS bits, the scan, the filter, the shortcuts and both walks. They take the claims of Stet's own libraries as given.
+These hold for every list that's accepted, for any text as a host, and whether you ask by all entries or by registry entries alone. They're claims on the public calls, in boundary.stet and proved.stet, so they cover the builder, the LOUDS bits, the scan, the filter, the shortcuts and both walks. They take the claims of Stet's own libraries as given.
 
 - **The ending is the one that the list gives.** The longest exception wins, and otherwise the longest match. That rule is `ending_of`, in src/rules.stet.
-- **Dropping changes no answer,** since that rule goes by every entry that you passed, dropped or not.
+- **The origin is the one that the list gives,** by the rule `origin_of`, in the same file. There's none just if the host isn't a domain name. If it's `:registry`, the host is split alike either way.
+- **Dropping changes no answer,** since those rules go by every entry that you passed, dropped or not. Nor does the order of a section's entries.
+- **Asking by registry entries alone** gives the same pieces, comparisons and origins as the list without its private entries, and never the origin `:private`.
 - **The pieces fall on dots and make up the host,** and the site is the ending and one more part. `split` gives none just if the host isn't a domain name.
 - **`is_same_site` agrees with comparing the two sites,** or the two hosts if the first has no site. In ASCII, that comparison ignores case and nothing else.
 - **Owners stay apart, among ASCII hosts.** If a host is under an ending or a wildcard, and under no exception, every host of its site has the same part before that ending.
-- **The case of an ASCII host doesn't change** whether it's split, or where.
-- **`split`, `site` and `is_same_site` never panic,** allocate or loop forever.
+- **The case of an ASCII host doesn't change** whether it's split, or where, or its origin.
+- **`split`, `site`, `is_same_site` and `origin` never panic,** allocate or loop forever.
 - **No index is out of range and no sum overflows** in building a list, or in `entries()`.
 
-The proofs stop at a host that isn't ASCII. Its spelling is judged by whatever `is_unchanged` says, each part matches by whatever label `Label` makes of it, and its site is compared by whatever `is_same_name` says. That those three are right is only tested. The claim on `parse` finds lines, comments and spaces by the same library calls as the code, so that it's the right format is only tested too.
+The proofs stop at a host that isn't ASCII. Its spelling is judged by whatever `is_unchanged` says, each part matches by whatever label `Label` makes of it, and its site is compared by whatever `is_same_name` says. That those three are right is only tested. The claim on `parse` finds lines, comments, markers and spaces by the same library calls and constants as the code, so that it's the right format is only tested too.
 
 ## What's checked at run time
 A failure of either would be a panic. No query makes these checks.
@@ -97,11 +117,11 @@ A failure of either would be a panic. No query makes these checks.
 - Case outside ASCII, `xn--` forms, and comparing hosts that have Unicode in them. Answers are compared with a plain version, tests/plain.tests, on real entries and on generated hosts of every size and spelling.
 - Which hosts in Unicode are refused, and that the others get the site of a URL parser's form. That's tried with every assigned character that isn't for private use, against a plain version of UTS 46's mapping, and with every pair that could compose, against Unicode's normal forms.
 - That a refused host in Unicode is the same site only as itself, and that the order of two hosts makes no difference.
-- That good entries are accepted, and that bad ones, such as those with punctuation, are refused with the right line and reason.
+- That good entries are accepted, and that bad ones, such as those with punctuation, are refused with the right line and reason. The same goes for markers that don't pair up.
 - That no layout of a list's text loses an entry, and that an accepted entry matches the hosts that a URL parser gives. The second is tried with the same characters as hosts are.
-- That the builder leaves no redundant entry, and what `entries()` lists.
-- That building and `entries()` come to an end. test/large.stet tries 300,000 entries, an entry of 200,000 parts, and hosts of megabytes.
-- That the tree stays tiny. A generated list like the Public Suffix List has to fit in 15 bytes an entry, and `size_in_bytes()` is compared with what's allocated.
+- That the builder leaves no redundant entry, what `entries()` lists, and that building from the two sections' listings gives the same answers.
+- That building and `entries()` come to an end. test/large.stet tries 450,000 entries, an entry of 200,000 parts, and hosts of megabytes.
+- That the tree stays tiny. A generated list like the Public Suffix List has to fit in 145,000 bytes, and `size_in_bytes()` is compared with what's allocated.
 - That the quick way is taken at all. The times above are measured by hand.
 
 The lemmas are in src/proofs/, and you needn't read them to see what's claimed. The words that the claims use for names are in src/names.stet.
