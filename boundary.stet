@@ -82,7 +82,6 @@ pub fn Endings.new(entries: [Str], private: [Str] = []) -> Endings fails BadEntr
   }
 
   for index, text in private {
-    invariant draft.is_open()
     invariant draft.list == registry + private[..index].map(it => listed_by(it, :private))
 
     draft.add(read_entry(text, entries.size + index + 1), :private)

@@ -56,7 +56,6 @@ pub proof fn case_makes_no_difference(endings: Endings, scope: Scope, a: Str, b:
   (name, other) = (without_final_dot(a), without_final_dot(b))
   prove name.equals_no_case_ascii(other) and other.equals_no_case_ascii(name)
   if is_domain_name(name) { a_domain_name_in_any_case(name, other) }
-  if is_domain_name(other) { a_domain_name_in_any_case(other, name) }
   if endings.split(a, scope) is some(pieces) and endings.split(b, scope) is some(other_pieces) {
     names.folding_ignores_only_case(name, other)
     ascii_is_spelled_by_folding(name, 0)
@@ -99,12 +98,6 @@ pub proof fn a_registry_ending_is_the_registrys(endings: Endings, host: Str) {
   claim endings.origin(host, :registry_only) == :registry
 
   same_endings_split_alike(endings, :all_entries, endings, :registry_only, host)
-  spec registry = in_scope(endings.listed(), :registry_only)
-  rules.only_the_entries_matter(
-    registry,
-    in_scope(registry, :registry_only),
-    spelling(without_final_dot(host)),
-  )
 }
 
 proof fn same_entries_answer_alike(

@@ -207,8 +207,6 @@ fn Draft.drop_redundant_marks(edit self) {
   registry = @needed_marks(:registry_only)
   overriding = @overriding_exceptions(registry)
   for node in 0..@nodes.size {
-    invariant @has_places_of(before) and @list == before.list
-
     // Earlier nodes have just the marks that matter, and later ones still have all of theirs.
     invariant every done in 0..node { @nodes[done].marks == kept_marks(@list, @names[done]) }
     invariant every later in node..@nodes.size { @nodes[later].marks == before.nodes[later].marks }
@@ -235,6 +233,7 @@ fn Draft.needed_marks(self, scope: Scope) -> List<Marks> {
       walks[done].position == done and walks[done].has_read_all(list, @names[done])
     }
 
+    // A node is covered if a written entry matches every longer name under it.
     invariant every done in 0..node { needed[done] == needed_marks(list, @names[done]) }
     invariant every done in 0..node { covered[done] == is_covered(list, @names[done]) }
 

@@ -19,8 +19,8 @@ import ./names {
 }
 import ./nodes { Node, Nodes, are_in_key_order }
 import ./rules {
-  Marks, Origin, Scope, Walk, ending_of, has_matching_entry, is_covered, origin_of,
-  has_no_short_exception, in_scope, is_plain_ending, kept_marks, leads_to_a_mark,
+  Marks, Origin, Scope, Walk, ending_of, has_matching_entry, has_no_short_exception, in_scope,
+  is_covered, is_plain_ending, kept_marks, leads_to_a_mark, origin_of,
 }
 import ./scan { Scan, Starts, differ_near_the_end, is_same_piece, plainly_differ, scan_ordinary }
 import ./shape { Shape, first_child }
@@ -363,6 +363,7 @@ simd fn Tree.has_matching_entry(self, scope: Scope, name: Str) -> Bool {
   var node: Size = root, end = name.size
   spec var at = name.size
   while end > 0 {
+    // No entry above this node matches.
     invariant @has_reached(scope, name, node, at, end)
     decreases end
 

@@ -63,6 +63,8 @@ proof fn no_match_past_a_dead_end(
 
   nothing_matches_further_left(whole, scope, host, from, start)
   rules.a_dead_end_has_no_marks(whole, spelling(host[from..]))
+
+  // An entry that matched here would have left a mark.
   rules.the_first_match_is_kept(whole, scope, spelling(host[from..]))
 }
 
@@ -90,7 +92,6 @@ proof fn looking_for_a_match(
       and (leads_to_a_mark(tree.list, name) or not has_matching_entry(list, spelling(host)))
   }
 
-  spelling_a_part(host, start, end)
   the_parent_comes_next(host, start, end)
   a_node_says_what_matches(tree, scope, node)
   if is_covered(list, tree.names[node]) {
@@ -106,7 +107,6 @@ proof fn more_parts_spell_longer(host: [u8], from: Int, start: Int) {
   claim spelling(host[from..]).size > spelling(host[start..]).size
 
   end = from + first_part_size(host[from..])
-  the_parent_comes_next(host, from, end)
   if end + 1 < start { more_parts_spell_longer(host, end + 1, start) }
 }
 

@@ -215,8 +215,6 @@ pub proof fn nothing_changes_past_a_dead_end(list: [Listed], scope: Scope, name:
 
   a_dead_end_has_no_marks(list, name)
   a_dead_end_has_no_marks(list, parent_of(name))
-  what_is_kept(list, scope, name)
-  what_is_kept(list, scope, parent_of(name))
 }
 
 pub proof fn a_plain_ending_stands(list: [Listed], scope: Scope, name: [u8]) {
