@@ -8,6 +8,7 @@ must only panic explicitly
 import unicode
 import ./src/draft { Draft }
 import ./src/entry { Entry, Listed, listed_by }
+import ./src/host as hosts
 import ./src/label { is_same_name, spelling }
 import ./src/names { is_domain_name, is_nearest_start, without_final_dot }
 import ./src/rules { BothMarks, in_scope, origin_of }
@@ -52,6 +53,9 @@ pub type Scope = rules.Scope
 // An ending is `:unlisted` if no entry matches the host. It's `:registry` if a registry entry does,
 // and registry entries alone give the same ending. Otherwise it's `:private`.
 pub type Origin = rules.Origin
+
+// How far a cookie may go: to its domain and the hosts under that, to its one host, or nowhere.
+pub type CookieReach = shared | host_only | refused
 
 pub type Problem = entry.Problem
 
@@ -201,6 +205,26 @@ pub fn Endings.origin(self, host: Str, scope: Scope = :all_entries) -> Origin? {
   claim terminates
 
   @tree.origin(scope, host)
+}
+
+// Says whether a host may set a cookie for a domain, going by all entries. It may name itself, or a
+// parent domain as far up as its site. One dot at the start of the domain is ignored.
+pub fn Endings.cookie_reach(self, host: Str, domain: Str) -> CookieReach {
+  claim never panics
+  claim never allocates
+  claim terminates
+
+  name = domain.trim_prefix(".")
+  if name.is_empty() { return :refused }
+  site = @site(host) else return if is_same_name(host, name) { :host_only } else { :refused }
+
+  // A parent beyond the site has other owners under it, even if it isn't an ending itself.
+  start = hosts.aligned_start(host, name) else return :refused
+  if start <= host.size - site.size and is_same_name(host[start..], name) {
+    :shared
+  } else {
+    :refused
+  }
 }
 
 // Returns the entries that were kept, sorted, in lower case and in their `xn--` forms. With a

@@ -67,6 +67,23 @@ pub inline fn part_start(name: [u8], end: Int) -> Int {
   8 - dots_in(name[..at].load_le64_padded()).leading_zeros() / 8
 }
 
+// Returns where the host's last parts begin, taking as many as `other` has, or none if there are
+// too few. Sizes can't say where that is, since a part and its `xn--` form differ in size.
+pub fn aligned_start(host: [u8], other: [u8]) -> Int? {
+  claim never panics
+
+  var start = part_start(host, host.size), other_start = part_start(other, other.size)
+  while other_start > 0 {
+    decreases other_start
+
+    if start == 0 { return none }
+    start = part_start(host, start - 1)
+    other_start = part_start(other, other_start - 1)
+  }
+
+  start
+}
+
 inline fn has_empty_part(name: [u8]) -> Bool {
   claim result == not has_no_empty_part(name)
   claim never panics

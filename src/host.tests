@@ -10,3 +10,12 @@ test "dots are found wherever they fall in a word" {
     }
   }
 }
+
+test aligned_start {
+  "www.shop.com", "com"               => 9
+  "www.shop.com", "a.b"               => 4
+  "www.shop.com", "a.b.c"             => 0
+  "www.shop.com", "a.b.c.d"           => none
+  "www.shop.com.", "shop.com."        => 4
+  "www.bücher.de", "xn--bcher-kva.de" => 4
+}
