@@ -20,6 +20,26 @@ fn expect_plain_answers(entries: [Text], hosts: [Text]) {
     expect (host, endings.origin(host, :registry_only)?.name else "none")
       == (host, plain.origin(registry, [], host) else "none")
   }
+
+  all = registry + private
+  for i, host in hosts {
+    domains = ends_of(host).map(end => respelled(edit rng, end)) + [host, ".{host}"]
+    for domain in domains + hosts[..i].last_items(2) {
+      expect (host, domain, endings.cookie_reach(host, domain).name)
+        == (host, domain, plain.cookie_reach(all, host, domain))
+    }
+  }
+}
+
+// What follows each dot, with that dot, without it, and without the next character too.
+fn ends_of(host: Str) -> List<Text> {
+  var ends = List<Text>(), rest = host
+  while rest.cut('.').1 is some(after) {
+    ends.extend([".{after}", Text(after), Text(after.last_bytes(max(after.size - 1, 0)))])
+    rest = after
+  }
+
+  ends
 }
 
 fn spelled_entries(entries: [Text]) -> List<Text> {

@@ -3,7 +3,7 @@
 import boundary { Endings }
 import unicode
 import ./plain
-import ./worlds { endings_of, small_list }
+import ./worlds { endings_of, small_hosts, small_list }
 
 test "two owners under a listed ending or wildcard are never the same site" (seed: u32) {
   // An exception is how a list says that a name has one owner after all.
@@ -13,6 +13,19 @@ test "two owners under a listed ending or wildcard are never the same site" (see
     ending = entry.replace("*", "any")
     expect not endings.is_same_site("www.ann.{ending}", "www.bob.{ending}")
     expect not endings.is_same_site("ann.{ending}", ending)
+  }
+}
+
+test "no cookie that one owner shares can reach another" (seed: u32) {
+  entries = small_list(seed).filter(entry => not entry.starts_with("!"))
+  endings = endings_of(entries)
+  for entry in entries {
+    ending = entry.replace("*", "any")
+    for domain in small_hosts + [ending] {
+      if not ".bob.{ending}".ends_with(".{domain}") { continue }
+      expect endings.cookie_reach("ann.{ending}", domain) == :refused
+      expect endings.cookie_reach(ending, domain) != :shared
+    }
   }
 }
 
@@ -78,8 +91,11 @@ fn expect_refused_or_parsed(endings: Endings, name: Str) {
   if endings.site(host) is some(site) {
     expect (host, endings.site(parsed) else "") == (host, plain.parsed(site.replace("ς", "σ")))
     expect_both_ways(endings, host, parsed, true)
+    expect (host, endings.cookie_reach(parsed, site)) == (host, :shared)
     return
   }
+
+  expect (host, endings.cookie_reach(parsed, "ann.{name}")) == (host, :refused)
 
   for other in [parsed, plain.spelled(host), "ann.{name}", "www.bob.{name}"] {
     if endings.split(other) is not none or not other.starts_with("www.ann.") {
@@ -174,6 +190,22 @@ test "any text is refused or cut at dots, and compares consistently" (
   site = split.site else return
   expect ".{host}".ends_with(".{site}") and site.cut('.').1 == split.ending
   expect endings.is_same_site(host, site)
+}
+
+test "any text shares a cookie only within its site, whatever its case" (
+  a: List<Piece>,
+  b: List<Piece>,
+) {
+  endings = Endings(["co.uk", "*.é.uk", "!co.é.uk"])
+  domain = text_of(b)
+  host = "{text_of(a)}{each("", domain, ".{domain}")}"
+  reach = endings.cookie_reach(host, domain)
+  expect endings.cookie_reach(unicode.fold_simple(host), domain.upper_ascii()) == reach
+  if reach is :refused { return }
+
+  name = domain.trim_prefix(".")
+  expect endings.is_same_site(host, name)
+  expect (endings.site(name) is none) == (reach is :host_only)
 }
 
 test "any text is refused as a list, or its kept entries read back" (pieces: List<Piece>) {

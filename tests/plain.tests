@@ -65,6 +65,26 @@ pub fn owner(entries: [Text], host: Str) -> Text {
   spelled(last_parts(host, count + 1) else return nobody)
 }
 
+// Takes entries that are already spelled. It tries the host and each of its parent domains.
+pub fn cookie_reach(entries: [Text], host: Str, written: Str) -> Text {
+  domain = written.strip_prefix(".") else written
+  if domain.is_empty() { return "refused" }
+  if not has_site(entries, host) {
+    return if owner(entries, host) == owner(entries, domain) { "host_only" } else { "refused" }
+  }
+
+  parts = host.split('.').list()
+  names = List.filled_by(parts.size, i => spelled(parts[i..].join(".")))
+  is_shared = names.has(spelled(domain))
+    and has_site(entries, domain)
+    and owner(entries, domain) == owner(entries, host)
+  if is_shared { "shared" } else { "refused" }
+}
+
+fn has_site(entries: [Text], host: Str) -> Bool {
+  ending_parts(entries, host) is some(count) and last_parts(host, count + 1) is not none
+}
+
 // A final dot stays on the answer, and doesn't begin a part.
 pub fn last_parts(host: Str, count: Int) -> Text? {
   parts = host.split('.').list()
