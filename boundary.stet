@@ -10,7 +10,10 @@ import ./src/draft { Draft }
 import ./src/entry { Entry, Listed, listed_by }
 import ./src/host as hosts
 import ./src/label { is_same_name, spelling }
-import ./src/names { is_domain_name, is_nearest_start, without_final_dot }
+import ./src/names {
+  ends_in_parts, is_ascii, is_domain_name, is_nearest_start, is_start, without_final_dot,
+  without_first_dot,
+}
 import ./src/rules { BothMarks, in_scope, origin_of }
 import ./src/shape { first_child }
 import ./src/tree { Tree, is_ending_start }
@@ -210,6 +213,20 @@ pub fn Endings.origin(self, host: Str, scope: Scope = :all_entries) -> Origin? {
 // Says whether a host may set a cookie for a domain, going by all entries. It may name itself, or a
 // parent domain as far up as its site. One dot at the start of the domain is ignored.
 pub fn Endings.cookie_reach(self, host: Str, domain: Str) -> CookieReach {
+  spec bare = without_first_dot(domain)
+  claim (result is :host_only)
+    == (bare.size > 0 and @site(host) is none and is_same_name(host, bare))
+  claim if result is :shared {
+    @site(host) is some(site) and any at in 0..=host.size - site.size {
+      is_start(host, at) and is_same_name(host[at..], bare)
+    }
+  }
+
+  claim if is_ascii(host) and is_ascii(domain) {
+    (result is :shared)
+      == (@site(host) is some(site) and bare.size >= site.size and ends_in_parts(host, bare))
+  }
+
   claim never panics
   claim never allocates
   claim terminates

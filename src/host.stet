@@ -1,7 +1,8 @@
 // What tells a domain name from other text. This follows the URL Standard's host parser.
 
 import ./names {
-  has_allowed_bytes, has_no_empty_part, is_allowed, is_domain_name, is_numeral, without_final_dot,
+  ends_in_parts, has_allowed_bytes, has_no_empty_part, is_allowed, is_domain_name, is_numeral,
+  is_start, without_final_dot,
 }
 import ./scan { is_allowed_ascii }
 import ./unchanged { is_unchanged }
@@ -70,10 +71,14 @@ pub inline fn part_start(name: [u8], end: Int) -> Int {
 // Returns where the host's last parts begin, taking as many as `other` has, or none if there are
 // too few. Sizes can't say where that is, since a part and its `xn--` form differ in size.
 pub fn aligned_start(host: [u8], other: [u8]) -> Int? {
+  claim if result is some(start) { is_start(host, start) }
+  claim if ends_in_parts(host, other) { result == host.size - other.size }
   claim never panics
 
   var start = part_start(host, host.size), other_start = part_start(other, other.size)
   while other_start > 0 {
+    invariant is_start(host, start) and is_start(other, other_start)
+    invariant if ends_in_parts(host, other) { host.size - start == other.size - other_start }
     decreases other_start
 
     if start == 0 { return none }

@@ -69,6 +69,16 @@ pub spec fn without_final_dot(host: [u8]) -> [u8] {
   if host.size > 0 and host[host.size - 1] == '.' { host[..host.size - 1] } else { host }
 }
 
+pub spec fn without_first_dot(domain: [u8]) -> [u8] {
+  if domain.size > 0 and domain[0] == '.' { domain[1..] } else { domain }
+}
+
+// Whether a host is `name`, or is `name` with more parts in front, ignoring ASCII case.
+pub spec fn ends_in_parts(host: [u8], name: [u8]) -> Bool {
+  at = host.size - name.size
+  is_start(host, at) and host[at..].equals_no_case_ascii(name)
+}
+
 pub spec fn is_allowed(byte: u8) -> Bool {
   byte > ' '
     and not (byte is 0x7f | '#' | '%' | '/' | ':' | '<' | '>' | '?' | '@' | '[' | '\\' | ']' | '^'
