@@ -1,11 +1,13 @@
-// What would hurt a browser's users, proved of the public calls. The first two are about hosts in
+// What would hurt a browser's users, proved of the public calls. The first four are about hosts in
 // ASCII, which is how a URL parser gives them.
 
 import ./boundary { Endings, Scope }
+import ./src/entry { Listed }
 import ./src/label { ascii_is_spelled_by_folding, spelling }
 import ./src/names {
   first_part_size, folded, has_allowed_bytes, has_no_empty_part, has_part_at, is_ascii,
-  is_domain_name, is_start, is_under, without_final_dot,
+  is_domain_name, is_start, is_under, without_final_dot, without_first_dot, ends_in_parts,
+  parent_of,
 }
 import ./src/rules { ending_of, have_the_same_entries, in_scope, is_match }
 import ./src/tree
@@ -61,6 +63,37 @@ pub proof fn case_makes_no_difference(endings: Endings, scope: Scope, a: Str, b:
     ascii_is_spelled_by_folding(name, 0)
     ascii_is_spelled_by_folding(other, 0)
   }
+}
+
+// A cookie is only shared with a domain that has a site of its own, which is the host's. So that
+// domain is no ending, and by `owners_stay_apart` it has the host's owner.
+pub proof fn a_cookie_stays_in_its_site(endings: Endings, host: Str, domain: Str) {
+  require is_ascii(host) and is_ascii(domain) and endings.cookie_reach(host, domain) is :shared
+
+  spec name = domain.trim_prefix(".")
+  claim endings.site(name) is not none and endings.is_same_site(host, name)
+
+  prove name == without_first_dot(domain)
+  a_parent_in_the_site_has_that_site(endings, host, name)
+}
+
+// Changing the case of either name's letters doesn't change what's said of a cookie.
+pub proof fn case_changes_no_cookie(
+  endings: Endings,
+  host: Str,
+  domain: Str,
+  other_host: Str,
+  other_domain: Str,
+) {
+  require is_ascii(host) and is_ascii(other_host) and host.bytes.equals_no_case_ascii(other_host)
+  require is_ascii(domain)
+    and is_ascii(other_domain)
+    and domain.bytes.equals_no_case_ascii(other_domain)
+  claim endings.cookie_reach(host, domain) == endings.cookie_reach(other_host, other_domain)
+
+  case_makes_no_difference(endings, :all_entries, host, other_host)
+  prove endings.site(host)?.size == endings.site(other_host)?.size
+  prove without_first_dot(domain).equals_no_case_ascii(without_first_dot(other_domain))
 }
 
 // Whatever the private entries are, asking by registry entries alone is like taking them out.
@@ -145,6 +178,44 @@ proof fn same_endings_split_alike(
       host.size - pieces.ending.size,
       host.size - others.ending.size,
     )
+  }
+}
+
+proof fn a_parent_in_the_site_has_that_site(endings: Endings, host: Str, parent: Str) {
+  require is_ascii(host) and is_ascii(parent) and ends_in_parts(host, parent)
+  require endings.site(host) is some(site) and parent.size >= site.size
+  claim endings.site(parent) is not none and endings.is_same_site(host, parent)
+
+  (name, other) = (without_final_dot(host), without_final_dot(parent))
+  at = host.size - parent.size
+  prove is_start(name, at) and name[at..].equals_no_case_ascii(other)
+  prove is_domain_name(name[at..])
+  a_domain_name_in_any_case(name[at..], other)
+  names.folding_ignores_only_case(name[at..], other)
+  prove folded(other) == folded(name)[at..]
+  ascii_is_spelled_by_folding(name, 0)
+  ascii_is_spelled_by_folding(other, 0)
+  if endings.split(host) is some(pieces) and endings.split(parent) is some(others) {
+    ascii_is_spelled_by_folding(name, host.size - pieces.ending.size)
+    ascii_is_spelled_by_folding(other, parent.size - others.ending.size)
+    a_name_is_under_its_last_parts(name, 0, at)
+    parts_before_the_site_change_nothing(
+      in_scope(endings.listed(), :all_entries),
+      folded(name),
+      folded(other),
+    )
+    prove pieces.ending.size == others.ending.size
+    prove pieces.site?.size == others.site?.size
+  }
+}
+
+proof fn parts_before_the_site_change_nothing(list: [Listed], name: [u8], parent: [u8]) {
+  require is_under(name, parent) and ending_of(list, name).size < parent.size
+  decreases name.size
+  claim ending_of(list, parent) == ending_of(list, name)
+
+  if name != parent {
+    parts_before_the_site_change_nothing(list, parent_of(name), parent)
   }
 }
 
