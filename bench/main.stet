@@ -37,6 +37,7 @@ fn main() -> u8 {
   long = common.map(host => "{"subdomain.".repeat(20)}{host}")
   foreign = hosts_under(["пример.рф", "公司.cn", "bücher.de"])
   marked = hosts_under(["भारत", "தமிழ்.com", "ที่นี่.com"])
+  sites = common.map(host => Text(endings.site(host) else host))
   indexes = timing.inputs(List.filled_by(host_count - 1, i => i))
   report = timing.run((edit bench) => {
     bench.time("split, common endings", indexes, i => endings.split(common[i])?.ending.size)
@@ -62,6 +63,7 @@ fn main() -> u8 {
     )
     bench.time("is_same_site", indexes, i => endings.is_same_site(common[i], common[i + 1]))
     bench.time("origin, common endings", indexes, i => endings.origin(common[i]))
+    bench.time("cookie_reach, own site", indexes, i => endings.cookie_reach(common[i], sites[i]))
   })
 
   Console.print(report.text())

@@ -26,6 +26,8 @@ fn check_deep_list() {
   check(endings.entries() == ["!www.{deep}", "*.{deep}"], "the entries of a deep list")
   check(endings.site("x.y.z.{deep}") == "y.z.{deep}", "a deep wildcard")
   check(endings.site("x.www.{deep}") == "www.{deep}", "a deep exception")
+  check(endings.cookie_reach("x.y.z.{deep}", "y.z.{deep}") == :shared, "a cookie for a deep site")
+  check(endings.cookie_reach("x.y.z.{deep}", deep) == :refused, "a cookie past a deep wildcard")
 }
 
 // Every other customer is a private ending, and every fourth is a registry's too.
@@ -69,6 +71,20 @@ fn check_long_hosts() {
   }
 }
 
+// Comparing the domain with each of the host's parents in turn would take hours on these.
+fn check_long_cookie_domains() {
+  endings = Endings(["co.uk"])
+  for (part, other_spelling) in [("a", "A"), ("é", "É"), ("é", "xn--9ca")] {
+    host = "{part}.".repeat(2_000_000) + "shop.co.uk"
+    parents = "{other_spelling}.".repeat(1_000_000)
+    check(endings.cookie_reach(host, "{parents}shop.co.uk") == :shared, "a long parent")
+    check(endings.cookie_reach(host, "{parents}shoe.co.uk") == :refused, "a long stranger")
+    check(endings.cookie_reach("shop.co.uk", host) == :refused, "a long subdomain as a domain")
+    check(endings.cookie_reach("{host}:1", ".{host}:1") == :host_only, "long text as its domain")
+    check(endings.cookie_reach(host, ".".repeat(1_000_000)) == :refused, "a long run of dots")
+  }
+}
+
 fn check_long_runs_of_marks() {
   endings = Endings(["co.uk"])
   long = "x" + "\u{301}".repeat(2_000_000)
@@ -87,5 +103,6 @@ fn main() {
   check_wide_sections()
   check_deep_sections()
   check_long_hosts()
+  check_long_cookie_domains()
   check_long_runs_of_marks()
 }
