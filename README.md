@@ -24,6 +24,7 @@ fn main() {
 | `site(host)` | Returns just the site. A host that's only an ending has none. |
 | `is_same_site(a, b)` | Says whether two hosts have the same site. A host with none is the same site only as itself. |
 | `origin(host)` | Says whether the host's ending is `:registry`, `:private` or `:unlisted`, or returns none if it isn't a domain name. |
+| `cookie_reach(host, domain)` | Says whether the host may set a cookie for the domain: `:shared`, `:host_only` or `:refused`. |
 | `entries()` | Lists the entries that were kept. `entries(:registry)` and `entries(:private)` list one section's. |
 | `size_in_bytes()` | The size of the tree, with its filter and shortcuts. |
 
@@ -49,15 +50,28 @@ A registry's ending, such as `co.uk`, is one that names are registered under. A 
     // ===BEGIN PRIVATE DOMAINS===
     // ===END PRIVATE DOMAINS===
 
-`split`, `site`, `is_same_site` and `origin` go by all entries. With `:registry_only` as a last argument, they answer as if the list had no private ones.
+`split`, `site`, `is_same_site` and `origin` go by all entries. With `:registry_only` as a last argument, they answer as if the list had no private ones. `cookie_reach` always goes by all entries.
 
 | For | Ask | Why |
 |-|-|-|
-| Cookies | `site(host)` or `is_same_site(a, b)` | `ann.github.io` and `bob.github.io` have different owners. By registry entries alone they're one site, so never ask that way for cookies. |
+| Cookies | `cookie_reach(host, domain)` before storing one, and `is_same_site(a, b)` for `SameSite` | `ann.github.io` and `bob.github.io` have different owners. By registry entries alone they're one site, so never ask that way for cookies. |
 | Certificates and abuse reports | `site(host, :registry_only)` | That's the name that was really registered, which for `ann.github.io` is `github.io`. |
 | Finding links | `origin(word) is some(:registry \| :private)` | `example.com` has a listed ending, while `report.pdf` is `:unlisted`, though it has a site. To pass over a bare ending such as `com`, also check that `site(word, :registry_only)` isn't none. |
 
 The origin is `:unlisted` if no entry matches the host. It's `:registry` if a registry entry does, and registry entries alone give the same ending as all entries do. Otherwise it's `:private`.
+
+## Cookies
+Before a jar stores a cookie that names a domain, it asks `cookie_reach(host, domain)`, with the host that sent it. Don't compare the ends of the two names by hand. A cookie that names no domain is for its one host, and needs no check.
+
+| Answer | When | What the jar does |
+|-|-|-|
+| `:shared` | The host has a site, and the domain is the host, its site or a name between them. So `www.shop.co.uk` may name `shop.co.uk`. | Stores the cookie for that domain, so that `mail.shop.co.uk` gets it too. |
+| `:host_only` | The domain is the host itself, which has no site, as with `localhost`, `github.io` or `10.0.0.1`. | Keeps the cookie for that one host, and never sends it to a host under it. |
+| `:refused` | Anything else, such as `co.uk`, `myshop.co.uk` or an empty domain from `www.shop.co.uk`. | Drops the cookie. |
+
+One dot at the start of the domain is ignored. The names are compared as hosts are, so case and `xn--` forms make no difference, while a final dot does. The limit on `ς` applies here too.
+
+A cookie can't be widened past an ending either. With the entry `s3.amazonaws.com`, `ann.s3.amazonaws.com` is refused `amazonaws.com`, though that's no ending, since `bob.s3.amazonaws.com` would get the cookie. `www.amazonaws.com` may still name it. To keep that cookie from Ann and Bob, send a shared cookie only to hosts that get `:shared` for its domain themselves.
 
 ## Demo
     stet build demo/main.stet -o tmp/demo
@@ -84,6 +98,7 @@ On one server with AVX-512, and with the hosts in the cache:
 | `split`, of a host with combining marks, as in Hindi or Thai | 750 ns |
 | `is_same_site`, for two different sites | 7 ns |
 | `origin`, under common endings | 100 ns |
+| `cookie_reach`, for a host's own site | 50 ns |
 
 The quick way is for ASCII domain names of two or more parts and under 64 bytes. bench/browser.stet asks 50 million queries about 100,000 hosts, which don't fit in the cache. That takes about 5 s there, and longer without AVX-512. To time your own list:
 
@@ -103,10 +118,12 @@ These hold for every list that's accepted, for any text as a host, and whether y
 - **`is_same_site` agrees with comparing the two sites,** or the two hosts if the first has no site. In ASCII, that comparison ignores case and nothing else.
 - **Owners stay apart, among ASCII hosts.** If a host is under an ending or a wildcard, and under no exception, every host of its site has the same part before that ending.
 - **The case of an ASCII host doesn't change** whether it's split, or where, or its origin.
-- **`split`, `site`, `is_same_site` and `origin` never panic,** allocate or loop forever.
+- **A cookie gets the right answer, for names in ASCII.** It's `:shared` just if the host has a site, and the domain is the host's last whole parts, taking in all of that site. It's `:host_only` just if the host has no site, and the domain is the host and isn't empty. One dot at the start of the domain is ignored, and so is the case of either name.
+- **A shared cookie stays in the host's site, for names in ASCII.** Its domain has a site, so it's no ending, and is the same site as the host.
+- **`split`, `site`, `is_same_site`, `origin` and `cookie_reach` never panic,** allocate or loop forever.
 - **No index is out of range and no sum overflows** in building a list, or in `entries()`.
 
-The proofs stop at a host that isn't ASCII. Its spelling is judged by whatever `is_unchanged` says, each part matches by whatever label `Label` makes of it, and its site is compared by whatever `is_same_name` says. That those three are right is only tested. The claim on `parse` finds lines, comments, markers and spaces by the same library calls and constants as the code, so that it's the right format is only tested too.
+The proofs stop at a host that isn't ASCII. Its spelling is judged by whatever `is_unchanged` says, each part matches by whatever label `Label` makes of it, and its site, or a cookie's domain, is compared by whatever `is_same_name` says. That those three are right is only tested. The claim on `parse` finds lines, comments, markers and spaces by the same library calls and constants as the code, so that it's the right format is only tested too.
 
 ## What's checked at run time
 A failure of either would be a panic. No query makes these checks.
@@ -115,12 +132,13 @@ A failure of either would be a panic. No query makes these checks.
 
 ## What's only tested
 - Case outside ASCII, `xn--` forms, and comparing hosts that have Unicode in them. Answers are compared with a plain version, tests/plain.tests, on real entries and on generated hosts of every size and spelling.
+- The answer for a cookie whose host or domain has Unicode in it, which is compared with the same plain version. It's proved that `:shared` needs a match with whole parts that take in the host's site, but not that such a match is always found.
 - Which hosts in Unicode are refused, and that the others get the site of a URL parser's form. That's tried with every assigned character that isn't for private use, against a plain version of UTS 46's mapping, and with every pair that could compose, against Unicode's normal forms.
 - That a refused host in Unicode is the same site only as itself, and that the order of two hosts makes no difference.
 - That good entries are accepted, and that bad ones, such as those with punctuation, are refused with the right line and reason. The same goes for markers that don't pair up.
 - That no layout of a list's text loses an entry, and that an accepted entry matches the hosts that a URL parser gives. The second is tried with the same characters as hosts are.
 - That the builder leaves no redundant entry, what `entries()` lists, and that building from the two sections' listings gives the same answers.
-- That building and `entries()` come to an end. test/large.stet tries 450,000 entries, an entry of 200,000 parts, and hosts of megabytes.
+- That building and `entries()` come to an end. test/large.stet tries 450,000 entries, an entry of 200,000 parts, and hosts and cookie domains of megabytes.
 - That the tree stays tiny. A generated list like the Public Suffix List has to fit in 145,000 bytes, and `size_in_bytes()` is compared with what's allocated.
 - That the quick way is taken at all. The times above are measured by hand.
 
