@@ -73,7 +73,6 @@ pub proof fn a_cookie_stays_in_its_site(endings: Endings, host: Str, domain: Str
   spec name = domain.trim_prefix(".")
   claim endings.site(name) is not none and endings.is_same_site(host, name)
 
-  prove name == without_first_dot(domain)
   a_parent_in_the_site_has_that_site(endings, host, name)
 }
 
@@ -188,7 +187,6 @@ proof fn a_parent_in_the_site_has_that_site(endings: Endings, host: Str, parent:
 
   (name, other) = (without_final_dot(host), without_final_dot(parent))
   at = host.size - parent.size
-  prove is_start(name, at) and name[at..].equals_no_case_ascii(other)
   prove is_domain_name(name[at..])
   a_domain_name_in_any_case(name[at..], other)
   names.folding_ignores_only_case(name[at..], other)

@@ -77,7 +77,6 @@ pub fn aligned_start(host: [u8], other: [u8]) -> Int? {
 
   var start = part_start(host, host.size), other_start = part_start(other, other.size)
   while other_start > 0 {
-    invariant is_start(host, start) and is_start(other, other_start)
     invariant if ends_in_parts(host, other) { host.size - start == other.size - other_start }
     decreases other_start
 
