@@ -108,22 +108,26 @@ The quick way is for ASCII domain names of two or more parts and under 64 bytes.
     tmp/browser demo/endings.txt
 
 ## What's proved
-These hold for every list that's accepted, for any text as a host, and whether you ask by all entries or by registry entries alone. They're claims on the public calls, in boundary.stet and proved.stet, so they cover the builder, the LOUDS bits, the scan, the filter, the shortcuts and both walks. They take the claims of Stet's own libraries as given.
+These hold for every list that's accepted, whether you ask by all entries or by registry entries alone. They're claims on the public calls, in boundary.stet and proved.stet, so they cover both building the tree and every way of searching it. They take the claims of Stet's own libraries as given.
+
+The rules about answers rest on two jobs that are only tested:
+- **Handling Unicode, in a host, a cookie's domain or an entry.** That's deciding which spellings to refuse, ignoring case, making `xn--` forms and comparing names. So even for a host in ASCII, it's only tested that `a.xn--55qx5d.cn` matches the entry `公司.cn`.
+- **Reading a list's text.** It's proved that `parse` keeps each entry that it finds, in its section. That it finds lines, comments, spaces and markers rightly is only tested.
+
+Given those, this is proved:
 
 - **The ending is the one that the list gives.** The longest exception wins, and otherwise the longest match. That rule is `ending_of`, in src/rules.stet.
-- **The origin is the one that the list gives,** by the rule `origin_of`, in the same file. There's none just if the host isn't a domain name. If it's `:registry`, the host is split alike either way.
-- **Dropping changes no answer,** since those rules go by every entry that you passed, dropped or not. Nor does the order of a section's entries.
+- **The origin is the one that the list gives,** by the rule `origin_of`, in the same file. Every domain name has one, and no other text does. If it's `:registry`, the host is split alike either way.
+- **Dropping a redundant entry changes no answer.** Nor does the order of a section's entries.
 - **Asking by registry entries alone** gives the same pieces, comparisons and origins as the list without its private entries, and never the origin `:private`.
-- **The pieces fall on dots and make up the host,** and the site is the ending and one more part. `split` gives none just if the host isn't a domain name.
+- **The pieces fall on dots and make up the host,** and the site is the ending and one more part. Every domain name is split, and no other text is.
 - **`is_same_site` agrees with comparing the two sites,** or the two hosts if the first has no site. In ASCII, that comparison ignores case and nothing else.
-- **Owners stay apart, among ASCII hosts.** If a host is under an ending or a wildcard, and under no exception, every host of its site has the same part before that ending.
+- **Owners stay apart, among ASCII hosts.** Two hosts with different parts just before an ending, such as `ann.co.uk` and `bob.co.uk`, are never the same site, unless an exception covers them. That includes an ending that a wildcard makes.
 - **The case of an ASCII host doesn't change** whether it's split, or where, or its origin.
-- **A cookie gets the right answer, for names in ASCII.** It's `:shared` just if the host has a site, and the domain is the host's last whole parts, taking in all of that site. It's `:host_only` just if the host has no site, and the domain is the host and isn't empty. One dot at the start of the domain is ignored, and so is the case of either name.
-- **A shared cookie stays in the host's site, for names in ASCII.** Its domain has a site, so it's no ending, and is the same site as the host.
-- **`split`, `site`, `is_same_site`, `origin` and `cookie_reach` never panic,** allocate or loop forever.
+- **A cookie gets the right answer, for names in ASCII.** It's `:shared` if the host has a site, and the domain is the host, its site or a name between them. It's `:host_only` if the host has no site, and the domain is the host and isn't empty. Anything else is `:refused`. One dot at the start of the domain is ignored, and so is the case of either name.
+- **A shared cookie's domain is in the host's site, for names in ASCII,** so it's never an ending. Other owners may still be under that domain, as with `amazonaws.com` above, or `kobe.jp` with the entry `*.kobe.jp`. Keeping the cookie from them is the jar's job, as "Cookies" says.
+- **`split`, `site`, `is_same_site`, `origin` and `cookie_reach` never panic,** allocate or loop forever, whatever text you pass, in ASCII or not.
 - **No index is out of range and no sum overflows** in building a list, or in `entries()`.
-
-The proofs stop at a host that isn't ASCII. Its spelling is judged by whatever `is_unchanged` says, each part matches by whatever label `Label` makes of it, and its site, or a cookie's domain, is compared by whatever `is_same_name` says. That those three are right is only tested. The claim on `parse` finds lines, comments, markers and spaces by the same library calls and constants as the code, so that it's the right format is only tested too.
 
 ## What's checked at run time
 A failure of either would be a panic. No query makes these checks.
