@@ -101,6 +101,7 @@ pub fn Endings.new(entries: [Str], private: [Str] = []) -> Endings fails BadEntr
 // An entry is private if it's between a BEGIN marker and an END marker.
 pub fn Endings.parse(list: Str) -> Endings fails BadEntry {
   claim if succeeds { result.listed() == listed_in(list, :registry) }
+  claim if succeeds { not result.listed().is_empty() }
 
   var draft = Draft.new(), rest = list, number = 1
   var section: Section = :registry, begin_number = 0

@@ -22,3 +22,34 @@ test "a list that's cut among its registry entries is refused" {
 test "so is one that's cut before its first entry" {
   expect Endings.parse(each("", list.cut_text("// ===").0)) fails BadEntry { line: 1, .. }
 }
+
+data Part { is_private: Bool, entry_count: Int where 0 <= it <= 3 }
+
+test "wherever a list is cut, but between two sections, it's refused or has lost no entry" (
+  parts: List<Part>,
+) {
+  line_end = each("\n", "\r\n", "\r")
+  var text: Text = "// A notice{line_end}", entries = List<Text>(), gaps = List<(Int, Int)>()
+  for i, part in parts.first_items(4) {
+    name = if part.is_private { "PRIVATE" } else { "ICANN" }
+    text.add("{line_end}// ===BEGIN {name} DOMAINS===")
+
+    // A gap runs from the end of one section's last marker to the end of the next one's first.
+    if not entries.is_empty() { gaps[gaps.size - 1].1 = text.size }
+    for j in 0..part.entry_count {
+      entries.push("e{i}{j}.uk")
+      text.add("{line_end}e{i}{j}.uk")
+    }
+
+    text.add("{line_end}// ===END {name} DOMAINS===")
+    gaps.push((text.size, text.size))
+  }
+
+  for size in 0..=text.size {
+    if gaps.any(((start, end)) => start <= size < end) { continue }
+    endings = Endings.parse(text[..size]) catch _ { continue }
+    expect (text[..size], endings.entries()) == (text[..size], entries)
+  }
+
+  if not entries.is_empty() { expect Endings.parse(text) succeeds }
+}
