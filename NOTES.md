@@ -14,6 +14,7 @@
 8. The order of two hosts makes no difference.
 9. Asking by registry entries alone gives exactly the answers of the same list with its private entries taken out. So rule 5 is about the entries that are asked by.
 10. A host may only share a cookie with a domain in its own site, going by all entries. So it's never shared with an ending, or with anything beyond the host's ending.
+11. Wherever a list with all its entries in sections is cut, other than between two sections, it's refused or has lost no entry.
 
 ## Other rules
 - Of two matching exceptions, the one with the most parts wins.
@@ -21,8 +22,9 @@
 - An entry of any kind matches a host whose last parts fit it, whether or not it wins. So `*.ck` matches `a.ck` but not `ck`, and a written `*` matches every domain name.
 - The origin is `registry` if a registry entry matches, and registry entries alone give the same ending as all entries do. Any other host that's matched is `private`.
 - An entry is redundant only if leaving it out changes no ending and no origin, asked either way. None is kept. Of an entry that's in both sections, it's the private copy that's dropped.
-- An entry is private if it's between the lines `// ===BEGIN PRIVATE DOMAINS===` and `// ===END PRIVATE DOMAINS===`, and a list may have several such sections. A marker is a whole line, exactly so, apart from what's ignored around an entry.
-- A BEGIN inside a private section, or an END outside one, is a `bad_section`. The earliest bad line is reported. A section that never ends is reported at its BEGIN, and only if nothing else is wrong.
+- An entry is private if it's between the lines `// ===BEGIN PRIVATE DOMAINS===` and `// ===END PRIVATE DOMAINS===`. The same lines with `ICANN` for `PRIVATE` are markers too. A list may have any number of sections of each kind, in any order. A marker is a whole line, exactly so, apart from what's ignored around an entry.
+- A BEGIN inside any section, or an END that isn't the open section's, is a `bad_section`. The earliest bad line is reported. A section that never ends is reported at its BEGIN, and only if nothing else is wrong.
+- A text with no entry, and nothing else wrong, is refused as `no_entries`, at line 1 and with an empty `text`. Lists of entries may be empty.
 - With two lists of entries, a bad entry's place counts through the registry entries and on through the private ones.
 - A wildcard stands for exactly one part, so `*.kobe.jp` doesn't make `kobe.jp` an ending. List that too if you want it.
 - A wildcard is only the whole first part of an entry, and any other use is refused.

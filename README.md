@@ -18,8 +18,8 @@ fn main() {
 
 | Call | What it does |
 |-|-|
-| `Endings.parse(list)` | Builds the tree from text with an entry on each line, and `//` comments. It fails with a `BadEntry` that gives the line and the reason. |
-| `Endings.new(entries, private)` | The same, from a list of registry entries and, if you like, one of private entries. |
+| `Endings.parse(list)` | Builds the tree from text with an entry on each line, and `//` comments. It fails with a `BadEntry` that gives the line and the reason, and so does a text with no entry. |
+| `Endings.new(entries, private)` | The same, from a list of registry entries and, if you like, one of private entries. Both may be empty. |
 | `split(host)` | Returns the host's `subdomain`, `site` and `ending`, as slices of it, or none if it isn't a domain name. |
 | `site(host)` | Returns just the site. A host that's only an ending has none. |
 | `is_same_site(a, b)` | Says whether two hosts have the same site. A host with none is the same site only as itself. |
@@ -45,10 +45,14 @@ There's one limit on keeping owners apart. `ς` matches `σ`, since both are `Σ
 A host may come from anyone, but a list is trusted. The builder doesn't resist entries that are chosen to collide, and takes quadratic time on them.
 
 ## Registry entries and private ones
-A registry's ending, such as `co.uk`, is one that names are registered under. A private one, such as `github.io`, is a registered name that its owner shares out. In a list's text, an entry is private if it's between these two lines, and a list whose markers don't pair up is refused:
+A registry's ending, such as `co.uk`, is one that names are registered under. A private one, such as `github.io`, is a registered name that its owner shares out. In a list's text, an entry is private if it's between the last two of these markers, and any other is a registry's. A list needn't have markers, but it's refused if they don't pair up, or if one section is inside another:
 
+    // ===BEGIN ICANN DOMAINS===
+    // ===END ICANN DOMAINS===
     // ===BEGIN PRIVATE DOMAINS===
     // ===END PRIVATE DOMAINS===
+
+So a download that breaks off inside a section, or before the first entry, is refused. **A cut between two sections, or in a list without markers, can't be seen,** and the owners under each lost ending become one site. For the Public Suffix List, check that `entries(:private)` isn't empty, since that section comes last. Put a list of your own between one pair of markers, or check its size or checksum before you parse it.
 
 `split`, `site`, `is_same_site` and `origin` go by all entries. With `:registry_only` as a last argument, they answer as if the list had no private ones. `cookie_reach` always goes by all entries.
 
@@ -112,7 +116,7 @@ These hold for every list that's accepted, whether you ask by all entries or by 
 
 The rules about answers rest on two jobs that are only tested:
 - **Handling Unicode, in a host, a cookie's domain or an entry.** That's deciding which spellings to refuse, ignoring case, making `xn--` forms and comparing names. So even for a host in ASCII, it's only tested that `a.xn--55qx5d.cn` matches the entry `公司.cn`.
-- **Reading a list's text.** It's proved that `parse` keeps each entry that it finds, in its section. That it finds lines, comments, spaces and markers rightly is only tested.
+- **Reading a list's text.** It's proved that `parse` keeps each entry that it finds, in its section, and never accepts a text in which it finds none. That it finds lines, comments, spaces and markers rightly is only tested.
 
 Given those, this is proved:
 
@@ -140,6 +144,7 @@ A failure of either would be a panic. No query makes these checks.
 - Which hosts in Unicode are refused, and that the others get the site of a URL parser's form. That's tried with every assigned character that isn't for private use, against a plain version of UTS 46's mapping, and with every pair that could compose, against Unicode's normal forms.
 - That a refused host in Unicode is the same site only as itself, and that the order of two hosts makes no difference.
 - That good entries are accepted, and that bad ones, such as those with punctuation, are refused with the right line and reason. The same goes for markers that don't pair up.
+- That a list that's cut inside a section is refused. Generated lists are cut at every byte.
 - That no layout of a list's text loses an entry, and that an accepted entry matches the hosts that a URL parser gives. The second is tried with the same characters as hosts are.
 - That the builder leaves no redundant entry, what `entries()` lists, and that building from the two sections' listings gives the same answers.
 - That building and `entries()` come to an end. test/large.stet tries 450,000 entries, an entry of 200,000 parts, and hosts and cookie domains of megabytes.

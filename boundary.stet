@@ -19,8 +19,6 @@ import ./src/shape { first_child }
 import ./src/tree { Tree, is_ending_start }
 
 const line_ends = ascii_set("\r\n")
-const begin_marker = "// ===BEGIN PRIVATE DOMAINS==="
-const end_marker = "// ===END PRIVATE DOMAINS==="
 
 // A list of endings, as a tree that's read from a name's last part to its first.
 pub type Endings { tree: Tree }
@@ -67,7 +65,10 @@ pub type Problem = entry.Problem
 pub data BadEntry { line: Int, text: Text, problem: Problem }
 
 BadEntry is Shown {
-  fn text(self) -> Text { "line {@line}: \"{@text}\" {@problem.reason}" }
+  fn text(self) -> Text {
+    subject: Text = if @problem is :no_entries { "the list" } else { "\"{@text}\"" }
+    "line {@line}: {subject} {@problem.reason}"
+  }
 }
 
 // For claims: every entry that the tree was built from, including those that were dropped.
@@ -98,16 +99,18 @@ pub fn Endings.new(entries: [Str], private: [Str] = []) -> Endings fails BadEntr
 }
 
 // Reads the Public Suffix List's format: an entry on each line, blank lines and `//` comments.
-// An entry is private if it's between a BEGIN marker and an END marker.
+// An entry is private if it's between the private section's markers. A list that leaves a section
+// open or has no entry is refused, since it may have been cut short.
 pub fn Endings.parse(list: Str) -> Endings fails BadEntry {
   claim if succeeds { result.listed() == listed_in(list, :registry) }
   claim if succeeds { not result.listed().is_empty() }
 
   var draft = Draft.new(), rest = list, number = 1
-  var section: Section = :registry, begin_number = 0
+  var open: Section? = none, marker_number = 0, marker_text: Str = "", has_entry = false
   loop {
     invariant draft.is_open()
-      and draft.list + listed_in(rest, section) == listed_in(list, :registry)
+      and draft.list + listed_in(rest, open else :registry) == listed_in(list, :registry)
+    invariant has_entry != draft.list.is_empty()
     decreases rest.size
 
     (line, after) = rest.cut_in(line_ends)
@@ -115,25 +118,29 @@ pub fn Endings.parse(list: Str) -> Endings fails BadEntry {
     // Any line may have a byte order mark, since a list may be several files joined together.
     written = line.trim_prefix("\u{feff}")
     text = unicode.trim(written.cut_text("//").0)
-    if not text.is_empty() { draft.add(read_entry(text, number), section) }
-    if section_after(written) is some(next) {
-      if next == section {
-        fail BadEntry { line: number, text: unicode.trim(written), problem: :bad_section }
+    if not text.is_empty() {
+      draft.add(read_entry(text, number), open else :registry)
+      has_entry = true
+    }
+
+    if marker_on(written) is some(marker) {
+      (marker_number, marker_text) = (number, unicode.trim(written))
+      if open != marker.open_before {
+        fail BadEntry { line: number, text: marker_text, problem: :bad_section }
       }
 
-      section = next
-      if section is :private { begin_number = number }
+      open = marker.open_after
     }
 
     if not rest.bytes[line.size..].starts_with("\r\n") { number += 1 }
     rest = after else break
   }
 
-  // The list may have been cut short, and lost some endings.
-  if section is :private {
-    fail BadEntry { line: begin_number, text: begin_marker, problem: :bad_section }
+  if open is not none {
+    fail BadEntry { line: marker_number, text: marker_text, problem: :bad_section }
   }
 
+  if not has_entry { fail BadEntry { line: 1, text: "", problem: :no_entries } }
   Endings { tree: draft.pack() }
 }
 
@@ -286,9 +293,9 @@ spec fn listed_in(list: Str, section: Section) -> List<Listed> {
   (line, after) = list.cut_in(line_ends)
   rest = after else return listed_on(line, section)
   whole = unicode.trim(line.trim_prefix("\u{feff}"))
-  next: Section = if whole == begin_marker {
+  next: Section = if whole == "// ===BEGIN PRIVATE DOMAINS===" {
     :private
-  } else if whole == end_marker {
+  } else if whole == "// ===END PRIVATE DOMAINS===" {
     :registry
   } else {
     section
@@ -302,10 +309,17 @@ spec fn listed_on(line: Str, section: Section) -> List<Listed> {
   if text.is_empty() { [] } else { [listed_by(text, section)] }
 }
 
-// Returns none if the line isn't a marker.
-fn section_after(line: Str) -> Section? {
-  text = unicode.trim(line)
-  if text == begin_marker { :private } else if text == end_marker { :registry } else { none }
+// Which section has to be open before a marker, if any, and which is open after it.
+data Marker { open_before: Section? = none, open_after: Section? = none }
+
+fn marker_on(line: Str) -> Marker? {
+  match unicode.trim(line) {
+    "// ===BEGIN ICANN DOMAINS===" => Marker { open_after: :registry }
+    "// ===END ICANN DOMAINS===" => Marker { open_before: :registry }
+    "// ===BEGIN PRIVATE DOMAINS===" => Marker { open_after: :private }
+    "// ===END PRIVATE DOMAINS===" => Marker { open_before: :private }
+    else => none
+  }
 }
 
 fn read_entry(text: Str, line: Int) -> Entry fails BadEntry {

@@ -5,7 +5,13 @@ test "there are sites to ask about even if the list has no entries" {
 
 test "whatever a good list looks like, its hosts are domain names or addresses" {
   set_time_limit(120s)
-  list = each("", "// None", "com", "\u{feff}co.uk  // Britain\r*.ck\r", " \n  // None\n!www.ck")
+  list = each(
+    "*",
+    "com  // No line is only a name",
+    "com",
+    "\u{feff}co.uk  // Britain\r*.ck\r",
+    " \n  // None\n!www.ck",
+  )
   endings = Endings.parse(list)
   for host in hosts_under(list) {
     expect (host, endings.split(host) is none) == (host, host.starts_with("192.168."))

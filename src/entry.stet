@@ -67,7 +67,8 @@ pub table Problem    | reason: Str {
   short_exception    | "is an exception of one part, which would leave no ending"
   address            | "ends in a number, as only an IP address does"
   unsafe_spelling    | "would miss a URL's hosts as it's spelled, so write it in its ASCII form"
-  bad_section        | "doesn't pair up, as each private section's BEGIN and END have to"
+  bad_section        | "doesn't pair up, as each section's BEGIN and END have to"
+  no_entries         | "has no entries"
 }
 
 pub fn Entry.parse(text: Str) -> Entry fails Problem {

@@ -20,7 +20,19 @@ test "a list that's cut among its registry entries is refused" {
 }
 
 test "so is one that's cut before its first entry" {
-  expect Endings.parse(each("", list.cut_text("// ===").0)) fails BadEntry { line: 1, .. }
+  cut = each("", "// a comment", list.cut_text("// ===").0)
+  expect Endings.parse(cut) fails BadEntry { line: 1, problem: :no_entries, .. }
+  expect "{BadEntry { line: 1, text: "", problem: :no_entries }}"
+    == "line 1: the list has no entries"
+}
+
+test "empty lists of entries are still accepted" {
+  expect Endings([], []).site("shop.com") == "shop.com"
+}
+
+test "a cut between the sections leaves no private entries, which a caller can check" {
+  cut = list.cut_text(each("// ===BEGIN PRIVATE", "PRIVATE")).0
+  expect Endings.parse(cut).entries(:private).is_empty()
 }
 
 data Part { is_private: Bool, entry_count: Int where 0 <= it <= 3 }

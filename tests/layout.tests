@@ -44,7 +44,12 @@ test "every line's entry is read, and a bad one is reported by its line" (lines:
     if line.has_entry { entries.push(entry) }
   }
 
-  expect Endings.parse(text).entries() == entries.sorted()
+  if entries.is_empty() {
+    expect Endings.parse(text) fails BadEntry { line: 1, problem: :no_entries, .. }
+  } else {
+    expect Endings.parse(text).entries() == entries.sorted()
+  }
+
   expect Endings.parse("{text}co..uk") fails BadEntry { line, .. } and line == line_count + 1
 }
 
@@ -69,6 +74,11 @@ test "each entry is in the section that the markers give it" (lines: List<Line>)
     expect Endings.parse(text) fails BadEntry { line, problem: :bad_section, .. }
       and lines.find_last_where(it => not it.has_entry) == line - 1
     text.add("// ===END PRIVATE DOMAINS===")
+  }
+
+  if not lines.any(it => it.has_entry) {
+    expect Endings.parse(text) fails BadEntry { line: 1, problem: :no_entries, .. }
+    return
   }
 
   endings = Endings.parse(text)

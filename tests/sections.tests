@@ -4,11 +4,19 @@ import boundary { BadEntry, Endings, Origin, Problem, Scope, Split }
 
 const begin = "// ===BEGIN PRIVATE DOMAINS==="
 const end = "// ===END PRIVATE DOMAINS==="
+const begin_icann = "// ===BEGIN ICANN DOMAINS==="
+const end_icann = "// ===END ICANN DOMAINS==="
 
-// Puts each word on a line, with the markers in place of BEGIN and END.
-fn list_of(words: Str) -> Text {
-  words.replace(" ", "\n").replace("BEGIN", begin).replace("END", end)
+table line_for(word: Str) -> Str {
+  "BEGIN"       => begin
+  "END"         => end
+  "BEGIN_ICANN" => begin_icann
+  "END_ICANN"   => end_icann
+  else          => word
 }
+
+// Puts each word on a line.
+fn list_of(words: Str) -> Text { words.words().map(word => line_for(word)).join("\n") }
 
 fn sample() -> Endings {
   Endings.parse(list_of("com io co.uk *.ck !www.ck BEGIN github.io *.cloud.co.uk lan END"))
@@ -98,19 +106,48 @@ fn refusal(words: Str) -> (Int, Problem)? {
 }
 
 test refusal {
-  "BEGIN END BEGIN END"  => none
-  "com END"              => (2, :bad_section)
-  "com BEGIN a.io"       => (2, :bad_section)
-  "BEGIN a.io BEGIN END" => (3, :bad_section)
-  "BEGIN END END"        => (3, :bad_section)
-  "BEGIN END BEGIN"      => (3, :bad_section)
-  "BEGIN a..io"          => (2, :empty_part)
-  "a..io END"            => (1, :empty_part)
-  "END a..io"            => (1, :bad_section)
+  "BEGIN END BEGIN END"      => (1, :no_entries)
+  "BEGIN END BEGIN a.io END" => none
+  "BEGIN github.io END"      => none
+  "com END"                  => (2, :bad_section)
+  "com BEGIN a.io"           => (2, :bad_section)
+  "BEGIN a.io BEGIN END"     => (3, :bad_section)
+  "BEGIN END END"            => (3, :bad_section)
+  "BEGIN END BEGIN"          => (3, :bad_section)
+  "BEGIN a..io"              => (2, :empty_part)
+  "a..io END"                => (1, :empty_part)
+  "END a..io"                => (1, :bad_section)
+}
+
+test "the ICANN markers pair up as the private ones do" {
+  expect refusal("BEGIN_ICANN uk co.uk") == (1, :bad_section)
+  expect refusal("BEGIN_ICANN uk BEGIN github.io END") == (3, :bad_section)
+  expect refusal("BEGIN_ICANN uk BEGIN_ICANN END_ICANN") == (3, :bad_section)
+  expect refusal("BEGIN a.io BEGIN_ICANN uk END_ICANN END") == (3, :bad_section)
+  expect refusal("BEGIN_ICANN uk END") == (3, :bad_section)
+  expect refusal("BEGIN github.io END_ICANN") == (3, :bad_section)
+  expect refusal("uk END_ICANN") == (2, :bad_section)
+  expect refusal("BEGIN_ICANN uk co.") == (3, :empty_part)
+  expect refusal("BEGIN_ICANN END_ICANN") == (1, :no_entries)
+  expect refusal("BEGIN_ICANN") == (1, :bad_section)
+}
+
+test "an entry outside a private section is a registry's, in an ICANN section or not" {
+  endings = Endings.parse(
+    list_of(
+      each(
+        "BEGIN_ICANN uk co.uk END_ICANN BEGIN github.io END",
+        "BEGIN_ICANN uk co.uk END_ICANN",
+        "uk BEGIN_ICANN END_ICANN co.uk",
+        "BEGIN github.io END BEGIN_ICANN uk END_ICANN BEGIN_ICANN co.uk END_ICANN",
+      )
+    )
+  )
+  expect endings.split("ann.co.uk")?.ending == "co.uk" and endings.origin("ann.co.uk") == :registry
 }
 
 test "a bad marker is reported with its text" {
-  marker = each(begin, end)
+  marker = each(begin, end, begin_icann, end_icann)
   expect Endings.parse("com\r\n \t{marker} \r\n") fails BadEntry { line: 2, text, .. }
     and text == marker
 }
@@ -128,12 +165,12 @@ test "a marker after an entry is a comment" {
 }
 
 test "so is a line that's only like a marker" {
-  marker = each(begin, end)
+  marker = each(begin, end, begin_icann, end_icann)
   line = each(
     marker.lower_ascii(),
     marker.replace("// ", "//"),
     marker.replace("// ", "//  "),
-    marker.replace("PRIVATE", "ICANN"),
+    marker.replace("DOMAINS", "NAMES"),
     "/{marker}",
     "{marker}=",
     "{marker} // More",
