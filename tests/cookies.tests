@@ -77,3 +77,32 @@ test "a cookie isn't widened past an ending, even to a parent that has a site" {
   expect endings.cookie_reach("www.amazonaws.com", "amazonaws.com") == :shared
   expect endings.cookie_reach("kobe.jp", "kobe.jp") == :shared
 }
+
+test "a wildcard's own name keeps a cookie to itself, though it has a site" {
+  endings = Endings(["uk", "*.sch.uk", "com"], ["*.compute.amazonaws.com"])
+  expect endings.cookie_reach("sch.uk", each("sch.uk", ".SCH.uk")) == :host_only
+  expect endings.cookie_reach("sch.uk", "uk") == :refused
+  expect endings.site("sch.uk") == "sch.uk"
+  expect endings.cookie_reach("www.oak.kent.sch.uk", "oak.kent.sch.uk") == :shared
+  expect endings.cookie_reach("www.oak.kent.sch.uk", "sch.uk") == :refused
+  expect endings.cookie_reach("compute.amazonaws.com", "compute.amazonaws.com") == :host_only
+  expect endings.cookie_reach("compute.amazonaws.com", "amazonaws.com") == :shared
+}
+
+test "that goes for each spelling of the name" {
+  names = ["公司.cn", "XN--55QX5D.cn"]
+  dot = each("", ".")
+  endings = Endings(["*.公司.cn"])
+  expect endings.cookie_reach("{each(names)}{dot}", "{each(names)}{dot}") == :host_only
+}
+
+test "a wildcard's own name is still shared if an exception matches it" {
+  endings = each(
+    Endings(["*.ck", "!www.ck"]),
+    Endings(["*.ck", "!www.ck", "*.www.ck"]),
+    Endings(["*.www.ck"], ["!www.ck"]),
+    Endings(["*.a.www.ck"], ["!www.ck"]),
+  )
+  expect endings.cookie_reach(each("www.ck", "a.www.ck"), "www.ck") == :shared
+  expect endings.cookie_reach("a.www.ck", "a.www.ck") == :shared
+}
