@@ -1,4 +1,4 @@
-// What would hurt a browser's users, proved of the public calls. The first four are about hosts in
+// What would hurt a browser's users, proved of the public calls. The first five are about hosts in
 // ASCII, which is how a URL parser gives them.
 
 import ./boundary { Endings, Scope }
@@ -74,6 +74,18 @@ pub proof fn a_cookie_stays_in_its_site(endings: Endings, host: Str, domain: Str
   claim endings.site(name) is not none and endings.is_same_site(host, name)
 
   a_parent_in_the_site_has_that_site(endings, host, name)
+}
+
+// A shared cookie also goes to each host that's one part longer than its domain. Unless an entry
+// has that host's very name, it's in the sender's site.
+pub proof fn a_cookie_reaches_its_own_hosts(endings: Endings, host: Str, domain: Str, under: Str) {
+  spec name = without_final_dot(under)
+
+  require is_ascii(host) and is_ascii(domain) and endings.cookie_reach(host, domain) is :shared
+  require is_ascii(under) and is_domain_name(name) and parent_of(under) == without_first_dot(domain)
+  require every entry in endings.listed() { entry.name != folded(name) }
+
+  claim endings.is_same_site(host, under)
 }
 
 // Changing the case of either name's letters doesn't change what's said of a cookie.

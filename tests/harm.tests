@@ -3,7 +3,7 @@
 import boundary { Endings }
 import unicode
 import ./plain
-import ./worlds { endings_of, small_hosts, small_list }
+import ./worlds { endings_of, small_hosts, small_list, small_sections }
 
 test "two owners under a listed ending or wildcard are never the same site" (seed: u32) {
   // An exception is how a list says that a name has one owner after all.
@@ -25,6 +25,21 @@ test "no cookie that one owner shares can reach another" (seed: u32) {
       if not ".bob.{ending}".ends_with(".{domain}") { continue }
       expect endings.cookie_reach("ann.{ending}", domain) == :refused
       expect endings.cookie_reach(ending, domain) != :shared
+    }
+  }
+}
+
+test "a shared cookie only reaches another owner by way of an entry further down" (seed: u32) {
+  endings = small_sections(seed).endings()
+  for host in small_hosts {
+    var domain = host[..]
+    loop {
+      // No entry has this part, so it stands for all the hosts that the list doesn't single out.
+      if endings.cookie_reach(host, domain) is :shared {
+        expect (host, domain, endings.is_same_site(host, "any.{domain}")) == (host, domain, true)
+      }
+
+      domain = domain.cut('.').1 else break
     }
   }
 }
