@@ -1,11 +1,11 @@
 # Notes
 
 ## Open questions
-- May a host widen a cookie past its ending, to a parent that isn't an ending itself? With the entry `s3.amazonaws.com`, that's `ann.s3.amazonaws.com` naming `amazonaws.com`. The ticket only forbids widening *to* a shared ending, but this cookie would reach `bob.s3.amazonaws.com` too, against rule 5. So it's `refused`, as rule 10 says.
+None.
 
 ## Rules that must always hold
 1. An exception beats every other match, and otherwise the ending with the most parts wins.
-2. Dropping a redundant entry never changes an answer, origins included, and neither does the order of a section's entries.
+2. Dropping a redundant entry never changes an answer, origins and cookies included, and neither does the order of a section's entries.
 3. Matches fall only on whole parts between dots.
 4. Letter case makes no difference.
 5. Two owners under a shared ending are never called the same site. The one limit is that `ς` matches `σ`, by rule 4, so `βόλος.gr` is the same site as `βόλοσ.gr`. A caller who needs the two kept apart passes the `xn--` form.
@@ -13,7 +13,7 @@
 7. However a host is spelled, it's either refused or gets the site that its ASCII form from a URL parser would get, apart from `ς`.
 8. The order of two hosts makes no difference.
 9. Asking by registry entries alone gives exactly the answers of the same list with its private entries taken out. So rule 5 is about the entries that are asked by.
-10. A host may only share a cookie with a domain in its own site, going by all entries. So it's never shared with an ending, or with anything beyond the host's ending.
+10. A host may only share a cookie with a domain in its own site, going by all entries. So it's never shared with an ending, or with anything beyond the host's ending. Nor is it shared with a wildcard's own name, such as `sch.uk` for `*.sch.uk`, unless an exception matches that name.
 11. Wherever a list with all its entries in sections is cut, other than between two sections, it's refused or has lost no entry.
 
 ## Other rules
@@ -37,7 +37,8 @@
 - That goes for everyday letters too: Turkish `İ`, Thai `ำ`, Armenian `և`, and a Hindi letter with its nukta as one character. The parser's form of such a host is split.
 - An oddly spelled host is refused and never respelled. It's the same site only as itself, in any case of its letters, so none of its parts matches an `xn--` form.
 - One dot at the start of a cookie's domain is ignored, and a domain that's then empty is `refused`. A dot at the start of the host isn't ignored.
-- A cookie is `shared` if the host has a site, and the domain is the host, its site or a name between them. It's `host_only` if the host has no site, and the domain is the host. Anything else is `refused`.
+- A cookie is `host_only` if the domain is the host, and the host has no site or is a wildcard's own name that no exception matches. Otherwise it's `shared` if the host has a site, and the domain is the host, its site or a name between them. Anything else is `refused`.
+- An exception matches a wildcard's own name if it's for that name or a parent of it, in either section.
 - A cookie's domain is compared as hosts are, so the rules on `xn--` forms, `ς`, final dots and odd spellings apply. Any text that isn't a domain name, even with a port, is `host_only` for itself, unless it's empty.
 - An entry further down doesn't stop a site from sharing a cookie. With the entry `s3.amazonaws.com`, `www.amazonaws.com` still gets `shared` for `amazonaws.com`.
 - One bad entry refuses the whole list. An entry is bad if it isn't a domain name, has a final dot, a stray `*` or `!` or a part that's too long, or is an exception of one part.

@@ -69,8 +69,8 @@ Before a jar stores a cookie that names a domain, it asks `cookie_reach(host, do
 
 | Answer | When | What the jar does |
 |-|-|-|
-| `:shared` | The host has a site, and the domain is the host, its site or a name between them. So `www.shop.co.uk` may name `shop.co.uk`. | Stores the cookie for that domain, so that `mail.shop.co.uk` gets it too. |
-| `:host_only` | The domain is the host itself, which has no site, as with `localhost`, `github.io` or `10.0.0.1`. | Keeps the cookie for that one host, and never sends it to a host under it. |
+| `:shared` | The host has a site, and the domain is the host, its site or a name between them, unless the next row fits. So `www.shop.co.uk` may name `shop.co.uk`. | Stores the cookie for that domain, so that `mail.shop.co.uk` gets it too. |
+| `:host_only` | The domain is the host itself, which has no site, as with `localhost`, `github.io` or `10.0.0.1`. Or the host names itself and is a wildcard's own name, as `sch.uk` is with the entry `*.sch.uk`, and no exception matches it. | Keeps the cookie for that one host, and never sends it to a host under it. |
 | `:refused` | Anything else, such as `co.uk`, `myshop.co.uk` or an empty domain from `www.shop.co.uk`. | Drops the cookie. |
 
 One dot at the start of the domain is ignored. The names are compared as hosts are, so case and `xn--` forms make no difference, while a final dot does. The limit on `ς` applies here too.
@@ -122,14 +122,14 @@ Given those, this is proved:
 
 - **The ending is the one that the list gives.** The longest exception wins, and otherwise the longest match. That rule is `ending_of`, in src/rules.stet.
 - **The origin is the one that the list gives,** by the rule `origin_of`, in the same file. Every domain name has one, and no other text does. If it's `:registry`, the host is split alike either way.
-- **Dropping a redundant entry changes no answer.** Nor does the order of a section's entries.
+- **Dropping a redundant entry changes no answer,** cookies included. Nor does the order of a section's entries.
 - **Asking by registry entries alone** gives the same pieces, comparisons and origins as the list without its private entries, and never the origin `:private`.
 - **The pieces fall on dots and make up the host,** and the site is the ending and one more part. Every domain name is split, and no other text is.
 - **`is_same_site` agrees with comparing the two sites,** or the two hosts if the first has no site. In ASCII, that comparison ignores case and nothing else.
 - **Owners stay apart, among ASCII hosts.** Two hosts with different parts just before an ending, such as `ann.co.uk` and `bob.co.uk`, are never the same site, unless an exception covers them. That includes an ending that a wildcard makes.
 - **The case of an ASCII host doesn't change** whether it's split, or where, or its origin.
-- **A cookie gets the right answer, for names in ASCII.** It's `:shared` if the host has a site, and the domain is the host, its site or a name between them. It's `:host_only` if the host has no site, and the domain is the host and isn't empty. Anything else is `:refused`. One dot at the start of the domain is ignored, and so is the case of either name.
-- **A shared cookie's domain is in the host's site, for names in ASCII,** so it's never an ending. Other owners may still be under that domain, as with `amazonaws.com` above, or `kobe.jp` with the entry `*.kobe.jp`. Keeping the cookie from them is the jar's job, as "Cookies" says.
+- **A cookie gets the right answer, for names in ASCII.** It's `:host_only` if the domain is the host and isn't empty, and the host has no site or is a wildcard's own name that no exception matches. Otherwise it's `:shared` if the host has a site, and the domain is the host, its site or a name between them. Anything else is `:refused`. One dot at the start of the domain is ignored, and so is the case of either name.
+- **A shared cookie's domain is in the host's site, for names in ASCII,** so it's never an ending. So is each host that's one part longer than the domain, unless an entry has that host's name. An entry further down may still put other owners under the domain, as with `amazonaws.com` above. Keeping the cookie from them is the jar's job, as "Cookies" says.
 - **`split`, `site`, `is_same_site`, `origin` and `cookie_reach` never panic,** allocate or loop forever, whatever text you pass, in ASCII or not.
 - **No index is out of range and no sum overflows** in building a list, or in `entries()`.
 

@@ -14,7 +14,7 @@ import ./src/names {
   ends_in_parts, is_ascii, is_domain_name, is_nearest_start, is_start, without_final_dot,
   without_first_dot,
 }
-import ./src/rules { BothMarks, in_scope, origin_of }
+import ./src/rules { BothMarks, in_scope, is_wild, origin_of }
 import ./src/shape { first_child }
 import ./src/tree { Tree, is_ending_start }
 
@@ -219,11 +219,12 @@ pub fn Endings.origin(self, host: Str, scope: Scope = :all_entries) -> Origin? {
 }
 
 // Says whether a host may set a cookie for a domain, going by all entries. It may name itself, or a
-// parent domain as far up as its site. One dot at the start of the domain is ignored.
+// parent domain as far up as its site. An ending or a wildcard's own name has other owners under
+// it, so its cookie for itself isn't shared. One dot at the start of the domain is ignored.
 pub fn Endings.cookie_reach(self, host: Str, domain: Str) -> CookieReach {
   spec bare = without_first_dot(domain)
-  claim (result is :host_only)
-    == (bare.size > 0 and @site(host) is none and is_same_name(host, bare))
+  spec is_alone = @site(host) is none or is_wild(@listed(), spelling(without_final_dot(host)))
+  claim (result is :host_only) == (bare.size > 0 and is_alone and is_same_name(host, bare))
   claim if result is :shared {
     @site(host) is some(site) and any at in 0..=host.size - site.size {
       is_start(host, at) and is_same_name(host[at..], bare)
@@ -232,7 +233,10 @@ pub fn Endings.cookie_reach(self, host: Str, domain: Str) -> CookieReach {
 
   claim if is_ascii(host) and is_ascii(domain) {
     (result is :shared)
-      == (@site(host) is some(site) and bare.size >= site.size and ends_in_parts(host, bare))
+      == (@site(host) is some(site)
+        and bare.size >= site.size
+        and ends_in_parts(host, bare)
+        and not (is_alone and bare.size == host.size))
   }
 
   claim never panics
@@ -241,15 +245,13 @@ pub fn Endings.cookie_reach(self, host: Str, domain: Str) -> CookieReach {
 
   name = domain.trim_prefix(".")
   if name.is_empty() { return :refused }
-  site = @site(host) else return if is_same_name(host, name) { :host_only } else { :refused }
+  cuts = @tree.cuts(:all_entries, host)
+  if (cuts.site < 0 or cuts.is_wild) and is_same_name(host, name) { return :host_only }
+  if cuts.site < 0 { return :refused }
 
   // A parent beyond the site has other owners under it, even if it isn't an ending itself.
   start = hosts.aligned_start(host, name) else return :refused
-  if start <= host.size - site.size and is_same_name(host[start..], name) {
-    :shared
-  } else {
-    :refused
-  }
+  if start <= cuts.site and is_same_name(host[start..], name) { :shared } else { :refused }
 }
 
 // Returns the entries that were kept, sorted, in lower case and in their `xn--` forms. With a

@@ -9,7 +9,7 @@ import ./src/names {
   is_domain_name, is_start, is_under, without_final_dot, without_first_dot, ends_in_parts,
   parent_of,
 }
-import ./src/rules { ending_of, have_the_same_entries, in_scope, is_match }
+import ./src/rules { ending_of, have_the_same_entries, in_scope, is_match, is_wild }
 import ./src/tree
 
 // Say that `a` has a part at `owner`, just before a shared ending, and that no exception covers it.
@@ -86,6 +86,11 @@ pub proof fn a_cookie_reaches_its_own_hosts(endings: Endings, host: Str, domain:
   require every entry in endings.listed() { entry.name != folded(name) }
 
   claim endings.is_same_site(host, under)
+
+  parent = domain.trim_prefix(".")
+  a_parent_in_the_site_has_that_site(endings, host, parent)
+  a_shared_domain_is_not_wild(endings, host, domain)
+  an_unlisted_part_keeps_the_site(endings, under, parent)
 }
 
 // Changing the case of either name's letters doesn't change what's said of a cookie.
@@ -104,6 +109,10 @@ pub proof fn case_changes_no_cookie(
 
   case_makes_no_difference(endings, :all_entries, host, other_host)
   prove endings.site(host)?.size == endings.site(other_host)?.size
+  if endings.site(host) is not none {
+    spelled_alike(without_final_dot(host), without_final_dot(other_host))
+  }
+
   prove without_first_dot(domain).equals_no_case_ascii(without_first_dot(other_domain))
 }
 
@@ -130,7 +139,10 @@ pub proof fn order_makes_no_difference(
   claim endings.split(a, scope) == other.split(a, scope)
   claim endings.origin(a, scope) == other.origin(a, scope)
   claim endings.is_same_site(a, b, scope) == other.is_same_site(a, b, scope)
+  claim endings.cookie_reach(a, b) == other.cookie_reach(a, b)
 
+  rules.only_the_entries_matter(endings.listed(), other.listed(), spelling(without_final_dot(a)))
+  same_entries_answer_alike(endings, :all_entries, other, :all_entries, a)
   same_entries_answer_alike(endings, scope, other, scope, a)
   same_entries_answer_alike(endings, scope, other, scope, b)
 }
@@ -217,6 +229,68 @@ proof fn a_parent_in_the_site_has_that_site(endings: Endings, host: Str, parent:
     prove pieces.ending.size == others.ending.size
     prove pieces.site?.size == others.site?.size
   }
+}
+
+proof fn a_shared_domain_is_not_wild(endings: Endings, host: Str, domain: Str) {
+  require is_ascii(host) and is_ascii(domain) and endings.cookie_reach(host, domain) is :shared
+
+  spec parent = domain.trim_prefix(".")
+  claim not is_wild(endings.listed(), spelling(without_final_dot(parent)))
+
+  (name, other) = (without_final_dot(host), without_final_dot(parent))
+  at = host.size - parent.size
+  prove is_domain_name(name[at..])
+  spelled_alike(name[at..], other)
+  ascii_is_spelled_by_folding(name, 0)
+  ascii_is_spelled_by_folding(name, at)
+  if at > 0 and endings.split(host) is some(pieces) {
+    ascii_is_spelled_by_folding(name, host.size - pieces.ending.size)
+    a_name_is_under_its_last_parts(name, 0, at)
+    no_wildcard_is_inside_a_site(endings.listed(), folded(name), folded(name)[at..])
+  }
+}
+
+proof fn no_wildcard_is_inside_a_site(list: [Listed], name: [u8], parent: [u8]) {
+  require is_under(name, parent) and name != parent and ending_of(list, name).size < parent.size
+  decreases name.size
+  claim not is_wild(list, parent)
+
+  if parent_of(name) != parent { no_wildcard_is_inside_a_site(list, parent_of(name), parent) }
+}
+
+proof fn an_unlisted_part_keeps_the_site(endings: Endings, host: Str, parent: Str) {
+  spec name = without_final_dot(host)
+  spec other = without_final_dot(parent)
+
+  require is_ascii(host) and is_ascii(parent) and is_domain_name(name) and parent_of(host) == parent
+  require every entry in endings.listed() { entry.name != folded(name) }
+  require endings.site(parent) is not none and not is_wild(endings.listed(), spelling(other))
+
+  claim endings.site(host) == endings.site(parent)
+
+  at = host.size - parent.size
+  prove other == name[at..] and has_part_at(name, 0, at - 1)
+  names.folding_a_part(name, 0, at - 1)
+  names.joined_comes_apart(folded(name[..at - 1]), folded(name)[at..])
+  ascii_is_spelled_by_folding(name, 0)
+  ascii_is_spelled_by_folding(name, at)
+  prove ending_of(endings.listed(), spelling(name)) == ending_of(endings.listed(), spelling(other))
+  if endings.split(host) is some(pieces) and endings.split(parent) is some(others) {
+    ascii_is_spelled_by_folding(name, host.size - pieces.ending.size)
+    ascii_is_spelled_by_folding(other, parent.size - others.ending.size)
+    prove pieces.ending.size == others.ending.size
+    prove pieces.site?.size == others.site?.size
+  }
+}
+
+proof fn spelled_alike(a: [u8], b: [u8]) {
+  require is_ascii(a) and is_domain_name(a) and is_ascii(b) and a.equals_no_case_ascii(b)
+  claim spelling(a) == spelling(b)
+
+  a_domain_name_in_any_case(a, b)
+  names.folding_ignores_only_case(a, b)
+  ascii_is_spelled_by_folding(a, 0)
+  ascii_is_spelled_by_folding(b, 0)
 }
 
 proof fn parts_before_the_site_change_nothing(list: [Listed], name: [u8], parent: [u8]) {

@@ -35,6 +35,11 @@ pub spec fn is_excepted(list: [Listed], name: [u8]) -> Bool {
   not name.is_empty() and (lists(list, :exception, name) or is_excepted(list, parent_of(name)))
 }
 
+// Whether any part in front of the name makes an ending, unless that's an exception.
+pub spec fn is_wild(list: [Listed], name: [u8]) -> Bool {
+  (name.is_empty() or lists(list, :wildcard, name)) and not is_excepted(list, name)
+}
+
 // A name's ending, going by all of a list's entries. This is the answer that queries are proved to
 // give.
 pub spec fn ending_of(list: [Listed], name: [u8]) -> [u8] {
@@ -170,7 +175,7 @@ pub fn BothMarks.kept(self, needed: BothMarks, overrides_registry: Bool) -> Both
 pub type Walk {
   pub readonly position: Int,
   pub readonly ending: Int,  // The position of the first part of the best ending so far.
-  is_under_wildcard: Bool,
+  pub readonly is_under_wildcard: Bool,
   is_under_exception: Bool,
 }
 

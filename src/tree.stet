@@ -20,7 +20,7 @@ import ./names {
 import ./nodes { Node, Nodes, are_in_key_order }
 import ./rules {
   Marks, Origin, Scope, Walk, ending_of, has_matching_entry, has_no_short_exception, in_scope,
-  is_covered, is_plain_ending, kept_marks, leads_to_a_mark, origin_of,
+  is_covered, is_plain_ending, is_wild, kept_marks, leads_to_a_mark, origin_of,
 }
 import ./scan { Scan, Starts, differ_near_the_end, is_same_piece, plainly_differ, scan_ordinary }
 import ./shape { Shape, first_child }
@@ -43,8 +43,9 @@ pub type Tree {
   claim lead_to_plain_endings(@shortcuts, @list, @names)
 
 // Where a host's site and ending begin. Each is -1 if there's none, which unlike an optional lets
-// the pair be returned in registers.
-pub data Cuts { site: Int, ending: Int }
+// the record be returned in registers. Of a host that has a site, `is_wild` says whether it's a
+// wildcard's own name that no exception matches.
+pub data Cuts { site: Int, ending: Int, is_wild: Bool = false }
 
 pub const root = 0
 
@@ -57,6 +58,7 @@ pub spec fn is_ending_start(list: [Listed], name: [u8], at: Int) -> Bool {
 pub spec fn Cuts.are_right(self, list: [Listed], name: [u8]) -> Bool {
   is_ending_start(list, name, @ending)
     and if @ending == 0 { @site == -1 } else { is_nearest_start(name, @site, @ending - 1) }
+    and (@ending == 0 or @is_wild == is_wild(list, spelling(name)))
 }
 
 pub spec fn Cuts.are_right_for_host(self, list: [Listed], host: [u8]) -> Bool {
@@ -263,7 +265,11 @@ simd fn Tree.walk_from(
   }
 
   proof the_part_before(host, starts, walk.ending)
-  Cuts { site: starts.last_before(walk.ending), ending: walk.ending }
+  Cuts {
+    site: starts.last_before(walk.ending),
+    ending: walk.ending,
+    is_wild: walk.is_under_wildcard,
+  }
 }
 
 inline fn Tree.ordinary_child(self, parent: Size, host: [u8], start: Int, end: Int) -> Size? {
@@ -305,8 +311,9 @@ simd fn Tree.general_cuts(self, scope: Scope, host: Str) -> Cuts {
   can_filter = name.bytes.is_ascii()
   if can_filter and @cuts_without_a_search(scope, name) is some(cuts) { return cuts }
 
-  ending = @ending_start(scope, name, can_filter)
-  Cuts { site: if ending == 0 { -1 } else { hosts.part_start(name, ending - 1) }, ending }
+  walk = @walk(scope, name, can_filter)
+  site = if walk.ending == 0 { -1 } else { hosts.part_start(name, walk.ending - 1) }
+  Cuts { site, ending: walk.ending, is_wild: walk.is_under_wildcard }
 }
 
 inline fn Tree.cuts_without_a_search(self, scope: Scope, name: [u8]) -> Cuts? {
@@ -326,9 +333,9 @@ inline fn Tree.cuts_without_a_search(self, scope: Scope, name: [u8]) -> Cuts? {
   Cuts { site: second, ending: last }
 }
 
-inline fn Tree.ending_start(self, scope: Scope, name: Str, can_filter: Bool) -> Int {
+inline fn Tree.walk(self, scope: Scope, name: Str, can_filter: Bool) -> Walk {
   proved require is_name(name) and (is_ascii(name) or not can_filter)
-  claim is_ending_start(@listed(scope), name, result)
+  claim has_finished(@listed(scope), result, name)
   claim never panics
 
   var walk = Walk.new(name.size), node: Size = root, end = name.size
@@ -346,12 +353,12 @@ inline fn Tree.ending_start(self, scope: Scope, name: Str, can_filter: Bool) -> 
     }
 
     // A wildcard matches a part that isn't in the tree, but nothing further left can match.
-    node = found else return walk.step(start, Marks {}).ending
+    node = found else return walk.step(start, Marks {})
     walk = walk.step(start, @nodes.marks(node, scope))
     end = start - 1
   }
 
-  walk.ending
+  walk
 }
 
 // Stops at the first entry that matches, which is usually the last part's own.

@@ -28,6 +28,7 @@ fn check_deep_list() {
   check(endings.site("x.www.{deep}") == "www.{deep}", "a deep exception")
   check(endings.cookie_reach("x.y.z.{deep}", "y.z.{deep}") == :shared, "a cookie for a deep site")
   check(endings.cookie_reach("x.y.z.{deep}", deep) == :refused, "a cookie past a deep wildcard")
+  check(endings.cookie_reach(deep, deep) == :host_only, "a cookie for a deep wildcard's own name")
 }
 
 // Every other customer is a private ending, and every fourth is a registry's too.

@@ -16,6 +16,8 @@ fn expect_agreement(sections: Sections, hosts: [Text]) {
     expect endings.origin(host)?.name == model.origin_of(sections.registry, sections.private, host)
     expect endings.origin(host, :registry_only)?.name
       == model.origin_of(sections.registry, [], host)
+    expect endings.cookie_reach(host, host).name
+      == model.own_cookie_reach(sections.in_scope(:all_entries), host)
   }
 }
 

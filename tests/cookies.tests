@@ -75,7 +75,9 @@ test "a cookie isn't widened past an ending, even to a parent that has a site" {
 
   // That parent's own hosts may still name it.
   expect endings.cookie_reach("www.amazonaws.com", "amazonaws.com") == :shared
-  expect endings.cookie_reach("kobe.jp", "kobe.jp") == :shared
+
+  // The hosts under this one are all other owners'.
+  expect endings.cookie_reach("kobe.jp", "kobe.jp") == :host_only
 }
 
 test "a wildcard's own name keeps a cookie to itself, though it has a site" {

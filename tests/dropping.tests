@@ -78,6 +78,11 @@ fn expect_just_what_is_needed(sections: Sections, hosts: [Text]) {
 
   answers = model_answers(sections, hosts)
   expect model_answers(survivors, hosts) == answers
+  for host in hosts {
+    expect model.own_cookie_reach(registry + private, host)
+      == model.own_cookie_reach(sections.in_scope(:all_entries), host)
+  }
+
   for entry in registry + private {
     fewer = Sections {
       registry: registry.filter(other => other != entry),

@@ -34,6 +34,16 @@ pub fn origin_of(registry: [Text], private: [Text], host: Str) -> Text {
   "private"
 }
 
+// Whether it's a wildcard's own name that no exception matches. It has to be in the entries' case.
+pub fn is_wild(entries: [Text], name: Str) -> Bool {
+  entries.has("*.{name}") and not has_match(entries.filter(entry => entry.starts_with("!")), name)
+}
+
+// What a host is told of a cookie for itself.
+pub fn own_cookie_reach(entries: [Text], host: Str) -> Text {
+  if site_of(entries, host) is none or is_wild(entries, host) { "host_only" } else { "shared" }
+}
+
 fn has_match(entries: [Text], host: Str) -> Bool {
   parts = host.split('.').list()
   entries.any(entry => matches(entry.trim_prefix("!").split('.').list(), parts))

@@ -73,6 +73,10 @@ pub fn cookie_reach(entries: [Text], host: Str, written: Str) -> Text {
     return if owner(entries, host) == owner(entries, domain) { "host_only" } else { "refused" }
   }
 
+  if has_site(entries, domain) and model.is_wild(entries, spelled(domain.trim_suffix("."))) {
+    return if spelled(host) == spelled(domain) { "host_only" } else { "refused" }
+  }
+
   parts = host.split('.').list()
   names = List.filled_by(parts.size, i => spelled(parts[i..].join(".")))
   is_shared = names.has(spelled(domain))

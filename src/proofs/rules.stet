@@ -10,11 +10,6 @@ pub spec fn marks_of(list: [Listed], name: [u8]) -> Marks {
   }
 }
 
-// Whether any part in front of the name makes an ending, unless that's an exception.
-pub spec fn is_wild(list: [Listed], name: [u8]) -> Bool {
-  (name.is_empty() or lists(list, :wildcard, name)) and not is_excepted(list, name)
-}
-
 // Whether a written entry matches every name that's under this one and longer.
 pub spec fn is_covered(list: [Listed], name: [u8]) -> Bool {
   has_matching_entry(list, name) or lists(list, :wildcard, name)
@@ -192,6 +187,14 @@ pub proof fn every_name_has_an_ending(list: [Listed], name: [u8]) {
 pub proof fn a_dead_end_has_no_marks(list: [Listed], name: [u8]) {
   require not leads_to_a_mark(list, name)
   claim kept_marks(list, name) == BothMarks {}
+}
+
+pub proof fn a_dead_end_is_not_wild(list: [Listed], scope: Scope, name: [u8]) {
+  require not name.is_empty() and not leads_to_a_mark(list, name)
+  claim not is_wild(in_scope(list, scope), name)
+
+  a_dead_end_has_no_marks(list, name)
+  what_is_kept(list, scope, name)
 }
 
 proof fn under_the_parent_too(name: [u8], ending: [u8]) {

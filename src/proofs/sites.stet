@@ -51,7 +51,7 @@ proof fn only_one_cut_is_right(list: [Listed], name: [u8], cuts: Cuts, other: Cu
     and is_ascii(name)
     and cuts.are_right(list, name)
     and other.are_right(list, name)
-  claim cuts == other
+  claim cuts.site == other.site and cuts.ending == other.ending
 
   ascii_is_spelled_by_folding(name, cuts.ending)
   ascii_is_spelled_by_folding(name, other.ending)
@@ -78,7 +78,7 @@ pub proof fn case_moves_no_cut(list: [Listed], a: [u8], a_cuts: Cuts, b: [u8], b
   require is_name(a) and is_ascii(a) and a_cuts.are_right(list, a)
   require is_name(b) and is_ascii(b) and b_cuts.are_right(list, b)
   require folded(a) == folded(b)
-  claim a_cuts == b_cuts
+  claim a_cuts.site == b_cuts.site and a_cuts.ending == b_cuts.ending
 
   ascii_is_spelled_by_folding(a, 0)
   ascii_is_spelled_by_folding(b, 0)

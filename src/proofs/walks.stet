@@ -123,7 +123,13 @@ spec fn Tree.has_walked(self, scope: Scope, walk: Walk, host: [u8], node: Int, e
     and @names[node] == spelling(host[walk.position..])
     and (node == root) == (walk.position == host.size)
     and end == walk.position - Int(node != root)
-    and (end > 0 or is_ending_start(@listed(scope), host, walk.ending))
+    and (end > 0 or has_finished(@listed(scope), walk, host))
+}
+
+// The walk says of the whole host all that its cuts need.
+spec fn has_finished(list: [Listed], walk: Walk, host: [u8]) -> Bool {
+  is_ending_start(list, host, walk.ending)
+    and walk.is_under_wildcard == is_wild(list, spelling(host))
 }
 
 spec fn is_right_so_far(list: [Listed], walk: Walk, host: [u8]) -> Bool {
@@ -215,16 +221,17 @@ proof fn one_step_is_right(
   spec name = spelling(host[start..])
   spec next = walk.step(start, kept_marks(whole, name).in_scope(scope))
   claim is_right_so_far(list, next, host) and next.is_guarded(whole, scope, name)
-  claim if start == 0 or not leads_to_a_mark(whole, name) {
-    is_ending_start(list, host, next.ending)
-  }
+  claim if start == 0 or not leads_to_a_mark(whole, name) { has_finished(list, next, host) }
 
   the_parent_comes_next(host, start, end)
 
   // This is where dropping is shown to change nothing.
   rules.querys_step(whole, scope, name, walk, start)
   rules.every_name_has_an_ending(list, name)
-  if not leads_to_a_mark(whole, name) { nothing_matches_further_left(whole, scope, host, 0, start) }
+  if not leads_to_a_mark(whole, name) {
+    nothing_matches_further_left(whole, scope, host, 0, start)
+    rules.a_dead_end_is_not_wild(whole, scope, spelling(host))
+  }
 }
 
 proof fn stepping(
@@ -256,7 +263,7 @@ proof fn stepping(
   }
 
   claim leads_to_a_mark(tree.list, name)
-    or is_ending_start(tree.listed(scope), host, walk.step(start, Marks {}).ending)
+    or has_finished(tree.listed(scope), walk.step(start, Marks {}), host)
 
   spelling_a_part(host, start, end)
   one_step_is_right(tree.list, scope, walk, host, start, end)
@@ -325,12 +332,14 @@ proof fn a_shortcut_settles_it(tree: Tree, scope: Scope, host: [u8], site: Int, 
       and site <= host.size - min_sketched_size
       and not tree.filter.passes(sketch_for(folded(host)[site..])))
   claim is_ending_start(tree.listed(scope), host, ending)
+  claim ending == 0 or not is_wild(tree.listed(scope), spelling(host))
 
   if ending > 0 {
     the_filter_rules_it_out(tree, host, site, ending - 1)
     the_parent_comes_next(host, site, ending - 1)
     rules.a_plain_ending_stands(tree.list, scope, spelling(host[site..]))
     nothing_matches_further_left(tree.list, scope, host, 0, site)
+    rules.a_dead_end_is_not_wild(tree.list, scope, spelling(host))
   }
 }
 
