@@ -1,4 +1,4 @@
-import boundary { BadEntry, Endings, Split }
+import boundary { BadEntry, Endings, Scope, Split }
 
 const list = """
   // A few entries of each kind.
@@ -201,6 +201,41 @@ test "an ending that really has punctuation is listed in its xn-- form" {
   endings = Endings(["_a-1.uk", "❤.ws", "xn--collegi-xma.cat"])
   expect endings.site("www.ann.col·legi.cat") == "ann.col·legi.cat"
   expect Endings(["col·legi.cat"]) fails BadEntry { problem: :bad_character, .. }
+}
+
+test "a certificate's wildcard name isn't a domain name" {
+  endings = Endings(["com", "co.uk"])
+  expect_no_domain_name(endings, each("*.co.uk", "*.shop.co.uk"))
+  expect endings.cookie_reach("*.shop.co.uk", "shop.co.uk") == :refused
+}
+
+test "nor is a host with other punctuation in ASCII" {
+  expect_no_domain_name(
+    Endings(["com", "co.uk"]),
+    each("ann.co.uk,", "(example.com", "a+b.shop.com"),
+  )
+}
+
+fn expect_no_domain_name(endings: Endings, host: Str) {
+  for scope in Scope.all {
+    expect endings.split(host, scope) is none and endings.site(host, scope) is none
+    expect endings.origin(host, scope) is none
+  }
+}
+
+test "a host with punctuation is only itself, for sites and for cookies" {
+  endings = Endings(["com", "co.uk"])
+  expect not endings.is_same_site("ann.co.uk,", each("bob.co.uk,", "ann.co.uk"))
+  expect endings.is_same_site("ann.co.uk,", "ANN.co.uk,")
+  expect endings.cookie_reach("ann.co.uk,", "co.uk,") == :refused
+  expect endings.cookie_reach("ann.co.uk,", "ann.co.uk,") == :host_only
+}
+
+test "a host may have - and _, and punctuation and symbols outside ASCII" {
+  endings = Endings(["com", "cat", "net"])
+  expect endings.site("_dmarc.my-shop.com") == "my-shop.com"
+  expect endings.site("www.col·legi.cat") == "col·legi.cat"
+  expect endings.is_same_site("www.☃.net", "xn--n3h.net")
 }
 
 test "a host may have punctuation" {
