@@ -80,9 +80,7 @@ pub spec fn ends_in_parts(host: [u8], name: [u8]) -> Bool {
 }
 
 pub spec fn is_allowed(byte: u8) -> Bool {
-  byte > ' '
-    and not (byte is 0x7f | '#' | '%' | '/' | ':' | '<' | '>' | '?' | '@' | '[' | '\\' | ']' | '^'
-      | '|')
+  byte >= 128 or byte is 'a'..='z' | 'A'..='Z' | '0'..='9' | '-' | '_' | '.'
 }
 
 pub spec fn has_allowed_bytes(name: [u8]) -> Bool {

@@ -93,6 +93,25 @@ test "whatever punctuation is pasted in with an entry, the list is refused or ke
   }
 }
 
+test "whatever ASCII punctuation is pasted in with a host, it has no site and joins no owners" {
+  endings = Endings(["co.uk"])
+
+  // These take the quick way, and each of the slower ones.
+  before = each("", "www.", "é.", "long.".repeat(13))
+  after = each("", ".")
+  for byte in u8(0)..128 {
+    if byte.is_letter() or byte.is_digit() or byte is '-' | '_' | '.' { continue }
+    (ann, bob) = ("{before}ann.co.uk{after}", "{before}bob.co.uk{after}")
+    for at in 0..=ann.size {
+      if ann.first_bytes(at).size != at { continue }
+      (host, other) = ("{ann[..at]}{Char(byte)}{ann[at..]}", "{bob[..at]}{Char(byte)}{bob[at..]}")
+      expect (host, endings.site(host) is none, endings.origin(host) is none) == (host, true, true)
+      expect_both_ways(endings, host, other, false)
+      expect (host, endings.cookie_reach(host, host.cut('.').1 else "")) == (host, :refused)
+    }
+  }
+}
+
 // A host may only be split as a URL parser's form of it is. If it isn't, no other host is its site.
 fn expect_refused_or_parsed(endings: Endings, name: Str) {
   host = "www.ann.{name}"
