@@ -32,17 +32,17 @@ None.
 - A part of an entry is at most 63 bytes in its ASCII form. A host's parts may be of any length.
 - A part that's too long for DNS, as of 70 letters `é`, doesn't match its `xn--` form. The host is cut where its ASCII form is, but the two are different sites if the part is in the site.
 - A list is trusted, so the builder needn't resist entries that are chosen to collide.
-- A host isn't a domain name if it's empty, has an empty part, ends in a decimal or `0x` number, has one of `#%/:<>?@[\]^|`, or is oddly spelled.
+- A host isn't a domain name if it's empty, has an empty part, ends in a decimal or `0x` number, has any ASCII character but letters, digits, `-`, `_` and dots, or is oddly spelled. It may have punctuation and symbols outside ASCII.
 - A name is oddly spelled if it has a space, control or invisible character from anywhere in Unicode, U+FFFD, `。`, or anything that a URL parser (UTS 46) would respell, such as a wide letter, `İ` or an accent that's typed separately. A joiner is allowed after a character outside ASCII.
 - That goes for everyday letters too: Turkish `İ`, Thai `ำ`, Armenian `և`, and a Hindi letter with its nukta as one character. The parser's form of such a host is split.
 - An oddly spelled host is refused and never respelled. It's the same site only as itself, in any case of its letters, so none of its parts matches an `xn--` form.
 - One dot at the start of a cookie's domain is ignored, and a domain that's then empty is `refused`. A dot at the start of the host isn't ignored.
 - A cookie is `host_only` if the domain is the host, and the host has no site or is a wildcard's own name that no exception matches. Otherwise it's `shared` if the host has a site, and the domain is the host, its site or a name between them. Anything else is `refused`.
 - An exception matches a wildcard's own name if it's for that name or a parent of it, in either section.
-- A cookie's domain is compared as hosts are, so the rules on `xn--` forms, `ς`, final dots and odd spellings apply. Any text that isn't a domain name, even with a port, is `host_only` for itself, unless it's empty.
+- A cookie's domain is compared as hosts are, so the rules on `xn--` forms, `ς`, final dots and odd spellings apply. Any text that isn't a domain name, even with a port or a comma, is `host_only` for itself, unless it's empty.
 - An entry further down doesn't stop a site from sharing a cookie. With the entry `s3.amazonaws.com`, `www.amazonaws.com` still gets `shared` for `amazonaws.com`.
 - One bad entry refuses the whole list. An entry is bad if it isn't a domain name, has a final dot, a stray `*` or `!` or a part that's too long, or is an exception of one part.
-- The only ASCII characters in a part of an entry are letters, digits, `-` and `_`, and it has no other punctuation (Unicode's category P). Breaking that is a `bad_character`, unless the entry has another problem too. Comments and hosts may have punctuation.
+- The only ASCII characters in a part of an entry are letters, digits, `-` and `_`, and it has no other punctuation (Unicode's category P). Breaking that is a `bad_character`, unless the entry has another problem too. Comments may have punctuation.
 - An entry is also bad if it has `ς`, since it would miss the hosts that a URL parser gives.
 - In a list's text, a line ends with LF, CR LF or CR. A byte order mark at the start of a line and any Unicode spaces around an entry are ignored, and a comment may follow an entry. A second word on the line is refused.
 - Case is Unicode's simple folding, so `ß` doesn't match `ss`. A part with `ς` matches the `xn--` form of the same part with `σ`, and not its own.

@@ -36,11 +36,15 @@ fn main() {
 
 An exception beats every other match, and otherwise the ending with the most parts wins. With no match, the last part is the ending. Case makes no difference, in any script, and a part in Unicode matches its `xn--` form, unless it has a `ς`. Slices keep the host's own spelling, so compare hosts by `is_same_site`, and not by `==` on their sites.
 
-Pass a host with no port, in ASCII or in Unicode. One that a URL parser would spell another way is refused, so it isn't split, and is the same site only as itself. That covers wide letters, `。`, spaces, invisible characters and accents that are typed separately. It also covers a few everyday letters that a parser takes apart, such as Turkish `İ` and Thai `ำ`, so pass the parser's form of a host that has one. The check is exact, with no margin of extra refusals.
+Pass a host with no port, in ASCII or in Unicode. The only ASCII characters in its parts are letters, digits, `-` and `_`. Any other host, such as `*.co.uk` or `ann.co.uk,`, is refused, so it isn't split, and is the same site only as itself.
+
+A host that a URL parser would spell another way is refused too. That covers wide letters, `。`, spaces, invisible characters and accents that are typed separately. It also covers a few everyday letters that a parser takes apart, such as Turkish `İ` and Thai `ำ`, so pass the parser's form of a host that has one. The check is exact, with no margin of extra refusals.
 
 An entry is refused for the same spellings, or for a `ς`, so write that one in ASCII. It's also refused for punctuation other than `-` and `_`, as in `co.uk,` or `"co.uk"`. If a name really has some outside ASCII, as `col·legi.cat` does, list its `xn--` form. NOTES.md has the edge cases.
 
-There's one limit on keeping owners apart. `ς` matches `σ`, since both are `Σ`, but a URL parser keeps them apart. So `βόλος.gr` is the same site as `βόλοσ.gr`, which may have another owner. If you need the two kept apart, pass the `xn--` form.
+There are two limits on keeping owners apart. A host may have punctuation and symbols outside ASCII, since `col·legi.cat` is a real name. So `ann.co.uk”` and `bob.co.uk”`, each with a curly quote left on it, are one site. Trim a name that you take from text.
+
+And `ς` matches `σ`, since both are `Σ`, but a URL parser keeps them apart. So `βόλος.gr` is the same site as `βόλοσ.gr`, which may have another owner. If you need the two kept apart, pass the `xn--` form.
 
 A host may come from anyone, but a list is trusted. The builder doesn't resist entries that are chosen to collide, and takes quadratic time on them.
 
@@ -59,8 +63,8 @@ So a download that breaks off inside a section, or before the first entry, is re
 | For | Ask | Why |
 |-|-|-|
 | Cookies | `cookie_reach(host, domain)` before storing one, and `is_same_site(a, b)` for `SameSite` | `ann.github.io` and `bob.github.io` have different owners. By registry entries alone they're one site, so never ask that way for cookies. |
-| Certificates and abuse reports | `site(host, :registry_only)` | That's the name that was really registered, which for `ann.github.io` is `github.io`. |
-| Finding links | `origin(word) is some(:registry \| :private)` | `example.com` has a listed ending, while `report.pdf` is `:unlisted`, though it has a site. To pass over a bare ending such as `com`, also check that `site(word, :registry_only)` isn't none. |
+| Certificates and abuse reports | `site(host, :registry_only)` | That's the name that was really registered, which for `ann.github.io` is `github.io`. Take `*.` off a certificate's name first, since a name with it has no site. Then `*.shop.co.uk` gives `shop.co.uk`, and `*.co.uk` still gives none. A wildcard's own name, such as `sch.uk`, has a site though the names under it are endings, so also check that the name has one with a letter in place of its `*`. |
+| Finding links | `origin(word) is some(:registry \| :private)` | Trim the punctuation and symbols from both ends of the word first, in ASCII or not. Otherwise `(example.com` is missed, and `“example.com` is taken whole. `example.com` has a listed ending, while `report.pdf` is `:unlisted`, though it has a site. To pass over a bare ending such as `com`, also check that `site(word, :registry_only)` isn't none. |
 
 The origin is `:unlisted` if no entry matches the host. It's `:registry` if a registry entry does, and registry entries alone give the same ending as all entries do. Otherwise it's `:private`.
 
@@ -124,7 +128,7 @@ Given those, this is proved:
 - **The origin is the one that the list gives,** by the rule `origin_of`, in the same file. Every domain name has one, and no other text does. If it's `:registry`, the host is split alike either way.
 - **Dropping a redundant entry changes no answer,** cookies included. Nor does the order of a section's entries.
 - **Asking by registry entries alone** gives the same pieces, comparisons and origins as the list without its private entries, and never the origin `:private`.
-- **The pieces fall on dots and make up the host,** and the site is the ending and one more part. Every domain name is split, and no other text is.
+- **The pieces fall on dots and make up the host,** and the site is the ending and one more part. Every domain name is split, and no other text is. So a host with `*`, `,` or any other ASCII but letters, digits, `-`, `_` and dots has no site.
 - **`is_same_site` agrees with comparing the two sites,** or the two hosts if the first has no site. In ASCII, that comparison ignores case and nothing else.
 - **Owners stay apart, among ASCII hosts.** Two hosts with different parts just before an ending, such as `ann.co.uk` and `bob.co.uk`, are never the same site, unless an exception covers them. That includes an ending that a wildcard makes.
 - **The case of an ASCII host doesn't change** whether it's split, or where, or its origin.
@@ -135,7 +139,7 @@ Given those, this is proved:
 
 ## What's checked at run time
 A failure of either would be a panic. No query makes these checks.
-- The builder checks that each label that it makes from Unicode is one part of a domain name, in lower-case ASCII.
+- The builder checks that each label that it makes from Unicode is one part, in printable lower-case ASCII.
 - `entries()` checks that each label that it reads back is text.
 
 ## What's only tested

@@ -6,10 +6,13 @@ import unicode
 import ./host
 import ./label { Label, TooLong, max_label_size, part_spelling, spelling }
 import ./names {
-  first_part_size, folded, folding_keeps_dots, has_allowed_bytes, has_no_empty_part,
-  is_nearest_start, is_part, parent_of,
+  first_part_size, folded, has_allowed_bytes, has_no_empty_part, is_nearest_start, is_part,
+  parent_of,
 }
 import ./unchanged { has_hidden_char, is_respelled }
+
+// These are reported as they're met. Other punctuation is only reported if nothing else is wrong.
+const delimiters = ascii_set_where(c => c <= ' ' or c == 0x7f or `!#%/:<>?@[\]^|`.has(c))
 
 pub type Kind = ending | wildcard | exception
 pub type Section = registry | private
@@ -44,17 +47,15 @@ pub spec fn is_lower_ascii(name: [u8]) -> Bool {
 }
 
 pub spec fn is_made_of_labels(name: [u8]) -> Bool {
-  has_no_empty_part(name)
-    and is_lower_ascii(name)
-    and has_allowed_bytes(name)
-    and every start in 0..name.size {
-      not is_nearest_start(name, start, start + max_label_size + 1)
-    }
+  has_no_empty_part(name) and is_lower_ascii(name) and every start in 0..name.size {
+    not is_nearest_start(name, start, start + max_label_size + 1)
+  }
 }
 
 // What the builder relies on.
 pub spec fn Entry.is_valid(self) -> Bool {
   (@name.is_empty() or is_made_of_labels(@name))
+    and has_allowed_bytes(@name)
     and (@kind is not :exception or not parent_of(folded(@name)).is_empty())
 }
 
@@ -84,7 +85,7 @@ pub fn Entry.parse(text: Str) -> Entry fails Problem {
   last_start = host.part_start(name, name.size)
   if host.is_number(name[last_start..]) { fail :address }
   if kind is :exception and last_start == 0 { fail :short_exception }
-  if has_punctuation(written) { fail :bad_character }
+  if host.has_forbidden_byte(name) or has_punctuation(written) { fail :bad_character }
   Entry { kind, name }
 }
 
@@ -121,7 +122,7 @@ fn add_label(edit name: Text, part: Str) fails Problem {
 
   if part.is_empty() { fail :empty_part }
   if part.has('*') { fail :misplaced_wildcard }
-  if part.has('!') or host.has_forbidden_byte(part) { fail :bad_character }
+  if part.find_in(delimiters) is not none { fail :bad_character }
   if part.bytes.ascii() is some(bytes) {
     if bytes.size > max_label_size { fail :long_part }
     for at, byte in bytes {
@@ -140,14 +141,12 @@ fn add_label(edit name: Text, part: Str) fails Problem {
   if is_respelled(part) or part.contains("ς") { fail :unsafe_spelling }
   text = checked_text(label.bytes())
   name.add(text)
-  proof folding_keeps_dots(label.bytes())
 }
 
-// A host may have punctuation, but in a list it's far likelier to be left over from CSV or JSON.
+// A host may have punctuation outside ASCII, but in a list it's far likelier to be a slip.
 fn has_punctuation(name: Str) -> Bool {
   for char in name.chars {
-    if char is 'a'..='z' | 'A'..='Z' | '0'..='9' | '-' | '_' | '.' { continue }
-    if Int(char) < 128 or unicode.category(char).label.starts_with("P") { return true }
+    if Int(char) >= 128 and unicode.category(char).label.starts_with("P") { return true }
   }
 
   false
@@ -156,11 +155,11 @@ fn has_punctuation(name: Str) -> Bool {
 // That this passes rests on Unicode's case tables, which the prover can't read.
 fn checked_text(label: [u8]) -> Str {
   claim result == label
-    and has_allowed_bytes(label)
     and is_lower_ascii(label)
     and not label.has('.')
+    and not folded(label).has('.')
 
-  is_plain = label.all(byte => byte < 128 and byte is not '.' | 'A'..='Z')
-  if is_plain and not host.has_forbidden_byte(label) and label.utf8() is some(text) { return text }
-  panic("a label is one part of a domain name, in lower-case ASCII")
+  is_plain = label.all(byte => ' ' < byte < 127 and byte is not '.' | 'A'..='Z')
+  if is_plain and label.utf8() is some(text) { return text }
+  panic("a label is one part, in printable lower-case ASCII")
 }

@@ -42,6 +42,14 @@ test "an entry that has punctuation and another problem is refused for the other
   expect Entry.parse("a,b.1") fails :address
   expect Entry.parse("!uk,") fails :short_exception
   expect Entry.parse("ｃｏ.uk,") fails :unsafe_spelling
+  expect Entry.parse("é,.1") fails :address
+  expect Entry.parse("{"a".repeat(63)},.uk") fails :long_part
+}
+
+test "one of a URL's delimiters is reported before any later problem" {
+  for text in ["a/b.1", "co:.", "!uk#", "é@.*", "a!b..uk"] {
+    expect Entry.parse(text) fails :bad_character
+  }
 }
 
 test "an entry may have what a URL parser keeps, in either case" {

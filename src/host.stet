@@ -1,4 +1,5 @@
-// What tells a domain name from other text. This follows the URL Standard's host parser.
+// What tells a domain name from other text. This follows the URL Standard's host parser, but
+// allows less punctuation.
 
 import ./names {
   ends_in_parts, has_allowed_bytes, has_no_empty_part, is_allowed, is_domain_name, is_numeral,
@@ -7,7 +8,7 @@ import ./names {
 import ./scan { is_allowed_ascii }
 import ./unchanged { is_unchanged }
 
-const forbidden = ascii_set_where(c => c <= ' ' or c == 0x7f or `#%/:<>?@[\]^|`.has(c))
+const forbidden = ascii_set_where(c => not (c.is_letter() or c.is_digit() or "-_.".has(c)))
 
 pub fn is_forbidden(byte: u8) -> Bool {
   claim result == not is_allowed(byte)
@@ -15,7 +16,7 @@ pub fn is_forbidden(byte: u8) -> Bool {
   forbidden.has(byte)
 }
 
-// Catches an IPv6 address, a port, a path and a user's name.
+// Catches an IPv6 address, a port, a path, a certificate's `*` and a comma from the text around.
 pub inline fn has_forbidden_byte(text: [u8]) -> Bool {
   claim result == not has_allowed_bytes(text)
 

@@ -43,8 +43,7 @@ pub spec fn differ_near_the_end(a: [u8], b: [u8], count: Int) -> Bool {
 }
 
 // An ordinary host is a domain name in ASCII that's shorter than a row. It has two or more parts
-// and no final dot, and it can't be an address, since its last part begins with a letter or
-// another byte from 0x40 up.
+// and no final dot, and it can't be an address, since its last part begins with a letter or `_`.
 pub inline fn scan_ordinary(host: [u8]) -> Scan? {
   claim if result is some(scan) { scan.is_of(host) }
   claim never panics

@@ -238,10 +238,6 @@ test "a host may have - and _, and punctuation and symbols outside ASCII" {
   expect endings.is_same_site("www.☃.net", "xn--n3h.net")
 }
 
-test "a host may have punctuation" {
-  expect Endings(["co.uk"]).site("www.a,b.co.uk") == "a,b.co.uk"
-}
-
 test "a host that a URL parser would respell isn't split" {
   host = each(
     "ann.ｃｏ.uk",

@@ -40,8 +40,7 @@ fn is_oddly_spelled(name: Str) -> Bool {
 }
 
 fn is_stray(char: Char) -> Bool {
-  if Int(char) >= 128 { return unicode.category(char).label.starts_with("P") }
-  not "abcdefghijklmnopqrstuvwxyz0123456789-_.".contains("{char.lower_ascii()}")
+  Int(char) >= 128 and unicode.category(char).label.starts_with("P")
 }
 
 // These are the hidden characters that `parsed` keeps.
@@ -127,7 +126,9 @@ fn spelled_part(part: Str) -> Text {
   if label.size <= 63 { label } else { folded }
 }
 
-fn is_forbidden(byte: u8) -> Bool { byte <= ' ' or byte == 0x7f or `#%/:<>?@[\]^|`.has(byte) }
+fn is_forbidden(byte: u8) -> Bool {
+  byte < 128 and not "abcdefghijklmnopqrstuvwxyz0123456789-_.".has(byte.lower_ascii())
+}
 
 fn is_number(part: Str) -> Bool {
   part.trim_chars(ascii_set("0123456789")).is_empty()

@@ -119,7 +119,9 @@ spec fn Draft.has_places_of(self, before: Draft) -> Bool {
 }
 
 proof fn reading_a_label(name: [u8], start: Int, end: Int) {
-  require is_made_of_labels(name) and has_part_at(name, start, end)
+  require is_made_of_labels(name)
+    and names.has_allowed_bytes(name)
+    and has_part_at(name, start, end)
   claim is_label(name[start..end])
   claim folded(name)[start..]
     == joined(folded(name[start..end]), folded(name)[min(end + 1, name.size)..])

@@ -6,15 +6,15 @@ spec fn awaits_a_label(name: [u8]) -> Bool {
   name.is_empty() or (name[name.size - 1] == '.' and is_made_of_labels(name[..name.size - 1]))
 }
 
-pub spec fn is_label(label: [u8]) -> Bool {
-  is_part(label)
-    and has_allowed_bytes(label)
-    and is_lower_ascii(label)
-    and label.size <= max_label_size
+// Its punctuation isn't checked until the whole name has been spelled.
+spec fn is_spelled_part(part: [u8]) -> Bool {
+  is_part(part) and is_lower_ascii(part) and part.size <= max_label_size
 }
 
+pub spec fn is_label(label: [u8]) -> Bool { is_spelled_part(label) and has_allowed_bytes(label) }
+
 spec fn has_one_more_label(before: [u8], name: [u8]) -> Bool {
-  before.is_prefix_of(name) and is_label(name[before.size..])
+  before.is_prefix_of(name) and is_spelled_part(name[before.size..])
 }
 
 proof fn adding_a_label(before: [u8], name: [u8]) {
