@@ -187,6 +187,21 @@ test "an entry with stray punctuation is refused" {
   expect Endings([entry]) fails BadEntry { line: 1, problem: :bad_character, .. }
 }
 
+test "so is one with a stray symbol, which may not show on screen" {
+  entry = "co.uk{each("\u{fffc}", "\u{fffb}", "\u{2800}", "\u{e000}", "©")}"
+  expect Endings.parse("uk\n{entry}") fails BadEntry { line: 2, problem: :bad_character, .. }
+  expect Endings(["uk"], [entry]) fails BadEntry { line: 2, problem: :bad_character, .. }
+}
+
+test "an ending that really has a symbol is listed in its xn-- form" {
+  expect Endings.parse("☃.net") fails BadEntry { problem: :bad_character, .. }
+  expect Endings.parse("xn--n3h.net").split("ann.☃.net")?.ending == "☃.net"
+}
+
+test "an entry may have letters, marks and numbers of any script, and its comment anything" {
+  expect Endings.parse(each("公司.cn", "भारत", "३.भारत", "co.uk // © 2023")).entries().size == 1
+}
+
 test "a comment may have punctuation" {
   expect Endings.parse("com\n// \"a\", b;\n(co.uk)") fails BadEntry {
     line: 3,
