@@ -75,17 +75,13 @@ test "parts that only look alike, or that are too long for a label, have differe
   expect Endings([ending]).is_same_site("{ann}.{ending}", "{bob}.{ending}") == (ann == bob)
 }
 
-test "whatever punctuation is pasted in with an entry, the list is refused or keeps its ending" {
+test "whatever is pasted in with an entry, the list is refused or keeps its ending" {
+  set_time_limit(120s)
   for code in u32(0)..0x11_0000 {
     mark = Char.of(code) else continue
-    is_punctuation = if code < 128 {
-      not u8(code).is_letter() and not mark.is_digit()
-    } else {
-      unicode.category(mark).label.starts_with("P")
-    }
 
-    // Real names have the first three, and an exception has the last.
-    if not is_punctuation or mark is '-' | '_' | '.' | '!' { continue }
+    // These could make another real entry, which no builder could tell from a slip.
+    if "LMN".has(unicode.category(mark).label[0]) or mark is '-' | '_' | '.' | '!' { continue }
     for list in ["{mark}co.uk", "co.uk{mark}", "{mark}co.uk{mark}", "co.uk{mark}公司.cn"] {
       endings = Endings.parse(list) catch _ { continue }
       expect (list, endings.is_same_site("ann.co.uk", "bob.co.uk")) == (list, false)
