@@ -40,7 +40,7 @@ Pass a host with no port, in ASCII or in Unicode. The only ASCII characters in i
 
 A host that a URL parser would spell another way is refused too. That covers wide letters, `。`, spaces, invisible characters and accents that are typed separately. It also covers a few everyday letters that a parser takes apart, such as Turkish `İ` and Thai `ำ`, so pass the parser's form of a host that has one. The check is exact, with no margin of extra refusals.
 
-An entry is refused for the same spellings, or for a `ς`, so write that one in ASCII. It's also refused for punctuation other than `-` and `_`, as in `co.uk,` or `"co.uk"`. If a name really has some outside ASCII, as `col·legi.cat` does, list its `xn--` form. NOTES.md has the edge cases.
+An entry is refused for the same spellings, or for a `ς`, so write that one in ASCII. It's also refused for anything in a part but letters, marks, numbers, `-`, `_` and the joiners that some scripts need, as in `co.uk,` or `co.uk©`. If a name really has punctuation or a symbol outside ASCII, as `col·legi.cat` and `☃.net` do, list its `xn--` form. NOTES.md has the edge cases.
 
 There are two limits on keeping owners apart. A host may have punctuation and symbols outside ASCII, since `col·legi.cat` is a real name. So `ann.co.uk”` and `bob.co.uk”`, each with a curly quote left on it, are one site. Trim a name that you take from text.
 
@@ -147,7 +147,7 @@ A failure of either would be a panic. No query makes these checks.
 - The answer for a cookie whose host or domain has Unicode in it, which is compared with the same plain version. It's proved that `:shared` needs a match with whole parts that take in the host's site, but not that such a match is always found.
 - Which hosts in Unicode are refused, and that the others get the site of a URL parser's form. That's tried with every assigned character that isn't for private use, against a plain version of UTS 46's mapping, and with every pair that could compose, against Unicode's normal forms.
 - That a refused host in Unicode is the same site only as itself, and that the order of two hosts makes no difference.
-- That good entries are accepted, and that bad ones, such as those with punctuation, are refused with the right line and reason. The same goes for markers that don't pair up.
+- That good entries are accepted, and that bad ones, such as those with punctuation or symbols, are refused with the right line and reason. The same goes for markers that don't pair up.
 - That a list that's cut inside a section is refused. Generated lists are cut at every byte.
 - That no layout of a list's text loses an entry, and that an accepted entry matches the hosts that a URL parser gives. The second is tried with the same characters as hosts are.
 - That the builder leaves no redundant entry, what `entries()` lists, and that building from the two sections' listings gives the same answers.

@@ -9,7 +9,7 @@ import ./names {
   first_part_size, folded, has_allowed_bytes, has_no_empty_part, is_nearest_start, is_part,
   parent_of,
 }
-import ./unchanged { has_hidden_char, is_respelled }
+import ./unchanged { has_hidden_char, is_joiner, is_respelled }
 
 // These are reported as they're met. Other punctuation is only reported if nothing else is wrong.
 const delimiters = ascii_set_where(c => c <= ' ' or c == 0x7f or `!#%/:<>?@[\]^|`.has(c))
@@ -85,7 +85,7 @@ pub fn Entry.parse(text: Str) -> Entry fails Problem {
   last_start = host.part_start(name, name.size)
   if host.is_number(name[last_start..]) { fail :address }
   if kind is :exception and last_start == 0 { fail :short_exception }
-  if host.has_forbidden_byte(name) or has_punctuation(written) { fail :bad_character }
+  if host.has_forbidden_byte(name) or has_stray_char(written) { fail :bad_character }
   Entry { kind, name }
 }
 
@@ -143,10 +143,12 @@ fn add_label(edit name: Text, part: Str) fails Problem {
   name.add(text)
 }
 
-// A host may have punctuation outside ASCII, but in a list it's far likelier to be a slip.
-fn has_punctuation(name: Str) -> Bool {
+// Finds a character outside ASCII that isn't a letter, a mark, a number or a joiner. A host may
+// have one, but in a list it's far likelier to have been pasted in by mistake.
+fn has_stray_char(name: Str) -> Bool {
   for char in name.chars {
-    if Int(char) >= 128 and unicode.category(char).label.starts_with("P") { return true }
+    if Int(char) < 128 or is_joiner(char) { continue }
+    if unicode.category(char).label.get(0) is not some('L' | 'M' | 'N') { return true }
   }
 
   false

@@ -46,6 +46,14 @@ test "an entry that has punctuation and another problem is refused for the other
   expect Entry.parse("{"a".repeat(63)},.uk") fails :long_part
 }
 
+test "so is one that has a symbol and another problem" {
+  expect Entry.parse("☃..net") fails :empty_part
+  expect Entry.parse("☃.1") fails :address
+  expect Entry.parse("!☃") fails :short_exception
+  expect Entry.parse("co.uk™") fails :unsafe_spelling
+  expect Entry.parse("☃".repeat(64)) fails :long_part
+}
+
 test "one of a URL's delimiters is reported before any later problem" {
   for text in ["a/b.1", "co:.", "!uk#", "é@.*", "a!b..uk"] {
     expect Entry.parse(text) fails :bad_character

@@ -70,7 +70,7 @@ inline fn is_plain(char: Char) -> Bool {
   ((word >> (Int(char) % 64)) & 1) == 1
 }
 
-fn is_joiner(char: Char) -> Bool { char is '\u{200c}' | '\u{200d}' }
+pub fn is_joiner(char: Char) -> Bool { char is '\u{200c}' | '\u{200d}' }
 
 // A parser departs from Unicode's property in keeping `ß` and joiners, and taking `。` for a dot.
 fn is_replaced(char: Char) -> Bool {

@@ -213,7 +213,7 @@ test "a comment may have punctuation" {
 }
 
 test "an ending that really has punctuation is listed in its xn-- form" {
-  endings = Endings(["_a-1.uk", "❤.ws", "xn--collegi-xma.cat"])
+  endings = Endings(["_a-1.uk", "xn--qei.ws", "xn--collegi-xma.cat"])
   expect endings.site("www.ann.col·legi.cat") == "ann.col·legi.cat"
   expect Endings(["col·legi.cat"]) fails BadEntry { problem: :bad_character, .. }
 }

@@ -40,7 +40,8 @@ fn is_oddly_spelled(name: Str) -> Bool {
 }
 
 fn is_stray(char: Char) -> Bool {
-  Int(char) >= 128 and unicode.category(char).label.starts_with("P")
+  if Int(char) < 128 or char is '\u{200c}' | '\u{200d}' { return false }
+  not ["L", "M", "N"].any(group => unicode.category(char).label.starts_with(group))
 }
 
 // These are the hidden characters that `parsed` keeps.
