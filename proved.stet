@@ -211,7 +211,6 @@ proof fn a_parent_in_the_site_has_that_site(endings: Endings, host: Str, parent:
 
   (name, other) = (without_final_dot(host), without_final_dot(parent))
   at = host.size - parent.size
-  prove is_domain_name(name[at..])
   a_domain_name_in_any_case(name[at..], other)
   names.folding_ignores_only_case(name[at..], other)
   prove folded(other) == folded(name)[at..]
@@ -242,9 +241,7 @@ proof fn a_shared_domain_is_not_wild(endings: Endings, host: Str, domain: Str) {
   prove is_domain_name(name[at..])
   spelled_alike(name[at..], other)
   ascii_is_spelled_by_folding(name, 0)
-  ascii_is_spelled_by_folding(name, at)
-  if at > 0 and endings.split(host) is some(pieces) {
-    ascii_is_spelled_by_folding(name, host.size - pieces.ending.size)
+  if at > 0 {
     a_name_is_under_its_last_parts(name, 0, at)
     no_wildcard_is_inside_a_site(endings.listed(), folded(name), folded(name)[at..])
   }
@@ -272,8 +269,6 @@ proof fn an_unlisted_part_keeps_the_site(endings: Endings, host: Str, parent: St
   prove other == name[at..] and has_part_at(name, 0, at - 1)
   names.folding_a_part(name, 0, at - 1)
   names.joined_comes_apart(folded(name[..at - 1]), folded(name)[at..])
-  ascii_is_spelled_by_folding(name, 0)
-  ascii_is_spelled_by_folding(name, at)
   prove ending_of(endings.listed(), spelling(name)) == ending_of(endings.listed(), spelling(other))
   if endings.split(host) is some(pieces) and endings.split(parent) is some(others) {
     ascii_is_spelled_by_folding(name, host.size - pieces.ending.size)
@@ -287,8 +282,6 @@ proof fn spelled_alike(a: [u8], b: [u8]) {
   require is_ascii(a) and is_domain_name(a) and is_ascii(b) and a.equals_no_case_ascii(b)
   claim spelling(a) == spelling(b)
 
-  a_domain_name_in_any_case(a, b)
-  names.folding_ignores_only_case(a, b)
   ascii_is_spelled_by_folding(a, 0)
   ascii_is_spelled_by_folding(b, 0)
 }
@@ -311,7 +304,6 @@ proof fn a_name_is_under_its_last_parts(name: [u8], from: Int, start: Int) {
 
   if from < start {
     end = from + first_part_size(name[from..])
-    names.folding_a_part(name, from, end)
     a_name_is_under_its_last_parts(name, end + 1, start)
   }
 }

@@ -6,8 +6,8 @@ part proofs/label
 
 import unicode
 import ./names {
-  first_part_size, folded, folding_a_part, has_allowed_bytes, has_no_empty_part, has_part_at,
-  is_ascii, is_part, is_start, joined,
+  first_part_size, folded, has_allowed_bytes, has_no_empty_part, has_part_at, is_ascii, is_part,
+  is_start, joined,
 }
 import ./unchanged { is_unchanged }
 

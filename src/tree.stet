@@ -279,7 +279,6 @@ inline fn Tree.ordinary_child(self, parent: Size, host: [u8], start: Int, end: I
   claim @is_result_for(result, spelling(host[start..]))
   claim never panics
 
-  proof spelling_a_part(host, start, end)
   if parent != root and not @filter.may_have(host, start) {
     proof the_filter_rules_it_out(self, host, start, end)
     return none
@@ -322,10 +321,7 @@ inline fn Tree.cuts_without_a_search(self, scope: Scope, name: [u8]) -> Cuts? {
   claim never panics
 
   last = hosts.part_start(name, name.size)
-  if last == 0 {
-    proof a_lone_part_is_an_ending(self, scope, name)
-    return Cuts { site: -1, ending: 0 }
-  }
+  if last == 0 { return Cuts { site: -1, ending: 0 } }
 
   second = hosts.part_start(name, last - 1)
   if second > name.size - min_sketched_size or @filter.may_match(name, second) { return none }

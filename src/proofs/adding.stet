@@ -166,8 +166,6 @@ proof fn marking_a_node(before: Draft, draft: Draft, node: Size, kind: Kind, sec
 proof fn labels_fold_apart(a: [u8], b: [u8]) {
   require is_label(a) and is_label(b) and folded(a) == folded(b)
   claim a == b
-
-  names.folding_ignores_only_case(a, b)
 }
 
 proof fn looking_up(draft: Draft, parent: Size, label: [u8], slot: Int) {

@@ -18,7 +18,6 @@ pub proof fn ascii_is_spelled_by_folding(name: [u8], start: Int) {
 
   if start < name.size {
     end = start + first_part_size(name[start..])
-    folding_a_part(name, start, end)
     ascii_is_spelled_by_folding(name, min(end + 1, name.size))
   }
 }

@@ -194,7 +194,6 @@ pub proof fn a_dead_end_is_not_wild(list: [Listed], scope: Scope, name: [u8]) {
   claim not is_wild(in_scope(list, scope), name)
 
   a_dead_end_has_no_marks(list, name)
-  what_is_kept(list, scope, name)
 }
 
 proof fn under_the_parent_too(name: [u8], ending: [u8]) {

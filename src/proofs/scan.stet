@@ -73,10 +73,6 @@ proof fn last_word_has_bytes(host: [u8]) {
   claim every i in host.size - 8..host.size {
     host[i] == byte_of(host.load_be64(host.size - 8), host.size - 1 - i)
   }
-
-  prove every k in 0..8 {
-    byte_of(host.load_be64(host.size - 8), k) == byte_of(host.load_le64(host.size - 8), 7 - k)
-  }
 }
 
 proof fn last_words_differ(a: [u8], b: [u8]) {

@@ -97,10 +97,6 @@ proof fn alike_ends_have_alike_parts(a: [u8], scan: Scan, i: Int, b: [u8], other
   claim folded(a)[scan.second..] == folded(b)[other.second..]
   claim folded(a)[scan.last..] == folded(b)[other.last..]
 
-  names.folding_keeps_dots(a)
-  names.folding_keeps_dots(b)
-  prove every k in i..a.size { folded(a)[k] == folded(b)[k - i + j] }
-
   prove every k in i..a.size { (a[k] == '.') == (b[k - i + j] == '.') }
   prove b[scan.last - 1 - i + j] == '.' and a[other.last - 1 - j + i] == '.'
 }

@@ -265,7 +265,6 @@ proof fn stepping(
   claim leads_to_a_mark(tree.list, name)
     or has_finished(tree.listed(scope), walk.step(start, Marks {}), host)
 
-  spelling_a_part(host, start, end)
   one_step_is_right(tree.list, scope, walk, host, start, end)
   if not leads_to_a_mark(tree.list, name) { rules.a_dead_end_has_no_marks(tree.list, name) }
 }
@@ -296,8 +295,6 @@ proof fn searching_the_children(tree: Tree, parent: Size, part: [u8], found: Siz
   }
 
   prove is_node_of(tree.list, tree.names, tree.nodes.pushed, tree.shape.child_counts, parent)
-
-  if found is some(child) { prove is_child(tree.names, tree.nodes.pushed, parent, child) }
 }
 
 proof fn ruling_out_a_part(tree: Tree, parent: Size, part: [u8]) {
@@ -360,13 +357,6 @@ proof fn the_filter_settles_it(tree: Tree, scope: Scope, host: [u8], second: Int
   }
 
   a_shortcut_settles_it(tree, scope, host, second, last)
-}
-
-proof fn a_lone_part_is_an_ending(tree: Tree, scope: Scope, host: [u8]) {
-  require is_name(host) and is_nearest_start(host, 0, host.size)
-  claim is_ending_start(tree.listed(scope), host, 0)
-
-  the_parent_comes_next(host, 0, host.size)
 }
 
 proof fn taking_a_shortcut(tree: Tree, scope: Scope, host: [u8], start: Int, node: Size) {
