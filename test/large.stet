@@ -57,6 +57,20 @@ fn check_deep_sections() {
   check(endings.origin(deep, :registry_only) == :unlisted, "a deep name that isn't listed")
 }
 
+fn check_cut_wide_list() {
+  entries = List.filled_by(sibling_count, i => "customer{i}.example").join("\n")
+  cut = "// ===BEGIN ICANN DOMAINS===\n{entries}"
+  check(is_refused(cut), "a wide list that's cut short")
+  check(not is_refused("{cut}\n// ===END ICANN DOMAINS==="), "a wide list that's whole")
+  check(is_refused("{entries}\u{2800}"), "a stray symbol at the end of a wide list")
+  check(is_refused("// No entry\n".repeat(sibling_count)), "a long list of comments")
+}
+
+fn is_refused(list: Str) -> Bool {
+  _ = Endings.parse(list) catch _ { return true }
+  false
+}
+
 fn in_private_section(lines: Str) -> Text {
   "// ===BEGIN PRIVATE DOMAINS===\n{lines}\n// ===END PRIVATE DOMAINS==="
 }
@@ -68,6 +82,7 @@ fn check_long_hosts() {
     check(endings.is_same_site("{long}.shop.co.uk", "shop.co.uk"), "a long subdomain")
     check(not endings.is_same_site("{long}x.co.uk", "{long}y.co.uk"), "a long site")
     check(not endings.is_same_site("{long}:1", "{long}:2"), "long text that isn't a name")
+    check(endings.site("{long}.co.uk,") is none, "a long host with a comma")
     check(endings.origin("{long}.co.uk") == :registry, "the origin of a long host")
   }
 }
@@ -103,6 +118,7 @@ fn main() {
   check_deep_list()
   check_wide_sections()
   check_deep_sections()
+  check_cut_wide_list()
   check_long_hosts()
   check_long_cookie_domains()
   check_long_runs_of_marks()
