@@ -8,7 +8,7 @@ None.
 2. Dropping a redundant entry never changes an answer, origins and cookies included, and neither does the order of a section's entries.
 3. Matches fall only on whole parts between dots.
 4. Letter case makes no difference.
-5. Two owners under a shared ending are never called the same site. The one limit is that `ς` matches `σ`, by rule 4, so `βόλος.gr` is the same site as `βόλοσ.gr`. A caller who needs the two kept apart passes the `xn--` form.
+5. Two owners under a shared ending are never called the same site. One limit is that `ς` matches `σ`, by rule 4, so `βόλος.gr` is the same site as `βόλοσ.gr`. A caller who needs the two kept apart passes the `xn--` form. The other is that punctuation or a symbol outside ASCII counts as part of a name, so a caller has to trim it from a host.
 6. A query never allocates, and no host or cookie's domain makes it crash or hang.
 7. However a host is spelled, it's either refused or gets the site that its ASCII form from a URL parser would get, apart from `ς`.
 8. The order of two hosts makes no difference.

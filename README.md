@@ -77,7 +77,7 @@ Before a jar stores a cookie that names a domain, it asks `cookie_reach(host, do
 | `:host_only` | The domain is the host itself, which has no site, as with `localhost`, `github.io` or `10.0.0.1`. Or the host names itself and is a wildcard's own name, as `sch.uk` is with the entry `*.sch.uk`, and no exception matches it. | Keeps the cookie for that one host, and never sends it to a host under it. |
 | `:refused` | Anything else, such as `co.uk`, `myshop.co.uk` or an empty domain from `www.shop.co.uk`. | Drops the cookie. |
 
-One dot at the start of the domain is ignored. The names are compared as hosts are, so case and `xn--` forms make no difference, while a final dot does. The limit on `ς` applies here too.
+One dot at the start of the domain is ignored. The names are compared as hosts are, so case and `xn--` forms make no difference, while a final dot does. The two limits above, on `ς` and on punctuation outside ASCII, apply here too.
 
 A cookie can't be widened past an ending either. With the entry `s3.amazonaws.com`, `ann.s3.amazonaws.com` is refused `amazonaws.com`, though that's no ending, since `bob.s3.amazonaws.com` would get the cookie. `www.amazonaws.com` may still name it. To keep that cookie from Ann and Bob, send a shared cookie only to hosts that get `:shared` for its domain themselves.
 
@@ -133,7 +133,7 @@ Given those, this is proved:
 - **Owners stay apart, among ASCII hosts.** Two hosts with different parts just before an ending, such as `ann.co.uk` and `bob.co.uk`, are never the same site, unless an exception covers them. That includes an ending that a wildcard makes.
 - **The case of an ASCII host doesn't change** whether it's split, or where, or its origin.
 - **A cookie gets the right answer, for names in ASCII.** It's `:host_only` if the domain is the host and isn't empty, and the host has no site or is a wildcard's own name that no exception matches. Otherwise it's `:shared` if the host has a site, and the domain is the host, its site or a name between them. Anything else is `:refused`. One dot at the start of the domain is ignored, and so is the case of either name.
-- **A shared cookie's domain is in the host's site, for names in ASCII,** so it's never an ending. So is each host that's one part longer than the domain, unless an entry has that host's name. An entry further down may still put other owners under the domain, as with `amazonaws.com` above. Keeping the cookie from them is the jar's job, as "Cookies" says.
+- **A shared cookie's domain is in the host's site, for names in ASCII,** so it's never an ending. Each host that's one part longer than the domain is in that site too, unless an entry has that host's name. An entry further down may still put other owners under the domain, as with `amazonaws.com` above. Keeping the cookie from them is the jar's job, as "Cookies" says.
 - **`split`, `site`, `is_same_site`, `origin` and `cookie_reach` never panic,** allocate or loop forever, whatever text you pass, in ASCII or not.
 - **No index is out of range and no sum overflows** in building a list, or in `entries()`.
 
