@@ -42,7 +42,8 @@ None.
 - A cookie's domain is compared as hosts are, so the rules on `xn--` forms, `ς`, final dots and odd spellings apply. Any text that isn't a domain name, even with a port or a comma, is `host_only` for itself, unless it's empty.
 - An entry further down doesn't stop a site from sharing a cookie. With the entry `s3.amazonaws.com`, `www.amazonaws.com` still gets `shared` for `amazonaws.com`.
 - One bad entry refuses the whole list. An entry is bad if it isn't a domain name, has a final dot, a stray `*` or `!` or a part that's too long, or is an exception of one part.
-- The only ASCII characters in a part of an entry are letters, digits, `-` and `_`, and the only others are letters, marks and numbers (Unicode's categories L, M and N), and joiners where a host may have them. Breaking that is a `bad_character`, unless the entry has another problem too. A comment may have anything.
+- The only ASCII characters in a part of an entry are letters, digits, `-` and `_`, and the only others are letters, marks and numbers (Unicode's categories L, M and N), and joiners where a host may have them. Breaking that is a `bad_character`. A comment may have anything.
+- An entry with several problems is refused for the first that's found. Its parts are checked from left to right, each in this order: `empty_part`, `misplaced_wildcard`, a `bad_character` that's an ASCII space or control or one of `!#%/:<>?@[\]^|`, `long_part`, a `bad_character` that's hidden, and `unsafe_spelling`. Then come `address`, `short_exception` and any other `bad_character`. So `a/b.1` is a `bad_character`, and `a,b.1` is an `address`.
 - An entry is also bad if it has `ς`, since it would miss the hosts that a URL parser gives.
 - In a list's text, a line ends with LF, CR LF or CR. A byte order mark at the start of a line and any Unicode spaces around an entry are ignored, and a comment may follow an entry. A second word on the line is refused.
 - Case is Unicode's simple folding, so `ß` doesn't match `ss`. A part with `ς` matches the `xn--` form of the same part with `σ`, and not its own.
