@@ -98,6 +98,18 @@ test "that goes for each spelling of the name" {
   expect endings.cookie_reach("{each(names)}{dot}", "{each(names)}{dot}") == :host_only
 }
 
+test "a written * keeps only a last part's cookie to itself" {
+  endings = Endings(["*", "*.sch.uk"])
+  expect endings.cookie_reach("shop.com", "shop.com") == :shared
+  expect endings.cookie_reach("com", "com") == :host_only
+}
+
+test "a wildcard's own name has to name itself with the same final dot" {
+  endings = Endings(["*", "*.sch.uk"])
+  expect endings.cookie_reach("sch.uk.", ".SCH.uk.") == :host_only
+  expect endings.cookie_reach("sch.uk", "sch.uk.") == :refused
+}
+
 test "a wildcard's own name is still shared if an exception matches it" {
   endings = each(
     Endings(["*.ck", "!www.ck"]),

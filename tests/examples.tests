@@ -114,6 +114,13 @@ test "a host's parts may be of any length" {
   expect site_of("www.a.{long}.ck") == "a.{long}.ck"
 }
 
+test "a part that's too long for DNS doesn't match its xn-- form" {
+  endings = Endings(["com"])
+  (long, encoded) = ("é".repeat(70), "xn--9c{"a".repeat(70)}")
+  expect not endings.is_same_site("{long}.com", "{encoded}.com")
+  expect endings.is_same_site("{long}.shop.com", "{encoded}.shop.com")
+}
+
 test "a final dot stays on the answer" {
   expect Endings.parse(list).split("www.shop.uk.com.")
     == Split { subdomain: "www", site: "shop.uk.com.", ending: "uk.com." }
@@ -168,6 +175,12 @@ test "a comment ends at a lone CR" {
   expect not Endings.parse("// Britain\rco.uk\r").is_same_site("ann.co.uk", "bob.co.uk")
 }
 
+test "Unicode's line separator doesn't end a line" {
+  expect Endings.parse("com // note\u{2028}co.uk").entries() == ["com"]
+  expect Endings.parse("// note\u{2028}co.uk") fails BadEntry { problem: :no_entries, .. }
+  expect Endings.parse("com\u{2028}co.uk") fails BadEntry { line: 1, problem: :bad_character, .. }
+}
+
 test "a no-break space or a joined file's byte order mark isn't part of an entry" {
   endings = Endings.parse(each("co.uk\u{a0}", "com\n\u{feff}co.uk"))
   expect not endings.is_same_site("ann.co.uk", "bob.co.uk")
@@ -179,6 +192,21 @@ test "a bad entry is reported with its line" {
   expect Endings(["uk", ""]) fails BadEntry { line: 2, problem: :empty_part, .. }
   expect Endings.parse("com net") fails BadEntry { problem: :bad_character, .. }
   expect "{bad}" == `line 3: "co..uk" has an empty part`
+}
+
+fn printed_refusal(text: Str) -> Text? {
+  _ = Endings.parse(text) catch bad { return "{bad}" }
+  none
+}
+
+test "a refusal prints its line, its text and its reason" {
+  expect printed_refusal("co.uk,") == `line 1: "co.uk," has a character that no ending can have`
+  expect printed_refusal("!uk")
+    == `line 1: "!uk" is an exception of one part, which would leave no ending`
+  expect printed_refusal("10.0.0.1")
+    == `line 1: "10.0.0.1" ends in a number, as only an IP address does`
+  expect printed_refusal("uk\n// ===END ICANN DOMAINS===")
+    == `line 2: "// ===END ICANN DOMAINS===" doesn't pair up, as each section's BEGIN and END have to`
 }
 
 test "an entry with stray punctuation is refused" {
@@ -253,6 +281,14 @@ test "a host may have - and _, and punctuation and symbols outside ASCII" {
   expect endings.is_same_site("www.☃.net", "xn--n3h.net")
 }
 
+test "a curly quote that's left on a host counts as part of its name" {
+  endings = Endings(["com", "co.uk"])
+  expect endings.site("ann.co.uk”") == "co.uk”" and endings.origin("ann.co.uk”") == :unlisted
+  expect endings.is_same_site("ann.co.uk”", "bob.co.uk”")
+  expect endings.site("“example.com") == "“example.com"
+  expect endings.origin("“example.com") == :registry
+}
+
 test "a host that a URL parser would respell isn't split" {
   host = each(
     "ann.ｃｏ.uk",
@@ -305,4 +341,18 @@ test "ordinary words in any script are split" {
 
 test "a final sigma is a sigma" {
   expect Endings(["co.uk"]).is_same_site("βόλος.co.uk", "ΒΌΛΟΣ.co.uk")
+}
+
+test "a part with a final sigma matches the xn-- form with σ, and not its own" {
+  endings = Endings(["de", "gr"])
+  expect endings.cookie_reach("www.βόλος.gr", "βόλοσ.gr") == :shared
+  expect endings.cookie_reach("www.βόλος.gr", "xn--nxasmm1c.gr") == :refused
+  expect endings.cookie_reach("www.xn--nxasmm1c.gr", "xn--nxasmm1c.gr") == :shared
+  expect not endings.is_same_site("xn--nxasmm1c.gr", "βόλοσ.gr")
+}
+
+test "a capital ẞ is ß, and not ss" {
+  endings = Endings(["de", "gr"])
+  expect endings.is_same_site("STRAẞE.de", each("straße.de", "xn--strae-oqa.de"))
+  expect not endings.is_same_site("STRAẞE.de", "strasse.de")
 }

@@ -39,11 +39,25 @@ test "a registry's ending counts either way, and so does the last part" {
   expect sample().site("www.report.pdf", scope) == "report.pdf"
 }
 
+test "a wildcard's own name has a site by registry entries alone, and a name just under it has none" {
+  endings = Endings(["*", "*.sch.uk"])
+  expect endings.site("sch.uk", :registry_only) == "sch.uk"
+  expect endings.site("a.sch.uk", :registry_only) is none
+}
+
 test "a private exception overrides a registry's ending, but not by registry entries alone" {
   endings = Endings(["*.ck", "a.b.ck"], ["!b.ck"])
   expect endings.site("x.a.b.ck") == "b.ck"
   expect endings.site("x.a.b.ck", :registry_only) == "x.a.b.ck"
   expect endings.origin("x.a.b.ck") == :private
+}
+
+test "a registry's exception cancels a private ending under it" {
+  endings = Endings(["*.ck", "!www.ck"], ["blog.www.ck"])
+  expect endings.site("a.blog.www.ck") == "www.ck" and endings.origin("a.blog.www.ck") == :registry
+  expect endings.is_same_site("a.blog.www.ck", "b.blog.www.ck")
+  expect endings.cookie_reach("a.blog.www.ck", "www.ck") == :shared
+  expect endings.entries(:private).is_empty()
 }
 
 test "a short private ending doesn't count by registry entries alone" {
@@ -177,4 +191,17 @@ test "so is a line that's only like a marker" {
   )
   expect Endings.parse("{line}\na.io").entries(:registry) == ["a.io"]
   expect Endings.parse("{begin}\n{line}\na.io\n{end}").entries(:private) == ["a.io"]
+}
+
+test "a mistyped BEGIN leaves its END unpaired" {
+  expect Endings.parse("com\n{begin.replace("// ", "//")}\ngithub.io\n{end}") fails BadEntry {
+    line: 4,
+    problem: :bad_section,
+    ..,
+  }
+}
+
+test "the entries between two mistyped markers are a registry's" {
+  endings = Endings.parse(list_of("com BEGIN github.io END").replace("// ", "//"))
+  expect endings.entries(:private).is_empty() and endings.origin("ann.github.io") == :registry
 }
