@@ -14,6 +14,7 @@ import ./src/names {
   ends_in_parts, is_ascii, is_domain_name, is_nearest_start, is_start, without_final_dot,
   without_first_dot,
 }
+import ./src/refusal
 import ./src/rules { BothMarks, in_scope, is_wild, origin_of }
 import ./src/shape { first_child }
 import ./src/tree { Tree, is_ending_start }
@@ -58,18 +59,13 @@ pub type Origin = rules.Origin
 // How far a cookie may go: to its domain and the hosts under that, to its one host, or nowhere.
 pub type CookieReach = shared | host_only | refused
 
-pub type Problem = entry.Problem
+// What's wrong with an entry, or with the list as a whole. Its `reason` says so in words.
+pub type Problem = refusal.Problem
 
-// `line` counts from 1. For `Endings.new`, it's the entry's place, counting through the registry
+// Why a list was refused. It has the `line`, which counts from 1, that line's `text` and the
+// `problem`. For `Endings.new`, the line is the entry's place, counting through the registry
 // entries and on through the private ones.
-pub data BadEntry { line: Int, text: Text, problem: Problem }
-
-BadEntry is Shown {
-  fn text(self) -> Text {
-    subject: Text = if @problem is :no_entries { "the list" } else { "\"{@text}\"" }
-    "line {@line}: {subject} {@problem.reason}"
-  }
-}
+pub type BadEntry = refusal.BadEntry
 
 // For claims: every entry that the tree was built from, including those that were dropped.
 internal spec fn Endings.listed(self) -> List<Listed> { @tree.list }

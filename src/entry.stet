@@ -9,6 +9,7 @@ import ./names {
   first_part_size, folded, has_allowed_bytes, has_no_empty_part, is_nearest_start, is_part,
   parent_of,
 }
+import ./refusal { Problem }
 import ./unchanged { has_hidden_char, is_joiner, is_respelled }
 
 // These are reported as they're met. Other punctuation is only reported if nothing else is wrong.
@@ -57,19 +58,6 @@ pub spec fn Entry.is_valid(self) -> Bool {
   (@name.is_empty() or is_made_of_labels(@name))
     and has_allowed_bytes(@name)
     and (@kind is not :exception or not parent_of(folded(@name)).is_empty())
-}
-
-// A bad entry is refused and not skipped, since a lost ending would join its owners into one site.
-pub table Problem    | reason: Str {
-  empty_part         | "has an empty part"
-  long_part          | "has a part of more than 63 bytes, which DNS doesn't allow"
-  bad_character      | "has a character that no ending can have"
-  misplaced_wildcard | "has a * that isn't the whole first part of a wildcard"
-  short_exception    | "is an exception of one part, which would leave no ending"
-  address            | "ends in a number, as only an IP address does"
-  unsafe_spelling    | "would miss a URL's hosts as it's spelled, so write it in its ASCII form"
-  bad_section        | "doesn't pair up, as each section's BEGIN and END have to"
-  no_entries         | "has no entries"
 }
 
 pub fn Entry.parse(text: Str) -> Entry fails Problem {
