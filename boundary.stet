@@ -5,21 +5,18 @@ pub module
 
 must only panic explicitly
 
-import unicode
-import ./src/draft { Draft }
-import ./src/entry { Entry, Listed, listed_by }
+import ./src/entry { Listed, listed_by }
 import ./src/host as hosts
 import ./src/label { is_same_name, spelling }
 import ./src/names {
   ends_in_parts, is_ascii, is_domain_name, is_nearest_start, is_start, without_final_dot,
   without_first_dot,
 }
+import ./src/reader { listed_in, read_entries, read_list }
 import ./src/refusal
 import ./src/rules { BothMarks, in_scope, is_wild, origin_of }
 import ./src/shape { first_child }
 import ./src/tree { Tree, is_ending_start }
-
-const line_ends = ascii_set("\r\n")
 
 // A list of endings, as a tree that's read from a name's last part to its first.
 pub type Endings { tree: Tree }
@@ -78,20 +75,7 @@ pub fn Endings.new(entries: [Str], private: [Str] = []) -> Endings fails BadEntr
     result.listed() == registry + private.map(text => listed_by(text, :private))
   }
 
-  var draft = Draft.new()
-  for index, text in entries {
-    invariant draft.is_open() and draft.list == registry[..index]
-
-    draft.add(read_entry(text, index + 1), :registry)
-  }
-
-  for index, text in private {
-    invariant draft.list == registry + private[..index].map(it => listed_by(it, :private))
-
-    draft.add(read_entry(text, entries.size + index + 1), :private)
-  }
-
-  Endings { tree: draft.pack() }
+  Endings { tree: read_entries(entries, private).pack() }
 }
 
 // Reads the Public Suffix List's format: an entry on each line, blank lines and `//` comments.
@@ -101,43 +85,7 @@ pub fn Endings.parse(list: Str) -> Endings fails BadEntry {
   claim if succeeds { result.listed() == listed_in(list, :registry) }
   claim if succeeds { not result.listed().is_empty() }
 
-  var draft = Draft.new(), rest = list, number = 1
-  var open: Section? = none, marker_number = 0, marker_text: Str = "", has_entry = false
-  loop {
-    invariant draft.is_open()
-      and draft.list + listed_in(rest, open else :registry) == listed_in(list, :registry)
-    invariant has_entry != draft.list.is_empty()
-    decreases rest.size
-
-    (line, after) = rest.cut_in(line_ends)
-
-    // Any line may have a byte order mark, since a list may be several files joined together.
-    written = line.trim_prefix("\u{feff}")
-    text = unicode.trim(written.cut_text("//").0)
-    if not text.is_empty() {
-      draft.add(read_entry(text, number), open else :registry)
-      has_entry = true
-    }
-
-    if marker_on(written) is some(marker) {
-      (marker_number, marker_text) = (number, unicode.trim(written))
-      if open != marker.open_before {
-        fail BadEntry { line: number, text: marker_text, problem: :bad_section }
-      }
-
-      open = marker.open_after
-    }
-
-    if not rest.bytes[line.size..].starts_with("\r\n") { number += 1 }
-    rest = after else break
-  }
-
-  if open is not none {
-    fail BadEntry { line: marker_number, text: marker_text, problem: :bad_section }
-  }
-
-  if not has_entry { fail BadEntry { line: 1, text: "", problem: :no_entries } }
-  Endings { tree: draft.pack() }
+  Endings { tree: read_list(list).pack() }
 }
 
 // Returns none if the host isn't a domain name, as with an IP address, an empty part, a port, or a
@@ -283,51 +231,6 @@ pub fn Endings.entries(self, section: Section? = none) -> List<Text> {
 
 // The size of the tree's arrays, with its filter and shortcuts.
 pub fn Endings.size_in_bytes(self) -> Int { @tree.size_in_bytes() }
-
-// `section` is the one that the first line is in.
-spec fn listed_in(list: Str, section: Section) -> List<Listed> {
-  decreases list.size
-
-  (line, after) = list.cut_in(line_ends)
-  rest = after else return listed_on(line, section)
-  whole = unicode.trim(line.trim_prefix("\u{feff}"))
-  next: Section = if whole == "// ===BEGIN PRIVATE DOMAINS===" {
-    :private
-  } else if whole == "// ===END PRIVATE DOMAINS===" {
-    :registry
-  } else {
-    section
-  }
-
-  listed_on(line, section) + listed_in(rest, next)
-}
-
-spec fn listed_on(line: Str, section: Section) -> List<Listed> {
-  text = unicode.trim(line.trim_prefix("\u{feff}").cut_text("//").0)
-  if text.is_empty() { [] } else { [listed_by(text, section)] }
-}
-
-// Which section has to be open before a marker, if any, and which is open after it.
-data Marker { open_before: Section? = none, open_after: Section? = none }
-
-fn marker_on(line: Str) -> Marker? {
-  match unicode.trim(line) {
-    "// ===BEGIN ICANN DOMAINS===" => Marker { open_after: :registry }
-    "// ===END ICANN DOMAINS===" => Marker { open_before: :registry }
-    "// ===BEGIN PRIVATE DOMAINS===" => Marker { open_after: :private }
-    "// ===END PRIVATE DOMAINS===" => Marker { open_before: :private }
-    else => none
-  }
-}
-
-fn read_entry(text: Str, line: Int) -> Entry fails BadEntry {
-  claim if succeeds {
-    result.is_valid()
-      and every section: Section { result.listed(section) == listed_by(text, section) }
-  }
-
-  Entry.parse(text) catch problem { fail BadEntry { line, text, problem } }
-}
 
 fn Endings.name(self, node: Size, parents: [Size]) -> Text {
   proved require node < @tree.nodes.count() and node < parents.size
