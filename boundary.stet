@@ -14,8 +14,7 @@ import ./src/names {
 }
 import ./src/reader { listed_in, read_entries, read_list }
 import ./src/refusal
-import ./src/rules { BothMarks, in_scope, is_wild, origin_of }
-import ./src/shape { first_child }
+import ./src/rules { in_scope, is_wild, origin_of }
 import ./src/tree { Tree, is_ending_start }
 
 // A list of endings, as a tree that's read from a name's last part to its first.
@@ -200,49 +199,7 @@ pub fn Endings.cookie_reach(self, host: Str, domain: Str) -> CookieReach {
 
 // Returns the entries that were kept, sorted, in lower case and in their `xn--` forms. With a
 // section, it returns just that one's.
-pub fn Endings.entries(self, section: Section? = none) -> List<Text> {
-  // Children are numbered in the order of their parents, so each node's parent lands at its number.
-  var parents: List<Size> = [0], entries = List<Text>()
-  for node in 0..@tree.nodes.count() {
-    invariant parents.size == first_child(@tree.shape.child_counts, node)
-    invariant every child in 1..parents.size { parents[child] < child }
-
-    proof tree.children_come_later(@tree, node)
-    children = @tree.shape.children(node)
-    parents.grow_by(children.end - children.first, node)
-
-    both = BothMarks {
-      all: @tree.nodes.marks(node, :all_entries),
-      registry: @tree.nodes.marks(node, :registry_only),
-    }
-
-    marks = if section is some(wanted) { both.in_section(wanted) } else { both.all }
-    if marks.is_ending { entries.push(@name(node, parents)) }
-    if marks.has_wildcard {
-      entries.push(if node == tree.root { "*" } else { "*.{@name(node, parents)}" })
-    }
-
-    if marks.is_exception { entries.push("!{@name(node, parents)}") }
-  }
-
-  entries.sort()
-  entries
-}
+pub fn Endings.entries(self, section: Section? = none) -> List<Text> { @tree.entries(section) }
 
 // The size of the tree's arrays, with its filter and shortcuts.
 pub fn Endings.size_in_bytes(self) -> Int { @tree.size_in_bytes() }
-
-fn Endings.name(self, node: Size, parents: [Size]) -> Text {
-  proved require node < @tree.nodes.count() and node < parents.size
-  proved require every child in 1..parents.size { parents[child] < child }
-
-  var labels = List<Text>(), at = node
-  while at != 0 {
-    decreases at
-
-    labels.push(@tree.nodes.label(at))
-    at = parents[at]
-  }
-
-  labels.join(".")
-}

@@ -4,9 +4,9 @@
 // instructions are waiting for this one. So the commonest answer takes the fewest, and each rarer
 // case is a function of its own.
 
-part proofs/origins, proofs/sites, proofs/walks
+part listing, proofs/origins, proofs/sites, proofs/walks
 
-import ./entry { Listed }
+import ./entry { Listed, Section }
 import ./filter { Filter, min_sketched_size, sketch_for }
 import ./host as hosts
 import ./label {
@@ -19,8 +19,8 @@ import ./names {
 }
 import ./nodes { Node, Nodes, are_in_key_order }
 import ./rules {
-  Marks, Origin, Scope, Walk, ending_of, has_matching_entry, has_no_short_exception, in_scope,
-  is_covered, is_plain_ending, is_wild, kept_marks, leads_to_a_mark, origin_of,
+  BothMarks, Marks, Origin, Scope, Walk, ending_of, has_matching_entry, has_no_short_exception,
+  in_scope, is_covered, is_plain_ending, is_wild, kept_marks, leads_to_a_mark, origin_of,
 }
 import ./scan { Scan, Starts, differ_near_the_end, is_same_piece, plainly_differ, scan_ordinary }
 import ./shape { Shape, first_child }
@@ -30,8 +30,8 @@ import ./words { first_bytes, first_word, same_bytes, word_at, word_of }
 // `shape` and `nodes` are the tree, and the next two only save time. For the proofs, `list` has
 // every entry that it was built from, dropped or not, and `names` has each node's whole name.
 pub type Tree {
-  pub readonly shape: Shape,
-  pub readonly nodes: Nodes,
+  shape: Shape,
+  nodes: Nodes,
   filter: Filter,
   shortcuts: Shortcuts,
   pub readonly list: ProofOnly<List<Listed>>,

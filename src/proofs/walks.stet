@@ -269,7 +269,7 @@ proof fn stepping(
   if not leads_to_a_mark(tree.list, name) { rules.a_dead_end_has_no_marks(tree.list, name) }
 }
 
-pub proof fn children_come_later(tree: Tree, parent: Size) {
+proof fn children_come_later(tree: Tree, parent: Size) {
   require parent < tree.nodes.count()
   claim parent < first_child(tree.shape.child_counts, parent)
 }
