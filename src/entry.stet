@@ -2,7 +2,7 @@
 
 part proofs/entry
 
-import unicode
+import ./characters { has_delimiter, has_forbidden_byte, has_stray_char }
 import ./host
 import ./label { Label, TooLong, max_label_size, part_spelling, spelling }
 import ./names {
@@ -10,10 +10,7 @@ import ./names {
   parent_of,
 }
 import ./refusal { Problem }
-import ./unchanged { has_hidden_char, is_joiner, is_respelled }
-
-// These are reported as they're met. Other punctuation is only reported if nothing else is wrong.
-const delimiters = ascii_set_where(c => c <= ' ' or c == 0x7f or `!#%/:<>?@[\]^|`.has(c))
+import ./unchanged { has_hidden_char, is_respelled }
 
 pub type Kind = ending | wildcard | exception
 pub type Section = registry | private
@@ -73,7 +70,7 @@ pub fn Entry.parse(text: Str) -> Entry fails Problem {
   last_start = host.part_start(name, name.size)
   if host.is_number(name[last_start..]) { fail :address }
   if kind is :exception and last_start == 0 { fail :short_exception }
-  if host.has_forbidden_byte(name) or has_stray_char(written) { fail :bad_character }
+  if has_forbidden_byte(name) or has_stray_char(written) { fail :bad_character }
   Entry { kind, name }
 }
 
@@ -110,7 +107,7 @@ fn add_label(edit name: Text, part: Str) fails Problem {
 
   if part.is_empty() { fail :empty_part }
   if part.has('*') { fail :misplaced_wildcard }
-  if part.find_in(delimiters) is not none { fail :bad_character }
+  if has_delimiter(part) { fail :bad_character }
   if part.bytes.ascii() is some(bytes) {
     if bytes.size > max_label_size { fail :long_part }
     for at, byte in bytes {
@@ -129,17 +126,6 @@ fn add_label(edit name: Text, part: Str) fails Problem {
   if is_respelled(part) or part.contains("ς") { fail :unsafe_spelling }
   text = checked_text(label.bytes())
   name.add(text)
-}
-
-// Finds a character outside ASCII that isn't a letter, a mark, a number or a joiner. A host may
-// have one, but in a list it's far likelier to have been pasted in by mistake.
-fn has_stray_char(name: Str) -> Bool {
-  for char in name.chars {
-    if Int(char) < 128 or is_joiner(char) { continue }
-    if unicode.category(char).label.get(0) is not some('L' | 'M' | 'N') { return true }
-  }
-
-  false
 }
 
 // That this passes rests on Unicode's case tables, which the prover can't read.

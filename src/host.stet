@@ -1,27 +1,11 @@
 // What tells a domain name from other text. This follows the URL Standard's host parser, but
 // allows less punctuation.
 
+import ./characters { has_forbidden_byte, is_allowed_ascii }
 import ./names {
-  ends_in_parts, has_allowed_bytes, has_no_empty_part, is_allowed, is_domain_name, is_numeral,
-  is_start, without_final_dot,
+  ends_in_parts, has_no_empty_part, is_domain_name, is_numeral, is_start, without_final_dot,
 }
-import ./scan { is_allowed_ascii }
 import ./unchanged { is_unchanged }
-
-const forbidden = ascii_set_where(c => not (c.is_letter() or c.is_digit() or "-_.".has(c)))
-
-pub fn is_forbidden(byte: u8) -> Bool {
-  claim result == not is_allowed(byte)
-
-  forbidden.has(byte)
-}
-
-// Catches an IPv6 address, a port, a path, a certificate's `*` and a comma from the text around.
-pub inline fn has_forbidden_byte(text: [u8]) -> Bool {
-  claim result == not has_allowed_bytes(text)
-
-  text.find_in(forbidden) is not none
-}
 
 // A host whose last part is a number is an IPv4 address.
 pub inline fn is_number(part: [u8]) -> Bool {

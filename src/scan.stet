@@ -1,16 +1,15 @@
 // Checks a whole host and finds its parts at once, if it's an ordinary one.
 
-import masks { Lane64 }
+import masks
+import ./characters { is_allowed_ascii_row }
 import ./filter { min_sketched_size }
-import ./host { is_forbidden }
 import ./names {
   folded, has_allowed_bytes, is_allowed, is_ascii, is_domain_name, is_nearest_start, is_start,
 }
+import ./rows { is_any_lane, row_of, row_size }
 import ./words { case_bit, case_bits }
 
 part proofs/scan
-
-const row_size = 64
 
 // A bit for each position at which a part begins.
 pub type Starts { pub readonly bits: u64 }
@@ -51,7 +50,7 @@ pub inline fn scan_ordinary(host: [u8]) -> Scan? {
   if not (min_sketched_size <= host.size < row_size) { return none }
 
   row = row_of(host, 'a')
-  if has_odd_byte(row) { return none }
+  if not is_allowed_ascii_row(row) { return none }
 
   // A dot that begins a part leaves it empty.
   dots = masks.bitmask_x64(k => row[k] == '.')
@@ -66,21 +65,6 @@ pub inline fn scan_ordinary(host: [u8]) -> Scan? {
   second = starts.last_before(last)
   if not (0 <= second <= host.size - min_sketched_size) { return none }
   Scan { starts, last, second }
-}
-
-// Checks the bytes of a name of any size, a row at a time.
-pub inline fn is_allowed_ascii(name: [u8]) -> Bool {
-  claim result == (is_ascii(name) and has_allowed_bytes(name))
-  claim never panics
-
-  var at = 0
-  while at < name.size {
-    end = min(at + row_size, name.size)
-    if has_odd_byte(row_of(name[at..end], 'a')) { return false }
-    at = end
-  }
-
-  true
 }
 
 // Tells most sites apart by their last eight bytes. In ASCII, two hosts of one site are spelled
@@ -138,43 +122,4 @@ pub inline fn Starts.last_before(self, position: Int) -> Int {
 
   earlier = Starts { bits: @bits & ((u64(1) << position) - 1) }
   earlier.last()
-}
-
-// With AVX-512 this is one masked load.
-inline fn row_of(bytes: [u8], padding: u8) -> [u8; row_size] {
-  require bytes.size <= row_size
-  claim every k in 0..row_size {
-    result[k] == if k < bytes.size { bytes[k] } else { padding }
-  }
-
-  var row = [padding; row_size]
-  row[..bytes.size].copy_from(bytes)
-  row
-}
-
-inline fn is_any_lane(holds: fn(Lane64) -> Bool) -> Bool {
-  claim result == any k in 0..row_size { holds(k) }
-
-  lanes = masks.bitmask_x64(holds)
-  lanes != 0
-}
-
-inline fn has_odd_byte(row: [u8; row_size]) -> Bool {
-  claim result != every k in 0..row_size { row[k] < 128 and is_allowed(row[k]) }
-
-  is_any_lane(k => i8.wrap(row[k]) <= limits[row[k] & 63])
-}
-
-// A byte is allowed if it's above the limit for its low six bits. Two ASCII bytes share those, and
-// wherever the higher is forbidden, so is the lower. Other bytes count as negative.
-type Limit = i8 where it >= -1
-const limits = limits_of_allowed_bytes()
-
-fn limits_of_allowed_bytes() -> [Limit; 64] {
-  var by_index: [Limit; 64] = [-1; 64]
-  for byte in 0..128 {
-    if is_forbidden(u8(byte)) { by_index[byte % 64] = i8(byte) }
-  }
-
-  by_index
 }

@@ -1,8 +1,8 @@
-import ./host
+import ./characters { has_forbidden_byte }
 
 test "a host is ordinary only if its bytes are allowed and ASCII" {
   for byte in 0..256 {
-    is_allowed = byte < 128 and not host.is_forbidden(u8(byte))
+    is_allowed = byte < 128 and not has_forbidden_byte([u8(byte)])
     expect (scan_ordinary(concat(["a", [u8(byte)], "b.com"])) is not none) == is_allowed
   }
 }

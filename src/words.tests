@@ -1,4 +1,4 @@
-import ./host
+import ./characters { has_forbidden_byte }
 
 test "words are folded, and padded with zeros" {
   expect word_at("ABCdefGH.I", 0) == "abcdefgh".bytes.load_le64(0)
@@ -9,6 +9,6 @@ test "words are folded, and padded with zeros" {
 test "folding loses nothing but the case of a name's byte" {
   for code in 0..128 {
     byte = u8(code)
-    expect host.has_forbidden_byte([byte]) or unfold(byte | case_bit) == byte.lower_ascii()
+    expect has_forbidden_byte([byte]) or unfold(byte | case_bit) == byte.lower_ascii()
   }
 }
