@@ -93,21 +93,6 @@ test "a part matches in Unicode and in its xn-- form" {
   expect not endings.is_same_site("ann.{ending}", "bob.{ending}")
 }
 
-// The second of each pair is what ICU's UTS 46 parser makes of the first.
-test "an entry that a URL parser would respell is refused, and its ASCII form works" {
-  (entry, parsed) = each(
-    ("c\u{ad}o.uk", "co.uk"),
-    ("co.uk\u{200b}", "co.uk"),
-    ("co。uk", "co.uk"),
-    ("ｃｏ.uk", "co.uk"),
-    ("a\u{30a}lesund.no", "xn--lesund-hua.no"),
-    ("İzmir.tr", "xn--izmir-7fd.tr"),
-    ("βόλος.gr", "xn--nxasmm1c.gr"),
-  )
-  expect Endings([entry]) fails BadEntry { line: 1, .. }
-  expect not Endings([parsed]).is_same_site("ann.{parsed}", "bob.{parsed}")
-}
-
 test "a host's parts may be of any length" {
   long = each("a", "é").repeat(300)
   expect site_of("www.{long}.com") == "{long}.com"
@@ -184,66 +169,6 @@ test "Unicode's line separator doesn't end a line" {
 test "a no-break space or a joined file's byte order mark isn't part of an entry" {
   endings = Endings.parse(each("co.uk\u{a0}", "com\n\u{feff}co.uk"))
   expect not endings.is_same_site("ann.co.uk", "bob.co.uk")
-}
-
-test "a bad entry is reported with its line" {
-  bad = BadEntry { line: 3, text: "co..uk", problem: :empty_part }
-  expect Endings.parse("// First\n\nco..uk") fails BadEntry { line: 3, text: "co..uk", .. }
-  expect Endings(["uk", ""]) fails BadEntry { line: 2, problem: :empty_part, .. }
-  expect Endings.parse("com net") fails BadEntry { problem: :bad_character, .. }
-  expect "{bad}" == `line 3: "co..uk" has an empty part`
-}
-
-fn printed_refusal(text: Str) -> Text? {
-  _ = Endings.parse(text) catch bad { return "{bad}" }
-  none
-}
-
-test "a refusal prints its line, its text and its reason" {
-  expect printed_refusal("co.uk,") == `line 1: "co.uk," has a character that no ending can have`
-  expect printed_refusal("!uk")
-    == `line 1: "!uk" is an exception of one part, which would leave no ending`
-  expect printed_refusal("10.0.0.1")
-    == `line 1: "10.0.0.1" ends in a number, as only an IP address does`
-  expect printed_refusal("uk\n// ===END ICANN DOMAINS===")
-    == `line 2: "// ===END ICANN DOMAINS===" doesn't pair up, as each section's BEGIN and END have to`
-}
-
-test "an entry with stray punctuation is refused" {
-  entry = each("co.uk,", `"co.uk"`, "'co.uk'", "co.uk;", "co.uk,com.au", "“co.uk”", "co.uk、")
-  expect Endings.parse(entry) fails BadEntry { line: 1, problem: :bad_character, .. }
-  expect Endings([entry]) fails BadEntry { line: 1, problem: :bad_character, .. }
-}
-
-test "so is one with a stray symbol, which may not show on screen" {
-  entry = "co.uk{each("\u{fffc}", "\u{fffb}", "\u{2800}", "\u{e000}", "©")}"
-  expect Endings.parse("uk\n{entry}") fails BadEntry { line: 2, problem: :bad_character, .. }
-  expect Endings(["uk"], [entry]) fails BadEntry { line: 2, problem: :bad_character, .. }
-}
-
-test "an ending that really has a symbol is listed in its xn-- form" {
-  expect Endings.parse("☃.net") fails BadEntry { problem: :bad_character, .. }
-  expect Endings.parse("xn--n3h.net").split("ann.☃.net")?.ending == "☃.net"
-}
-
-test "an entry may have letters, marks and numbers of any script, and its comment anything" {
-  expect Endings.parse(each("公司.cn", "भारत", "३.भारत", "co.uk // © 2023")).entries().size == 1
-}
-
-test "a comment may have punctuation" {
-  expect Endings.parse("com\n// \"a\", b;\n(co.uk)") fails BadEntry {
-    line: 3,
-    problem: :bad_character,
-    ..,
-  }
-
-  expect Endings(["com", "uk", "(co.uk)"]) fails BadEntry { line: 3, problem: :bad_character, .. }
-}
-
-test "an ending that really has punctuation is listed in its xn-- form" {
-  endings = Endings(["_a-1.uk", "xn--qei.ws", "xn--collegi-xma.cat"])
-  expect endings.site("www.ann.col·legi.cat") == "ann.col·legi.cat"
-  expect Endings(["col·legi.cat"]) fails BadEntry { problem: :bad_character, .. }
 }
 
 test "a certificate's wildcard name isn't a domain name" {

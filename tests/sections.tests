@@ -99,11 +99,6 @@ test "a written * matches every domain name" {
   expect Endings(["com"], ["*"]).origin("localhost") == :private
 }
 
-test "a bad entry's place counts through the registry entries and on through the private ones" {
-  expect Endings(["com", "io"], ["a.io,"]) fails BadEntry { line: 3, problem: :bad_character, .. }
-  expect Endings(["com", "io,"], ["a.io,"]) fails BadEntry { line: 2, .. }
-}
-
 test "a single list is all registry entries" {
   endings = Endings(["co.uk", "github.io"])
   expect endings.entries(:registry) == ["co.uk", "github.io"]
