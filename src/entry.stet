@@ -57,7 +57,24 @@ pub spec fn Entry.is_valid(self) -> Bool {
     and (@kind is not :exception or not parent_of(folded(@name)).is_empty())
 }
 
-pub fn Entry.parse(text: Str) -> Entry fails Problem {
+// What can be wrong with an entry, in the order that it's looked for, and the problem that the
+// caller is told of. The first that's found wins.
+pub table Flaw    | problem: Problem {
+  // `add_label` looks for these in each part in turn, from the left.
+  empty_part      | :empty_part
+  star            | :misplaced_wildcard
+  delimiter       | :bad_character
+  long_part       | :long_part
+  hidden_char     | :bad_character
+  respelled       | :unsafe_spelling
+
+  // Then `Entry.parse` looks for these in the whole name.
+  address         | :address
+  short_exception | :short_exception
+  stray_char      | :bad_character
+}
+
+pub fn Entry.parse(text: Str) -> Entry fails Flaw {
   claim if succeeds {
     result.is_valid()
       and every section: Section { result.listed(section) == listed_by(text, section) }
@@ -70,7 +87,7 @@ pub fn Entry.parse(text: Str) -> Entry fails Problem {
   last_start = host.part_start(name, name.size)
   if host.is_number(name[last_start..]) { fail :address }
   if kind is :exception and last_start == 0 { fail :short_exception }
-  if has_forbidden_byte(name) or has_stray_char(written) { fail :bad_character }
+  if has_forbidden_byte(name) or has_stray_char(written) { fail :stray_char }
   Entry { kind, name }
 }
 
@@ -80,7 +97,7 @@ fn cut_kind(text: Str) -> (Kind, Str) {
   (:ending, text)
 }
 
-fn spell(written: Str) -> Text fails Problem {
+fn spell(written: Str) -> Text fails Flaw {
   claim if succeeds {
     is_made_of_labels(result) and folded(result) == spelling(written)
   }
@@ -100,14 +117,14 @@ fn spell(written: Str) -> Text fails Problem {
   }
 }
 
-fn add_label(edit name: Text, part: Str) fails Problem {
+fn add_label(edit name: Text, part: Str) fails Flaw {
   proved require not part.has('.')
   claim if succeeds { not part.is_empty() and has_one_more_label(old name, name) }
   claim if succeeds { folded(name.bytes[old name.size..]) == part_spelling(part) }
 
   if part.is_empty() { fail :empty_part }
-  if part.has('*') { fail :misplaced_wildcard }
-  if has_delimiter(part) { fail :bad_character }
+  if part.has('*') { fail :star }
+  if has_delimiter(part) { fail :delimiter }
   if part.bytes.ascii() is some(bytes) {
     if bytes.size > max_label_size { fail :long_part }
     for at, byte in bytes {
@@ -120,10 +137,10 @@ fn add_label(edit name: Text, part: Str) fails Problem {
   }
 
   label = Label(part) catch TooLong {} { fail :long_part }
-  if has_hidden_char(part) { fail :bad_character }
+  if has_hidden_char(part) { fail :hidden_char }
 
   // A URL parser keeps `ς`, which `Label` folds to `σ`.
-  if is_respelled(part) or part.contains("ς") { fail :unsafe_spelling }
+  if is_respelled(part) or part.contains("ς") { fail :respelled }
   text = checked_text(label.bytes())
   name.add(text)
 }

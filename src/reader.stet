@@ -87,7 +87,7 @@ fn read_entry(text: Str, line: Int) -> Entry fails BadEntry {
       and every section: Section { result.listed(section) == listed_by(text, section) }
   }
 
-  Entry.parse(text) catch problem { fail BadEntry { line, text, problem } }
+  Entry.parse(text) catch flaw { fail BadEntry { line, text, problem: flaw.problem } }
 }
 
 // `onward` is the list from the start of this line, and `after` is the list from the next one's.
