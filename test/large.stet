@@ -1,6 +1,7 @@
 // Runs lists and hosts that are far larger than real ones through the built code.
 
 import boundary { Endings, Origin }
+import /tests/markers { begin_icann, begin_private, end_icann, end_private }
 
 const sibling_count = 300_000
 const deep_part_count = 200_000
@@ -59,9 +60,9 @@ fn check_deep_sections() {
 
 fn check_cut_wide_list() {
   entries = List.filled_by(sibling_count, i => "customer{i}.example").join("\n")
-  cut = "// ===BEGIN ICANN DOMAINS===\n{entries}"
+  cut = "{begin_icann}\n{entries}"
   check(is_refused(cut), "a wide list that's cut short")
-  check(not is_refused("{cut}\n// ===END ICANN DOMAINS==="), "a wide list that's whole")
+  check(not is_refused("{cut}\n{end_icann}"), "a wide list that's whole")
   check(is_refused("{entries}\u{2800}"), "a stray symbol at the end of a wide list")
   check(is_refused("// No entry\n".repeat(sibling_count)), "a long list of comments")
 }
@@ -71,9 +72,7 @@ fn is_refused(list: Str) -> Bool {
   false
 }
 
-fn in_private_section(lines: Str) -> Text {
-  "// ===BEGIN PRIVATE DOMAINS===\n{lines}\n// ===END PRIVATE DOMAINS==="
-}
+fn in_private_section(lines: Str) -> Text { "{begin_private}\n{lines}\n{end_private}" }
 
 fn check_long_hosts() {
   endings = Endings(["co.uk"])

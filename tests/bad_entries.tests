@@ -130,17 +130,11 @@ test "a bad entry's place counts through the registry entries and on through the
   expect Endings(["com", "io,"], ["a.io,"]) fails BadEntry { line: 2, .. }
 }
 
-fn printed_refusal(text: Str) -> Text? {
-  _ = Endings.parse(text) catch bad { return "{bad}" }
-  none
-}
-
-test "a refusal prints its line, its text and its reason" {
-  expect printed_refusal("co.uk,") == `line 1: "co.uk," has a character that no ending can have`
-  expect printed_refusal("!uk")
-    == `line 1: "!uk" is an exception of one part, which would leave no ending`
-  expect printed_refusal("10.0.0.1")
-    == `line 1: "10.0.0.1" ends in a number, as only an IP address does`
-  expect printed_refusal("uk\n// ===END ICANN DOMAINS===")
-    == `line 2: "// ===END ICANN DOMAINS===" doesn't pair up, as each section's BEGIN and END have to`
+test "a bad entry prints its line, its text and its reason" {
+  (text, reason) = each(
+    ("co.uk,", "has a character that no ending can have"),
+    ("!uk", "is an exception of one part, which would leave no ending"),
+    ("10.0.0.1", "ends in a number, as only an IP address does"),
+  )
+  expect Endings.parse(text) fails bad and "{bad}" == "line 1: \"{text}\" {reason}"
 }

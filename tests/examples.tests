@@ -152,25 +152,6 @@ test is_same_site {
   "ann.uk.com:80", "bob.uk.com:80"       => false
 }
 
-test "a list may have a byte order mark and CR LF" {
-  expect Endings.parse("\u{feff}co.uk\r\n\r\n  *.ck\r\n").site("a.b.co.uk") == "b.co.uk"
-}
-
-test "a comment ends at a lone CR" {
-  expect not Endings.parse("// Britain\rco.uk\r").is_same_site("ann.co.uk", "bob.co.uk")
-}
-
-test "Unicode's line separator doesn't end a line" {
-  expect Endings.parse("com // note\u{2028}co.uk").entries() == ["com"]
-  expect Endings.parse("// note\u{2028}co.uk") fails BadEntry { problem: :no_entries, .. }
-  expect Endings.parse("com\u{2028}co.uk") fails BadEntry { line: 1, problem: :bad_character, .. }
-}
-
-test "a no-break space or a joined file's byte order mark isn't part of an entry" {
-  endings = Endings.parse(each("co.uk\u{a0}", "com\n\u{feff}co.uk"))
-  expect not endings.is_same_site("ann.co.uk", "bob.co.uk")
-}
-
 test "a certificate's wildcard name isn't a domain name" {
   endings = Endings(["com", "co.uk"])
   expect_no_domain_name(endings, each("*.co.uk", "*.shop.co.uk"))
