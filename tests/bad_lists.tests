@@ -49,9 +49,9 @@ test "a bad marker prints its line, its text and its reason" {
 }
 
 test "a mistyped BEGIN leaves its END unpaired" {
-  expect Endings.parse(
-    "com\n{begin_private.replace("// ", "//")}\ngithub.io\n{end_private}"
-  ) fails BadEntry { line: 4, problem: :bad_section, .. }
+  mistyped = begin_private.replace("// ", "//")
+  list = "com\n{mistyped}\ngithub.io\n{end_private}"
+  expect Endings.parse(list) fails BadEntry { line: 4, problem: :bad_section, .. }
 }
 
 // A download may break off anywhere, and an ending that's lost joins its owners into one site.
@@ -64,7 +64,7 @@ test "a list that's cut among its registry entries is refused" {
 }
 
 test "a list that's cut before its first entry is refused" {
-  cut = each("", "// a comment", download.cut_text("// ===").0)
+  cut = each("", "// a comment", download.cut_text(begin_icann).0)
   expect Endings.parse(cut) fails BadEntry { line: 1, problem: :no_entries, .. }
   expect "{BadEntry { line: 1, text: "", problem: :no_entries }}"
     == "line 1: the list has no entries"

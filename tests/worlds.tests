@@ -3,6 +3,22 @@
 import boundary { Endings, Scope }
 import random { Rng }
 
+pub const sample_list = """
+  // A few entries of each kind.
+  com
+  uk.com
+  blogspot.com  // A comment may follow an entry.
+
+  jp
+  kyoto.jp
+  ide.kyoto.jp
+  *.kobe.jp
+  !city.kobe.jp
+  *.ck
+  !www.ck
+  k12.ak.us
+  """
+
 pub fn endings_of(entries: [Text], private: [Text] = []) -> Endings {
   Endings(entries.map(entry => entry[..]), private.map(entry => entry[..]))
 }
