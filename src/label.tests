@@ -18,7 +18,7 @@ test spelled {
   "a-\u{1f600}-\u{10ffff}"              => "xn--a---sh33b53961h"
 }
 
-test "the limit is on the ASCII form" {
+test "the limit on a label's size is on its ASCII form" {
   expect spelled("é".repeat(57)).size == 63
   expect Label("é".repeat(58)) fails TooLong {}
   expect Label("a".repeat(64)) fails TooLong {}
@@ -40,7 +40,7 @@ test "a part is the same as its label and its case folding" (part: Text) {
   expect label.bytes.is_ascii() and is_same_part(part, label)
 }
 
-test "no other character folds to one of the prefix's" {
+test "no character outside ASCII folds to one of those in xn--" {
   for code in u32(first_non_ascii)..0x11_0000 {
     folded = Int(unicode.fold_char(Char.of(code) else continue))
     if folded < first_non_ascii { expect not prefix.has(u8(folded)) }

@@ -14,7 +14,7 @@ test "the last two parts are found at every size that fits a row" {
   }
 }
 
-test "other hosts are left to the general path" {
+test "a host that isn't ordinary is left to the general way" {
   for text in ["", "localhost", "a.b", "a.com.", ".a.com", "a..com", "a.b.1", "a.0x1f"] {
     expect scan_ordinary(text) is none
   }

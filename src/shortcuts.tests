@@ -10,7 +10,7 @@ test "an ending is found only by its whole name" {
   }
 }
 
-test "what doesn't fit is left out" {
+test "an ending that doesn't fit gets no shortcut" {
   var shortcuts = Shortcuts(0)
   shortcuts.offer(first_word("far"), 65_536)
   for node in 1..20 { shortcuts.offer(first_word("n{node}"), node) }

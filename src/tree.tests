@@ -20,6 +20,6 @@ test "short endings have shortcuts" {
     and tree.shortcut(:all_entries, "shop.com", 5) is not none
 }
 
-test "a last part with nothing under it has none" {
+test "a last part with nothing under it has no shortcut" {
   expect tree_of(["org", "co.uk"]).shortcut(:all_entries, "shop.org", 5) is none
 }

@@ -39,14 +39,14 @@ test "any visible character is judged as the normal forms judge it" {
   }
 }
 
-test "so is any pair that could compose" {
+test "any pair that could compose is judged as the normal forms judge it" {
   seconds = followers + composites.filter(char => followers.has(pieces_of(char)[0]))
   for first in bases + composites {
     for second in seconds { expect_exact("{first}{second}") }
   }
 }
 
-test "so is any mark beside one of each class" {
+test "any mark beside one of each class is judged as the normal forms judge it" {
   for other in Map.of(mark_classes.keys(), mark => (mark_class(mark), mark)).values() {
     for mark in marks {
       expect_exact("a{mark}{other}")
@@ -55,7 +55,7 @@ test "so is any mark beside one of each class" {
   }
 }
 
-test "so is a letter with several marks" (seed: u32) {
+test "a letter with several marks is judged as the normal forms judge it" (seed: u32) {
   var rng = random.new(seed)
   for _ in 0..500 {
     // Its own pieces are the likeliest to act on it.

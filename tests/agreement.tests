@@ -47,7 +47,7 @@ test "every list of entries along one name agrees with the model" {
   }
 }
 
-test "so does every way to share them between the sections" {
+test "every way to share the entries along one name between the sections agrees with the model" {
   set_time_limit(120s)
   for number in 0..chain_count { expect_agreement(chain_sections(number), chain_hosts) }
 }

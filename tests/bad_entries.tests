@@ -85,7 +85,7 @@ test "an entry may have letters, marks and numbers of any script, and its commen
   expect Endings.parse(each("公司.cn", "भारत", "३.भारत", "co.uk // © 2023")).entries().size == 1
 }
 
-test "an entry that has punctuation and another problem is refused for the other" {
+test "an entry that has a comma or a quote, and another problem, is refused for the other" {
   expect_refused(`"*.ck"`, :misplaced_wildcard)
   expect_refused("co,.", :empty_part)
   expect_refused("a,b.1", :address)

@@ -18,7 +18,7 @@ test "a domain that isn't the host's last parts is refused" {
   expect reach("myshop.co.uk", "shop.co.uk") == :refused
 }
 
-test "only one dot is ignored, and only on the domain" {
+test "only one first dot is ignored, and only on a cookie's domain" {
   expect reach("www.shop.co.uk", "..shop.co.uk") == :refused
   expect reach(".shop.co.uk", each("shop.co.uk", ".shop.co.uk")) == :refused
 }
@@ -27,14 +27,14 @@ test "an empty domain is refused" {
   expect reach(each("www.shop.co.uk", "shop.com.", ".", ""), each(".", "")) == :refused
 }
 
-test "a private ending counts" {
+test "a private ending counts for cookies" {
   expect reach("www.ann.github.io", "ann.github.io") == :shared
   expect reach("www.ann.github.io", each("github.io", "bob.github.io")) == :refused
   expect reach("github.io", ".GitHub.io") == :host_only
   expect reach("github.io", "io") == :refused
 }
 
-test "wildcards and exceptions count" {
+test "wildcards and exceptions count for cookies" {
   expect reach("a.www.ck", "www.ck") == :shared
   expect reach("a.b.ck", "a.b.ck") == :shared
   expect reach("a.b.ck", "b.ck") == :refused
@@ -91,7 +91,7 @@ test "a wildcard's own name keeps a cookie to itself, though it has a site" {
   expect endings.cookie_reach("compute.amazonaws.com", "amazonaws.com") == :shared
 }
 
-test "that goes for each spelling of the name" {
+test "a wildcard's own name keeps a cookie to itself in each spelling" {
   names = ["公司.cn", "XN--55QX5D.cn"]
   dot = each("", ".")
   endings = Endings(["*.公司.cn"])

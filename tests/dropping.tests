@@ -99,7 +99,7 @@ test "dropping changes no answer, and leaves nothing that could be dropped" (see
   expect_just_what_is_needed(sections, small_hosts)
 }
 
-test "that holds however the entries along one name are shared between the sections" {
+test "dropping leaves just what's needed, in whichever sections the entries along one name are" {
   set_time_limit(120s)
   for number in 0..chain_count {
     expect_just_what_is_needed(chain_sections(number), chain_hosts)

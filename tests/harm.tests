@@ -170,14 +170,14 @@ test "with any one character, a host is refused or gets the site of a URL parser
 const restless_chars: List<Char> =
   "aAjJsßẞİıΣσςαιᾳΐǰé\u{301}\u{307}\u{30c}\u{323}\u{345}\u{200d}가\u{11a8}".char_list()
 
-test "with several, an entry is refused or matches a URL parser's hosts" {
+test "with characters that act on each other, an entry is refused or matches a URL parser's hosts" {
   first = each(restless_chars)
   for second in restless_chars {
     for third in restless_chars { expect_refused_or_matched("{first}{second}{third}.uk") }
   }
 }
 
-test "with several, a host is refused or gets the site of a URL parser's host" {
+test "with characters that act on each other, a host is refused or gets a URL parser's site" {
   endings = Endings(["*.uk"])
   first = each(restless_chars)
   for second in restless_chars {

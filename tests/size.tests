@@ -27,7 +27,7 @@ test "a list like the Public Suffix List takes at most 15 bytes for each entry" 
 }
 
 // The real list also has 1,480 entries of one part, and all but about 320 have nothing under them.
-test "with those too, and a private section, it fits in 145,000 bytes" {
+test "a list of the Public Suffix List's whole size and shape fits in 145,000 bytes" {
   var rng = random.new(2)
   entries = lifelike_list(8026)
   last_parts = entries.map(entry => Text(entry.cut_last('.').1 else entry))

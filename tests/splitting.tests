@@ -60,7 +60,7 @@ test "case makes no difference, and the answer keeps the host's own" {
   expect Endings(["*.CK", "!WWW.Ck"]).site("a.www.ck") == "www.ck"
 }
 
-test "case makes no difference outside ASCII either" {
+test "case makes no difference outside ASCII" {
   endings = Endings(["МСК.рф", "co.uk"])
   expect endings.site("www.Пример.мск.РФ") == "Пример.мск.РФ"
   expect endings.is_same_site("a.пример.мск.рф", "b.ПРИМЕР.МСК.РФ")
