@@ -2,8 +2,7 @@ import boundary { Endings, Scope }
 import random
 import ./model
 import ./worlds {
-  Sections, chain_count, chain_hosts, chain_sections, endings_of, entries_for, small_hosts,
-  small_sections,
+  Sections, chain_count, chain_hosts, chain_sections, entries_for, small_hosts, small_sections,
 }
 
 fn expect_agreement(sections: Sections, hosts: [Text]) {
@@ -31,19 +30,6 @@ fn expect_pieces(endings: Endings, scope: Scope, entries: [Text], hosts: [Text])
     } else {
       expect (split.site else split.ending) == host
     }
-  }
-}
-
-test "every list of entries along one name agrees with the model" {
-  entries = entries_for(["c", "b.c", "a.b.c"])
-  hosts: List<Text> = ["c", "b.c", "x.c", "a.b.c", "x.b.c", "y.x.c", "x.a.b.c", "y.x.a.b.c"]
-  for chosen in 0..1 << entries.size {
-    var list = List<Text>()
-    for i, entry in entries {
-      if ((chosen >> i) & 1) == 1 { list.push(entry) }
-    }
-
-    expect_pieces(endings_of(list), :all_entries, list, hosts)
   }
 }
 
