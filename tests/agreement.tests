@@ -1,6 +1,7 @@
 import boundary { Endings, Scope }
 import random
 import ./model
+import ./pieces { expect_pieces }
 import ./worlds {
   Sections, chain_count, chain_hosts, chain_sections, entries_for, small_hosts, small_sections,
 }
@@ -8,7 +9,11 @@ import ./worlds {
 fn expect_agreement(sections: Sections, hosts: [Text]) {
   endings = sections.endings()
   for scope in Scope.all {
-    expect_pieces(endings, scope, sections.in_scope(scope), hosts)
+    entries = sections.in_scope(scope)
+    for host in hosts {
+      split = endings.split(host, scope) else panic("{host} wasn't split")
+      expect_pieces(split, host, model.ending_of(entries, host), model.site_of(entries, host))
+    }
   }
 
   for host in hosts {
@@ -17,19 +22,6 @@ fn expect_agreement(sections: Sections, hosts: [Text]) {
       == model.origin_of(sections.registry, [], host)
     expect endings.cookie_reach(host, host).name
       == model.own_cookie_reach(sections.in_scope(:all_entries), host)
-  }
-}
-
-fn expect_pieces(endings: Endings, scope: Scope, entries: [Text], hosts: [Text]) {
-  for host in hosts {
-    split = endings.split(host, scope) else panic("{host} wasn't split")
-    expect split.ending == model.ending_of(entries, host)
-    expect split.site == model.site_of(entries, host)
-    if split.subdomain is some(subdomain) {
-      expect split.site is some(site) and "{subdomain}.{site}" == host
-    } else {
-      expect (split.site else split.ending) == host
-    }
   }
 }
 

@@ -2,6 +2,7 @@
 
 import boundary { Endings, Scope }
 import random { Rng }
+import ./pieces { expect_pieces }
 import ./plain
 import ./worlds { Sections, endings_of }
 
@@ -57,12 +58,11 @@ fn expect_plain_sites(endings: Endings, scope: Scope, entries: [Text], hosts: [T
         == (host, hosts[j], owners[i] == owners[j])
     }
 
-    count = plain.ending_parts(spelled, host)
-    expect (host, endings.split(host, scope) is none) == (host, count is none)
+    expect (host, endings.split(host, scope) is not none) == (host, plain.is_domain_name(host))
     split = endings.split(host, scope) else continue
-    expect split.ending == plain.last_parts(host, count else 0)
-    expect split.site == plain.last_parts(host, (count else 0) + 1)
-    expect (split.subdomain.map(it => "{it}.") else "") + (split.site else split.ending) == host
+    count = plain.ending_parts(spelled, host) else panic("{host} has no plain ending")
+    ending = plain.last_parts(host, count) else panic("{host} is shorter than its ending")
+    expect_pieces(split, host, ending, plain.last_parts(host, count + 1))
   }
 }
 
@@ -92,7 +92,10 @@ test "every ASCII byte gives the plain answers, wherever it falls" {
   at = each(0, 3, 4, 7, 9, 12, 14, 16)
   host = "www.shop_.co.{each("`u`k", "_u-k")}"
   hosts = List.filled_by(128, byte => "{host[..at]}{Char(u8(byte))}{host[at + 1..]}")
-  expect_plain_answers(["co._u-k", "shop_.co._u-k"], hosts.flat_map(odd => [odd, Text(host)]))
+  expect_plain_answers(["co._u-k", "shop_.co._u-k"], hosts.flat_map(changed => [
+    changed,
+    Text(host),
+  ]))
 }
 
 test "hosts of every size give the plain answers" {
@@ -112,7 +115,7 @@ test "a part is the same as its xn-- form, however far apart its characters are"
   for code in u32(0x100)..0xd000 {
     [char, next] = [code, code + 300].filter_map(it => Char.of(it)) else panic("a surrogate")
     for host in ["{char}{next}.cn", "abé{char}{next}.cn"] {
-      is_name = plain.ending_parts([], host) is not none
+      is_name = plain.is_domain_name(host)
       expect (host, endings.is_same_site(host, plain.spelled(host))) == (host, is_name)
     }
   }

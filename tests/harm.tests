@@ -48,7 +48,7 @@ test "owners in any script stay apart, and each is itself in any spelling" (a: C
   endings = Endings(["co.uk", "*.公司.cn"])
   ending = each("co.uk", "any.公司.cn", "é.XN--55QX5D.cn")
   (ann, bob) = ("é{a}.{ending}", "É{b}.{ending}")
-  if plain.ending_parts([], ann) is none or plain.ending_parts([], bob) is none { return }
+  if not plain.is_domain_name(ann) or not plain.is_domain_name(bob) { return }
   expect endings.is_same_site("www.{ann}", "www.{bob}")
     == (plain.spelled(ann) == plain.spelled(bob))
   expect endings.is_same_site("www.{ann}", plain.spelled(ann).upper_ascii())
@@ -111,7 +111,7 @@ test "whatever ASCII punctuation is pasted in with a host, it has no site and jo
 // A host may only be split as a URL parser's form of it is. If it isn't, no other host is its site.
 fn expect_refused_or_parsed(endings: Endings, name: Str) {
   host = "www.ann.{name}"
-  expect (host, endings.split(host) is none) == (host, plain.ending_parts([], host) is none)
+  expect (host, endings.split(host) is not none) == (host, plain.is_domain_name(host))
   for other in [unicode.fold_simple(host), host.upper_ascii()] {
     expect (host, endings.split(other) is none) == (host, endings.split(host) is none)
     expect_both_ways(endings, host, other, true)

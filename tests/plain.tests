@@ -4,21 +4,25 @@
 import unicode
 import ./model
 
-// Takes entries that are already spelled. Returns how many parts the host's ending has.
-pub fn ending_parts(entries: [Text], host: Str) -> Int? {
+pub fn is_domain_name(host: Str) -> Bool {
   name = host.trim_suffix(".")
   parts = name.split('.').list()
   if parts.any(part => part.is_empty()) or name.bytes.any(byte => is_forbidden(byte)) {
-    return none
+    return false
   }
 
-  if is_number(parts[parts.size - 1].lower_ascii()) or is_oddly_spelled(name) { return none }
-  model.ending_of(entries, spelled(name)).split('.').count()
+  not is_number(parts[parts.size - 1].lower_ascii()) and not is_oddly_spelled(name)
+}
+
+// Takes entries that are already spelled. Returns how many parts the host's ending has.
+pub fn ending_parts(entries: [Text], host: Str) -> Int? {
+  if not is_domain_name(host) { return none }
+  model.ending_of(entries, spelled(host.trim_suffix("."))).split('.').count()
 }
 
 // Takes entries that are already spelled.
 pub fn origin(registry: [Text], private: [Text], host: Str) -> Text? {
-  if ending_parts([], host) is none { return none }
+  if not is_domain_name(host) { return none }
   model.origin_of(registry, private, spelled(host.trim_suffix(".")))
 }
 
@@ -28,7 +32,7 @@ pub fn is_entry(text: Str) -> Bool {
   name = text.strip_prefix("*.") else text.strip_prefix("!") else text
   if text.starts_with("!") and not name.has('.') { return false }
   if name.ends_with(".") or name.char_list().any(char => is_stray(char)) { return false }
-  ending_parts([], name) is not none
+  is_domain_name(name)
     and spelled(name).split('.').all(part => part.size <= 63 and part.bytes.is_ascii())
     and spelled(name) == parsed(name)
 }
