@@ -3,6 +3,18 @@
 // Hosts are seldom in the cache, and the processor only fetches the next one early if few
 // instructions are waiting for this one. So the commonest answer takes the fewest, and each rarer
 // case is a function of its own.
+//
+// A host is ordinary if it's a domain name in ASCII of two or more parts and under 64 bytes, as
+// `scan_ordinary` says exactly. Each way below goes on to the next only if it can't settle the
+// host.
+//
+//   An ordinary host, with or without a final dot     Any other text
+//   `ordinary_cuts` asks the filter.                  `general_cuts` checks that it's a name.
+//   `ordinary_cuts_by_search` tries a shortcut.       `ascii_cuts_by_filter` asks the filter.
+//   `ordinary_walk` goes down the tree.               `general_walk` goes down the tree.
+//
+// Each step down ends in `child_with_label`. An ASCII host gets there by `child_in_ascii_host`,
+// which asks the filter first. The rest take `child_in_any_host`, which spells the part first.
 
 part listing, proofs/origins, proofs/sites, proofs/walks
 
@@ -89,7 +101,7 @@ pub simd fn Tree.cuts(self, scope: Scope, host: Str) -> Cuts {
   claim never panics
 
   scan = scan_ordinary(host) else return @general_cuts(scope, host)
-  @scanned_cuts(scope, host, scan)
+  @ordinary_cuts(scope, host, scan)
 }
 
 pub simd fn Tree.is_same_site(self, scope: Scope, a: Str, b: Str) -> Bool {
@@ -148,8 +160,8 @@ simd fn Tree.has_same_ordinary_site(
   claim result == have_one_site(a, @cuts(scope, a).site, b, @cuts(scope, b).site)
   claim never panics
 
-  a_cuts = @ordinary_cuts(scope, a, a_starts)
-  b_cuts = @ordinary_cuts(scope, b, b_starts)
+  a_cuts = @ordinary_cuts_by_search(scope, a, a_starts)
+  b_cuts = @ordinary_cuts_by_search(scope, b, b_starts)
   proof {
     only_one_cut_is_right(@listed(scope), a, a_cuts, @cuts(scope, a))
     only_one_cut_is_right(@listed(scope), b, b_cuts, @cuts(scope, b))
@@ -173,24 +185,26 @@ fn Tree.has_same_general_site(self, scope: Scope, a: Str, b: Str) -> Bool {
   b_site >= 0 and is_same_name(a[a_site..], b[b_site..])
 }
 
-inline fn Tree.scanned_cuts(self, scope: Scope, host: [u8], scan: Scan) -> Cuts {
+inline fn Tree.ordinary_cuts(self, scope: Scope, host: [u8], scan: Scan) -> Cuts {
   proved require scan.is_of(host)
   claim result.are_right(@listed(scope), host)
   claim never panics
 
-  if @filter.may_match(host, scan.second) { return @ordinary_cuts(scope, host, scan.starts) }
+  if @filter.may_match(host, scan.second) {
+    return @ordinary_cuts_by_search(scope, host, scan.starts)
+  }
 
   proof the_filter_settles_it(self, scope, host, scan.second, scan.last)
   Cuts { site: scan.second, ending: scan.last }
 }
 
 // Begins as far down the tree as a shortcut leads.
-simd fn Tree.ordinary_cuts(self, scope: Scope, host: [u8], starts: Starts) -> Cuts {
+simd fn Tree.ordinary_cuts_by_search(self, scope: Scope, host: [u8], starts: Starts) -> Cuts {
   proved require is_ordinary(host, starts)
   claim result.are_right(@listed(scope), host)
   claim never panics
 
-  if host.size < 8 { return @walk_from(scope, root, host.size, host, starts) }
+  if host.size < 8 { return @ordinary_walk(scope, root, host.size, host, starts) }
 
   last = starts.last()
   proof the_part_before(host, starts, last)
@@ -198,15 +212,16 @@ simd fn Tree.ordinary_cuts(self, scope: Scope, host: [u8], starts: Starts) -> Cu
   if @shortcut(scope, host, second) is some(node) {
     third = starts.last_before(second)
     if third >= 0 and @filter.may_have(host, third) {
-      return @walk_from(scope, node, second, host, starts)
+      return @ordinary_walk(scope, node, second, host, starts)
     }
 
     proof a_shortcut_settles_it(self, scope, host, third, second)
     return Cuts { site: third, ending: second }
   }
 
-  top = @shortcut(scope, host, last) else return @walk_from(scope, root, host.size, host, starts)
-  @walk_from(scope, top, last, host, starts)
+  top = @shortcut(scope, host, last)
+    else return @ordinary_walk(scope, root, host.size, host, starts)
+  @ordinary_walk(scope, top, last, host, starts)
 }
 
 inline fn Tree.shortcut(self, scope: Scope, host: [u8], start: Int) -> Size? {
@@ -230,7 +245,7 @@ inline fn Tree.shortcut(self, scope: Scope, host: [u8], start: Int) -> Size? {
 }
 
 // `first` is the root, or the node of an ending that has no wildcard and begins at `position`.
-simd fn Tree.walk_from(
+simd fn Tree.ordinary_walk(
   self,
   scope: Scope,
   first: Size,
@@ -255,7 +270,7 @@ simd fn Tree.walk_from(
     start = starts.last_before(end)
     proof the_part_ending_at(host, starts, end)
     proof stepping(self, scope, walk, host, node, start, end)
-    node = @ordinary_child(node, host, start, end) else {
+    node = @child_in_ascii_host(node, host, start, end) else {
       walk = walk.step(start, Marks {})
       break
     }
@@ -272,7 +287,7 @@ simd fn Tree.walk_from(
   }
 }
 
-inline fn Tree.ordinary_child(self, parent: Size, host: [u8], start: Int, end: Int) -> Size? {
+inline fn Tree.child_in_ascii_host(self, parent: Size, host: [u8], start: Int, end: Int) -> Size? {
   proved require is_name(host) and is_ascii(host) and has_part_at(host, start, end)
   proved require @names.get(parent) == spelling(host[min(end + 1, host.size)..])
   proved require parent == root or (end < host.size and start <= host.size - min_sketched_size)
@@ -292,30 +307,30 @@ inline fn Tree.ordinary_child(self, parent: Size, host: [u8], start: Int, end: I
   }
 
   proof cutting_a_word(host, start, end)
-  @find_child(parent, part, word)
+  @child_with_label(parent, part, word)
 }
 
-// Takes any text at all.
+// Takes any text at all. One that's ordinary but for a final dot goes the ordinary way.
 simd fn Tree.general_cuts(self, scope: Scope, host: Str) -> Cuts {
   claim result.are_right_for_host(@listed(scope), host)
   claim never panics
 
   if host.bytes.strip_suffix(".") is some(bare) and scan_ordinary(bare) is some(scan) {
-    return @scanned_cuts(scope, bare, scan)
+    return @ordinary_cuts(scope, bare, scan)
   }
 
   name = hosts.domain_name(host) else return Cuts { site: -1, ending: -1 }
 
   // The filter only knows names as they're spelled in ASCII.
   can_filter = name.bytes.is_ascii()
-  if can_filter and @cuts_without_a_search(scope, name) is some(cuts) { return cuts }
+  if can_filter and @ascii_cuts_by_filter(scope, name) is some(cuts) { return cuts }
 
-  walk = @walk(scope, name, can_filter)
+  walk = @general_walk(scope, name, can_filter)
   site = if walk.ending == 0 { -1 } else { hosts.part_start(name, walk.ending - 1) }
   Cuts { site, ending: walk.ending, is_wild: walk.is_under_wildcard }
 }
 
-inline fn Tree.cuts_without_a_search(self, scope: Scope, name: [u8]) -> Cuts? {
+inline fn Tree.ascii_cuts_by_filter(self, scope: Scope, name: [u8]) -> Cuts? {
   proved require is_name(name) and is_ascii(name)
   claim if result is some(cuts) { cuts.are_right(@listed(scope), name) }
   claim never panics
@@ -329,7 +344,8 @@ inline fn Tree.cuts_without_a_search(self, scope: Scope, name: [u8]) -> Cuts? {
   Cuts { site: second, ending: last }
 }
 
-inline fn Tree.walk(self, scope: Scope, name: Str, can_filter: Bool) -> Walk {
+// `can_filter` says that the name is ASCII. Even then, its last three bytes are too few to filter.
+inline fn Tree.general_walk(self, scope: Scope, name: Str, can_filter: Bool) -> Walk {
   proved require is_name(name) and (is_ascii(name) or not can_filter)
   claim has_finished(@listed(scope), result, name)
   claim never panics
@@ -343,9 +359,9 @@ inline fn Tree.walk(self, scope: Scope, name: Str, can_filter: Bool) -> Walk {
     proof stepping(self, scope, walk, name, node, start, end)
 
     found = if can_filter and start <= name.size - min_sketched_size {
-      @ordinary_child(node, name, start, end)
+      @child_in_ascii_host(node, name, start, end)
     } else {
-      @child(node, name[start..end])
+      @child_in_any_host(node, name[start..end])
     }
 
     // A wildcard matches a part that isn't in the tree, but nothing further left can match.
@@ -373,7 +389,7 @@ simd fn Tree.has_matching_entry(self, scope: Scope, name: Str) -> Bool {
     start = hosts.part_start(name, end)
     proof looking_for_a_match(self, scope, name, node, at, start, end)
     if @nodes.marks(node, scope).match_longer_names() { return true }
-    node = @child(node, name[start..end]) else return false
+    node = @child_in_any_host(node, name[start..end]) else return false
     end = start - 1
     spec at = start
   }
@@ -382,12 +398,12 @@ simd fn Tree.has_matching_entry(self, scope: Scope, name: Str) -> Bool {
   @nodes.marks(node, scope).match_the_name()
 }
 
-inline fn Tree.child(self, parent: Size, part: Str) -> Size? {
+inline fn Tree.child_in_any_host(self, parent: Size, part: Str) -> Size? {
   proved require parent < @names.size and is_part(part_spelling(part))
   claim @is_result_for(result, joined(part_spelling(part), @names[parent]))
   claim never panics
 
-  if part.bytes.is_ascii() { return @find_child(parent, part, first_word(part)) }
+  if part.bytes.is_ascii() { return @child_with_label(parent, part, first_word(part)) }
 
   // Encoding is slow, and few nodes have a child that it could match.
   proof spelling_in_unicode(part)
@@ -396,10 +412,11 @@ inline fn Tree.child(self, parent: Size, part: Str) -> Size? {
 
   // No entry has a part that's too long.
   spelled = Label(part) catch TooLong {} { return none }
-  @find_child(parent, spelled.bytes(), first_word(spelled.bytes()))
+  @child_with_label(parent, spelled.bytes(), first_word(spelled.bytes()))
 }
 
-inline fn Tree.find_child(self, parent: Size, part: [u8], word: u64) -> Size? {
+// `part` is spelled as labels are, apart from its case.
+inline fn Tree.child_with_label(self, parent: Size, part: [u8], word: u64) -> Size? {
   proved require parent < @names.size and part.size > 0 and word == word_of(part, 0)
   claim if is_part(folded(part)) {
     @is_result_for(result, joined(folded(part), @names[parent]))
