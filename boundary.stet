@@ -189,7 +189,7 @@ pub fn Endings.cookie_reach(self, host: Str, domain: Str) -> CookieReach {
   name = domain.trim_prefix(".")
   if name.is_empty() { return :refused }
   cuts = @tree.cuts(:all_entries, host)
-  if (cuts.site < 0 or cuts.is_wild) and is_same_name(host, name) { return :host_only }
+  if (cuts.site < 0 or cuts.is_wildcard_name) and is_same_name(host, name) { return :host_only }
   if cuts.site < 0 { return :refused }
 
   // A parent beyond the site has other owners under it, even if it isn't an ending itself.

@@ -175,13 +175,15 @@ pub fn BothMarks.kept(self, needed: BothMarks, overrides_registry: Bool) -> Both
 pub type Walk {
   pub readonly position: Int,
   pub readonly ending: Int,  // The position of the first part of the best ending so far.
-  pub readonly is_under_wildcard: Bool,
+
+  // The name so far has a wildcard that no exception cancels, so any next part makes an ending.
+  pub readonly is_at_wildcard: Bool,
   is_under_exception: Bool,
 }
 
 // Every list has an unwritten `*`, so the last part is an ending even if nothing matches.
 pub fn Walk.new(position: Int) -> Walk {
-  Walk { position, ending: position, is_under_wildcard: true, is_under_exception: false }
+  Walk { position, ending: position, is_at_wildcard: true, is_under_exception: false }
 }
 
 // Reads the next part to the left. `marks` are those of the name that begins with that part.
@@ -189,14 +191,14 @@ pub fn Walk.step(self, position: Int, marks: Marks) -> Walk {
   is_under_exception = @is_under_exception or marks.is_exception
   ending = if marks.is_exception {
     @position
-  } else if not is_under_exception and (marks.is_ending or @is_under_wildcard) {
+  } else if not is_under_exception and (marks.is_ending or @is_at_wildcard) {
     position
   } else {
     @ending
   }
 
-  is_under_wildcard = marks.has_wildcard and not is_under_exception
-  Walk { position, ending, is_under_wildcard, is_under_exception }
+  is_at_wildcard = marks.has_wildcard and not is_under_exception
+  Walk { position, ending, is_at_wildcard, is_under_exception }
 }
 
 // Returns the marks that can change an answer, of those that the next step would read. Unless the
@@ -204,11 +206,9 @@ pub fn Walk.step(self, position: Int, marks: Marks) -> Walk {
 pub fn Walk.needed(self, marks: Marks, is_matched_above: Bool) -> Marks {
   // An exception says that its parent is the ending, which may be so already.
   if marks.is_exception {
-    return Marks {
-      is_exception: not is_matched_above or @is_under_wildcard or @ending != @position,
-    }
+    return Marks { is_exception: not is_matched_above or @is_at_wildcard or @ending != @position }
   }
 
   if @is_under_exception { return Marks {} }
-  Marks { ..marks, is_ending: marks.is_ending and not (is_matched_above and @is_under_wildcard) }
+  Marks { ..marks, is_ending: marks.is_ending and not (is_matched_above and @is_at_wildcard) }
 }

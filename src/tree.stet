@@ -13,8 +13,8 @@
 //   `ordinary_cuts_by_search` tries a shortcut.       `ascii_cuts_by_filter` asks the filter.
 //   `ordinary_walk` goes down the tree.               `general_walk` goes down the tree.
 //
-// Each step down ends in `child_with_label`. An ASCII host gets there by `child_in_ascii_host`,
-// which asks the filter first. The rest take `child_in_any_host`, which spells the part first.
+// Each step down ends in `child_with_label`. Where the filter can help, a step begins with
+// `child_in_ascii_host`. Otherwise it begins with `child_in_any_host`, which can spell Unicode.
 
 part listing, proofs/origins, proofs/sites, proofs/walks
 
@@ -55,9 +55,20 @@ pub type Tree {
   claim lead_to_plain_endings(@shortcuts, @list, @names)
 
 // Where a host's site and ending begin. Each is -1 if there's none, which unlike an optional lets
-// the record be returned in registers. Of a host that has a site, `is_wild` says whether it's a
-// wildcard's own name that no exception matches.
-pub data Cuts { site: Int, ending: Int, is_wild: Bool = false }
+// the record be returned in registers. Of a host that has a site, `is_wildcard_name` says whether
+// it's a wildcard's own name that no exception matches, as `sch.uk` is for `*.sch.uk`. Of any
+// other, it means nothing.
+pub data Cuts { site: Int, ending: Int, is_wildcard_name: Bool }
+
+// A wildcard's own name has a node in the tree. A host is only settled without a walk if it has no
+// node or no site, so one that has a site is never such a name.
+inline fn Cuts.without_a_walk(site: Int, ending: Int) -> Cuts {
+  Cuts { site, ending, is_wildcard_name: false }
+}
+
+inline fn Cuts.after_a_walk(site: Int, walk: Walk) -> Cuts {
+  Cuts { site, ending: walk.ending, is_wildcard_name: walk.is_at_wildcard }
+}
 
 pub const root = 0
 
@@ -70,7 +81,7 @@ pub spec fn is_ending_start(list: [Listed], name: [u8], at: Int) -> Bool {
 pub spec fn Cuts.are_right(self, list: [Listed], name: [u8]) -> Bool {
   is_ending_start(list, name, @ending)
     and if @ending == 0 { @site == -1 } else { is_nearest_start(name, @site, @ending - 1) }
-    and (@ending == 0 or @is_wild == is_wild(list, spelling(name)))
+    and (@ending == 0 or @is_wildcard_name == is_wild(list, spelling(name)))
 }
 
 pub spec fn Cuts.are_right_for_host(self, list: [Listed], host: [u8]) -> Bool {
@@ -195,7 +206,7 @@ inline fn Tree.ordinary_cuts(self, scope: Scope, host: [u8], scan: Scan) -> Cuts
   }
 
   proof the_filter_settles_it(self, scope, host, scan.second, scan.last)
-  Cuts { site: scan.second, ending: scan.last }
+  Cuts.without_a_walk(scan.second, scan.last)
 }
 
 // Begins as far down the tree as a shortcut leads.
@@ -216,7 +227,7 @@ simd fn Tree.ordinary_cuts_by_search(self, scope: Scope, host: [u8], starts: Sta
     }
 
     proof a_shortcut_settles_it(self, scope, host, third, second)
-    return Cuts { site: third, ending: second }
+    return Cuts.without_a_walk(third, second)
   }
 
   top = @shortcut(scope, host, last)
@@ -280,11 +291,7 @@ simd fn Tree.ordinary_walk(
   }
 
   proof the_part_before(host, starts, walk.ending)
-  Cuts {
-    site: starts.last_before(walk.ending),
-    ending: walk.ending,
-    is_wild: walk.is_under_wildcard,
-  }
+  Cuts.after_a_walk(starts.last_before(walk.ending), walk)
 }
 
 inline fn Tree.child_in_ascii_host(self, parent: Size, host: [u8], start: Int, end: Int) -> Size? {
@@ -319,7 +326,7 @@ simd fn Tree.general_cuts(self, scope: Scope, host: Str) -> Cuts {
     return @ordinary_cuts(scope, bare, scan)
   }
 
-  name = hosts.domain_name(host) else return Cuts { site: -1, ending: -1 }
+  name = hosts.domain_name(host) else return Cuts.without_a_walk(-1, -1)
 
   // The filter only knows names as they're spelled in ASCII.
   can_filter = name.bytes.is_ascii()
@@ -327,7 +334,7 @@ simd fn Tree.general_cuts(self, scope: Scope, host: Str) -> Cuts {
 
   walk = @general_walk(scope, name, can_filter)
   site = if walk.ending == 0 { -1 } else { hosts.part_start(name, walk.ending - 1) }
-  Cuts { site, ending: walk.ending, is_wild: walk.is_under_wildcard }
+  Cuts.after_a_walk(site, walk)
 }
 
 inline fn Tree.ascii_cuts_by_filter(self, scope: Scope, name: [u8]) -> Cuts? {
@@ -336,12 +343,12 @@ inline fn Tree.ascii_cuts_by_filter(self, scope: Scope, name: [u8]) -> Cuts? {
   claim never panics
 
   last = hosts.part_start(name, name.size)
-  if last == 0 { return Cuts { site: -1, ending: 0 } }
+  if last == 0 { return Cuts.without_a_walk(-1, 0) }
 
   second = hosts.part_start(name, last - 1)
   if second > name.size - min_sketched_size or @filter.may_match(name, second) { return none }
   proof the_filter_settles_it(self, scope, name, second, last)
-  Cuts { site: second, ending: last }
+  Cuts.without_a_walk(second, last)
 }
 
 // `can_filter` says that the name is ASCII. Even then, its last three bytes are too few to filter.

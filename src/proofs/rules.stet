@@ -100,7 +100,7 @@ pub spec fn is_plain_ending(list: [Listed], name: [u8]) -> Bool {
 // A walk may miss an exception that was dropped. `Walk.is_guarded` says why that does no harm.
 pub spec fn Walk.has_read(self, list: [Listed], name: [u8]) -> Bool {
   opaque
-  @is_under_wildcard == is_wild(list, name)
+  @is_at_wildcard == is_wild(list, name)
     and (is_excepted(list, name) or not @is_under_exception)
     and (@ending == @position) == (ending_of(list, name) == name)
 }

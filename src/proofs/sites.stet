@@ -135,14 +135,18 @@ proof fn comparing_scans(
   if end_alike and not tree.filter.may_match(a, scan.second) {
     alike_ends_have_alike_parts(a, scan, scan.second, b, other, other.second)
     the_filter_settles_it(tree, scope, a, scan.second, scan.last)
-    only_one_cut_is_right(tree.listed(scope), a, a_cuts, Cuts {
-      site: scan.second,
-      ending: scan.last,
-    })
+    only_one_cut_is_right(
+      tree.listed(scope),
+      a,
+      a_cuts,
+      Cuts.without_a_walk(scan.second, scan.last),
+    )
 
-    only_one_cut_is_right(tree.listed(scope), b, b_cuts, Cuts {
-      site: other.second,
-      ending: other.last,
-    })
+    only_one_cut_is_right(
+      tree.listed(scope),
+      b,
+      b_cuts,
+      Cuts.without_a_walk(other.second, other.last),
+    )
   }
 }

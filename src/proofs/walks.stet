@@ -128,8 +128,7 @@ spec fn Tree.has_walked(self, scope: Scope, walk: Walk, host: [u8], node: Int, e
 
 // The walk says of the whole host all that its cuts need.
 spec fn has_finished(list: [Listed], walk: Walk, host: [u8]) -> Bool {
-  is_ending_start(list, host, walk.ending)
-    and walk.is_under_wildcard == is_wild(list, spelling(host))
+  is_ending_start(list, host, walk.ending) and walk.is_at_wildcard == is_wild(list, spelling(host))
 }
 
 spec fn is_right_so_far(list: [Listed], walk: Walk, host: [u8]) -> Bool {
@@ -345,7 +344,7 @@ proof fn the_filter_settles_it(tree: Tree, scope: Scope, host: [u8], second: Int
   require is_nearest_start(host, second, last - 1) and second <= host.size - min_sketched_size
   require not tree.filter.passes(sketch_for(folded(host)[second..]))
   require not tree.filter.passes_all_under(folded(host)[last..])
-  claim Cuts { site: second, ending: last }.are_right(tree.listed(scope), host)
+  claim Cuts.without_a_walk(second, last).are_right(tree.listed(scope), host)
 
   top = spelling(host[last..])
   the_parent_comes_next(host, last, host.size)
