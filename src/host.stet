@@ -1,6 +1,8 @@
 // What tells a domain name from other text. This follows the URL Standard's host parser, but
 // allows less punctuation.
 
+part proofs/host
+
 import ./characters { has_forbidden_byte, is_allowed_ascii }
 import ./names {
   ends_in_parts, has_no_empty_part, is_domain_name, is_numeral, is_start, without_final_dot,
@@ -101,20 +103,6 @@ inline fn has_empty_part(name: [u8]) -> Bool {
   }
 
   found
-}
-
-spec fn are_dots_apart(name: [u8], start: Int, end: Int) -> Bool {
-  every i in 1..name.size {
-    if start < i < end { name[i - 1] != '.' or name[i] != '.' }
-  }
-}
-
-proof fn two_dots_in_a_word(word: u64, name: [u8], at: Int) {
-  require at >= 0 and every k in 0..8 { byte_of(word, k) == (name.get(at + k) else 0) }
-  claim has_two_dots(word) == not are_dots_apart(name, at, at + 8)
-
-  prove has_two_dots(word)
-    == any k in 1..8 { byte_of(word, k - 1) == '.' and byte_of(word, k) == '.' } by bits
 }
 
 inline fn has_two_dots(word: u64) -> Bool { (dots_in(word) & (dots_in(word) >> 8)) != 0 }

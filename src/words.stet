@@ -1,5 +1,7 @@
 // Reads a name eight bytes at a time, with the first byte lowest, and with its case folded.
 
+part proofs/words
+
 import ./names { folded }
 
 // Setting this bit makes a capital small. It changes only one other byte that a name can have, `_`,
@@ -76,17 +78,4 @@ pub inline fn first_bytes(word: u64, count: Int) -> u64 {
   }
 
   word & (u64.max_value() >> (64 - 8 * min(count, 8)))
-}
-
-pub proof fn same_bytes(a: u64, b: u64) {
-  require every k in 0..8 { byte_of(a, k) == byte_of(b, k) }
-  claim a == b by bits
-}
-
-proof fn folding_and_shifting(word: u64, count: Int) {
-  require 0 <= count < 8
-  claim every k in 0..8 {
-    byte_of((word | case_bits) >> (8 * count), k)
-      == if k + count < 8 { byte_of(word, k + count) | 0x20 } else { 0 }
-  }
 }
