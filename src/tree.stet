@@ -174,8 +174,8 @@ simd fn Tree.has_same_ordinary_site(
   a_cuts = @ordinary_cuts_by_search(scope, a, a_starts)
   b_cuts = @ordinary_cuts_by_search(scope, b, b_starts)
   proof {
-    only_one_cut_is_right(@listed(scope), a, a_cuts, @cuts(scope, a))
-    only_one_cut_is_right(@listed(scope), b, b_cuts, @cuts(scope, b))
+    case_moves_no_cut(@listed(scope), a, a_cuts, a, @cuts(scope, a))
+    case_moves_no_cut(@listed(scope), b, b_cuts, b, @cuts(scope, b))
     comparing_folded_sites(@listed(scope), a, a_cuts, b, b_cuts)
   }
 

@@ -9,14 +9,6 @@ proof fn starts_follow_dots(host: [u8], dots: u64, starts: Starts) {
   claim every k in 0..host.size { host[k] != '.' or not is_start(host, k) }
 }
 
-pub proof fn no_start_means_no_dot(host: [u8], starts: Starts, start: Int, end: Int) {
-  require starts.are_of(host)
-    and has_bit(starts.bits, start)
-    and start <= end <= host.size < row_size
-  require every k in start + 1..end + 1 { not has_bit(starts.bits, k) }
-  claim is_nearest_start(host, start, end)
-}
-
 proof fn last_part_is_no_number(host: [u8], starts: Starts, last: Int) {
   require starts.are_of(host) and host.size < row_size
   require last == starts.last() and 0 <= last < host.size and host[last] & 0x40 != 0

@@ -46,17 +46,6 @@ proof fn one_site_ends_alike(
   }
 }
 
-proof fn only_one_cut_is_right(list: [Listed], name: [u8], cuts: Cuts, other: Cuts) {
-  require is_name(name)
-    and is_ascii(name)
-    and cuts.are_right(list, name)
-    and other.are_right(list, name)
-  claim cuts.site == other.site and cuts.ending == other.ending
-
-  ascii_is_spelled_by_folding(name, cuts.ending)
-  ascii_is_spelled_by_folding(name, other.ending)
-}
-
 proof fn comparing_folded_sites(list: [Listed], a: [u8], a_cuts: Cuts, b: [u8], b_cuts: Cuts) {
   require is_name(a) and is_ascii(a) and a_cuts.are_right(list, a)
   require is_name(b) and is_ascii(b) and b_cuts.are_right(list, b)
@@ -74,7 +63,8 @@ proof fn comparing_folded_sites(list: [Listed], a: [u8], a_cuts: Cuts, b: [u8], 
   }
 }
 
-pub proof fn case_moves_no_cut(list: [Listed], a: [u8], a_cuts: Cuts, b: [u8], b_cuts: Cuts) {
+// With one name for both, this says that only one cut is right.
+proof fn case_moves_no_cut(list: [Listed], a: [u8], a_cuts: Cuts, b: [u8], b_cuts: Cuts) {
   require is_name(a) and is_ascii(a) and a_cuts.are_right(list, a)
   require is_name(b) and is_ascii(b) and b_cuts.are_right(list, b)
   require folded(a) == folded(b)
@@ -135,17 +125,13 @@ proof fn comparing_scans(
   if end_alike and not tree.filter.may_match(a, scan.second) {
     alike_ends_have_alike_parts(a, scan, scan.second, b, other, other.second)
     the_filter_settles_it(tree, scope, a, scan.second, scan.last)
-    only_one_cut_is_right(
-      tree.listed(scope),
-      a,
-      a_cuts,
-      Cuts.without_a_walk(scan.second, scan.last),
-    )
+    case_moves_no_cut(tree.listed(scope), a, a_cuts, a, Cuts.without_a_walk(scan.second, scan.last))
 
-    only_one_cut_is_right(
+    case_moves_no_cut(
       tree.listed(scope),
       b,
       b_cuts,
+      b,
       Cuts.without_a_walk(other.second, other.last),
     )
   }
