@@ -63,7 +63,7 @@ pub spec fn part_spelling(part: [u8]) -> [u8] {
 
   // A part that has no label is too long to match an entry's.
   too_long = repeated_byte('x', max_label_size + 1)
-  if part.size > 1 << 48 or not is_utf8(part) { return too_long }
+  if part.size > Size.max_items() or not is_utf8(part) { return too_long }
   label = Label(part) catch TooLong {} { return too_long }
   if is_part(folded(label.bytes())) { folded(label.bytes()) } else { too_long }
 }

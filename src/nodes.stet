@@ -122,8 +122,9 @@ pub inline fn Nodes.find(self, siblings: Siblings, part: [u8], word: u64) -> Siz
   @search_from(start, siblings, part, word)
 }
 
+// A list has at most 2^48 items, so the product with a key fits in a word.
 inline fn share_of(count: Size, key: u16) -> Size {
-  proved require count <= 1 << 48
+  proved require count <= Size.max_items()
   claim result < count or result == 0
   claim never panics
 

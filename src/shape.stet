@@ -39,7 +39,7 @@ pub spec fn first_child(child_counts: [Size], node: Int) -> Int {
 // Takes each node's number of children, in level order. A tree has at least its root.
 pub fn Shape.new(child_counts: [Size]) -> Shape {
   require not child_counts.is_empty()
-  proved require first_child(child_counts, child_counts.size) <= 1 << 48
+  proved require first_child(child_counts, child_counts.size) <= Size.max_items()
   claim result.child_counts == child_counts
   claim never panics
 

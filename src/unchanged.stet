@@ -21,7 +21,7 @@ const plain_bits = find_plain_bits()
 
 // Lets claims ask `is_unchanged` of bytes. None says that its answer is right.
 pub spec fn is_unchanged_text(name: [u8]) -> Bool {
-  name.size <= 1 << 48 and is_utf8(name) and is_unchanged(name)
+  name.size <= Size.max_items() and is_utf8(name) and is_unchanged(name)
 }
 
 pub fn is_unchanged(name: Str) -> Bool {

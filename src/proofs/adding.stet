@@ -67,7 +67,7 @@ spec fn is_on_the_way(home: Int, slot: Int, end: Int) -> Bool {
 
 spec fn home_of(parent: Size, label: [u8], slot_count: Size) -> Int {
   opaque
-  if label.size > 1 << 48 { 0 } else { home_slot(parent, label, slot_count) }
+  if label.size > Size.max_items() { 0 } else { home_slot(parent, label, slot_count) }
 }
 
 spec fn is_reached(slots: [Size], home: Int, end: Int) -> Bool {

@@ -25,7 +25,7 @@ pub proof fn ascii_is_spelled_by_folding(name: [u8], start: Int) {
 pub proof fn spelling_in_unicode(part: Str) {
   spec spelled = part_spelling(part)
 
-  require not is_ascii(part) and is_utf8(part) and part.size <= 1 << 48
+  require not is_ascii(part) and is_utf8(part) and part.size <= Size.max_items()
 
   claim if Label(part) returns label and is_part(folded(label.bytes())) {
     spelled == folded(label.bytes())

@@ -2,6 +2,9 @@
 
 part of nodes
 
+// A word is rotated before it's mixed, which leaves its head this far up.
+const head_shift = 64 - 8 * head_size
+
 spec fn hash_of_later_words(label: [u8], count: Int) -> u64 {
   if count <= 0 { return 0 }
   (hash_of_later_words(label, count - 1).rotate_left(32) ^ word_of(label, 8 * count))
@@ -116,11 +119,11 @@ proof fn same_labels_have_one_key(a: [u8], b: [u8]) {
 proof fn top_of_a_product(word: u64) {
   spec low = word & 0xffff_ffff_ffff
   claim u16((word *% key_scramble) >> 48)
-    == u16((low *% key_scramble) >> 48) +% (u16(word >> 48) *% 0x9e37)
+    == u16((low *% key_scramble) >> 48) +% (u16(word >> head_shift) *% 0x9e37)
 
-  head = Int(word >> 48)
+  head = Int(word >> head_shift)
   prove Int(word *% key_scramble)
-    == (Int(low *% key_scramble) + head * 0x9e37 * (1 << 48)) % (1 << 64)
+    == (Int(low *% key_scramble) + head * 0x9e37 * (1 << head_shift)) % (1 << 64)
 }
 
 proof fn key_tells_the_head(a: u64, b: u64, rest: u64) {
@@ -133,8 +136,8 @@ proof fn key_tells_the_head(a: u64, b: u64, rest: u64) {
   prove x & 0xffff_ffff_ffff == y & 0xffff_ffff_ffff by bits
   top_of_a_product(x)
   top_of_a_product(y)
-  prove u16(x >> 48) *% 0x9e37 == u16(y >> 48) *% 0x9e37
-  prove x >> 48 == y >> 48
+  prove u16(x >> head_shift) *% 0x9e37 == u16(y >> head_shift) *% 0x9e37
+  prove x >> head_shift == y >> head_shift
 }
 
 proof fn same_key_and_tail(a: [u8], b: [u8]) {
@@ -188,7 +191,9 @@ proof fn comparing_past_the_head(loaded: u64, word: u64, size: Size) {
 }
 
 proof fn comparing_first_words(tails: [u8], start: Int, part: [u8]) {
-  require 0 <= start and start + tail_size(part) + 8 <= tails.size <= 1 << 48 and part.size > 0
+  require 0 <= start
+    and start + tail_size(part) + 8 <= tails.size <= Size.max_items()
+    and part.size > 0
   claim (first_bytes((tails.load_le64(start) <<% 16) ^ word_of(part, 0), part.size) >> 16 == 0)
     == has_bytes(tails, start, part, head_size, 8)
 
@@ -198,7 +203,7 @@ proof fn comparing_first_words(tails: [u8], start: Int, part: [u8]) {
 
 proof fn comparing_later_words(tails: [u8], start: Int, part: [u8], at: Int) {
   require 0 <= start
-    and start + tail_size(part) + 8 <= tails.size <= 1 << 48
+    and start + tail_size(part) + 8 <= tails.size <= Size.max_items()
     and 8 <= at < part.size
 
   spec loaded = tails.load_le64(start + at - head_size)

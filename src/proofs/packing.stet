@@ -175,7 +175,9 @@ proof fn packing_makes_a_node(
 }
 
 proof fn packing_makes_a_tree(draft: Draft, order: [Size], child_counts: [Size], packed: [Node]) {
-  require draft.is_pruned() and draft.is_level_order(order, child_counts) and order.size <= 1 << 48
+  require draft.is_pruned()
+    and draft.is_level_order(order, child_counts)
+    and order.size <= Size.max_items()
   require draft.are_packed(order, child_counts, packed, order.size)
   claim is_tree_of(draft.list, draft.names_in(order), packed, child_counts)
 
@@ -212,7 +214,7 @@ proof fn joining_words(label: [u8], top: [u8]) {
   spec word = word_of(label, 0) | (high <<% (8 * label.size))
   spec name = joined(folded(label), folded(top))
   claim word == word_of(name, 0)
-  claim word_of(top, 0) < 1 << 32 and high << (8 * label.size) < 1 << 48
+  claim word_of(top, 0) < 1 << 32 and high << (8 * label.size) < 1 << (8 * max_shortcut_size)
 
   joining_bytes(word_of(label, 0), word_of(top, 0), label.size)
   prove name == folded(label) + ['.'] + folded(top)

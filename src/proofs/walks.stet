@@ -8,7 +8,7 @@ pub spec fn is_tree_of(list: [Listed], names: [[u8]], nodes: [Node], child_count
     and nodes.size == names.size
     and child_counts.size == names.size
     and first_child(child_counts, names.size) == names.size
-    and names.size <= 1 << 48
+    and names.size <= Size.max_items()
     and every node in 0..names.size { is_node_of(list, names, nodes, child_counts, node) }
 }
 
@@ -82,8 +82,10 @@ pub spec fn lead_to_plain_endings(shortcuts: Shortcuts, list: [Listed], names: [
   }
 }
 
+// A list in a proof can be of any size, so wherever one is passed to code, a spec has to say that
+// it has no more items than code's lists can.
 spec fn is_name(host: [u8]) -> Bool {
-  has_no_empty_part(host) and has_allowed_bytes(host) and host.size <= 1 << 48
+  has_no_empty_part(host) and has_allowed_bytes(host) and host.size <= Size.max_items()
 }
 
 // It has two or more parts, and any two or more of its last ones have a sketch.
@@ -285,7 +287,7 @@ proof fn children_are_in_order(tree: Tree, parent: Size) {
 }
 
 proof fn searching_the_children(tree: Tree, parent: Size, part: [u8], found: Size?) {
-  require parent < tree.names.size and part.size <= 1 << 48
+  require parent < tree.names.size and part.size <= Size.max_items()
   require tree.nodes.is_found(found, tree.shape.children(parent), part)
   claim if is_part(folded(part)) {
     tree.is_result_for(found, joined(folded(part), tree.names[parent]))
@@ -305,7 +307,7 @@ proof fn ruling_out_a_part(tree: Tree, parent: Size, part: [u8]) {
 }
 
 proof fn cutting_a_word(host: [u8], start: Int, end: Int) {
-  require 0 <= start < end <= host.size <= 1 << 48
+  require 0 <= start < end <= host.size <= Size.max_items()
   claim first_bytes(word_of(host, start), end - start) == word_of(host[start..end], 0)
 
   same_bytes(first_bytes(word_of(host, start), end - start), word_of(host[start..end], 0))
