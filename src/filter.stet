@@ -13,6 +13,9 @@ pub const min_sketched_size = 4
 // These bits of a letter are the same in either case.
 const caseless_bits: u32 = 0x1f1f_1f1f
 
+// How many values those five bits of one byte can have.
+const caseless_value_count = 32
+
 // About one name in 70 is then wrongly let through.
 const bits_per_name = 16
 
@@ -43,7 +46,7 @@ pub spec fn Filter.passes(self, sketch: u32) -> Bool {
 // Whether every host with this last part is let through.
 pub spec fn Filter.passes_all_under(self, last_part: [u8]) -> Bool {
   opaque
-  has_wild_ends(@wild_ends, last_part, 32)
+  has_wild_ends(@wild_ends, last_part, caseless_value_count)
 }
 
 pub fn Filter.new(name_count: Size) -> Filter {
@@ -65,8 +68,8 @@ pub fn Filter.add_wildcard(edit self, last_part: [u8]) {
   require not last_part.is_empty()
   claim @passes_all_under(folded(last_part))
 
-  // A part of one byte may come after any other.
-  for byte in 0..if last_part.size == 1 { 32 } else { 1 } {
+  // The hash takes three bytes, so for a part of one, it takes whichever byte is before the dot.
+  for byte in 0..if last_part.size == 1 { caseless_value_count } else { 1 } {
     invariant has_wild_ends(@wild_ends, folded(last_part), byte)
 
     host = concat([[0, u8(byte), '.'], last_part])

@@ -27,6 +27,7 @@ const window = 64
 // offset of the tail in its block. There's room for that offset: 64 tails of 61 bytes take less
 // than 2^12.
 const flag_bits = 4
+const encoded_child_flag = 8  // The three bits below it are the marks.
 const nodes_per_block = 64
 
 // There's one more record than there are nodes, to say where the last tail ends. The keys are
@@ -244,7 +245,7 @@ pub fn Nodes.has_encoded_child(self, node: Size) -> Bool {
   claim result == @pushed[node].has_encoded_child
   claim never panics
 
-  (@records[node] & 8) != 0
+  (@records[node] & encoded_child_flag) != 0
 }
 
 pub fn Nodes.label(self, node: Size) -> Text {
@@ -301,7 +302,7 @@ fn push_folded(edit tails: List<u8>, tail: [u8]) {
 }
 
 fn bits_of(marks: Marks) -> u8 {
-  claim result < 8 and marks_in(result) == marks
+  claim result < encoded_child_flag and marks_in(result) == marks
 
   u8(Int(marks.is_ending) + 2 * Int(marks.has_wildcard) + 4 * Int(marks.is_exception))
 }
@@ -341,7 +342,7 @@ fn Nodes.push_record(edit self, marks: Marks, has_encoded_child: Bool) {
   node = @records.size
   if node % nodes_per_block == 0 { @block_starts.push(@tails.size) }
   offset = @tails.size - @block_starts[node / nodes_per_block]
-  flags = Int(bits_of(marks)) + 8 * Int(has_encoded_child)
+  flags = Int(bits_of(marks)) + encoded_child_flag * Int(has_encoded_child)
   proof packing_a_record(offset, flags, marks, has_encoded_child)
   @records.push(u16((offset << flag_bits) | flags))
 }

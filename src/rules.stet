@@ -1,4 +1,6 @@
-// Which match wins. This is the only module that knows what wildcards and exceptions mean.
+// Which match wins, and which entries can change an answer. Some code elsewhere also relies on what
+// wildcards and exceptions mean, such as `Draft.overriding_exceptions` and `Draft.shortcut_to`.
+// It's proved against the rules here.
 
 part proofs/rules
 

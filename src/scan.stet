@@ -11,6 +11,11 @@ import ./words { case_bit, case_bits }
 
 part proofs/scan
 
+// Of the bytes that a name can have in ASCII, the letters and `_` have this bit. Digits, `-` and
+// the dot don't.
+const letter_bit: u8 = 0x40
+const letter_bits: u64 = 0x4040_4040_4040_4040
+
 // A bit for each position at which a part begins.
 pub type Starts { pub readonly bits: u64 }
 
@@ -59,7 +64,7 @@ pub inline fn scan_ordinary(host: [u8]) -> Scan? {
   proof starts_follow_dots(host, dots, starts)
 
   last = starts.last()
-  if not (0 <= last < host.size) or (host[last] & 0x40) == 0 { return none }
+  if not (0 <= last < host.size) or (host[last] & letter_bit) == 0 { return none }
   proof last_part_is_no_number(host, starts, last)
 
   second = starts.last_before(last)
@@ -84,7 +89,7 @@ pub inline fn plainly_differ(a: [u8], b: [u8]) -> Bool {
 
   // Counting every byte that isn't a letter is quicker than finding the dots, and misses none.
   shared = difference ^ (difference -% 1)
-  non_letters = (shared & ~end & 0x4040_4040_4040_4040).count_ones()
+  non_letters = (shared & ~end & letter_bits).count_ones()
   if difference == 0 or non_letters >= 2 { return false }
   proof last_words_differ(a, b)
 

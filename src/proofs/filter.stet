@@ -34,7 +34,7 @@ spec fn wild_hash(byte: u8, last_part: [u8]) -> u32 {
 }
 
 spec fn has_wild_ends(wild_ends: [u8; 1 << end_hash_bits], last_part: [u8], count: Int) -> Bool {
-  last_part.size > 0 and every byte in 0..32 {
+  last_part.size > 0 and every byte in 0..caseless_value_count {
     byte >= count or wild_ends[wild_hash(u8(byte), last_part) >> (32 - end_hash_bits)] != 0
   }
 }

@@ -30,7 +30,7 @@ spec fn has_bytes(tails: [u8], start: Int, label: [u8], from: Int, end: Int) -> 
 }
 
 spec fn has_flags(record: u16, marks: Marks, has_encoded_child: Bool) -> Bool {
-  marks_in(record) == marks and (record & 8 != 0) == has_encoded_child
+  marks_in(record) == marks and (record & encoded_child_flag != 0) == has_encoded_child
 }
 
 spec fn are_offsets(records: [u16], block_starts: [Size], tail_starts: [Size]) -> Bool {
@@ -94,7 +94,7 @@ pub spec fn Nodes.is_finished(self) -> Bool {
 
 proof fn packing_a_record(offset: Int, flags: Int, marks: Marks, has_encoded_child: Bool) {
   require 0 <= offset < 4096
-  require flags == Int(bits_of(marks)) + 8 * Int(has_encoded_child)
+  require flags == Int(bits_of(marks)) + encoded_child_flag * Int(has_encoded_child)
 
   spec record = (offset << flag_bits) | flags
   claim 0 <= record < 65_536

@@ -11,7 +11,7 @@ proof fn starts_follow_dots(host: [u8], dots: u64, starts: Starts) {
 
 proof fn last_part_is_no_number(host: [u8], starts: Starts, last: Int) {
   require starts.are_of(host) and host.size < row_size
-  require last == starts.last() and 0 <= last < host.size and host[last] & 0x40 != 0
+  require last == starts.last() and 0 <= last < host.size and host[last] & letter_bit != 0
   claim is_nearest_start(host, last, host.size) and not names.ends_in_a_number(host)
 }
 
@@ -50,7 +50,7 @@ proof fn words_differ(end: u64, other: u64) {
   spec lowest = difference.trailing_zeros() / 8
 
   require difference != 0
-  require ((difference ^ (difference -% 1)) & ~end & 0x4040_4040_4040_4040).count_ones() < 2
+  require ((difference ^ (difference -% 1)) & ~end & letter_bits).count_ones() < 2
 
   claim 0 <= lowest < 8 and byte_of(end, lowest) | 0x20 != byte_of(other, lowest) | 0x20 by bits
   claim every j in 0..8 {
@@ -74,7 +74,7 @@ proof fn last_words_differ(a: [u8], b: [u8]) {
   spec difference = (end ^ b.load_be64(b.size - 8)) & ~case_bits
 
   require difference != 0
-  require ((difference ^ (difference -% 1)) & ~end & 0x4040_4040_4040_4040).count_ones() < 2
+  require ((difference ^ (difference -% 1)) & ~end & letter_bits).count_ones() < 2
 
   claim any count in 1..9 { differ_near_the_end(a, b, count) }
 
