@@ -101,12 +101,14 @@ fn chars_below(end: Size) -> List<Char> {
 }
 
 // Hangul's 11,172 syllables are left out, since they hold no marks and compose only as a whole.
+// Few characters come apart, so that's asked first, and in the way that's quickest to build.
 fn find_decompositions() -> Map<Char, List<Char>> {
-  var found = Map<Char, List<Char>>()
+  var found = Map<Char, List<Char>>(), codes = List<Int>()
   for char in chars_below(end_of_marks) {
-    if is_replaced(char) or unicode.script(char) is :hangul { continue }
-    pieces = unicode.nfd("{char}").char_list()
-    if pieces.size > 1 { found[char] = pieces }
+    codes.clear()
+    unicode.push_nfd_codes(edit codes, char)
+    if codes.size == 1 or unicode.script(char) is :hangul or is_replaced(char) { continue }
+    found[char] = unicode.nfd("{char}").char_list()
   }
 
   found
@@ -116,7 +118,7 @@ fn find_decompositions() -> Map<Char, List<Char>> {
 // U+0345, apart from that one, which folds to a letter.
 fn find_mark_classes() -> Map<Char, Int> {
   marks = chars_below(end_of_marks)
-    .filter(char => not is_replaced(char) and is_sorted_before(char, '\u{345}'))
+    .filter(char => is_mark(char) and not is_replaced(char) and is_sorted_before(char, '\u{345}'))
   sorted = unicode.nfd(marks.map(mark => "{mark}").join("")).char_list()
   var classes = Map<Char, Int>(), class = 1
   for at, mark in sorted {
@@ -131,13 +133,15 @@ fn find_mark_classes() -> Map<Char, Int> {
 fn find_plain_bits() -> List<u64> {
   var words = List.filled(1024, u64(0))
   for char in chars_below(64 * words.size) {
-    if unicode.category(char).label.starts_with("M") or char is '\u{1100}'..='\u{11ff}' { continue }
+    if is_mark(char) or char is '\u{1100}'..='\u{11ff}' { continue }
     if has_hidden_char("{char}") or is_replaced(unicode.fold_char(char)) { continue }
     words[Int(char) / 64] |= u64(1) << (Int(char) % 64)
   }
 
   words
 }
+
+fn is_mark(char: Char) -> Bool { unicode.category(char).label.starts_with("M") }
 
 fn is_sorted_before(mark: Char, other: Char) -> Bool {
   not unicode.nfd("{other}{mark}").starts_with("{other}")

@@ -17,7 +17,7 @@ const composites = assigned_chars().filter(char => is_composite(char))
 const bases = distinct(composites.flat_map(char => pieces_of(char).first_items(1).map(it => it)))
 const followers = distinct(composites.flat_map(char => pieces_of(char)[1..].map(it => it)))
 
-const marks = assigned_chars().filter(char => is_mark(char))
+const marks = assigned_chars().filter(char => is_visible_mark(char))
 
 fn pieces_of(char: Char) -> List<Char> { unicode.nfd("{char}").char_list() }
 
@@ -29,7 +29,7 @@ fn is_composite(char: Char) -> Bool {
   pieces_of(char).size > 1 and unicode.nfc("{char}") == "{char}"
 }
 
-fn is_mark(char: Char) -> Bool {
+fn is_visible_mark(char: Char) -> Bool {
   unicode.category(char).label.starts_with("M") and not unicode.is_default_ignorable(char)
 }
 
