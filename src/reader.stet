@@ -53,7 +53,7 @@ pub fn read_entries(entries: [Str], private: [Str]) -> Draft fails BadEntry {
   draft
 }
 
-pub fn read_list(list: Str) -> Draft fails BadEntry {
+pub simd fn read_list(list: Str) -> Draft fails BadEntry {
   claim if succeeds {
     result.is_open() and result.list == listed_in(list, :registry)
   }
@@ -91,30 +91,30 @@ fn read_entry(text: Str, line: Int) -> Entry fails BadEntry {
 }
 
 // `onward` is the list from the start of this line, and `after` is the list from the next one's.
-type Line { number: Int, text: Str, onward: Str, after: Str? }
-  claim (@text, @after) == @onward.cut_in(line_ends)
+type Line { number: Int, written: Str, ends_in_cr_lf: Bool, onward: Str, after: Str? }
+  claim @written == @onward.cut_in(line_ends).0.trim_prefix("\u{feff}")
+  claim @after == @onward.cut_in(line_ends).1
   claim @number + @onward.size <= Size.max_items() + 1
 
 fn Line.first(list: Str) -> Line { Line.at_start_of(list, 1) }
 
 // A CR LF is read as two line ends, with an empty line between them that isn't counted.
-fn Line.next(self) -> Line? {
-  is_cr_lf = @onward.bytes[@text.size..].starts_with("\r\n")
-  Line.at_start_of(try @after, @number + Int(not is_cr_lf))
+inline fn Line.next(self) -> Line? {
+  Line.at_start_of(try @after, @number + Int(not @ends_in_cr_lf))
 }
 
-fn Line.at_start_of(onward: Str, number: Int) -> Line {
+inline fn Line.at_start_of(onward: Str, number: Int) -> Line {
   proved require number + onward.size <= Size.max_items() + 1
 
   (text, after) = onward.cut_in(line_ends)
-  Line { number, text, onward, after }
+  ends_in_cr_lf = onward.bytes[text.size..].starts_with("\r\n")
+
+  // Any line may have a byte order mark, since a list may be several files joined together.
+  Line { number, written: text.trim_prefix("\u{feff}"), ends_in_cr_lf, onward, after }
 }
 
-// Any line may have a byte order mark, since a list may be several files joined together.
-fn Line.written(self) -> Str { @text.trim_prefix("\u{feff}") }
-
-fn Line.entry(self) -> Str? {
-  text = unicode.trim(@written().cut_text("//").0)
+inline fn Line.entry(self) -> Str? {
+  text = unicode.trim(@written.cut_text("//").0)
   if text.is_empty() { none } else { text }
 }
 
@@ -124,8 +124,8 @@ type Markers { open: Section? = none, last_line: Int = 0, last_text: Text = "" }
 // The section that an entry at this point is in.
 fn Markers.section(self) -> Section { @open else :registry }
 
-fn Markers.read(edit self, line: Line) fails BadEntry {
-  text = unicode.trim(line.written())
+inline fn Markers.read(edit self, line: Line) fails BadEntry {
+  text = unicode.trim(line.written)
   marker = marker_for(text) else return
   (@last_line, @last_text) = (line.number, text)
   if @open != marker.open_before { fail @unpaired() }
