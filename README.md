@@ -1,87 +1,153 @@
 # boundary
 
-Finds where a site's own name begins in a host name: `shop.co.uk` has one owner, while `co.uk` is an ending that anyone can register under. You provide the endings, such as the Public Suffix List. The builder drops the redundant ones, and packs the rest from right to left into a LOUDS tree. Queries don't allocate.
+This package finds where a site's own name begins in a host name. `shop.co.uk` has one owner, so it's a *site*, while `co.uk` is an *ending* that anyone can register under. A browser needs to tell the two apart to keep one owner's cookies from another.
 
-Add the package with `stet add DIR local/boundary`, where DIR is this folder. That takes about a minute the first time. Then:
+You provide the list of endings, such as the Public Suffix List. The package drops the redundant ones, and packs the rest into a small tree. It can then split a host, compare two hosts and check a cookie's domain, all without allocating.
+
+## A first program
+Create a program and add the package to it. DIR is the path of this folder, and adding it takes about a minute the first time.
+
+```sh
+stet new sites tool empty
+cd sites
+stet add DIR local/boundary
+```
+
+Save this list as endings.txt:
+
+```text
+// Each line is an ending, a wildcard or an exception.
+com
+uk
+co.uk
+*.kobe.jp
+!city.kobe.jp
+```
+
+Replace src/main.stet with this:
 
 ```stet
+import io
 import local/boundary { Endings }
 
 fn main() {
-  endings = Endings.parse("co.uk\n*.kobe.jp\n!city.kobe.jp")
-  Console.print(endings.site("www.shop.co.uk") else "no site")  // shop.co.uk
-  Console.print(endings.site("www.city.kobe.jp") else "no site")  // city.kobe.jp
-  Console.print(endings.site("port.kobe.jp") else "no site")  // no site
-  Console.print("{endings.is_same_site("ann.co.uk", "bob.co.uk")}")  // false
+  endings = Endings.parse(io.read_text("endings.txt"))
+
+  for host in ["www.shop.co.uk", "www.city.kobe.jp", "co.uk"] {
+    Console.print("{host} is in {endings.site(host) else "no site"}")
+  }
+
+  for domain in ["shop.co.uk", "co.uk"] {
+    reach = endings.cookie_reach("www.shop.co.uk", domain)
+    Console.print("www.shop.co.uk's cookie for {domain} is {reach.name}")
+  }
 }
 ```
 
+Allow the program to read the list, and run it:
+
+```sh
+stet needs src/main.stet --fix
+stet run
+```
+
+It prints:
+
+```text
+www.shop.co.uk is in shop.co.uk
+www.city.kobe.jp is in city.kobe.jp
+co.uk is in no site
+www.shop.co.uk's cookie for shop.co.uk is shared
+www.shop.co.uk's cookie for co.uk is refused
+```
+
+Before you rely on it, read "Cookies" and "Limits" below.
+
+## Calls
 | Call | What it does |
 |-|-|
-| `Endings.parse(list)` | Builds the tree from text with an entry on each line, and `//` comments. It fails with a `BadEntry` that gives the line and the reason, and so does a text with no entry. |
-| `Endings.new(entries, private)` | The same, from a list of registry entries and, if you like, one of private entries. Both may be empty. |
-| `split(host)` | Returns the host's `subdomain`, `site` and `ending`, as slices of it, or none if it isn't a domain name. |
-| `site(host)` | Returns just the site. A host that's only an ending has none. |
-| `is_same_site(a, b)` | Says whether two hosts have the same site. A host with none is the same site only as itself. |
-| `origin(host)` | Says whether the host's ending is `:registry`, `:private` or `:unlisted`, or returns none if it isn't a domain name. |
-| `cookie_reach(host, domain)` | Says whether the host may set a cookie for the domain: `:shared`, `:host_only` or `:refused`. |
-| `entries()` | Lists the entries that were kept. `entries(:registry)` and `entries(:private)` list one section's. |
-| `size_in_bytes()` | The size of the tree, with its filter and shortcuts. |
+| `Endings.parse(list)` | It builds the tree from a list's text. If the list is refused, it fails with a `BadEntry` that gives the line and the reason. |
+| `Endings.new(entries, private)` | It builds the tree from a list of registry entries and, if you like, one of private entries. Both may be empty. |
+| `split(host)` | It returns the host's `subdomain`, `site` and `ending`, as slices of it, or none if it isn't a domain name. |
+| `site(host)` | It returns just the site. A host that's only an ending has none. |
+| `is_same_site(a, b)` | It says whether two hosts have the same site. A host with none is the same site only as itself. |
+| `origin(host)` | It says whether the host's ending is `:registry`, `:private` or `:unlisted`, or returns none if the host isn't a domain name. |
+| `cookie_reach(host, domain)` | It says whether the host's cookie for the domain is `:shared`, `:host_only` or `:refused`. |
+| `entries()` | It lists the entries that were kept. `entries(:registry)` and `entries(:private)` list one section's. |
+| `size_in_bytes()` | It returns the size of the tree, with its filter and shortcuts. |
+
+Pass a host with no port, in ASCII or in Unicode. Case makes no difference, in any script, and a part in Unicode matches its `xn--` form. Slices keep the host's own spelling, so compare hosts by `is_same_site`, and not by `==` on their sites.
+
+## Lists
+A list's text has an entry on each line. It may also have blank lines, and comments that begin with `//`.
 
 | Entry | What it means |
 |-|-|
 | `co.uk` | This is an ending. |
-| `*.kobe.jp` | Any one part before `kobe.jp` makes an ending. |
-| `!city.kobe.jp` | This is a site, so its ending is `kobe.jp`. |
+| `*.kobe.jp` | This is a wildcard. Any one part before `kobe.jp` makes an ending. `kobe.jp` is the wildcard's *own name*, and isn't an ending unless you list it too. |
+| `!city.kobe.jp` | This is an exception. It's a site, so its ending is `kobe.jp`. |
 
-An exception beats every other match, and otherwise the ending with the most parts wins. With no match, the last part is the ending. Case makes no difference, in any script, and a part in Unicode matches its `xn--` form, unless it has a `ς`. Slices keep the host's own spelling, so compare hosts by `is_same_site`, and not by `==` on their sites.
+An exception beats every other match, and otherwise the ending with the most parts wins. Of two exceptions, the one with the most parts wins. With no match, the last part is the ending.
 
-Pass a host with no port, in ASCII or in Unicode. The only ASCII characters in its parts are letters, digits, `-` and `_`. Any other host, such as `*.co.uk` or `ann.co.uk,`, is refused, so it isn't split, and is the same site only as itself.
-
-A host that a URL parser would spell another way is refused too. That covers wide letters, `。`, spaces, invisible characters and accents that are typed separately. It also covers a few everyday letters that a parser takes apart, such as Turkish `İ` and Thai `ำ`, so pass the parser's form of a host that has one. The check is exact, with no margin of extra refusals.
-
-An entry is refused for the same spellings, or for a `ς`, so write that one in ASCII. It's also refused for anything in a part but letters, marks, numbers, `-`, `_` and the joiners that some scripts need, as in `co.uk,` or `co.uk©`. If a name really has punctuation or a symbol outside ASCII, as `col·legi.cat` and `☃.net` do, list its `xn--` form. NOTES.md has the edge cases.
-
-There are two limits on keeping owners apart. A host may have punctuation and symbols outside ASCII, since `col·legi.cat` is a real name. So `ann.co.uk”` and `bob.co.uk”`, each with a curly quote left on it, are one site. Trim a name that you take from text.
-
-And `ς` matches `σ`, since both are `Σ`, but a URL parser keeps them apart. So `βόλος.gr` is the same site as `βόλοσ.gr`, which may have another owner. If you need the two kept apart, pass the `xn--` form.
-
-A host may come from anyone, but a list is trusted. The builder doesn't resist entries that are chosen to collide, and takes quadratic time on them.
-
-## Registry entries and private ones
-A registry's ending, such as `co.uk`, is one that names are registered under. A private one, such as `github.io`, is a registered name that its owner shares out. In a list's text, an entry is private if it's between the last two of these markers, and any other is a registry's. A list needn't have markers, but it's refused if they don't pair up, or if one section is inside another:
+A *registry* entry, such as `co.uk`, is an ending that names are registered under. A *private* one, such as `github.io`, is a registered name that its owner shares out. These markers divide a list into sections:
 
     // ===BEGIN ICANN DOMAINS===
     // ===END ICANN DOMAINS===
     // ===BEGIN PRIVATE DOMAINS===
     // ===END PRIVATE DOMAINS===
 
-So a download that breaks off inside a section, or before the first entry, is refused. **A cut between two sections, or in a list without markers, can't be seen,** and the owners under each lost ending become one site. For the Public Suffix List, check that `entries(:private)` isn't empty, since that section comes last. Put a list of your own between one pair of markers, or check its size or checksum before you parse it.
+An entry is private if it's between the PRIVATE markers, and any other is a registry's. A list needn't have markers. It's refused if they don't pair up, if one section is inside another, or if it has no entry. So a download that breaks off inside a section, or before the first entry, is refused. To get that protection for a list of your own, put it between the two ICANN markers. The PRIVATE pair would protect it too, but would make its entries private.
 
+## Which call to use
 `split`, `site`, `is_same_site` and `origin` go by all entries. With `:registry_only` as a last argument, they answer as if the list had no private ones. `cookie_reach` always goes by all entries.
 
-| For | Ask | Why |
-|-|-|-|
-| Cookies | `cookie_reach(host, domain)` before storing one, and `is_same_site(a, b)` for `SameSite` | `ann.github.io` and `bob.github.io` have different owners. By registry entries alone they're one site, so never ask that way for cookies. |
-| Certificates and abuse reports | `site(host, :registry_only)` | That's the name that was really registered, which for `ann.github.io` is `github.io`. Take `*.` off a certificate's name first, since a name with it has no site. Then `*.shop.co.uk` gives `shop.co.uk`, and `*.co.uk` still gives none. A wildcard's own name, such as `sch.uk`, has a site though the names under it are endings, so also check that the name has one with a letter in place of its `*`. |
-| Finding links | `origin(word) is some(:registry \| :private)` | Trim the punctuation and symbols from both ends of the word first, in ASCII or not. Otherwise `(example.com` is missed, and `“example.com` is taken whole. `example.com` has a listed ending, while `report.pdf` is `:unlisted`, though it has a site. To pass over a bare ending such as `com`, also check that `site(word, :registry_only)` isn't none. |
+- **For cookies,** ask `cookie_reach` as the next section says, and ask `is_same_site(a, b)` for `SameSite`. Never ask by registry entries alone, which would make `ann.github.io` and `bob.github.io` one site.
+- **For certificates and abuse reports,** ask `site(host, :registry_only)`. That's the name that was really registered, which for `ann.github.io` is `github.io`. Take `*.` off a certificate's name first, since a name with it has no site. Then `*.shop.co.uk` gives `shop.co.uk`, and `*.co.uk` still gives none. A wildcard's own name, such as `sch.uk`, has a site though the names under it are endings, so also check that the name has one with a letter in place of its `*`.
+- **For finding links,** test `origin(word) is some(:registry | :private)`. `example.com` has a listed ending, while `report.pdf` is `:unlisted`, though it has a site. Trim the punctuation and symbols from both ends of the word first, in ASCII or not. Otherwise `(example.com` is missed, and `“example.com` is taken whole. To pass over a bare ending such as `com`, also check that `site(word, :registry_only)` isn't none.
 
 The origin is `:unlisted` if no entry matches the host. It's `:registry` if a registry entry does, and registry entries alone give the same ending as all entries do. Otherwise it's `:private`.
 
 ## Cookies
-Before a jar stores a cookie that names a domain, it asks `cookie_reach(host, domain)`, with the host that sent it. Don't compare the ends of the two names by hand. A cookie that names no domain is for its one host, and needs no check.
+A jar has to ask `cookie_reach(host, domain)` both when it stores a cookie that names a domain, and before it sends a shared one. Don't compare the ends of the two names by hand. A cookie that names no domain is for its one host, and needs no check.
 
-| Answer | When | What the jar does |
+| Answer for the host that set it | When | What the jar must do |
 |-|-|-|
-| `:shared` | The host has a site, and the domain is the host, its site or a name between them, unless the next row fits. So `www.shop.co.uk` may name `shop.co.uk`. | Stores the cookie for that domain, so that `mail.shop.co.uk` gets it too. |
-| `:host_only` | The domain is the host itself, which has no site, as with `localhost`, `github.io` or `10.0.0.1`. Or the host names itself and is a wildcard's own name, as `sch.uk` is with the entry `*.sch.uk`, and no exception matches it. | Keeps the cookie for that one host, and never sends it to a host under it. |
-| `:refused` | Anything else, such as `co.uk`, `myshop.co.uk` or an empty domain from `www.shop.co.uk`. | Drops the cookie. |
+| `:shared` | The host has a site, and the domain is the host, its site or a name between them, unless the next row fits. So `www.shop.co.uk` may name `shop.co.uk`. | Store the cookie for that domain. **Before sending it to any host, ask `cookie_reach` of that host and the domain, and send it only if that's `:shared` too.** |
+| `:host_only` | The domain is the host itself, which has no site, as with `localhost`, `github.io` or `10.0.0.1`. Or the host names itself and is a wildcard's own name, as `sch.uk` is with the entry `*.sch.uk`, and no exception matches it. | Keep the cookie for that one host, and never send it to a host under it. |
+| `:refused` | Anything else is refused, such as `co.uk`, `myshop.co.uk` or an empty domain from `www.shop.co.uk`. | Drop the cookie. |
 
-One dot at the start of the domain is ignored. The names are compared as hosts are, so case and `xn--` forms make no difference, while a final dot does. The two limits above, on `ς` and on punctuation outside ASCII, apply here too.
+The check before sending is needed because a site may have other owners further down. With the entry `s3.amazonaws.com`, `www.amazonaws.com` gets `:shared` for `amazonaws.com`. `ann.s3.amazonaws.com` is another owner's, and gets `:refused` for it. So Ann can't set that cookie, and a jar that checks doesn't send it to her.
 
-A cookie can't be widened past an ending either. With the entry `s3.amazonaws.com`, `ann.s3.amazonaws.com` is refused `amazonaws.com`, though that's no ending, since `bob.s3.amazonaws.com` would get the cookie. `www.amazonaws.com` may still name it. To keep that cookie from Ann and Bob, send a shared cookie only to hosts that get `:shared` for its domain themselves.
+One dot at the start of the domain is ignored. The names are compared as hosts are, so case and `xn--` forms make no difference, while a final dot does.
+
+## What's refused
+In this package, "a URL parser" means one that follows UTS 46 for Unicode 17.
+
+A host that isn't a domain name isn't split, and is the same site only as itself. A host isn't one if any of these is true:
+- It's an IP address, or has an empty part.
+- It has any ASCII character but letters, digits, `-`, `_` and dots, as `*.co.uk` and `ann.co.uk,` do.
+- It's *oddly spelled*, which means that it has a hidden character or that a URL parser would spell it another way. That covers wide letters, `。`, spaces, invisible characters and accents that are typed separately. It also covers a few everyday letters that a parser takes apart, such as Turkish `İ` and Thai `ำ`, so pass the parser's form of a host that has one. The check is exact, with no margin of extra refusals.
+
+One bad entry refuses the whole list, since a lost ending would join its owners into one site. An entry's name, after any `*.` or `!`, is refused for the same reasons as a host, or for a `ς`, so write that one in ASCII. It's also refused for anything in a part but letters, marks, numbers, `-`, `_` and the joiners that some scripts need, as in `co.uk,` or `co.uk©`. If a name really has punctuation or a symbol outside ASCII, as `col·legi.cat` and `☃.net` do, list its `xn--` form. NOTES.md has the remaining edge cases.
+
+## Limits
+These can put two owners in one site, or in one cookie's reach:
+- **A list that's cut between two sections, or that has no markers and is cut, is accepted.** The owners under each lost ending become one site. For the Public Suffix List, check that `entries(:private)` isn't empty, since that section comes last. For a list without markers, check its size or checksum before you parse it.
+- **An exception cancels every ending under it, even a private one.** With `*.ck` and `!www.ck`, the private entry `blog.www.ck` is dropped, and `a.blog.www.ck` is the same site as `b.blog.www.ck`.
+- **Only CR and LF end a line.** A comment runs on past any other line end, such as U+2028, and hides the entries after it.
+- **A host may have punctuation and symbols outside ASCII,** since `col·legi.cat` is a real name. So `ann.co.uk”` and `bob.co.uk”`, each with a curly quote left on it, are one site. Trim a name that you take from text.
+- **`ς` matches `σ`,** since both are `Σ`, but a URL parser keeps them apart. So `βόλος.gr` is the same site as `βόλοσ.gr`, which may have another owner, and it doesn't match its own `xn--` form. If you need the two kept apart, pass the `xn--` form.
+- **Older URL parsers take `ẞ` to `ss`.** Here `STRAẞE.de` is the same site as `straße.de`, but such a parser visits `strasse.de`, which may have another owner. If yours is older, pass the ASCII form that it gives.
+
+These affect other answers, or speed:
+- **A mistyped marker is a comment.** If only one of a pair is mistyped, the list is refused. If both are, as with `//===` for `// ===`, it's accepted, and the entries between them are a registry's.
+- **A part that's too long for DNS doesn't match its `xn--` form.** That's one whose ASCII form is over 63 bytes, as with 70 letters `é`. The two hosts are cut in the same place, but they're different sites if that part is in the site.
+- **Queries slow down when very many entries are under one name of two parts.** With `c0.example.com`, `c1.example.com` and so on, `split` took 0.2 µs at 10,000 entries, 1.2 µs at 100,000 and 11 µs at a million. The Public Suffix List is far too small for this to matter.
+- **A host may come from anyone, but a list is trusted.** The builder doesn't resist entries that are chosen to collide, and takes quadratic time on them.
 
 ## Demo
+The demo splits each host that you name, and says if it's the same site as the one before. Run it from this folder:
+
     stet build demo/main.stet -o tmp/demo
     tmp/demo demo/endings.txt www.shop.co.uk MAIL.Shop.co.uk port.kobe.jp 10.0.0.1
 
@@ -95,7 +161,7 @@ It prints:
 ## Size and speed
 The Public Suffix List of February 2023 has 9,506 entries. None is redundant. The tree takes 141,385 bytes, and about 4 ms to build. About 42 KB of that is two tables that only save time: a Bloom filter, which settles most hosts without a search, and shortcuts to short endings such as `com` and `co.uk`.
 
-On one server with AVX-512, and with the hosts in the cache:
+These times are from one server with AVX-512, with the hosts in the cache:
 
 | Call | Time |
 |-|-|
@@ -108,7 +174,7 @@ On one server with AVX-512, and with the hosts in the cache:
 | `origin`, under common endings | 100 ns |
 | `cookie_reach`, for a host's own site | 50 ns |
 
-The quick way is for ASCII domain names of two or more parts and under 64 bytes. bench/browser.stet asks 50 million queries about 100,000 hosts, which don't fit in the cache. That takes about 5 s there, and longer without AVX-512. To time your own list:
+The quick way is for ASCII domain names of two or more parts and under 64 bytes. bench/browser.stet asks 50 million queries about 100,000 hosts, which don't fit in the cache. That takes about 5 s there, and longer without AVX-512. To time your own list, name it in place of demo/endings.txt:
 
     stet build bench/main.stet -o tmp/bench
     tmp/bench demo/endings.txt
@@ -116,7 +182,7 @@ The quick way is for ASCII domain names of two or more parts and under 64 bytes.
     tmp/browser demo/endings.txt
 
 ## What's proved
-These hold for every list that's accepted, whether you ask by all entries or by registry entries alone. They're claims on the public calls, in boundary.stet and proved.stet, so they cover both building the tree and every way of searching it. They take the claims of Stet's own libraries as given.
+The rules in this section hold for every list that's accepted, whether you ask by all entries or by registry entries alone. They're claims on the public calls, in boundary.stet and proved.stet, so they cover both building the tree and every way of searching it. They take the claims of Stet's own libraries as given.
 
 The rules about answers rest on two jobs that are only tested:
 - **Handling Unicode, in a host, a cookie's domain or an entry.** That's deciding which spellings to refuse, ignoring case, making `xn--` forms and comparing names. So even for a host in ASCII, it's only tested that `a.xn--55qx5d.cn` matches the entry `公司.cn`.
@@ -143,16 +209,25 @@ A failure of either would be a panic. No query makes these checks.
 - `entries()` checks that each label that it reads back is text.
 
 ## What's only tested
-- Case outside ASCII, `xn--` forms, and comparing hosts that have Unicode in them. Answers are compared with a plain version, tests/plain.tests, on real entries and on generated hosts of every size and spelling.
-- The answer for a cookie whose host or domain has Unicode in it, which is compared with the same plain version. It's proved that `:shared` needs a match with whole parts that take in the host's site, but not that such a match is always found.
-- Which hosts in Unicode are refused, and that the others get the site of a URL parser's form. That's tried with every assigned character that isn't for private use, against a plain version of UTS 46's mapping, and with every pair that could compose, against Unicode's normal forms.
-- That a refused host in Unicode is the same site only as itself, and that the order of two hosts makes no difference.
-- That good entries are accepted, and that bad ones, such as those with punctuation or symbols, are refused with the right line and reason. The same goes for markers that don't pair up.
-- That a list that's cut inside a section is refused. Generated lists are cut at every byte.
-- That no layout of a list's text loses an entry, and that an accepted entry matches the hosts that a URL parser gives. The second is tried with the same characters as hosts are.
-- That the builder leaves no redundant entry, what `entries()` lists, and that building from the two sections' listings gives the same answers.
-- That building and `entries()` come to an end. test/large.stet tries 450,000 entries, an entry of 200,000 parts, and hosts and cookie domains of megabytes.
-- That the tree stays tiny. A generated list like the Public Suffix List has to fit in 145,000 bytes, and `size_in_bytes()` is compared with what's allocated.
-- That the quick way is taken at all. The times above are measured by hand.
+- Case outside ASCII, `xn--` forms and the comparing of hosts that have Unicode in them are tested against a plain version, tests/plain.tests. That's done on real entries, and on generated hosts of every size and spelling.
+- The answer for a cookie whose host or domain has Unicode in it is compared with the same plain version. It's proved that `:shared` needs a match with whole parts that take in the host's site, but not that such a match is always found.
+- Tests check which hosts in Unicode are refused, and that the others get the site of a URL parser's form. They try every assigned character that isn't for private use, against a plain version of UTS 46's mapping, and every pair that could compose, against Unicode's normal forms.
+- Tests check that a refused host in Unicode is the same site only as itself, and that the order of two hosts makes no difference.
+- Tests check that good entries are accepted, and that bad ones are refused with the right line and reason. The same goes for markers that don't pair up.
+- Generated lists are cut at every byte, to check that one that's cut inside a section is refused.
+- Tests check that no layout of a list's text loses an entry, and that an accepted entry matches the hosts that a URL parser gives. The second is tried with the same characters as hosts are.
+- Tests check that the builder leaves no redundant entry, what `entries()` lists, and that building from the two sections' listings gives the same answers.
+- It isn't proved that building and `entries()` come to an end. test/large.stet tries 450,000 entries, an entry of 200,000 parts, and hosts and cookie domains of megabytes.
+- Tests keep the tree tiny. A generated list like the Public Suffix List has to fit in 145,000 bytes, and `size_in_bytes()` is compared with what's allocated.
+- Tests check that the quick way is taken at all. The times above are measured by hand.
 
-The lemmas are in src/proofs/, and you needn't read them to see what's claimed. The words that the claims use for names are in src/names.stet.
+## Where things are
+| Place | What it has |
+|-|-|
+| boundary.stet | It has the public calls and their claims. |
+| proved.stet | It has the laws that take several calls to state. |
+| src/ | reader.stet and entry.stet read a list, and draft.stet builds the tree. tree.stet answers the queries, and begins with a map of the ways through it. The claims' words are in names.stet and rules.stet, which also proves which match wins. |
+| src/proofs/ | It has the lemmas, and you needn't read them to see what's claimed. |
+| tests/ | It has the tests of the public calls, by subject. They compare answers with model.tests and plain.tests, which share no code with the package. |
+
+To check a change, run `stet prove --thorough` and then `stet test --thorough --scripts`.
