@@ -1,5 +1,5 @@
-// A slow and obvious version, written from the words of SPEC.md and NOTES.md. It tries every entry
-// against the host, and calls nothing of the package's.
+// A slow and obvious version, written from the words of SPEC.md, README.md and NOTES.md. It tries
+// every entry against the host, and calls nothing of the package's.
 
 pub fn ending_of(entries: [Text], host: Str) -> Text {
   parts = host.split('.').list()

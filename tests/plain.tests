@@ -26,7 +26,7 @@ pub fn origin(registry: [Text], private: [Text], host: Str) -> Text? {
   model.origin_of(registry, private, spelled(host.trim_suffix(".")))
 }
 
-// NOTES.md's rule for an entry that's accepted.
+// The rule for an entry that's accepted, from README.md and NOTES.md.
 pub fn is_entry(text: Str) -> Bool {
   if text == "*" { return true }
   name = text.strip_prefix("*.") else text.strip_prefix("!") else text
@@ -37,7 +37,7 @@ pub fn is_entry(text: Str) -> Bool {
     and spelled(name) == parsed(name)
 }
 
-// NOTES.md's rule for a spelling that no host may have.
+// The rule for a spelling that no host may have, from README.md and NOTES.md.
 fn is_oddly_spelled(name: Str) -> Bool {
   folded = unicode.fold_simple(name)
   has_hidden_char(folded.char_list()) or normalized(name.replace("ς", "σ")) != folded
