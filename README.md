@@ -230,4 +230,4 @@ A failure of either would be a panic. No query makes these checks.
 | src/proofs/ | It has the lemmas, and you needn't read them to see what's claimed. |
 | tests/ | It has the tests of the public calls, by subject. They compare answers with model.tests and plain.tests, which share no code with the package. |
 
-To check a change, run `stet prove --thorough` and then `stet test --thorough --scripts`.
+To check a change, run `stet prove --thorough` and then `stet test --thorough --scripts`. They may say that two tables in src/unchanged.tests are "slow to work out". That's expected, and doesn't affect a program that uses the package.
